@@ -1,0 +1,45 @@
+// Measuring along a list of points that are joined by straight steps.
+import ./geometry { Point }
+
+// A place that is `share` of the way from the point at `index` to the next one.
+pub data Mark { index: Int, share: F64 }
+
+pub fn length(points: [Point]) -> F64 {
+  var total = 0.0
+  for i in 1..points.size { total += points[i - 1].distance_to(points[i]) }
+  total
+}
+
+// Cuts the line into equal parts of at most `spacing`. The two ends aren't among the marks.
+pub fn marks(points: [Point], spacing: F64) -> List<Mark> {
+  total = length(points)
+  parts = (total / spacing).ceil().to_int_clamped(low: 1)
+  var found = List<Mark>(), walked = 0.0
+  for index in 0..points.size - 1 {
+    step = points[index].distance_to(points[index + 1])
+    while found.size + 1 < parts {
+      beyond = total * F64(found.size + 1) / F64(parts) - walked
+      if beyond >= step { break }
+      found.push(Mark { index, share: if beyond > 0.0 { beyond / step } else { 0.0 } })
+    }
+
+    walked += step
+  }
+
+  found
+}
+
+// The same line, through points that are evenly spaced. There are always at least two.
+pub fn respaced(points: [Point], spacing: F64) -> List<Point> {
+  require points.size >= 1
+  claim result.size >= 2
+  claim identical(result.first(), points.first()) and identical(result.last(), points.last())
+
+  var even: List<Point> = [points[0]]
+  even.append(marks(points, spacing).map(mark => {
+    points[mark.index].toward(points[mark.index + 1], mark.share)
+  }))
+
+  even.push(points[points.size - 1])
+  even
+}
