@@ -1,5 +1,5 @@
 // Measuring along a list of points that are joined by straight steps.
-import ./geometry { Point }
+import ./geometry { Point, Turn }
 
 // A place that is `share` of the way from the point at `index` to the next one.
 pub data Mark { index: Int, share: F64 }
@@ -42,4 +42,31 @@ pub fn respaced(points: [Point], spacing: F64) -> List<Point> {
 
   even.push(points[points.size - 1])
   even
+}
+
+// The nearest index before `from` (if `step` is -1) or after it (if it's 1) whose point is at least
+// `distance` away. If the line ends first, it's that end.
+pub fn reach(points: [Point], from: Int, step: Int, distance: F64) -> Int {
+  var at = from
+  while 0 <= at + step < points.size and points[at].distance_to(points[from]) < distance {
+    at += step
+  }
+
+  at
+}
+
+pub fn turn_at(points: [Point], index: Int, arm: F64) -> Turn {
+  Turn {
+    before: points[reach(points, index, -1, arm)],
+    tip: points[index],
+    after: points[reach(points, index, 1, arm)],
+  }
+}
+
+pub fn center(points: [Point]) -> Point {
+  require points.size >= 1
+
+  var total = Point {}
+  for point in points { total += point }
+  total / F64(points.size)
 }

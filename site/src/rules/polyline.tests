@@ -5,3 +5,8 @@ test "points are spaced evenly, round bends and over repeats" {
 }
 
 expect respaced([Point(2.0, 3.0)], 1.0) == [Point(2.0, 3.0), Point(2.0, 3.0)]
+
+test "a turn's arms reach as far as they're asked to, or to the line's end" {
+  row = List.filled_by(6, i => Point(F64(i), 0.0))
+  expect turn_at(row, 1, 2.5) == Turn { before: row[0], tip: row[1], after: row[4] }
+}

@@ -1,0 +1,84 @@
+// Measures a hand's wobble from its try at a straight line.
+import ./geometry { Point }
+import ./polyline
+import ./wobble { Wobble, arm_length }
+
+// The plank lies at a slant, since a level one wouldn't show a tremor that goes from left to right.
+pub const start = Point(220.0, 530.0)
+pub const direction = Point(0.8, -0.6)
+pub const length = 700.0
+
+// Setting off and stopping aren't wobble, so this much of each end isn't measured. It's also how
+// near to each end the hand has to get.
+const margin = 80.0
+const fewest_points = 18
+const stretches = 3
+
+// Even a ruled line is a staircase of pixels.
+const finest_size = 2.0
+const widest_size = 120.0
+
+pub table Mishap | advice: Str {
+  too_short      | "That didn’t cross the whole plank. Go from one ring to the other."
+  too_quick      | "That was too quick to measure. Take two or three seconds over it."
+  too_wild       | "That wandered too far from the plank to measure. Have another go."
+}
+
+// The place that is `along` the plank from its start, and `aside` from its middle line.
+pub fn place(along: F64, aside: F64) -> Point {
+  start + direction * along + Point(-direction.y, direction.x) * aside
+}
+
+// The trace may go either way.
+pub fn measure(trace: [Point]) -> Wobble {
+  crossing = crossing_of(trace)
+  size = max(usual_sway(crossing), finest_size)
+  if not (size <= widest_size) { fail Mishap.too_wild }
+  Wobble { size, degrees: usual_turn(crossing, arm_length(size)) }
+}
+
+// The points between the margins, turned so that x runs along the plank the way that the hand went.
+fn crossing_of(trace: [Point]) -> List<Point> {
+  level = trace.map(point => Point(direction.dot(point - start), direction.cross(point - start)))
+  near_start = level.find_where(point => point.x <= margin) else fail Mishap.too_short
+  near_end = level.find_where(point => point.x >= length - margin) else fail Mishap.too_short
+  middle = level.filter(point => margin < point.x < length - margin)
+  if middle.size < fewest_points { fail Mishap.too_quick }
+  if near_start < near_end { middle } else { middle.map(point => Point(length - point.x, point.y)) }
+}
+
+// The width of the band that holds nine points in ten, so that one slip doesn't count. Each stretch
+// is held to a line of its own, because drifting off center or bowing gently isn't wobble either.
+fn usual_sway(crossing: [Point]) -> F64 {
+  var offsets = List<F64>()
+  for i in 0..stretches {
+    stretch = crossing[crossing.size * i / stretches..crossing.size * (i + 1) / stretches]
+    offsets.append(offsets_from_best_line(stretch))
+  }
+
+  percentile(offsets, 95) - percentile(offsets, 5)
+}
+
+fn offsets_from_best_line(points: [Point]) -> List<F64> {
+  center = polyline.center(points)
+  spread = points.map(point => point - center)
+  run = spread.sum(step => step.x * step.x)
+  slope = if run > 0.0 { spread.sum(step => step.x * step.y) / run } else { 0.0 }
+  spread.map(step => step.y - slope * step.x)
+}
+
+// The angle that nine in ten of the hand's turns stay within. Only the points that break new ground
+// count, or going back over a part would be taken for a wobble of 180 degrees.
+fn usual_turn(crossing: [Point], arm: F64) -> F64 {
+  var onward = List<Point>()
+  for point in crossing {
+    if onward.last() is some(latest) and point.x <= latest.x { continue }
+    onward.push(point)
+  }
+
+  percentile(List.filled_by(onward.size, i => polyline.turn_at(onward, i, arm).degrees()), 90)
+}
+
+fn percentile(values: [F64], percent: Int) -> F64 {
+  values.sorted()[((values.size - 1) * percent + 50) / 100]
+}
