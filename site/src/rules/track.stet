@@ -9,6 +9,7 @@ pub const stations_per_arm = 12
 
 // The average looks this far each way, but at no more than `most_neighbors` moments.
 const window_ms = 300.0
+const window_wobbles = 5.0
 const most_neighbors = 80
 const frame_ms = 16.0
 
@@ -68,7 +69,7 @@ fn aim_at(moments: [Station], index: Int, wobble_size: F64) -> Point {
   ] {
     in_time = bell((other.ms - here.ms) / window_ms)
     if in_time == 0.0 { continue }
-    weight = in_time * bell(here.hand.distance_to(other.hand) / (4.0 * wobble_size))
+    weight = in_time * bell(here.hand.distance_to(other.hand) / (window_wobbles * wobble_size))
     total += other.hand * weight
     weights += weight
   }

@@ -1,0 +1,134 @@
+// Tells the corners that a hand meant from its tremor. Pauses and sustained turns propose corners,
+// and `Corner.of` has the last word on each.
+import ./geometry { Point, Turn }
+import ./track { Station, stations_per_arm }
+import ./wobble { Wobble }
+
+const shortest_pause_ms = 200.0
+
+// These are counts of stations. A pause is timed over `pause_reach` of them to each side.
+const pause_reach = 2
+const closest_corners = 8
+
+// An arm that bends by more degrees than this hasn't settled on a direction.
+const most_arm_bend = 50.0
+
+// What gave a corner away. A pause is good evidence, so it needs less of an angle and shorter arms.
+pub table Cue    | least_degrees: F64 | arm: Int {
+  pause          | 25.0               | 8
+  sustained_turn | 42.0               | 16
+}
+
+pub table Cues     | label: Str         | has_pauses: Bool | has_turns: Bool {
+  pauses_and_turns | "Pauses and turns" | true             | true
+  pauses           | "Pauses only"      | true             | false
+  nothing          | "No corners"       | false            | false
+}
+
+pub type Corner {
+  pub readonly station: Int,
+  pub readonly cue: Cue,
+  pub readonly turn: Turn,
+  pub readonly wobble: Wobble,
+}
+  // A turn smaller than the wobble never becomes a corner. No code can make a Corner that is.
+  claim @turn.degrees() > @wobble.degrees and @turn.depth() > @wobble.size
+
+fn Corner.of(station: Int, cue: Cue, turn: Turn, wobble: Wobble) -> Corner? {
+  claim (result is not none) == (turn.degrees() > wobble.degrees and turn.depth() > wobble.size)
+
+  if wobble.is_smaller_than(turn) { Corner { station, cue, turn, wobble } } else { none }
+}
+
+// The corners along a track, in order.
+pub fn find(stations: [Station], wobble: Wobble, cues: Cues) -> List<Corner> {
+  claim every corner in result { identical(corner.wobble, wobble) }
+
+  pause_ms = pause_threshold(stations)
+  var candidates = List<Corner>()
+  for index in 0..stations.size {
+    cue = cue_at(stations, index, cues, pause_ms) else continue
+    turn = sharpened_turn(stations, index, wobble)
+    candidates.push(Corner.of(index, cue, turn, wobble) else continue)
+  }
+
+  best_of_each_cluster(candidates)
+}
+
+fn cue_at(stations: [Station], index: Int, cues: Cues, pause_ms: F64) -> Cue? {
+  has_paused = time_near(stations, index) >= pause_ms
+  if cues.has_pauses and has_paused and is_sharp(stations, index, :pause) { return :pause }
+
+  is_sustained = stations_per_arm <= index < stations.size - stations_per_arm
+  if cues.has_turns and is_sustained and is_sharp(stations, index, :sustained_turn) {
+    return :sustained_turn
+  }
+
+  none
+}
+
+fn station_near(stations: [Station], index: Int) -> Station {
+  stations[index.clamp(0, stations.size - 1)]
+}
+
+fn time_near(stations: [Station], index: Int) -> F64 {
+  station_near(stations, index + pause_reach).ms - station_near(stations, index - pause_reach).ms
+}
+
+// A slow hand lingers everywhere, so a pause has to stand out from the stroke's usual pace.
+fn pause_threshold(stations: [Station]) -> F64 {
+  times = List.filled_by(stations.size, index => time_near(stations, index)).sorted()
+  usual = times.get(times.size / 2) else return shortest_pause_ms
+  usual + max(shortest_pause_ms, usual / 2.0)
+}
+
+fn turn_at(stations: [Station], index: Int, arm: Int) -> Turn {
+  Turn {
+    before: station_near(stations, index - arm).aim,
+    tip: station_near(stations, index).aim,
+    after: station_near(stations, index + arm).aim,
+  }
+}
+
+// A circle turns too, but no more at one place than along the arms to either side of it. So this
+// takes the arms' own bends away from the turn. What's left is 0 on a circle of any size.
+fn is_sharp(stations: [Station], index: Int, cue: Cue) -> Bool {
+  degrees = turn_at(stations, index, cue.arm).signed_degrees()
+  if degrees.abs() < cue.least_degrees { return false }
+
+  half = cue.arm / 2
+  bend_before = turn_at(stations, index - half, half).signed_degrees()
+  bend_after = turn_at(stations, index + half, half).signed_degrees()
+  kink = degrees.abs() - degrees.sign() * (bend_before + bend_after)
+  max(bend_before.abs(), bend_after.abs()) <= most_arm_bend and kink >= cue.least_degrees
+}
+
+// Averaging rounds off a corner that was taken on the move. So this moves the tip back out as far
+// as the hand went, less what its tremor would account for.
+fn sharpened_turn(stations: [Station], index: Int, wobble: Wobble) -> Turn {
+  turn = turn_at(stations, index, stations_per_arm)
+  outward = ((turn.tip - turn.before).unit() + (turn.tip - turn.after).unit()).unit()
+  var beyond = 0.0
+  for near in index - pause_reach..=index + pause_reach {
+    reached = outward.dot(station_near(stations, near).hand - turn.tip)
+    beyond = max(beyond, reached - wobble.size / 4.0)
+  }
+
+  Turn { ..turn, tip: turn.tip + outward * beyond }
+}
+
+// Several stations in a row see the same corner. A pause wins, and then the deepest turn.
+fn best_of_each_cluster(candidates: [Corner]) -> List<Corner> {
+  var best = List<Corner>()
+  for corner in candidates {
+    if best.last() is some(rival) and corner.station - rival.station < closest_corners {
+      if corner.rank() > rival.rank() { best[best.size - 1] = corner }
+    } else {
+      best.push(corner)
+    }
+  }
+
+  best
+}
+
+fn Corner.rank(self) -> (Bool, F64) { (@cue == :pause, @turn.depth()) }
