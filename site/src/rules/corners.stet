@@ -119,6 +119,10 @@ fn sharpened_turn(stations: [Station], index: Int, wobble: Wobble) -> Turn {
 
 // Several stations in a row see the same corner. A pause wins, and then the deepest turn.
 fn best_of_each_cluster(candidates: [Corner]) -> List<Corner> {
+  claim every corner in result {
+    any candidate in candidates { identical(corner, candidate) }
+  }
+
   var best = List<Corner>()
   for corner in candidates {
     if best.last() is some(rival) and corner.station - rival.station < closest_corners {
