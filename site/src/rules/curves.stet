@@ -1,0 +1,165 @@
+// Fits a few clean curves to evenly spaced points.
+import ./geometry { Point }
+
+const sweeps_per_round = 6
+const shortest_span_to_split = 6
+
+// This keeps a knot still when too few points have a say in it.
+const damping = 0.001
+
+// A cubic Bézier curve.
+pub data Curve { from: Point, from_control: Point, to_control: Point, to: Point }
+
+// Where two curves meet. They share its velocity, so they can't make a corner there. `index` is the
+// point that the knot stands for, and the velocity is the step from one point to the next.
+pub data Knot { point: Point, velocity: Point, index: Int }
+
+// A smooth part of a line, from one end or corner to the next.
+pub type Run { pub readonly knots: List<Knot> }
+  claim @knots.size >= 2
+
+pub fn Run.start(self) -> Point { @knots[0].point }
+pub fn Run.end(self) -> Point { @knots[@knots.size - 1].point }
+
+pub fn Run.curves(self) -> List<Curve> {
+  claim result.size == @knots.size - 1
+  claim identical(result[0].from, @start()) and identical(result[result.size - 1].to, @end())
+
+  List.filled_by(@knots.size - 1, i => curve_between(@knots[i], @knots[i + 1]))
+}
+
+fn curve_between(from: Knot, to: Knot) -> Curve {
+  third = F64(to.index - from.index) / 3.0
+  Curve {
+    from: from.point,
+    from_control: from.point + from.velocity * third,
+    to_control: to.point - to.velocity * third,
+    to: to.point,
+  }
+}
+
+pub fn Curve.point_at(self, t: F64) -> Point {
+  s = 1.0 - t
+  (a, b, c, d) = (s * s * s, 3.0 * s * s * t, 3.0 * s * t * t, t * t * t)
+  Point(
+    a * @from.x + b * @from_control.x + c * @to_control.x + d * @to.x,
+    a * @from.y + b * @from_control.y + c * @to_control.y + d * @to.y,
+  )
+}
+
+// Begins with a straight line, bends it, and adds knots only where it misses by over `tolerance`.
+pub fn fit(points: [Point], tolerance: F64) -> Run {
+  require points.size >= 2
+  claim identical(result.start(), points[0]) and identical(result.end(), points[points.size - 1])
+
+  last = points.size - 1
+  velocity = (points[last] - points[0]) / F64(last)
+  var run = Run {
+    knots: [
+      Knot { point: points[0], velocity, index: 0 },
+      Knot { point: points[last], velocity, index: last },
+    ],
+  }
+
+  if points.all(point => point.distance_to_segment(points[0], points[last]) <= tolerance) {
+    return run
+  }
+
+  loop {
+    invariant identical(run.start(), points[0]) and identical(run.end(), points[last])
+
+    run.relax(points)
+    if not run.split_misses(points, tolerance) { return run }
+  }
+}
+
+// Moves one knot at a time to where it fits best. The two ends may turn, but they never move.
+fn Run.relax(edit self, points: [Point]) {
+  claim identical(@start(), old @start()) and identical(@end(), old @end())
+
+  for turn in 0..sweeps_per_round * @knots.size {
+    invariant @knots.size == old @knots.size
+    invariant identical(@start(), old @start()) and identical(@end(), old @end())
+
+    k = turn % @knots.size
+    pull = pull_on(@knots, k, points)
+    if k == 0 or k == @knots.size - 1 {
+      @knots[k].velocity += pull.on_velocity / pull.velocity_weight
+    } else {
+      (shift, push) = pull.solve()
+      @knots[k].point += shift
+      @knots[k].velocity += push
+    }
+  }
+}
+
+// The sums for a least squares fit of one knot's point and velocity, with all the others held.
+data Pull {
+  on_point: Point = Point {},
+  on_velocity: Point = Point {},
+  point_weight: F64 = damping,
+  velocity_weight: F64 = damping,
+  shared_weight: F64 = 0.0,
+}
+
+// The best changes to the knot's point and to its velocity.
+fn Pull.solve(self) -> (Point, Point) {
+  determinant = @point_weight * @velocity_weight - @shared_weight * @shared_weight
+  shift = @on_point * @velocity_weight - @on_velocity * @shared_weight
+  push = @on_velocity * @point_weight - @on_point * @shared_weight
+  (shift / determinant, push / determinant)
+}
+
+fn pull_on(knots: [Knot], k: Int, points: [Point]) -> Pull {
+  var pull = Pull {}
+  for span in max(k - 1, 0)..min(k + 1, knots.size - 1) {
+    (from, to) = (knots[span].index, knots[span + 1].index)
+    curve = curve_between(knots[span], knots[span + 1])
+    for index in from..to {
+      miss = points[index] - curve.point_at(F64(index - from) / F64(to - from))
+
+      // These are Hermite's weights: how much the knot's point and velocity move the curve here.
+      steps_away = F64(index - knots[k].index)
+      nearness = 1.0 - steps_away.abs() / F64(to - from)
+      by_point = nearness * nearness * (3.0 - 2.0 * nearness)
+      by_velocity = nearness * nearness * steps_away
+      pull.on_point += miss * by_point
+      pull.on_velocity += miss * by_velocity
+      pull.point_weight += by_point * by_point
+      pull.velocity_weight += by_velocity * by_velocity
+      pull.shared_weight += by_point * by_velocity
+    }
+  }
+
+  pull
+}
+
+// Returns whether any curve had to be split.
+fn Run.split_misses(edit self, points: [Point], tolerance: F64) -> Bool {
+  claim identical(@start(), old @start()) and identical(@end(), old @end())
+
+  size_before = @knots.size
+  for k in reverse 1..size_before {
+    invariant @knots.size >= size_before
+    invariant identical(@start(), old @start()) and identical(@end(), old @end())
+
+    (from, to) = (@knots[k - 1], @knots[k])
+    if to.index - from.index >= shortest_span_to_split and misses(from, to, points, tolerance) {
+      index = (from.index + to.index) / 2
+      velocity = (points[index + 1] - points[index - 1]) / 2.0
+      @knots.insert(k, Knot { point: points[index], velocity, index })
+    }
+  }
+
+  @knots.size > size_before
+}
+
+fn misses(from: Knot, to: Knot, points: [Point], tolerance: F64) -> Bool {
+  curve = curve_between(from, to)
+  for index in from.index..=to.index {
+    t = F64(index - from.index) / F64(to.index - from.index)
+    if curve.point_at(t).distance_to(points[index]) > tolerance { return true }
+  }
+
+  false
+}
