@@ -1,7 +1,7 @@
 // Tells the corners that a hand meant from its tremor. Pauses and sustained turns propose corners,
 // and `Corner.of` has the last word on each.
 import ./geometry { Point, Turn }
-import ./track { Station, stations_per_arm }
+import ./track { Station, station_near, stations_per_arm, turn_at }
 import ./wobble { Wobble }
 
 const shortest_pause_ms = 200.0
@@ -26,6 +26,7 @@ pub table Cues     | label: Str         | has_pauses: Bool | has_turns: Bool {
 }
 
 pub type Corner {
+  pub readonly point: Point,
   pub readonly station: Int,
   pub readonly cue: Cue,
   pub readonly turn: Turn,
@@ -34,10 +35,10 @@ pub type Corner {
   // A turn smaller than the wobble never becomes a corner. No code can make a Corner that is.
   claim @turn.degrees() > @wobble.degrees and @turn.depth() > @wobble.size
 
-fn Corner.of(station: Int, cue: Cue, turn: Turn, wobble: Wobble) -> Corner? {
+fn Corner.of(point: Point, station: Int, cue: Cue, turn: Turn, wobble: Wobble) -> Corner? {
   claim (result is not none) == (turn.degrees() > wobble.degrees and turn.depth() > wobble.size)
 
-  if wobble.is_smaller_than(turn) { Corner { station, cue, turn, wobble } } else { none }
+  if wobble.is_smaller_than(turn) { Corner { point, station, cue, turn, wobble } } else { none }
 }
 
 // The corners along a track, in order.
@@ -48,8 +49,9 @@ pub fn find(stations: [Station], wobble: Wobble, cues: Cues) -> List<Corner> {
   var candidates = List<Corner>()
   for index in 0..stations.size {
     cue = cue_at(stations, index, cues, pause_ms) else continue
-    turn = sharpened_turn(stations, index, wobble)
-    candidates.push(Corner.of(index, cue, turn, wobble) else continue)
+    turn = turn_at(stations, index, stations_per_arm)
+    point = sharpened_tip(turn, stations, index, wobble)
+    candidates.push(Corner.of(point, index, cue, turn, wobble) else continue)
   }
 
   best_of_each_cluster(candidates)
@@ -67,10 +69,6 @@ fn cue_at(stations: [Station], index: Int, cues: Cues, pause_ms: F64) -> Cue? {
   none
 }
 
-fn station_near(stations: [Station], index: Int) -> Station {
-  stations[index.clamp(0, stations.size - 1)]
-}
-
 fn time_near(stations: [Station], index: Int) -> F64 {
   station_near(stations, index + pause_reach).ms - station_near(stations, index - pause_reach).ms
 }
@@ -80,14 +78,6 @@ fn pause_threshold(stations: [Station]) -> F64 {
   times = List.filled_by(stations.size, index => time_near(stations, index)).sorted()
   usual = times.get(times.size / 2) else return shortest_pause_ms
   usual + max(shortest_pause_ms, usual / 2.0)
-}
-
-fn turn_at(stations: [Station], index: Int, arm: Int) -> Turn {
-  Turn {
-    before: station_near(stations, index - arm).aim,
-    tip: station_near(stations, index).aim,
-    after: station_near(stations, index + arm).aim,
-  }
 }
 
 // A circle turns too, but no more at one place than along the arms to either side of it. So this
@@ -105,8 +95,7 @@ fn is_sharp(stations: [Station], index: Int, cue: Cue) -> Bool {
 
 // Averaging rounds off a corner that was taken on the move. So this moves the tip back out as far
 // as the hand went, less what its tremor would account for.
-fn sharpened_turn(stations: [Station], index: Int, wobble: Wobble) -> Turn {
-  turn = turn_at(stations, index, stations_per_arm)
+fn sharpened_tip(turn: Turn, stations: [Station], index: Int, wobble: Wobble) -> Point {
   outward = ((turn.tip - turn.before).unit() + (turn.tip - turn.after).unit()).unit()
   var beyond = 0.0
   for near in index - pause_reach..=index + pause_reach {
@@ -114,7 +103,7 @@ fn sharpened_turn(stations: [Station], index: Int, wobble: Wobble) -> Turn {
     beyond = max(beyond, reached - wobble.size / 4.0)
   }
 
-  Turn { ..turn, tip: turn.tip + outward * beyond }
+  turn.tip + outward * beyond
 }
 
 // Several stations in a row see the same corner. A pause wins, and then the deepest turn.

@@ -16,7 +16,7 @@ fn corners_of(drawn: Stroke, cues: Cues = :pauses_and_turns) -> List<Corner> {
 }
 
 fn are_the_squares(found: [Corner], within: F64) -> Bool {
-  found.size == 3 and [0, 1, 2].all(i => found[i].turn.tip.distance_to(square[i + 1]) < within)
+  found.size == 3 and [0, 1, 2].all(i => found[i].point.distance_to(square[i + 1]) < within)
 }
 
 test "a pause at each corner of a square finds it, for any hand" {
@@ -58,7 +58,7 @@ test "a still mouse sends no points, and that's a pause too" {
 test "doubling back is one corner, at the far end" {
   there_and_back = straight_sides([Point {}, Point(200.0, 0.0), Point {}])
   found = corners_of(Hand { pause_ms: each(0.0, 400.0) }.draw(there_and_back))
-  expect found.size == 1 and found[0].turn.tip.distance_to(Point(200.0, 0.0)) < 7.0
+  expect found.size == 1 and found[0].point.distance_to(Point(200.0, 0.0)) < 7.0
 }
 
 test "a rest partway along a straight line or a circle isn't a corner" {

@@ -19,7 +19,11 @@ pub fn Point.unit(self) -> Point {
 pub fn Point.toward(self, other: Point, share: F64) -> Point { self + (other - self) * share }
 
 // The angle from this direction to another, from -180 to 180. Clockwise is positive.
-pub fn Point.degrees_to(self, other: Point) -> F64 { @cross(other).atan2(@dot(other)).to_degrees() }
+pub fn Point.degrees_to(self, other: Point) -> F64 {
+  // A step of zero has no direction, and atan2 can make 180 of it.
+  if self == Point {} or other == Point {} { return 0.0 }
+  @cross(other).atan2(@dot(other)).to_degrees()
+}
 
 pub fn Point.distance_to_segment(self, from: Point, to: Point) -> F64 {
   segment = to - from

@@ -22,3 +22,4 @@ test "doubling back is as deep as its shorter arm" {
 
 expect Point(0.0, 0.0).unit() == Point(0.0, 0.0)
 expect Point(0.0, -7.0).unit() == Point(0.0, -1.0)
+expect Point(-1.0, -1.0).degrees_to(Point {}) == 0.0

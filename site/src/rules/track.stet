@@ -1,6 +1,6 @@
 // Works out where a hand was aiming. A tremor swings to both sides of the aim several times a
 // second, so it cancels out of an average over a moment.
-import ./geometry { Point }
+import ./geometry { Point, Turn }
 import ./polyline
 import ./stroke { Sample, Stroke }
 import ./wobble { arm_length }
@@ -39,6 +39,19 @@ pub fn stations(stroke: Stroke) -> List<Station> {
   polyline.marks(moving.map(station => station.aim), spacing(size)).map(mark => {
     moving[mark.index].toward(moving[mark.index + 1], mark.share)
   })
+}
+
+// An index that's past either end gives the station at that end.
+pub fn station_near(stations: [Station], index: Int) -> Station {
+  stations[index.clamp(0, stations.size - 1)]
+}
+
+pub fn turn_at(stations: [Station], index: Int, arm: Int) -> Turn {
+  Turn {
+    before: station_near(stations, index - arm).aim,
+    tip: station_near(stations, index).aim,
+    after: station_near(stations, index + arm).aim,
+  }
 }
 
 // A mouse that's still sends nothing. This puts those moments back, so that they count in averages.

@@ -1,0 +1,65 @@
+// Turns a raw stroke into a finished line. The stroke is only read, so this can be done again at
+// any time, with other settings.
+import json { Json }
+import ./corners { Corner, Cues }
+import ./curves { Run }
+import ./geometry { Point }
+import ./polyline
+import ./stroke { Stroke }
+import ./track { Station }
+import ./wheel { Rig, Steadiness }
+import ./wobble { Wobble }
+
+pub data Smoothing { steadiness: Steadiness = 50, cues: Cues = :pauses_and_turns }
+pub Smoothing is Json
+
+pub type Line { pub readonly runs: List<Run>, pub readonly corners: List<Corner> }
+  // A line has no gaps, and one smooth run gives way to another only at a corner.
+  claim @runs.size == @corners.size + 1
+  claim every i in 0..@corners.size {
+    identical(@runs[i].end(), @corners[i].point)
+      and identical(@runs[i + 1].start(), @corners[i].point)
+  }
+
+pub fn Line.start(self) -> Point { @runs[0].start() }
+pub fn Line.end(self) -> Point { @runs[@runs.size - 1].end() }
+pub fn Line.curve_count(self) -> Int { @runs.sum(run => run.knots.size - 1) }
+
+pub fn steady(stroke: Stroke, smoothing: Smoothing) -> Line {
+  // A finished line starts and ends exactly where the hand did.
+  spec first = stroke.samples[0]
+  spec last = stroke.samples[stroke.samples.size - 1]
+  claim result.start().x == first.x and result.start().y == first.y
+  claim result.end().x == last.x and result.end().y == last.y
+
+  // A turn smaller than the stroke's wobble never becomes a corner, whatever the settings.
+  claim every corner in result.corners {
+    corner.turn.degrees() > stroke.wobble.degrees and corner.turn.depth() > stroke.wobble.size
+  }
+
+  stations = track.stations(stroke)
+  found = corners.find(stations, stroke.wobble, smoothing.cues)
+  rig = Rig(stroke.wobble, smoothing.steadiness)
+  var runs = List<Run>(), from = stroke.start(), passed = 0
+  for done, corner in found {
+    invariant runs.size == done
+    invariant identical(from, if done == 0 { stroke.start() } else { found[done - 1].point })
+    invariant if done > 0 { identical(runs[0].start(), stroke.start()) }
+    invariant every i in 0..done { identical(runs[i].end(), found[i].point) }
+    invariant every i in 1..done { identical(runs[i].start(), found[i - 1].point) }
+
+    runs.push(run_along(from, stations[passed..corner.station], corner.point, stroke.wobble, rig))
+    from = corner.point
+    passed = corner.station + 1
+  }
+
+  runs.push(run_along(from, stations[passed..], stroke.end(), stroke.wobble, rig))
+  Line { runs, corners: found }
+}
+
+fn run_along(from: Point, stations: [Station], to: Point, wobble: Wobble, rig: Rig) -> Run {
+  claim identical(result.start(), from) and identical(result.end(), to)
+
+  rut = wheel.roll(from, stations, to, wobble, rig)
+  curves.fit(polyline.respaced(rut, track.spacing(wobble.size)), rig.leeway)
+}

@@ -1,0 +1,99 @@
+import ./shaky_hand { Figure, Hand, arc, straight_sides }
+import ./stroke { Sample }
+
+const roof = [Point(0.0, 200.0), Point(0.0, 0.0), Point(150.0, -120.0), Point(300.0, 0.0)]
+
+fn points_on(line: Line) -> List<Point> {
+  line.runs
+    .flat_map(run => run.curves())
+    .flat_map(curve => { List.filled_by(21, i => curve.point_at(F64(i) / 20.0)) })
+}
+
+fn farthest_from_roof(points: [Point]) -> F64 {
+  var farthest = 0.0
+  for point in points {
+    distances = [0, 1, 2].map(i => point.distance_to_segment(roof[i], roof[i + 1]))
+    farthest = max(farthest, distances.sorted()[0])
+  }
+
+  farthest
+}
+
+test "a shaky roof becomes three clean sides" {
+  drawn = Hand { sway: each(6.0, 14.0, 24.0), rate: each(5.0, 9.0), speed: 120.0 }.draw(
+    straight_sides(roof)
+  )
+  line = steady(drawn, Smoothing {})
+  expect line.corners.size == 2 and line.curve_count() == 3
+  expect farthest_from_roof(points_on(line)) <= farthest_from_roof(drawn.points())
+}
+
+test "a circle keeps its size, even one that's smaller than the handle" {
+  (radius, sway) = each((14.0, 2.0), (50.0, 8.0), (150.0, 16.0))
+  drawn = Hand { sway, speed: 80.0 }.draw(Figure { sides: [arc(Point {}, radius, 0.0, 360.0)] })
+  line = steady(drawn, Smoothing {})
+  expect line.corners.is_empty() and line.curve_count() <= 5
+  expect points_on(line).all(point => point.length().is_near(radius, 1.5 + sway / 2.0))
+}
+
+test "more steadiness means fewer curves" {
+  drawn = Hand {}.draw(straight_sides(roof))
+  counts = [0, 20, 100].map(percent => {
+    steady(drawn, Smoothing { steadiness: percent }).curve_count()
+  })
+
+  expect counts[0] > counts[1] > counts[2] and counts[2] == 3
+}
+
+test "a tap is a dot" (tap: Sample, usual: Wobble, smoothing: Smoothing) {
+  line = steady(Stroke(tap, usual), smoothing)
+  expect line.curve_count() == 1 and line.start() == tap.point() and line.end() == tap.point()
+}
+
+// The steps' times can repeat or go backward, as they might in a file.
+test "any scribble gives a line that stays near it" (
+  steps: List<(i8, i8, i8)>,
+  size: u8,
+  smoothing: Smoothing,
+) {
+  usual = Wobble { size: 0.5 + F64(size) / 4.0, degrees: 10.0 }
+  var drawn = Stroke(Sample(Point {}, 0.0), usual), ms = 0.0
+  for (right, down, later) in steps {
+    ms += F64(later) * 4.0
+    drawn.record(Sample(drawn.end() + Point(F64(right), F64(down)), ms))
+  }
+
+  raw = polyline.respaced(drawn.points(), 4.0)
+  within = 5.0 * usual.size + Rig(usual, smoothing.steadiness).handle + 5.0
+  for point in points_on(steady(drawn, smoothing)) {
+    expect raw.any(near => near.distance_to(point) <= within)
+  }
+}
+
+// This is the harm that the rule about corners is there to stop. It doesn't rely on how the code
+// measures a turn: the hand jerks and rests as it likes, but never leaves its wobble's band.
+test "a hand that stays within its wobble of a straight line makes no corner" (
+  jerks: List<(u8, u8, Bool)>,
+  size: u8,
+  heading: u8,
+  smoothing: Smoothing,
+) {
+  usual = Wobble { size: 2.0 + F64(size) / 4.0, degrees: 0.0 }
+  ahead = Point(F64(heading).cos(), F64(heading).sin())
+  aside = Point(-ahead.y, ahead.x) * (usual.size - 0.02)
+  var drawn = Stroke(Sample(Point {}, 0.0), usual), along = 0.0, ms = 0.0
+  for (onward, across, rests) in jerks {
+    along += F64(onward) / 2.0
+    ms += if rests { 600.0 } else { 16.0 }
+    drawn.record(Sample(ahead * along + aside * (F64(across) / 255.0), ms))
+  }
+
+  expect steady(drawn, smoothing).corners.is_empty()
+}
+
+test "a rest and then one last step straight on isn't a corner" {
+  var drawn = Stroke(Sample(Point {}, 0.0), Wobble { size: 2.0, degrees: 0.0 })
+  drawn.record(Sample(Point(-5.95, -7.41), 16.0))
+  drawn.record(Sample(Point(-10.96, -13.64), 616.0))
+  expect steady(drawn, Smoothing {}).corners.is_empty()
+}
