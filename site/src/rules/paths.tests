@@ -1,0 +1,28 @@
+import ./line { Smoothing }
+import ./shaky_hand { Hand, straight_sides }
+import ./stroke { Sample, Stroke }
+import ./wobble { Wobble }
+
+expect through([]) == ""
+expect through([Point(1.5, 2.0), Point(-3.126, 4.0)]) == "M1.5,2 L1.5,2 L-3.13,4"
+
+test "a straight line is one curve" {
+  drawn = Hand { sway: 0.0 }.draw(straight_sides([Point(10.0, 20.0), Point(100.0, 50.0)]))
+  expect of_line(line.steady(drawn, Smoothing {})) == "M10,20 C40,30 70,40 100,50"
+}
+
+test "writing a path doesn't move its ends" (
+  first: (i16, i16),
+  rest: List<(i16, i16)>,
+  smoothing: Smoothing,
+) {
+  usual = Wobble { size: 6.0, degrees: 20.0 }
+  var drawn = Stroke(Sample(Point(F64(first.0), F64(first.1)) / 97.0, 0.0), usual)
+  for i, (x, y) in rest {
+    drawn.record(Sample(Point(F64(x), F64(y)) / 97.0, 300.0 * F64(i)))
+  }
+
+  path = of_line(line.steady(drawn, smoothing))
+  expect path.starts_with("M{drawn.start().x},{drawn.start().y} ")
+  expect path.ends_with(" {drawn.end().x},{drawn.end().y}")
+}
