@@ -76,7 +76,15 @@ fn usual_turn(crossing: [Point], arm: F64) -> F64 {
     onward.push(point)
   }
 
-  percentile(List.filled_by(onward.size, i => polyline.turn_at(onward, i, arm).degrees()), 90)
+  turns = List.filled_by(onward.size, i => polyline.turn_at(onward, i, arm))
+
+  // An arm that's cut short by the trace's end would exaggerate its turn.
+  whole = turns.filter(turn => {
+    min(turn.tip.distance_to(turn.before), turn.tip.distance_to(turn.after)) >= arm
+  })
+
+  if whole.is_empty() { fail Mishap.too_quick }
+  percentile(whole.map(turn => turn.degrees()), 90)
 }
 
 fn percentile(values: [F64], percent: Int) -> F64 {

@@ -1,0 +1,6 @@
+h2 { font-size: 1.4rem }
+
+/* The plank shows the hand as it is, with no ink. */
+.stage :global(.raw) { stroke-width: 3; opacity: 1 }
+.stage :global(.ink) { display: none }
+.between-tries:has(~ :global(.draft)) { display: none }

@@ -1,0 +1,63 @@
+import ../rules/paths
+import ../rules/plank { Mishap }
+import ../state/preferences
+import ./barrow_picture { BarrowPicture }
+import ./brook { Brook }
+import ./surface { Finished, Surface }
+import ./wobble_figures { WobbleFigures }
+
+type Outcome = untried | failed(Mishap) | measured
+
+pub view PlankScreen(on.leave) {
+  var outcome = Outcome.untried
+  var trace_path = ""
+
+  fn measure(traced: Finished) {
+    points = traced.stroke.points()
+    @trace_path = paths.through(points)
+    on_sheet = plank.measure(points) catch mishap {
+      @outcome = :failed(mishap)
+      return
+    }
+
+    preferences.set_wobble(on_sheet.scaled(1.0 / traced.units_per_pixel))
+    @outcome = :measured
+  }
+
+  <main class="screen">
+    <div class="stage">
+      <Surface label="A plank to trace" steadiness={100} on.finish={measure(value)}>
+        <Brook/>
+        <g class="between-tries">
+          <path class="raw" d={@trace_path}/>
+          <BarrowPicture
+            wheel={plank.place(
+              if @outcome is :measured { plank.length + 72.0 } else { -132.0 },
+              0.0,
+            )}
+            heading={plank.direction}
+            length={72.0}
+          />
+        </g>
+      </Surface>
+    </div>
+    <div class="panel" aria-live="polite">
+      if @outcome is :measured {
+        <h2>"Safely across"</h2>
+        <p>"This is your usual wobble. The pen will never make a corner of anything smaller."</p>
+        <WobbleFigures usual={preferences.hand_wobble}/>
+        <button class="primary" on.click={on.leave()}>"Start drawing"</button>
+        <p class="muted">"Not your usual? Just trace the plank again."</p>
+      } else {
+        <h2>"First, cross the plank"</h2>
+        <p>
+          "Draw along the chalk line from one ring to the other, at an easy pace. Don’t fight the wobble: it’s what the pen needs to learn."
+        </p>
+        if @outcome is :failed(mishap) { <p class="alert warning">{mishap.advice}</p> }
+        <button on.click={on.leave()}>
+          if preferences.is_measured { "Keep my last measurement" } else { "Skip for now" }
+        </button>
+      }
+    </div>
+  </main>
+}

@@ -1,0 +1,102 @@
+// Something to draw on. It turns a pointer's events into a stroke, and shows the barrow meanwhile.
+import ../rules/barrow { Barrow }
+import ../rules/geometry { Point }
+import ../rules/paths
+import ../rules/sheet
+import ../rules/stroke { Sample, Stroke }
+import ../rules/wheel { Steadiness }
+import ../state/preferences
+import ./barrow_picture { BarrowPicture }
+
+// `units_per_pixel` is how large the screen's pixels were on the sheet.
+pub data Finished { stroke: Stroke, units_per_pixel: F64 }
+
+data Gesture { barrow: Barrow, pointer: Int, began_ms: F64, units_per_pixel: F64 }
+
+fn place_of(event: PointerEvent) -> Point { Point(event.x, event.y) * (sheet.width / event.width) }
+
+pub view Surface(label: Str, steadiness: Steadiness, children: view(), on.finish: Finished) {
+  var gesture: Gesture? = none
+
+  fn press(event: PointerEvent) {
+    if event.button != 0 { return }
+
+    // If this pointer seems to be down already, its release was lost.
+    if @gesture?.pointer == event.id { finish() }
+    if @gesture is none { begin(event) }
+  }
+
+  fn begin(event: PointerEvent) {
+    units_per_pixel = sheet.width / event.width
+    wobble = preferences.hand_wobble.scaled(units_per_pixel)
+    @gesture = Gesture {
+      barrow: Barrow(place_of(event), wobble, steadiness),
+      pointer: event.id,
+      began_ms: event.time_stamp,
+      units_per_pixel,
+    }
+  }
+
+  fn follow(event: PointerEvent) {
+    if edit @gesture is some(gesture) and gesture.pointer == event.id {
+      gesture.barrow.follow(Sample(place_of(event), event.time_stamp - gesture.began_ms))
+    }
+  }
+
+  fn release(event: PointerEvent) {
+    if @gesture?.pointer != event.id { return }
+    follow(event)
+    finish()
+  }
+
+  fn finish() {
+    ended = @gesture.take() else return
+    on.finish(Finished { stroke: ended.barrow.stroke, units_per_pixel: ended.units_per_pixel })
+  }
+
+  task let_time_pass {
+    run while @gesture is not none
+
+    loop {
+      now = await Window.next_frame()
+      if edit @gesture is some(gesture) { gesture.barrow.wait_until(now - gesture.began_ms) }
+    }
+  }
+
+  // A line that's interrupted is kept, as far as it had got.
+  task finish_if_window_is_left {
+    run while @gesture is not none
+
+    await Window.wait_for(["blur"])
+    finish()
+  }
+
+  <svg
+    class="surface"
+    viewBox="0 0 {sheet.width} {sheet.height}"
+    role="img"
+    aria-label={label}
+    on.pointerdown={press(event)}
+    on.pointermove={follow(event)}
+    on.pointerup={release(event)}
+    on.pointercancel={if @gesture?.pointer == event.id { finish() }}
+    on.contextmenu={if @gesture is not none { event.prevent_default() }}
+  >
+    children()
+    if @gesture is some(gesture) { <Draft rolling={gesture.barrow}/> }
+  </svg>
+}
+
+// A line that's still being drawn.
+pub view Draft(rolling: Barrow) {
+  <g class="draft">
+    <path class="raw" d={paths.through(rolling.stroke.points())}/>
+    <path class="ink" stroke="currentColor" d={paths.through(rolling.ink)}/>
+    <BarrowPicture
+      wheel={rolling.wheel}
+      heading={rolling.heading}
+      length={rolling.handle}
+      is_set_down={rolling.is_set_down}
+    />
+  </g>
+}
