@@ -62,6 +62,9 @@ button { min-height: 2.75rem }
   background: var(--card);
 
   h2, p, dl, figure { margin: 0 }
+  section { display: grid; align-content: start; gap: 0.5rem }
+  section h2 { font-size: 1.1rem }
+  section p { font-size: 0.9rem }
 }
 
 .ink, .raw { fill: none; stroke-linecap: round; stroke-linejoin: round }

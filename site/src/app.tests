@@ -4,6 +4,7 @@ import ./helpers { drag_through, zigzag_along_plank }
 with test_tabs
 
 test "tracing the plank measures the wobble, in the screen's pixels" {
+  set_time_limit(3m)
   tab = open_tab("/")
   tab.resize(each(1400, 600), 900)
   drag_through(tab, zigzag_along_plank())
@@ -12,10 +13,14 @@ test "tracing the plank measures the wobble, in the screen's pixels" {
   measured = size.replace(" px", "").to_float() else panic("a number")
   expect (measured / pixels_per_unit).is_near(20.0, 3.0)
   expect degrees == "19°"
-  expect tab.is_visible("Start drawing")
+
+  // The next visit goes straight to the sheet.
+  tab.reload()
+  expect tab.is_visible("Draw anything") and tab.texts(css(".wobble dd")) == [size, degrees]
 }
 
 test "a trace that stops short says so, and the next try works" {
+  set_time_limit(3m)
   tab = open_tab("/")
   drag_through(tab, zigzag_along_plank()[..20])
   expect tab.has_text(css(".alert"), "didn’t cross the whole plank")

@@ -1,17 +1,20 @@
 import json { Json }
 import storage
+import ../rules/mark { Pen }
 import ../rules/wobble { Wobble }
 
 // This stands in until the plank has been traced.
 const typical_wobble = Wobble { size: 8.0, degrees: 20.0 }
 
 // A hand wobbles on the screen and not on the sheet, so `measured` is in the screen's pixels.
-data Preferences { measured: Wobble? = none }
+data Preferences { measured: Wobble? = none, pen: Pen = Pen {} }
 Preferences is Json
 
 live saved = storage.slot("preferences", Preferences {})
 
 pub live is_measured = @saved.value.measured is not none
 pub live hand_wobble = @saved.value.measured else typical_wobble
+pub live pen = @saved.value.pen
 
 pub fn set_wobble(measured: Wobble) { @saved.change(it => it.measured = measured) }
+pub fn set_pen(chosen: Pen) { @saved.change(it => it.pen = chosen) }

@@ -1,3 +1,4 @@
+import ../rules/mark { Pen }
 import ../rules/paths
 import ../rules/plank { Mishap }
 import ../state/preferences
@@ -26,7 +27,7 @@ pub view PlankScreen(on.leave) {
 
   <main class="screen">
     <div class="stage">
-      <Surface label="A plank to trace" steadiness={100} on.finish={measure(value)}>
+      <Surface label="A plank to trace" pen={Pen {}} steadiness={100} on.finish={measure(value)}>
         <Brook/>
         <g class="between-tries">
           <path class="raw" d={@trace_path}/>

@@ -1,6 +1,7 @@
 // Something to draw on. It turns a pointer's events into a stroke, and shows the barrow meanwhile.
 import ../rules/barrow { Barrow }
 import ../rules/geometry { Point }
+import ../rules/mark { Pen }
 import ../rules/paths
 import ../rules/sheet
 import ../rules/stroke { Sample, Stroke }
@@ -15,7 +16,13 @@ data Gesture { barrow: Barrow, pointer: Int, began_ms: F64, units_per_pixel: F64
 
 fn place_of(event: PointerEvent) -> Point { Point(event.x, event.y) * (sheet.width / event.width) }
 
-pub view Surface(label: Str, steadiness: Steadiness, children: view(), on.finish: Finished) {
+pub view Surface(
+  label: Str,
+  pen: Pen,
+  steadiness: Steadiness,
+  children: view(),
+  on.finish: Finished,
+) {
   var gesture: Gesture? = none
 
   fn press(event: PointerEvent) {
@@ -83,15 +90,20 @@ pub view Surface(label: Str, steadiness: Steadiness, children: view(), on.finish
     on.contextmenu={if @gesture is not none { event.prevent_default() }}
   >
     children()
-    if @gesture is some(gesture) { <Draft rolling={gesture.barrow}/> }
+    if @gesture is some(gesture) { <Draft rolling={gesture.barrow} pen={pen}/> }
   </svg>
 }
 
 // A line that's still being drawn.
-pub view Draft(rolling: Barrow) {
-  <g class="draft">
+pub view Draft(rolling: Barrow, pen: Pen) {
+  <g class="draft" style.color={pen.ink.color}>
     <path class="raw" d={paths.through(rolling.stroke.points())}/>
-    <path class="ink" stroke="currentColor" d={paths.through(rolling.ink)}/>
+    <path
+      class="ink"
+      stroke="currentColor"
+      stroke-width={pen.nib.width}
+      d={paths.through(rolling.ink)}
+    />
     <BarrowPicture
       wheel={rolling.wheel}
       heading={rolling.heading}

@@ -1,0 +1,29 @@
+import json { Json }
+import ./stroke { Stroke }
+
+pub table Ink | label: Str | color: Literal {
+  slate       | "Slate"    | "#26332c"
+  leaf        | "Leaf"     | "#3d8a4b"
+  brook       | "Brook"    | "#2a6fb0"
+  plum        | "Plum"     | "#8a3f8f"
+  poppy       | "Poppy"    | "#c22f3c"
+  marigold    | "Marigold" | "#d98a0b"
+}
+
+pub Ink is Json
+
+pub table Nib | label: Str | width: Int {
+  fine        | "Fine"     | 3
+  medium      | "Medium"   | 5
+  bold        | "Bold"     | 10
+}
+
+pub Nib is Json
+
+pub data Pen { ink: Ink = :slate, nib: Nib = :medium }
+pub Pen is Json
+
+// One line of a drawing, as it's kept. The steadied line is never stored, but always worked out
+// from this. The stroke is frozen, so that copies of the drawing share it and can't change it.
+pub data Mark { stroke: Frozen<Stroke>, pen: Pen }
+pub Mark is Json

@@ -1,0 +1,24 @@
+import ../state/preferences
+import ./sheet_view { Sheet }
+import ./toolbar { Toolbar }
+import ./wobble_figures { WobbleFigures }
+
+pub view DrawingScreen(on.measure) {
+  <main class="screen">
+    <div>
+      <Sheet/>
+      <Toolbar/>
+    </div>
+    <div class="panel">
+      <section>
+        <h2>"Your wobble"</h2>
+        if preferences.is_measured {
+          <WobbleFigures usual={preferences.hand_wobble}/>
+        } else {
+          <p class="muted">"It hasn’t been measured, so the pen is guessing."</p>
+        }
+        <button on.click={on.measure()}>"Back to the plank"</button>
+      </section>
+    </div>
+  </main>
+}

@@ -1,0 +1,71 @@
+import test_tabs { css, wait }
+import ../helpers { are_near, drag_through, draw_level, line_count, move_to, open_sheet, stops }
+
+with test_tabs
+
+const ink = ".steadied-lines .ink"
+
+test "the ink trails the hand, catches up at a rest, and is left with a corner there" {
+  set_time_limit(3m)
+  tab = open_sheet()
+  (start, corner, end) = (Point(100.0, 100.0), Point(400.0, 100.0), Point(400.0, 400.0))
+  move_to(tab, start)
+  tab.pointer_down()
+  for point in [Point(200.0, 102.0), Point(300.0, 98.0), corner] { move_to(tab, point) }
+  expect stops(tab, ".draft .ink").all(point => point.x < 370.0)
+  expect tab.count(css(".set-down")) == 0
+
+  wait(800ms)
+  expect tab.count(css(".set-down")) == 1
+  expect stops(tab, ".draft .ink").any(point => point.distance_to(corner) < 4.0)
+
+  for point in [Point(402.0, 200.0), Point(398.0, 300.0), end] { move_to(tab, point) }
+  tab.pointer_up()
+  expect tab.count(css(".draft")) == 0
+  found = stops(tab, ink)
+  expect are_near(found, [start, corner, end], 3.0)
+  expect are_near([found[0], found[2]], [start, end], 0.02)
+}
+
+test "a click makes a dot, and moving without a press makes nothing" {
+  tab = open_sheet()
+  move_to(tab, Point(50.0, 50.0))
+  expect line_count(tab) == 0 and tab.is_visible("Draw anything")
+  drag_through(tab, [Point(300.0, 200.0)])
+  move_to(tab, Point(500.0, 50.0))
+  expect are_near(stops(tab, ink), [Point(300.0, 200.0), Point(300.0, 200.0)], 0.02)
+  expect not tab.is_visible("Draw anything")
+}
+
+test "a line that leaves the sheet ends where the hand let go" {
+  tab = open_sheet()
+  ends = [Point(800.0, 200.0), Point(1100.0, 200.0)]
+  drag_through(tab, ends)
+  expect are_near(stops(tab, ink), ends, 0.02)
+}
+
+test "a second finger is ignored, and an interrupted line is kept" {
+  set_time_limit(3m)
+  tab = open_sheet()
+  tab.finger_down(css(".surface"), 100.0, 100.0)
+  tab.finger_down(css(".surface"), 600.0, 500.0, finger: 2)
+  tab.finger_move(css(".surface"), 700.0, 400.0, finger: 2)
+  tab.finger_up(finger: 2)
+  tab.finger_move(css(".surface"), 400.0, 100.0)
+  tab.cancel_touch()
+  expect are_near(stops(tab, ink), [Point(100.0, 100.0), Point(400.0, 100.0)], 0.02)
+}
+
+test "each line keeps its own pen and its place in the pile, after a reload too" {
+  set_time_limit(3m)
+  tab = open_sheet()
+  draw_level(tab, 100.0)
+  tab.click("Poppy")
+  tab.click("Bold")
+  draw_level(tab, 200.0)
+  tab.reload()
+  tab.click("Skip for now")
+  (first, last) = (css("{ink}:first-of-type"), css("{ink}:last-of-type"))
+  expect tab.attribute(first, "stroke") == "#26332c" and tab.attribute(first, "stroke-width") == "5"
+  expect tab.attribute(last, "stroke") == "#c22f3c" and tab.attribute(last, "stroke-width") == "10"
+}
