@@ -1,6 +1,9 @@
+import json
 import test_tabs { BrowserTab, css, open_tab, wait }
 import ./rules/geometry { Point }
+import ./rules/mark { Mark, Pen }
 import ./rules/plank
+import ./rules/shaky_hand { Hand, straight_sides }
 
 pub fn move_to(tab: BrowserTab, point: Point) {
   tab.point_at(css(".surface"), point.x, point.y)
@@ -42,4 +45,20 @@ pub fn stops(tab: BrowserTab, selector: Str) -> List<Point> {
 pub fn are_near(found: [Point], expected: [Point], within: F64) -> Bool {
   found.size == expected.size
     and List.filled_by(found.size, i => found[i].distance_to(expected[i])).all(gap => gap <= within)
+}
+
+pub const roof = [
+  Point(100.0, 500.0), Point(100.0, 300.0), Point(300.0, 100.0), Point(500.0, 300.0),
+]
+
+pub fn shaky_roof() -> Mark {
+  Mark {
+    stroke: Frozen.of(Hand {}.draw(straight_sides(roof))),
+    pen: Pen { ink: :plum, nib: :bold },
+  }
+}
+
+// The page hears this as another tab's doing. It's far quicker than moving the pointer.
+pub fn store_roof(tab: BrowserTab) {
+  tab.store_file("marks/000000001-roof", json.encode(shaky_roof()).bytes)
 }

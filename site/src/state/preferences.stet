@@ -1,5 +1,7 @@
 import json { Json }
 import storage
+import ../rules/corners { Cues }
+import ../rules/line { Smoothing }
 import ../rules/mark { Pen }
 import ../rules/wobble { Wobble }
 
@@ -7,7 +9,12 @@ import ../rules/wobble { Wobble }
 const typical_wobble = Wobble { size: 8.0, degrees: 20.0 }
 
 // A hand wobbles on the screen and not on the sheet, so `measured` is in the screen's pixels.
-data Preferences { measured: Wobble? = none, pen: Pen = Pen {} }
+data Preferences {
+  measured: Wobble? = none,
+  pen: Pen = Pen {},
+  smoothing: Smoothing = Smoothing {},
+}
+
 Preferences is Json
 
 live saved = storage.slot("preferences", Preferences {})
@@ -15,6 +22,12 @@ live saved = storage.slot("preferences", Preferences {})
 pub live is_measured = @saved.value.measured is not none
 pub live hand_wobble = @saved.value.measured else typical_wobble
 pub live pen = @saved.value.pen
+pub live smoothing = @saved.value.smoothing
 
 pub fn set_wobble(measured: Wobble) { @saved.change(it => it.measured = measured) }
 pub fn set_pen(chosen: Pen) { @saved.change(it => it.pen = chosen) }
+pub fn set_cues(cues: Cues) { @saved.change(it => it.smoothing.cues = cues) }
+
+pub fn set_steadiness(percent: Int) {
+  @saved.change(it => it.smoothing.steadiness = percent.clamp(0, 100))
+}

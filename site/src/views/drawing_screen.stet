@@ -1,5 +1,7 @@
 import ../state/preferences
+import ./compare_controls { CompareControls }
 import ./sheet_view { Sheet }
+import ./smoothing_controls { SmoothingControls }
 import ./toolbar { Toolbar }
 import ./wobble_figures { WobbleFigures }
 
@@ -10,6 +12,8 @@ pub view DrawingScreen(on.measure) {
       <Toolbar/>
     </div>
     <div class="panel">
+      <SmoothingControls/>
+      <CompareControls/>
       <section>
         <h2>"Your wobble"</h2>
         if preferences.is_measured {

@@ -1,8 +1,7 @@
-import ../rules/line { Smoothing }
 import ../rules/mark { Mark }
-import ../rules/paths
 import ../state/drawing
 import ../state/preferences
+import ./lines { Lines }
 import ./surface { Surface }
 
 pub view Sheet() {
@@ -10,15 +9,10 @@ pub view Sheet() {
     <Surface
       label="Your drawing"
       pen={preferences.pen}
-      steadiness={50}
+      steadiness={preferences.smoothing.steadiness}
       on.finish={drawing.add(Mark { stroke: Frozen.of(value.stroke), pen: preferences.pen })}
     >
-      <g class="steadied-lines">
-        for id in drawing.ids {
-          drawn = drawing.get(id) else continue
-          <SteadiedLine drawn={drawn} smoothing={Smoothing {}}/>
-        }
-      </g>
+      <Lines/>
     </Surface>
     if drawing.is_blank and not drawing.is_loading {
       <div class="invitation">
@@ -27,15 +21,4 @@ pub view Sheet() {
       </div>
     }
   </div>
-}
-
-view SteadiedLine(drawn: Mark, smoothing: Smoothing) {
-  live finished = line.steady(drawn.stroke, smoothing)
-
-  <path
-    class="ink"
-    d={paths.of_line(@finished)}
-    stroke={drawn.pen.ink.color}
-    stroke-width={drawn.pen.nib.width}
-  />
 }

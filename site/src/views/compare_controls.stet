@@ -1,0 +1,52 @@
+import ../rules/line
+import ../rules/mark { Mark }
+import ../state/comparison { Showing }
+import ../state/drawing
+import ../state/preferences
+
+pub view CompareControls() {
+  <section>
+    <h2>"Compare"</h2>
+    <div class="segmented" role="group" aria-label="Lines to show">
+      for choice in Showing.all {
+        <button aria-pressed={comparison.showing == choice} on.click={comparison.show(choice)}>
+          {choice.label}
+        </button>
+      }
+    </div>
+    if comparison.showing == :split {
+      <input
+        type="range"
+        aria-label="Where to split"
+        min="0"
+        max="100"
+        value={comparison.split_percent}
+        on.input={comparison.split_at(value)}
+      />
+    } else if drawing.latest is some(latest) {
+      <Tally drawn={latest}/>
+    } else {
+      <p class="muted">
+        "Your raw points are always kept, so you can change the smoothing at any time."
+      </p>
+    }
+  </section>
+}
+
+view Tally(drawn: Mark) {
+  live finished = line.steady(drawn.stroke, preferences.smoothing)
+  live points = drawn.stroke.samples.size.with_noun("point", "points")
+  live curves = @finished.curve_count().with_noun("curve", "curves")
+  live pauses = @finished.corners.count(corner => corner.cue == :pause)
+  live turns = @finished.corners.size - @pauses
+
+  <p class="tally muted">
+    <span>"Last line: {@points} became {@curves}."</span>
+    <span>
+      "Corners: "
+      <b class="paused">{@pauses.with_noun("pause", "pauses")}</b>
+      ", "
+      <b>{@turns.with_noun("sharp turn", "sharp turns")}</b>
+    </span>
+  </p>
+}

@@ -1,0 +1,74 @@
+// The drawing's lines, raw and steadied.
+import ../rules/line { Smoothing }
+import ../rules/mark { Mark, Pen }
+import ../rules/paths
+import ../rules/sheet
+import ../state/comparison
+import ../state/drawing
+import ../state/preferences
+
+pub view Lines() {
+  live is_split = comparison.showing == :split
+  live is_overlaid = comparison.showing == :both
+
+  if comparison.showing != :steadied {
+    <g class="raw-lines" class.left-of-split={@is_split}>
+      for id in drawing.ids {
+        drawn = drawing.get(id) else continue
+        <RawLine drawn={drawn} is_faint={@is_overlaid}/>
+      }
+    </g>
+  }
+
+  // These are hidden and not removed, so that they needn't be worked out again.
+  <g
+    class="steadied-lines"
+    class.right-of-split={@is_split}
+    class.unseen={comparison.showing == :raw}
+  >
+    for id in drawing.ids {
+      drawn = drawing.get(id) else continue
+      <SteadiedLine drawn={drawn} smoothing={preferences.smoothing} rings_corners={@is_overlaid}/>
+    }
+  </g>
+  if @is_split {
+    <Split x={sheet.width * F64(comparison.split_percent) / 100.0}/>
+  }
+}
+
+pub view RawLine(drawn: Mark, is_faint: Bool = false) {
+  live path = paths.through(drawn.stroke.points())
+
+  if is_faint { <path class="raw" d={@path}/> } else { <Inked path={@path} pen={drawn.pen}/> }
+}
+
+pub view SteadiedLine(drawn: Mark, smoothing: Smoothing, rings_corners: Bool = false) {
+  live finished = line.steady(drawn.stroke, smoothing)
+
+  <Inked path={paths.of_line(@finished)} pen={drawn.pen}/>
+  if rings_corners {
+    for i, corner in @finished.corners key i {
+      <circle
+        class="corner"
+        class.paused={corner.cue == :pause}
+        cx={corner.point.x}
+        cy={corner.point.y}
+        r="9"
+      />
+    }
+  }
+}
+
+view Inked(path: Str, pen: Pen) {
+  <path class="ink" d={path} stroke={pen.ink.color} stroke-width={pen.nib.width}/>
+}
+
+view Split(x: F64) {
+  <clipPath id="left-of-split"><rect width={x} height={sheet.height}/></clipPath>
+  <clipPath id="right-of-split"><rect x={x} width={sheet.width} height={sheet.height}/></clipPath>
+  <g class="divide" transform="translate({x} 0)">
+    <path d="M0 0 V{sheet.height}"/>
+    <text x="-12" y="28" text-anchor="end">"raw"</text>
+    <text x="12" y="28">"steadied"</text>
+  </g>
+}
