@@ -1,4 +1,5 @@
 import widgets/tooltips
+import ./state/commands
 import ./state/preferences
 import ./views/drawing_screen { DrawingScreen }
 import ./views/plank_screen { PlankScreen }
@@ -6,7 +7,7 @@ import ./views/plank_screen { PlankScreen }
 view Page() {
   var is_at_plank = not preferences.is_measured
 
-  <div class="page">
+  <div class="page" on.keydown={if not @is_at_plank { commands.press(event) }}>
     <header class="masthead">
       <img src="/icon.svg" alt="" width="40" height="40"/>
       <h1>"The Steady Wheelbarrow Pen"</h1>

@@ -1,6 +1,8 @@
 import ../rules/mark { Mark }
 import ../state/drawing
+import ../state/eraser
 import ../state/preferences
+import ./eraser_targets { EraserTargets }
 import ./lines { Lines }
 import ./surface { Surface }
 
@@ -10,9 +12,11 @@ pub view Sheet() {
       label="Your drawing"
       pen={preferences.pen}
       steadiness={preferences.smoothing.steadiness}
+      takes_ink={not eraser.is_on}
       on.finish={drawing.add(Mark { stroke: Frozen.of(value.stroke), pen: preferences.pen })}
     >
       <Lines/>
+      if eraser.is_on { <EraserTargets/> }
     </Surface>
     if drawing.is_blank and not drawing.is_loading {
       <div class="invitation">

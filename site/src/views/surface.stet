@@ -20,13 +20,14 @@ pub view Surface(
   label: Str,
   pen: Pen,
   steadiness: Steadiness,
+  takes_ink: Bool = true,
   children: view(),
   on.finish: Finished,
 ) {
   var gesture: Gesture? = none
 
   fn press(event: PointerEvent) {
-    if event.button != 0 { return }
+    if event.button != 0 or not takes_ink { return }
 
     // If this pointer seems to be down already, its release was lost.
     if @gesture?.pointer == event.id { finish() }
@@ -76,6 +77,13 @@ pub view Surface(
 
     await Window.wait_for(["blur"])
     finish()
+  }
+
+  task drop_on_escape {
+    run while @gesture is not none
+
+    await Window.wait_for_key("Escape")
+    @gesture = none
   }
 
   <svg

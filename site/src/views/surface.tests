@@ -69,3 +69,15 @@ test "each line keeps its own pen and its place in the pile, after a reload too"
   expect tab.attribute(first, "stroke") == "#26332c" and tab.attribute(first, "stroke-width") == "5"
   expect tab.attribute(last, "stroke") == "#c22f3c" and tab.attribute(last, "stroke-width") == "10"
 }
+
+test "Escape drops the line that's being drawn, and the next one is unharmed" {
+  tab = open_sheet()
+  move_to(tab, Point(50.0, 50.0))
+  tab.pointer_down()
+  tab.press("escape")
+  move_to(tab, Point(300.0, 50.0))
+  tab.pointer_up()
+  expect line_count(tab) == 0
+  draw_level(tab, 200.0)
+  expect are_near(stops(tab, ink), [Point(100.0, 200.0), Point(400.0, 200.0)], 0.02)
+}

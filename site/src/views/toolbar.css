@@ -19,3 +19,6 @@
 .choice[aria-pressed=true] { background: var(--card); box-shadow: inset 0 0 0 2px var(--foreground) }
 .dab { width: 1.9rem; height: 1.9rem; border: 1px solid #fff6; border-radius: 50% }
 .nib { width: 1.5rem; border-radius: 1rem; background: var(--foreground); rotate: -35deg }
+
+.command { padding-inline: 0.6rem }
+.command[aria-pressed=true] { background: var(--foreground); color: var(--background) }

@@ -1,4 +1,7 @@
+import icons { Icon }
 import ../rules/mark { Ink, Nib, Pen }
+import ../state/commands { Command }
+import ../state/eraser
 import ../state/preferences
 
 pub view Toolbar() {
@@ -17,6 +20,12 @@ pub view Toolbar() {
         </PenButton>
       }
     </div>
+    <div role="group" aria-label="Changes">
+      <CommandButton command={:undo} icon={icons.undo_2}/>
+      <CommandButton command={:redo} icon={icons.redo_2}/>
+      <CommandButton command={:erase} icon={icons.eraser} aria-pressed={eraser.is_on}/>
+      <CommandButton command={:clear} icon={icons.trash_2}/>
+    </div>
   </div>
 }
 
@@ -26,8 +35,24 @@ view PenButton(label: Str, pen: Pen, children: view()) {
     aria-label={label}
     data-tip={label}
     aria-pressed={preferences.pen == pen}
-    on.click={preferences.set_pen(pen)}
+    on.click={
+      preferences.set_pen(pen)
+      eraser.put_away()
+    }
   >
     children()
+  </button>
+}
+
+view CommandButton(command: Command, icon: icons.Drawing, ...button) {
+  <button
+    class="ghost command"
+    data-tip={command.tip}
+    disabled={not command.is_possible()}
+    on.click={command.run()}
+    ...
+  >
+    <Icon name={icon}/>
+    {command.label}
   </button>
 }

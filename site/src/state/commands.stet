@@ -1,0 +1,35 @@
+// What the toolbar's buttons and the keyboard can both do to the drawing.
+import widgets/shortcuts { Keys }
+import ./drawing
+import ./eraser
+
+pub table Command | label: Str | keys: Keys    | tip: Str {
+  undo            | "Undo"     | "mod+z"       | "Undo (Ctrl or ⌘ + Z)"
+  redo            | "Redo"     | "mod+shift+z" | "Redo (Ctrl or ⌘ + Shift + Z)"
+  erase           | "Erase"    | "e"           | "Press on a line to remove it (E)"
+  clear           | "Clear"    | ""            | "Remove every line. Undo brings them back."
+}
+
+pub fn Command.is_possible(self) -> Bool {
+  match self {
+    :undo => drawing.can_undo
+    :redo => drawing.can_redo
+    :erase | :clear => not drawing.is_blank
+  }
+}
+
+pub fn Command.run(self) {
+  match self {
+    :undo => drawing.step_back()
+    :redo => drawing.step_forward()
+    :erase => eraser.toggle()
+    :clear => drawing.replace_with([])
+  }
+}
+
+var listener = shortcuts.Listener()
+
+pub fn press(event: KeyEvent) {
+  choices = Command.all.map(id => shortcuts.Command { id, label: id.label, keys: id.keys })
+  if @listener.press(event, choices) is some(command) { command.run() }
+}

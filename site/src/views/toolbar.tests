@@ -1,0 +1,71 @@
+import test_tabs { css }
+import ../helpers {
+  are_near, drag_through, draw_level, line_count, open_sheet, shaky_roof, stops, store_roof,
+}
+import ../rules/geometry { Point }
+
+with test_tabs
+
+test "a blank sheet has nothing to change" {
+  tab = open_sheet()
+  expect Command.all.all(command => tab.is_disabled(command.label))
+  tab.press("e")
+  expect tab.attribute("Erase", "aria-pressed") == "false"
+}
+
+test "clearing can be undone, with every raw point, and done again" {
+  tab = open_sheet()
+  store_roof(tab)
+  tab.click("Clear")
+  expect line_count(tab) == 0
+  tab.press("ctrl+z")
+  expect stops(tab, ".raw-lines path")[1..] == shaky_roof().stroke.points()
+  tab.click("Redo")
+  tab.reload()
+  tab.click("Skip for now")
+  expect line_count(tab) == 0
+}
+
+test "the keys leave the drawing alone while it's out of sight" {
+  tab = open_sheet()
+  store_roof(tab)
+  tab.click("Clear")
+  tab.click("Back to the plank")
+  tab.press("ctrl+z")
+  tab.click("Skip for now")
+  expect line_count(tab) == 0 and not tab.is_disabled("Undo")
+}
+
+test "Undo can't take back another tab's work" {
+  set_time_limit(3m)
+  (first, second) = (open_sheet(), open_sheet())
+  draw_level(first, 100.0)
+  draw_level(second, 200.0)
+  expect line_count(first) == 2 and first.is_disabled("Undo")
+  second.click("Undo")
+  expect are_near(
+    stops(first, ".steadied-lines .ink"),
+    [Point(100.0, 100.0), Point(400.0, 100.0)],
+    0.02,
+  )
+}
+
+test "the eraser removes just the line that it's near, draws nothing, and goes with the last line" {
+  set_time_limit(3m)
+  tab = open_sheet()
+  draw_level(tab, 100.0)
+  draw_level(tab, 200.0)
+  tab.click("Erase")
+  drag_through(tab, [Point(700.0, 500.0)])
+  expect line_count(tab) == 2
+  drag_through(tab, [Point(250.0, 112.0)])
+  expect are_near(
+    stops(tab, ".steadied-lines .ink"),
+    [Point(100.0, 200.0), Point(400.0, 200.0)],
+    0.02,
+  )
+  drag_through(tab, [Point(250.0, 200.0)])
+  expect line_count(tab) == 0 and tab.attribute("Erase", "aria-pressed") == "false"
+  tab.click("Undo")
+  expect line_count(tab) == 1
+}
