@@ -1,3 +1,4 @@
+import widgets/toasts
 import widgets/tooltips
 import ./state/commands
 import ./state/preferences
@@ -18,6 +19,7 @@ view Page() {
     } else {
       <DrawingScreen on.measure={@is_at_plank = true}/>
     }
+    <toasts.ToastList/>
     <tooltips.Tooltips/>
   </div>
 }

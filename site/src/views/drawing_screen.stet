@@ -1,5 +1,6 @@
 import ../state/preferences
 import ./compare_controls { CompareControls }
+import ./file_controls { FileControls }
 import ./sheet_view { Sheet }
 import ./smoothing_controls { SmoothingControls }
 import ./toolbar { Toolbar }
@@ -23,6 +24,7 @@ pub view DrawingScreen(on.measure) {
         }
         <button on.click={on.measure()}>"Back to the plank"</button>
       </section>
+      <FileControls/>
     </div>
   </main>
 }

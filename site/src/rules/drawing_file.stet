@@ -1,0 +1,45 @@
+// A drawing is saved either as a picture or as its raw points. The picture is for sharing, so it
+// leaves the raw points out: they show how someone's hand shakes.
+import json { Json }
+import markup
+import ./line { Smoothing }
+import ./mark { Mark }
+import ./paths
+import ./polyline
+import ./sheet
+
+// That's 3,000 times across the sheet. A small file with more ink than this could freeze the page.
+const most_ink = 3_000_000.0
+
+pub data Original { smoothing: Smoothing, marks: List<Mark> }
+pub Original is Json { is_saved = true }
+
+pub table Unopenable | reason: Str {
+  unreadable         | "That isn’t a file from “Save original”."
+  too_large          | "That drawing is too large to open."
+}
+
+pub fn Original.write(self) -> Text { json.encode(self) }
+
+pub fn read(text: Str) -> Original {
+  original = json.try_decode<Original>(text) else fail Unopenable.unreadable
+  ink = original.marks.sum(drawn => polyline.length(drawn.stroke.points()))
+  if ink > most_ink { fail Unopenable.too_large }
+  original
+}
+
+pub fn Original.picture(self) -> Text {
+  lines = @marks.map(drawn => path_element(drawn, @smoothing))
+  picture: Html = """
+    <svg xmlns="http://www.w3.org/2000/svg" viewBox="0 0 {sheet.width} {sheet.height}">
+    <g fill="none" stroke-linecap="round" stroke-linejoin="round">
+    {lines}</g>
+    </svg>
+    """
+  picture.text()
+}
+
+fn path_element(drawn: Mark, smoothing: Smoothing) -> Html {
+  path = paths.of_line(line.steady(drawn.stroke, smoothing))
+  "<path stroke=\"{drawn.pen.ink.color}\" stroke-width=\"{drawn.pen.nib.width}\" d=\"{path}\"/>\n"
+}

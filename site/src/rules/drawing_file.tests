@@ -1,0 +1,31 @@
+import ./geometry { Point }
+import ./mark { Pen }
+import ./stroke { Sample, Stroke }
+import ./wobble { Wobble }
+
+fn original_through(points: [Point], smoothing: Smoothing = Smoothing {}) -> Original {
+  var drawn = Stroke(Sample(Point {}, 0.0), Wobble { size: 4.0, degrees: 10.0 })
+  for i, point in points { drawn.record(Sample(point, 16.0 * F64(i + 1))) }
+  Original { smoothing, marks: [Mark { stroke: Frozen.of(drawn), pen: Pen { ink: :leaf } }] }
+}
+
+test "an original opens as it was saved" (places: List<(i16, i16)>, smoothing: Smoothing) {
+  original = original_through(places.map(((x, y)) => Point(F64(x), F64(y)) / 37.0), smoothing)
+  expect read(original.write()) == original
+}
+
+test "a picture has the steadied line and nothing else" {
+  expect original_through([Point(45.0, 1.0), Point(90.0, 0.0)]).picture() == """
+    <svg xmlns="http://www.w3.org/2000/svg" viewBox="0 0 1000 640">
+    <g fill="none" stroke-linecap="round" stroke-linejoin="round">
+    <path stroke="#3d8a4b" stroke-width="5" d="M0,0 C30,0 60,0 90,0"/>
+    </g>
+    </svg>
+    """
+}
+
+test "other files are refused" {
+  expect read(each("", "[]", `{"marks":[]}`, "<svg/>")) fails Unopenable.unreadable
+  endless = original_through(List.filled_by(200, i => Point(20_000.0 * F64(i % 2), 0.0)))
+  expect read(endless.write()) fails Unopenable.too_large
+}

@@ -1,0 +1,69 @@
+import icons { Icon }
+import uploads
+import widgets/toasts
+import ../rules/drawing_file { Original }
+import ../state/drawing
+import ../state/preferences
+
+fn on_sheet() -> Original {
+  Original {
+    smoothing: preferences.smoothing,
+    marks: drawing.ids.filter_map(id => drawing.get(id)),
+  }
+}
+
+fn save_picture() {
+  Files.download(Files.from_bytes("drawing.svg", "image/svg+xml", on_sheet().picture()))
+}
+
+fn save_original() {
+  Files.download(Files.from_bytes("drawing.json", "application/json", on_sheet().write()))
+}
+
+action open(file: File) {
+  queue if running
+
+  text = await Files.read_text(file) else ""
+  original = drawing_file.read(text) catch refusal {
+    toasts.show(refusal.reason, kind: :error)
+    return
+  }
+
+  if not drawing.is_blank {
+    toasts.show("Opened. Undo brings back the lines that were here.")
+  }
+
+  drawing.replace_with(original.marks)
+  preferences.set_steadiness(original.smoothing.steadiness)
+  preferences.set_cues(original.smoothing.cues)
+}
+
+pub view FileControls() {
+  <section aria-label="Files">
+    <button
+      class="primary"
+      disabled={drawing.is_blank}
+      on.click={save_picture()}
+      data-tip="An SVG of the steadied lines"
+    >
+      <Icon name={icons.download}/>
+      "Save picture"
+    </button>
+    <div class="pair">
+      <button
+        disabled={drawing.is_blank}
+        on.click={save_original()}
+        data-tip="Your raw points, to open and adjust later"
+      >
+        "Save original"
+      </button>
+      <uploads.FileButton
+        accept=".json"
+        multiple={false}
+        on.files={for file in value { open(file) }}
+      >
+        "Open original"
+      </uploads.FileButton>
+    </div>
+  </section>
+}

@@ -1,0 +1,46 @@
+import test_tabs { BrowserTab, css }
+import ../helpers { line_count, open_sheet, shaky_roof, stops, store_roof }
+
+with test_tabs
+
+fn choose_file(tab: BrowserTab, bytes: [u8]) {
+  tab.add_file("drawing.json", "application/json", bytes)
+  tab.type("Open original", "drawing.json")
+}
+
+test "the saved picture has the steadied line that the sheet has, even while Raw is showing" {
+  tab = open_sheet()
+  expect tab.is_disabled("Save picture") and tab.is_disabled("Save original")
+  store_roof(tab)
+  tab.type("Steadiness", "20")
+  shown = tab.attribute(css(".steadied-lines .ink"), "d") else panic("no line")
+  tab.click("Raw")
+  tab.click("Save picture")
+  expect tab.downloads().map(file => file.name) == ["drawing.svg"]
+  expect tab.downloads()[0].text().contains(`stroke="#8a3f8f" stroke-width="10" d="` + shown + `"`)
+}
+
+test "an original brings back its raw points and its smoothing, in place of what was there" {
+  tab = open_sheet()
+  store_roof(tab)
+  tab.type("Steadiness", "20")
+  tab.click("Save original")
+  tab.type("Steadiness", "90")
+  tab.type("Corners", "None, round them all")
+  tab.click("Clear")
+  for _ in 0..2 { choose_file(tab, tab.downloads()[0].body) }
+  expect line_count(tab) == 1 and tab.texts(css("output")) == ["20%"]
+  expect tab.count(css(".corner")) == 2
+  expect stops(tab, ".raw-lines path")[1..] == shaky_roof().stroke.points()
+}
+
+test "opening can be undone, and a wrong file changes nothing" {
+  tab = open_sheet()
+  store_roof(tab)
+  choose_file(tab, "a shopping list")
+  expect tab.is_visible("That isn’t a file from “Save original”.") and line_count(tab) == 1
+  choose_file(tab, `{"smoothing":{},"marks":[]}`)
+  expect line_count(tab) == 0
+  tab.click("Undo")
+  expect line_count(tab) == 1
+}
