@@ -13,6 +13,7 @@ data Preferences {
   measured: Wobble? = none,
   pen: Pen = Pen {},
   smoothing: Smoothing = Smoothing {},
+  latches: Bool = false,
 }
 
 Preferences is Json
@@ -22,10 +23,12 @@ live saved = storage.slot("preferences", Preferences {})
 pub live is_measured = @saved.value.measured is not none
 pub live hand_wobble = @saved.value.measured else typical_wobble
 pub live pen = @saved.value.pen
+pub live latches = @saved.value.latches
 pub live smoothing = @saved.value.smoothing
 
 pub fn set_wobble(measured: Wobble) { @saved.change(it => it.measured = measured) }
 pub fn set_pen(chosen: Pen) { @saved.change(it => it.pen = chosen) }
+pub fn set_latches(is_on: Bool) { @saved.change(it => it.latches = is_on) }
 pub fn set_cues(cues: Cues) { @saved.change(it => it.smoothing.cues = cues) }
 
 pub fn set_steadiness(percent: Int) {

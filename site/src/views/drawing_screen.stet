@@ -1,6 +1,7 @@
 import ../state/preferences
 import ./compare_controls { CompareControls }
 import ./file_controls { FileControls }
+import ./latch_switch { LatchSwitch }
 import ./sheet_view { Sheet }
 import ./smoothing_controls { SmoothingControls }
 import ./toolbar { Toolbar }
@@ -24,6 +25,7 @@ pub view DrawingScreen(on.measure) {
         }
         <button on.click={on.measure()}>"Back to the plank"</button>
       </section>
+      <LatchSwitch/>
       <FileControls/>
     </div>
   </main>

@@ -4,6 +4,7 @@ import ../rules/plank { Mishap }
 import ../state/preferences
 import ./barrow_picture { BarrowPicture }
 import ./brook { Brook }
+import ./latch_switch { LatchSwitch }
 import ./surface { Finished, Surface }
 import ./wobble_figures { WobbleFigures }
 
@@ -55,6 +56,7 @@ pub view PlankScreen(on.leave) {
           "Draw along the chalk line from one ring to the other, at an easy pace. Don’t fight the wobble: it’s what the pen needs to learn."
         </p>
         if @outcome is :failed(mishap) { <p class="alert warning">{mishap.advice}</p> }
+        <LatchSwitch/>
         <button on.click={on.leave()}>
           if preferences.is_measured { "Keep my last measurement" } else { "Skip for now" }
         </button>

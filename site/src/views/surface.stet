@@ -12,7 +12,15 @@ import ./barrow_picture { BarrowPicture }
 // `units_per_pixel` is how large the screen's pixels were on the sheet.
 pub data Finished { stroke: Stroke, units_per_pixel: F64 }
 
-data Gesture { barrow: Barrow, pointer: Int, began_ms: F64, units_per_pixel: F64 }
+// One that `is_latched` goes on after the button is let go, until the next press.
+data Gesture { barrow: Barrow, pointer: Int, began_ms: F64, units_per_pixel: F64, is_latched: Bool }
+
+// A shaky finger often clicks twice, so presses that are closer together than this count as one.
+const bounce_ms = 300.0
+
+fn latches(event: PointerEvent) -> Bool {
+  preferences.latches and not event.touch and not event.pen
+}
 
 fn place_of(event: PointerEvent) -> Point { Point(event.x, event.y) * (sheet.width / event.width) }
 
@@ -25,12 +33,20 @@ pub view Surface(
   on.finish: Finished,
 ) {
   var gesture: Gesture? = none
+  var latest_press_ms = -bounce_ms
 
   fn press(event: PointerEvent) {
     if event.button != 0 or not takes_ink { return }
+    if latches(event) and event.time_stamp - @latest_press_ms < bounce_ms { return }
+    @latest_press_ms = event.time_stamp
 
-    // If this pointer seems to be down already, its release was lost.
-    if @gesture?.pointer == event.id { finish() }
+    if @gesture?.pointer == event.id {
+      if @gesture?.is_latched == true { return finish_at(event) }
+
+      // This pointer seems to be down already, so its release was lost.
+      finish()
+    }
+
     if @gesture is none { begin(event) }
   }
 
@@ -42,6 +58,7 @@ pub view Surface(
       pointer: event.id,
       began_ms: event.time_stamp,
       units_per_pixel,
+      is_latched: latches(event),
     }
   }
 
@@ -52,7 +69,10 @@ pub view Surface(
   }
 
   fn release(event: PointerEvent) {
-    if @gesture?.pointer != event.id { return }
+    if @gesture?.pointer == event.id and @gesture?.is_latched == false { finish_at(event) }
+  }
+
+  fn finish_at(event: PointerEvent) {
     follow(event)
     finish()
   }

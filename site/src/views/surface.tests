@@ -81,3 +81,19 @@ test "Escape drops the line that's being drawn, and the next one is unharmed" {
   draw_level(tab, 200.0)
   expect are_near(stops(tab, ink), [Point(100.0, 200.0), Point(400.0, 200.0)], 0.02)
 }
+
+test "with the switch on, a line runs from one click to the next, even if the clicks bounce" {
+  set_time_limit(3m)
+  tab = open_sheet()
+  tab.click("Click to start, click to stop")
+  (start, end) = (Point(100.0, 100.0), Point(400.0, 100.0))
+  for _ in 0..2 { drag_through(tab, [start]) }
+  wait(400ms)
+  expect line_count(tab) == 0 and tab.count(css(".draft")) == 1
+  for _ in 0..2 { drag_through(tab, [end]) }
+  expect tab.count(css(".draft")) == 0 and are_near(stops(tab, ink), [start, end], 0.02)
+
+  // A finger can't hover, so it still draws only while it's down.
+  tab.tap(css(".surface"))
+  expect line_count(tab) == 2
+}

@@ -1,0 +1,6 @@
+label { align-items: center; min-height: 2.75rem; margin-block: -0.4rem; cursor: pointer }
+
+/* It only applies to a mouse. */
+@media (any-hover: none) {
+  label { display: none }
+}
