@@ -1,5 +1,6 @@
 // What the toolbar's buttons and the keyboard can both do to the drawing.
 import widgets/shortcuts { Keys }
+import ./demo
 import ./drawing
 import ./eraser
 
@@ -19,6 +20,7 @@ pub fn Command.is_possible(self) -> Bool {
 }
 
 pub fn Command.run(self) {
+  demo.stop()
   match self {
     :undo => drawing.step_back()
     :redo => drawing.step_forward()

@@ -2,6 +2,7 @@ import icons { Icon }
 import uploads
 import widgets/toasts
 import ../rules/drawing_file { Original }
+import ../state/demo
 import ../state/drawing
 import ../state/preferences
 
@@ -33,6 +34,7 @@ action open(file: File) {
     toasts.show("Opened. Undo brings back the lines that were here.")
   }
 
+  demo.stop()
   drawing.replace_with(original.marks)
   preferences.set_steadiness(original.smoothing.steadiness)
   preferences.set_cues(original.smoothing.cues)

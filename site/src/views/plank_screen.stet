@@ -3,6 +3,7 @@ import ../rules/paths
 import ../rules/plank { Mishap }
 import ../state/preferences
 import ./barrow_picture { BarrowPicture }
+import ./before_and_after { BeforeAndAfter }
 import ./brook { Brook }
 import ./latch_switch { LatchSwitch }
 import ./surface { Finished, Surface }
@@ -61,6 +62,10 @@ pub view PlankScreen(on.leave) {
           if preferences.is_measured { "Keep my last measurement" } else { "Skip for now" }
         </button>
       }
+      <BeforeAndAfter/>
+      <p class="muted">
+        "The ink comes from a wheel that trails your hand. It rolls past the shakes, and is set down at the corners you mean."
+      </p>
     </div>
   </main>
 }

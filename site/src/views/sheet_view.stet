@@ -1,10 +1,11 @@
 import ../rules/mark { Mark }
+import ../state/demo
 import ../state/drawing
 import ../state/eraser
 import ../state/preferences
 import ./eraser_targets { EraserTargets }
 import ./lines { Lines }
-import ./surface { Surface }
+import ./surface { Draft, Surface }
 
 pub view Sheet() {
   <div class="stage">
@@ -17,11 +18,15 @@ pub view Sheet() {
     >
       <Lines/>
       if eraser.is_on { <EraserTargets/> }
+      if demo.rolling is some(rolling) { <Draft rolling={rolling} pen={demo.pen}/> }
     </Surface>
-    if drawing.is_blank and not drawing.is_loading {
+    if demo.play.running {
+      <button on.click={demo.stop()}>"Stop watching"</button>
+    } else if drawing.is_blank and not drawing.is_loading {
       <div class="invitation">
         <strong>"Draw anything"</strong>
         <p>"Rest for a moment wherever you want a corner."</p>
+        <button on.click={demo.play()}>"Watch a shaky hand try"</button>
       </div>
     }
   </div>
