@@ -1,8 +1,13 @@
 // Fits a few clean curves to evenly spaced points.
 import ./geometry { Point }
+import ./polyline
 
 const sweeps_per_round = 6
 const shortest_span_to_split = 6
+
+// A curve whose ends are closer than this share of its length is nearly half a circle. One curve
+// can't do that well, and two of them make an egg.
+const shortest_chord = 0.72
 
 // This keeps a knot still when too few points have a say in it.
 const damping = 0.001
@@ -155,6 +160,9 @@ fn Run.split_misses(edit self, points: [Point], tolerance: F64) -> Bool {
 }
 
 fn misses(from: Knot, to: Knot, points: [Point], tolerance: F64) -> Bool {
+  length = polyline.length(points[from.index..to.index + 1])
+  if from.point.distance_to(to.point) < shortest_chord * length { return true }
+
   curve = curve_between(from, to)
   for index in from.index..=to.index {
     t = F64(index - from.index) / F64(to.index - from.index)

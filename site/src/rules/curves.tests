@@ -27,7 +27,7 @@ test "points that are nearly in line get one straight curve" {
 
 test "a quarter of a circle takes one curve, and a whole one takes four" {
   expect fit(arc(Point {}, 100.0, 0.0, 90.0), 1.0).curves().size == 1
-  expect fit(arc(Point {}, 100.0, 0.0, 360.0), 1.0).curves().size == 4
+  expect fit(arc(Point {}, 100.0, 0.0, 360.0), each(1.0, 10.0)).curves().size == 4
 }
 
 test "any scribble is followed closely, with no kink" (places: [(u8, u8); 5]) {
