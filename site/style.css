@@ -23,7 +23,7 @@ button { min-height: 2.75rem }
   --side: 21rem;
 
   /* The page is as wide as it can be while the whole sheet still fits in the window. */
-  max-width: max(62rem, (100dvh - 12.5rem) * 1000 / 640 + var(--side) + 3.75rem);
+  max-width: max(62rem, (100dvh - 8.5rem) * 1000 / 640 + var(--side) + 3.75rem);
   margin-inline: auto;
   padding: 0.75rem 1.25rem;
 }
@@ -75,5 +75,6 @@ button { min-height: 2.75rem }
   .masthead h1 { font-size: 1.15rem }
   .masthead p { display: none }
   .screen { grid-template-columns: minmax(0, 1fr) }
+  .panel:has(section) { grid-template-columns: repeat(auto-fit, minmax(17rem, 1fr)) }
   .stage { width: min(100%, 96dvh * 1000 / 640); margin-inline: auto }
 }

@@ -28,3 +28,11 @@ test "a trace that stops short says so, and the next try works" {
   drag_through(tab, zigzag_along_plank())
   expect tab.count(css(".alert")) == 0 and tab.is_visible("Start drawing")
 }
+
+test "both screens fit a phone" {
+  tab = open_tab("/")
+  tab.resize(340, 700)
+  expect not tab.overflows_horizontally(css("html"))
+  tab.click("Skip for now")
+  expect not tab.overflows_horizontally(css("html"))
+}

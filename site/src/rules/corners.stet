@@ -19,10 +19,10 @@ pub table Cue    | least_degrees: F64 | arm: Int {
   sustained_turn | 42.0               | 16
 }
 
-pub table Cues     | label: Str                  | has_pauses: Bool | has_turns: Bool {
-  pauses_and_turns | "At pauses and sharp turns" | true             | true
-  pauses           | "Only at pauses"            | true             | false
-  nothing          | "None, round them all"      | false            | false
+pub table Cues     | label: Str            | has_pauses: Bool | has_turns: Bool {
+  pauses_and_turns | "At pauses and turns" | true             | true
+  pauses           | "Only at pauses"      | true             | false
+  nothing          | "None, only curves"   | false            | false
 }
 
 pub type Corner {

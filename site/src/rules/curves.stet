@@ -9,6 +9,10 @@ const shortest_span_to_split = 6
 // can't do that well, and two of them make an egg.
 const shortest_chord = 0.72
 
+// That only matters for a bend that's this many tolerances long. Splitting a tighter one would
+// make it pointed.
+const broad_bend = 20.0
+
 // This keeps a knot still when too few points have a say in it.
 const damping = 0.001
 
@@ -161,7 +165,8 @@ fn Run.split_misses(edit self, points: [Point], tolerance: F64) -> Bool {
 
 fn misses(from: Knot, to: Knot, points: [Point], tolerance: F64) -> Bool {
   length = polyline.length(points[from.index..to.index + 1])
-  if from.point.distance_to(to.point) < shortest_chord * length { return true }
+  is_broad = length > broad_bend * tolerance
+  if is_broad and from.point.distance_to(to.point) < shortest_chord * length { return true }
 
   curve = curve_between(from, to)
   for index in from.index..=to.index {

@@ -6,12 +6,12 @@ import ../rules/sheet
 const course = "M300 -640 C480 -400 230 -240 330 -40 S470 240 350 400 S330 560 380 660"
 
 const daisies = [
-  (90, 330), (128, 372), (62, 420), (420, 585), (462, 548), (900, 250), (942, 300), (868, 318),
+  (90, 330), (128, 372), (62, 420), (530, 595), (500, 510), (900, 250), (942, 300), (868, 318),
   (560, 48), (925, 60),
 ]
 
 const tufts = [
-  (50, 250), (190, 400), (90, 580), (350, 605), (500, 600), (620, 90), (480, 60), (820, 260),
+  (50, 250), (190, 400), (90, 580), (350, 625), (500, 600), (620, 90), (480, 60), (820, 260),
   (950, 390), (900, 150), (240, 340),
 ]
 

@@ -24,8 +24,8 @@ pub view DrawingScreen(on.measure) {
           <p class="muted">"It hasn’t been measured, so the pen is guessing."</p>
         }
         <button on.click={on.measure()}>"Back to the plank"</button>
+        <LatchSwitch/>
       </section>
-      <LatchSwitch/>
       <FileControls/>
     </div>
   </main>

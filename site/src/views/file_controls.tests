@@ -26,7 +26,7 @@ test "an original brings back its raw points and its smoothing, in place of what
   tab.type("Steadiness", "20")
   tab.click("Save original")
   tab.type("Steadiness", "90")
-  tab.type("Corners", "None, round them all")
+  tab.type("Corners", "None, only curves")
   tab.click("Clear")
   for _ in 0..2 { choose_file(tab, tab.downloads()[0].body) }
   expect line_count(tab) == 1 and tab.texts(css("output")) == ["20%"]

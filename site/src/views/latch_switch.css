@@ -1,4 +1,4 @@
-label { align-items: center; min-height: 2.75rem; margin-block: -0.4rem; cursor: pointer }
+label { padding-block: 0.6rem; margin-block: -0.4rem; cursor: pointer }
 
 /* It only applies to a mouse. */
 @media (any-hover: none) {

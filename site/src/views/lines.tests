@@ -31,7 +31,7 @@ test "smoothing reshapes a line but not its ends or its raw points, and can be p
   saved = tab.stored_file("marks/000000001-roof")
   for (control, choice) in [
     ("Steadiness", "0"),
-    ("Corners", "None, round them all"),
+    ("Corners", "None, only curves"),
     ("Steadiness", "100"),
   ] {
     tab.type(control, choice)
@@ -46,7 +46,7 @@ test "smoothing reshapes a line but not its ends or its raw points, and can be p
   tab.click("Skip for now")
   expect tab.texts(css("output")) == ["100%"]
   tab.type("Steadiness", "50")
-  tab.type("Corners", "At pauses and sharp turns")
+  tab.type("Corners", "At pauses and turns")
   expect tab.attribute(css(steadied), "d") == before
   expect saved is not none and tab.stored_file("marks/000000001-roof") == saved
 }

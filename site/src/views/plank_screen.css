@@ -4,3 +4,5 @@ h2 { font-size: 1.4rem }
 .stage :global(.raw) { stroke-width: 3; opacity: 1 }
 .stage :global(.ink) { display: none }
 .between-tries:has(~ :global(.draft)) { display: none }
+
+.start-here { fill: #24522d; font: italic 34px var(--font-heading) }

@@ -33,6 +33,9 @@ pub view PlankScreen(on.leave) {
         <Brook/>
         <g class="between-tries">
           <path class="raw" d={@trace_path}/>
+          if @outcome is :untried {
+            <text class="start-here" x="290" y="562">"← Start here"</text>
+          }
           <BarrowPicture
             wheel={plank.place(
               if @outcome is :measured { plank.length + 72.0 } else { -132.0 },

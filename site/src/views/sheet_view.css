@@ -23,3 +23,7 @@ button {
 }
 
 button:hover { background: #d2e5bf }
+
+@media (max-width: 30rem) {
+  .invitation { padding-top: 3rem; font-size: 0.85rem }
+}

@@ -26,6 +26,7 @@ pub view Sheet() {
       <div class="invitation">
         <strong>"Draw anything"</strong>
         <p>"Rest for a moment wherever you want a corner."</p>
+        <p class="narrow-only">"Turn your phone sideways for more room."</p>
         <button on.click={demo.play()}>"Watch a shaky hand try"</button>
       </div>
     }
