@@ -1,5 +1,6 @@
-import test_tabs { css, open_tab }
-import ./helpers { drag_through, zigzag_along_plank }
+import test_tabs { BrowserTab, css, open_tab, wait }
+import ./helpers { drag_through, move_to, open_sheet, zigzag_along_plank }
+import ./rules/geometry { Point }
 
 with test_tabs
 
@@ -35,4 +36,38 @@ test "both screens fit a phone" {
   expect not tab.overflows_horizontally(css("html"))
   tab.click("Skip for now")
   expect not tab.overflows_horizontally(css("html"))
+}
+
+// It's a level line with a notch that's 17 units deep, and a rest at the notch's tip.
+fn draw_notch(tab: BrowserTab, y: F64) {
+  move_to(tab, Point(100.0, y))
+  tab.pointer_down()
+  for point in [Point(370.0, y), Point(400.0, y), Point(420.0, y - 17.0)] { move_to(tab, point) }
+  wait(600ms)
+  for point in [Point(440.0, y), Point(470.0, y), Point(700.0, y)] { move_to(tab, point) }
+  tab.pointer_up()
+}
+
+test "a notch is a corner for a steadier hand, but not once a larger wobble has been measured" {
+  set_time_limit(3m)
+  tab = open_sheet()
+  tab.resize(1400, 900)
+  draw_notch(tab, 200.0)
+  expect tab.count(css(".corner")) == 1
+
+  // The sheet is half the size here, so mixing up pixels and units would halve the wobble.
+  tab.resize(520, 900)
+  tab.click("Back to the plank")
+  drag_through(tab, zigzag_along_plank())
+  tab.click("Start drawing")
+  draw_notch(tab, 400.0)
+  expect tab.texts(css(".tally span"))[1] == "Corners: 0 pauses, 0 sharp turns"
+
+  // The first line keeps the wobble that it was drawn with.
+  expect tab.count(css(".corner")) == 1
+}
+
+test "nothing goes wrong under random clicking" {
+  set_time_limit(3m)
+  open_sheet().run_random_steps(40)
 }

@@ -1,5 +1,7 @@
+import json
 import test_tabs { BrowserTab, css }
 import ../helpers { are_near, open_sheet, roof, shaky_roof, stops, store_roof }
+import ../rules/shaky_hand { Hand, straight_sides }
 
 with test_tabs
 
@@ -73,4 +75,15 @@ test "each way of comparing shows the lines that it names" {
   expect tab.count(css(".raw-lines.left-of-split, .steadied-lines.right-of-split")) == 2
   expect tab.attribute(css("#left-of-split rect"), "width") == "300"
   expect tab.attribute(css("#right-of-split rect"), "x") == "300"
+}
+
+test "a corner that was taken without a pause is counted and ringed as a sharp turn" {
+  tab = open_roof()
+  hurried = Hand { sway: 0.0, pause_ms: 0.0, slows: false }.draw(straight_sides(roof[1..]))
+  tab.store_file(
+    "marks/000000002-gable",
+    json.encode(Mark { stroke: Frozen.of(hurried), pen: Pen {} }).bytes,
+  )
+  expect tab.texts(css(".tally span"))[1] == "Corners: 0 pauses, 1 sharp turn"
+  expect tab.count(css(".corner")) == 3 and tab.count(css(".corner.paused")) == 2
 }
