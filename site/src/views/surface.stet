@@ -36,7 +36,7 @@ pub view Surface(
   var latest_press_ms = -bounce_ms
 
   fn press(event: PointerEvent) {
-    if event.button != 0 or not takes_ink { return }
+    if event.button != 0 { return }
     if latches(event) and event.time_stamp - @latest_press_ms < bounce_ms { return }
     @latest_press_ms = event.time_stamp
 
@@ -47,7 +47,7 @@ pub view Surface(
       finish()
     }
 
-    if @gesture is none { begin(event) }
+    if @gesture is none and takes_ink { begin(event) }
   }
 
   fn begin(event: PointerEvent) {

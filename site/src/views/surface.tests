@@ -97,3 +97,25 @@ test "with the switch on, a line runs from one click to the next, even if the cl
   tab.tap(css(".surface"))
   expect line_count(tab) == 2
 }
+
+test "a line that's waiting for its second click can be ended after picking up the eraser" {
+  set_time_limit(3m)
+  tab = open_sheet()
+  draw_level(tab, 500.0)
+  tab.click("Click to start, click to stop")
+  wait(400ms)
+  drag_through(tab, [Point(100.0, 100.0)])
+  tab.press("e")
+  wait(400ms)
+  drag_through(tab, [Point(400.0, 100.0)])
+  expect line_count(tab) == 2 and tab.count(css(".draft")) == 0
+}
+
+test "with no steadiness, the ink keeps up with the hand" {
+  tab = open_sheet()
+  tab.type("Steadiness", "0")
+  move_to(tab, Point(100.0, 100.0))
+  tab.pointer_down()
+  move_to(tab, Point(400.0, 100.0))
+  expect stops(tab, ".draft .ink").any(point => point.x.is_near(400.0, 0.02))
+}
