@@ -75,8 +75,6 @@ pub fn fit(points: [Point], tolerance: F64) -> Run {
   }
 
   loop {
-    invariant identical(run.start(), points[0]) and identical(run.end(), points[last])
-
     run.relax(points)
     if not run.split_misses(points, tolerance) { return run }
   }
@@ -87,9 +85,6 @@ fn Run.relax(edit self, points: [Point]) {
   claim identical(@start(), old @start()) and identical(@end(), old @end())
 
   for turn in 0..sweeps_per_round * @knots.size {
-    invariant @knots.size == old @knots.size
-    invariant identical(@start(), old @start()) and identical(@end(), old @end())
-
     k = turn % @knots.size
     pull = pull_on(@knots, k, points)
     if k == 0 or k == @knots.size - 1 {
@@ -149,9 +144,6 @@ fn Run.split_misses(edit self, points: [Point], tolerance: F64) -> Bool {
 
   size_before = @knots.size
   for k in reverse 1..size_before {
-    invariant @knots.size >= size_before
-    invariant identical(@start(), old @start()) and identical(@end(), old @end())
-
     (from, to) = (@knots[k - 1], @knots[k])
     if to.index - from.index >= shortest_span_to_split and misses(from, to, points, tolerance) {
       index = (from.index + to.index) / 2

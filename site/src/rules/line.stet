@@ -45,6 +45,8 @@ pub fn steady(stroke: Stroke, smoothing: Smoothing) -> Line {
     invariant runs.size == done
     invariant identical(from, if done == 0 { stroke.start() } else { found[done - 1].point })
     invariant if done > 0 { identical(runs[0].start(), stroke.start()) }
+
+    // Each run so far ends at its corner, and starts at the one before.
     invariant every i in 0..done { identical(runs[i].end(), found[i].point) }
     invariant every i in 1..done { identical(runs[i].start(), found[i - 1].point) }
 
