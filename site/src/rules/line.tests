@@ -84,6 +84,9 @@ test "a hand that stays within its wobble of a straight line makes no corner" (
   var drawn = Stroke(Sample(Point {}, 0.0), usual), along = 0.0, ms = 0.0
   for (onward, across, rests) in jerks {
     along += F64(onward) / 2.0
+
+    // Past the range of a coordinate, the recorded points would no longer be in a straight line.
+    if stroke.Coordinate.of(along + usual.size) is none { break }
     ms += if rests { 600.0 } else { 16.0 }
     drawn.record(Sample(ahead * along + aside * (F64(across) / 255.0), ms))
   }

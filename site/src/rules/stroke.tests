@@ -19,3 +19,6 @@ test "a stroke that's saved reads back the same" (stroke: Stroke) {
 test "a stroke with no points can't be read" {
   expect json.try_decode<Stroke>(`{"samples":[],"wobble":{"size":8,"degrees":20}}`) is none
 }
+
+expect json.try_decode<Sample>(`{"x":20000,"y":0,"ms":0}`) is not none
+expect json.try_decode<Sample>(`{"x":20001,"y":0,"ms":0}`) is none
