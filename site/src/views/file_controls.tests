@@ -1,5 +1,7 @@
 import test_tabs { BrowserTab, css }
-import ../helpers { line_count, open_sheet, shaky_roof, stops, store_roof }
+import ../helpers {
+  drag_through, line_count, open_sheet, shaky_roof, stops, store_roof, zigzag_along_plank,
+}
 
 with test_tabs
 
@@ -43,4 +45,29 @@ test "opening can be undone, and a wrong file changes nothing" {
   expect line_count(tab) == 0
   tab.click("Undo")
   expect line_count(tab) == 1
+}
+
+// A shaky line that was drawn with far too small a wobble, so that any other would reshape it.
+const old_original: [u8] = embed "golden/original.json"
+const old_picture: [u8] = embed "golden/picture.svg"
+
+test "an old measurement stands until the next, and an old original keeps its picture after it" {
+  set_time_limit(3m)
+  tab = open_sheet()
+  tab.store(:local, "preferences", `{"measured":{"size":2,"degrees":0}}`)
+  tab.reload()
+  expect tab.texts(css(".wobble dd")) == ["2.0 px", "0°"]
+  choose_file(tab, old_original)
+  tab.click("Save picture")
+
+  tab.click("Back to the plank")
+  drag_through(tab, zigzag_along_plank())
+  tab.click("Start drawing")
+  expect tab.texts(css(".wobble dd"))[0] != "2.0 px"
+  tab.click("Save picture")
+
+  tab.click("Clear")
+  choose_file(tab, old_original)
+  tab.click("Save picture")
+  expect tab.downloads().map(file => file.text()) == List.filled(3, old_picture.utf8_lossy())
 }
