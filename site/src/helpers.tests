@@ -1,9 +1,11 @@
 import json
+import math { pi }
 import test_tabs { BrowserTab, css, open_tab, wait }
 import ./rules/geometry { Point }
 import ./rules/mark { Mark, Pen }
 import ./rules/plank
 import ./rules/shaky_hand { Hand, straight_sides }
+import ./rules/stroke { Sample }
 
 pub fn move_to(tab: BrowserTab, point: Point) {
   tab.point_at(css(".surface"), point.x, point.y)
@@ -20,6 +22,32 @@ pub fn drag_through(tab: BrowserTab, points: [Point]) {
 // It's 20 units from side to side, and crosses that in every 40.
 pub fn zigzag_along_plank() -> List<Point> {
   List.filled_by(36, i => plank.place(20.0 * F64(i), [0.0, 10.0, 0.0, -10.0][i % 4]))
+}
+
+// The same points, 16 ms apart.
+pub fn timed(points: [Point]) -> List<Sample> {
+  List.filled_by(points.size, i => Sample(points[i], 16.0 * F64(i)))
+}
+
+// A sine wave that's `width` from tip to tip, `rate` times a second. With a `roundness` of 0 it goes
+// to and fro along `direction`, and with 1 it goes in circles.
+pub data Tremor {
+  width: F64 = 24.0,
+  rate: F64 = 5.0,
+  direction: Point = Point(0.8, -0.6),
+  roundness: F64 = 0.0,
+  phase: F64 = 0.0,
+}
+
+pub fn Tremor.at(self, ms: F64) -> Point {
+  beat = 2.0 * pi * @rate * ms / 1000.0 + @phase
+  across = Point(-@direction.y, @direction.x) * @roundness
+  (@direction * beat.sin() + across * beat.cos()) * (@width / 2.0)
+}
+
+// The aims are 16 ms apart.
+pub fn Tremor.added_to(self, aims: [Point]) -> List<Point> {
+  List.filled_by(aims.size, i => aims[i] + @at(16.0 * F64(i)))
 }
 
 pub fn open_sheet() -> BrowserTab {
