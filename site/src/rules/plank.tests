@@ -1,7 +1,8 @@
+import math { pi }
 import ../helpers { Tremor, timed }
 import ./line { Line, Smoothing }
 import ./shaky_hand { Figure, Hand, arc, straight_sides }
-import ./stroke { Stroke }
+import ./stroke { Sample, Stroke }
 
 // A trace with a point every 10 units, which is `aside` of the plank's middle at each.
 fn traced(aside: fn(Int) -> F64) -> List<Point> {
@@ -110,4 +111,83 @@ test "a steady hand is steady at an even pace, easing off, stopping twice or goi
   )
 
   expect measure(aims).size < 3.0
+}
+
+// Generated numbers are bytes, which this spreads from `low` to `high`.
+fn between(low: F64, high: F64, byte: u8) -> F64 { low + (high - low) * F64(byte) / 255.0 }
+
+// What a hand may do on its way that isn't wobble.
+type Incident =
+  | nothing
+  | eases
+  | rests(time: u8)
+  | bows(depth: u8)
+  | goes_back(far: u8)
+  | slips(heading: u8)
+
+// One easy trace, and the pointer that reports it.
+data Attempt {
+  speed: u8,
+  is_from_far_end: Bool,
+  incident: Incident,
+  incident_place: u8,
+  time_between_points: u8,
+  // A mouse gives whole pixels, and sends nothing while it's still.
+  is_mouse: Bool,
+}
+
+// Where the hand is aiming, or none once it has crossed.
+fn Attempt.aim_at(self, ms: F64) -> Point? {
+  per_ms = between(60.0, 250.0, @speed) / 1000.0
+  (gone, spot) = (per_ms * ms, between(250.0, 550.0, @incident_place))
+  var along = gone, aside = 0.0, slip = Point {}
+  match @incident {
+    :nothing => {}
+    :eases => along -= 0.9 * length / (2.0 * pi) * (2.0 * pi * gone / length).sin()
+    :rests(time) => along -= (gone - spot).clamp(0.0, per_ms * between(100.0, 5000.0, time))
+    :bows(depth) => aside = between(-20.0, 20.0, depth) * (pi * gone / length).sin()
+    :goes_back(far) => along -= 2.0 * (gone - spot).clamp(0.0, between(20.0, 200.0, far))
+    :slips(heading) => if 0.0 <= ms - spot / per_ms < 16.0 {
+      slip = above_level(Int(heading) * 360 / 256) * 20.0
+    }
+  }
+
+  if along > length { return none }
+  place(if @is_from_far_end { length - along } else { along }, aside) + slip
+}
+
+fn Attempt.samples(self, tremor: Tremor) -> List<Sample> {
+  var samples = List<Sample>(), ms = 0.0
+  while @aim_at(ms) is some(aim) {
+    hand = aim + tremor.at(ms)
+    point = if @is_mouse { Point(hand.x.round(), hand.y.round()) } else { hand }
+    if not (@is_mouse and samples.last()?.point() == point) { samples.push(Sample(point, ms)) }
+    ms += between(4.0, 20.0, @time_between_points)
+  }
+
+  samples
+}
+
+test "any regular shake is measured within a quarter of its width" (
+  attempt: Attempt,
+  width: u8,
+  rate: u8,
+  degrees: u8,
+  roundness: u8,
+  phase: u8,
+) {
+  tremor = Tremor {
+    width: between(8.0, 40.0, width),
+    rate: between(4.0, 10.0, rate),
+    direction: above_level(degrees),
+    roundness: between(0.0, 1.0, roundness),
+    phase: between(0.0, 2.0 * pi, phase),
+  }
+
+  found = measure(attempt.samples(tremor).map(sample => sample.point()))
+  expect found.size.is_near(tremor.width, tremor.width / 4.0)
+}
+
+test "any hand with no shake is measured as steady" (attempt: Attempt) {
+  expect measure(attempt.samples(Tremor { width: 0.0 }).map(sample => sample.point())).size < 3.0
 }
