@@ -1,9 +1,11 @@
 // Measures a hand's wobble from its try at a straight line.
 import ./geometry { Point }
 import ./polyline
+import ./shake
+import ./stroke { Sample }
 import ./wobble { Wobble, arm_length }
 
-// The plank lies at a slant, since a level one wouldn't show a tremor that goes from left to right.
+// The plank lies at a slant, since a level one wouldn't show a slow sway from left to right.
 pub const start = Point(220.0, 530.0)
 pub const direction = Point(0.8, -0.6)
 pub const length = 700.0
@@ -29,20 +31,29 @@ pub fn place(along: F64, aside: F64) -> Point {
   start + direction * along + Point(-direction.y, direction.x) * aside
 }
 
-// The trace may go either way.
-pub fn measure(trace: [Point]) -> Wobble {
-  crossing = crossing_of(trace)
-  size = max(usual_sway(crossing), finest_size)
+// The trace may go either way. Its shape shows any sway across the plank, however slow or uneven,
+// but only its timing shows how much of a shake runs along it.
+pub fn measure(trace: [Sample]) -> Wobble {
+  crossing = crossing_of(trace.map(sample => sample.point()))
+  swing = shake.width(trace, point => is_between_margins(leveled(point)))
+  size = max(max(usual_sway(crossing), swing), finest_size)
   if not (size <= widest_size) { fail Mishap.too_wild }
   Wobble { size, degrees: usual_turn(crossing, arm_length(size)) }
 }
 
+// The opposite of `place`: x is how far along the plank a point is, and y how far aside.
+fn leveled(point: Point) -> Point {
+  Point(direction.dot(point - start), direction.cross(point - start))
+}
+
+fn is_between_margins(level: Point) -> Bool { margin < level.x < length - margin }
+
 // The points between the margins, turned so that x runs along the plank the way that the hand went.
 fn crossing_of(trace: [Point]) -> List<Point> {
-  level = trace.map(point => Point(direction.dot(point - start), direction.cross(point - start)))
+  level = trace.map(leveled)
   near_start = level.find_where(point => point.x <= margin) else fail Mishap.too_short
   near_end = level.find_where(point => point.x >= length - margin) else fail Mishap.too_short
-  middle = level.filter(point => margin < point.x < length - margin)
+  middle = level.filter(is_between_margins)
   if middle.size < fewest_points { fail Mishap.too_quick }
   if near_start < near_end { middle } else { middle.map(point => Point(length - point.x, point.y)) }
 }

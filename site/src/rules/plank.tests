@@ -10,50 +10,50 @@ fn traced(aside: fn(Int) -> F64) -> List<Point> {
 }
 
 test "a ruled line has the least wobble, even if it's off center and askew" {
-  found = measure(traced(i => 20.0 - 0.5 * F64(i)))
+  found = measure(timed(traced(i => 20.0 - 0.5 * F64(i))))
   expect found.size == 2.0 and found.degrees < 0.001
 }
 
 test "a zigzag is measured by its width and by the angle at its tips, either way along" {
   // It crosses 10 units in every 20. An arm reaches a whole zigzag away, so it hardly turns.
   tight = traced(i => [0.0, 5.0, 0.0, -5.0][i % 4])
-  expect measure(tight).size.is_near(10.0, 1.0)
-  expect measure(tight.reversed()).size.is_near(10.0, 1.0)
+  expect measure(timed(tight)).size.is_near(10.0, 1.0)
+  expect measure(timed(tight.reversed())).size.is_near(10.0, 1.0)
 
   // It crosses 10 units in every 40, so each tip turns by twice atan(10 / 40), which is 28.07.
   loose = traced(i => [0.0, 2.5, 5.0, 2.5, 0.0, -2.5, -5.0, -2.5][i % 8])
-  expect measure(loose).degrees.is_near(28.07, 0.01)
-  expect measure(loose.reversed()).degrees.is_near(28.07, 0.01)
+  expect measure(timed(loose)).degrees.is_near(28.07, 0.01)
+  expect measure(timed(loose.reversed())).degrees.is_near(28.07, 0.01)
 }
 
 test "a shakier hand measures shakier" {
   hand = Hand { sway: each(6.0, 14.0, 30.0, 60.0), rate: each(4.0, 9.0), speed: each(60.0, 250.0) }
-  found = measure(hand.draw(straight_sides([start, place(length, 0.0)])).points())
+  found = measure(hand.draw(straight_sides([start, place(length, 0.0)])).samples)
   expect 0.6 * hand.sway < found.size < hand.sway
   expect 3.0 < found.degrees < 55.0
 }
 
 test "a tremor that only goes from left to right is seen" {
   shaken = List.filled_by(141, i => place(5.0 * F64(i), 0.0) + Point(10.0 * F64(i).sin(), 0.0))
-  expect measure(shaken).size > 11.0
+  expect measure(timed(shaken)).size.is_near(20.0, 5.0)
 }
 
 test "one slip isn't the usual wobble" {
-  expect measure(traced(i => if i == 35 { 40.0 } else { 0.0 })).size < 3.0
+  expect measure(timed(traced(i => if i == 35 { 40.0 } else { 0.0 }))).size < 3.0
 }
 
 test "going back over part of the plank isn't a wobble" {
   ruled = traced(_ => 0.0)
-  expect measure(ruled[..30] + ruled[15..30].reversed() + ruled[15..]).degrees < 0.001
+  expect measure(timed(ruled[..30] + ruled[15..30].reversed() + ruled[15..])).degrees < 0.001
 }
 
 test "a trace that can't be measured says why" {
   ruled = traced(_ => 0.0)
   expect measure([]) fails Mishap.too_short
-  expect measure(ruled[..60]) fails Mishap.too_short
-  expect measure(ruled[10..]) fails Mishap.too_short
-  expect measure([ruled[0], ruled[35], ruled[70]]) fails Mishap.too_quick
-  expect measure(traced(i => if i % 2 == 0 { 90.0 } else { -90.0 })) fails Mishap.too_wild
+  expect measure(timed(ruled[..60])) fails Mishap.too_short
+  expect measure(timed(ruled[10..])) fails Mishap.too_short
+  expect measure(timed([ruled[0], ruled[35], ruled[70]])) fails Mishap.too_quick
+  expect measure(timed(traced(i => if i % 2 == 0 { 90.0 } else { -90.0 }))) fails Mishap.too_wild
 }
 
 const even_hand = Hand { sway: 0.0, speed: 150.0, pause_ms: 0.0, slows: false }
@@ -79,7 +79,7 @@ test "whichever way a hand shakes, it's measured in full, and draws a clean squa
   slants = [Point(0.8, -0.6)] + List.filled_by(12, i => above_level(15 * i))
   tremor = Tremor { direction: slants[each(0..13)] }
   aims = aims_through(even_hand, each([0.0, length], [length, 0.0]))
-  found = measure(tremor.added_to(aims))
+  found = measure(timed(tremor.added_to(aims)))
   expect 18.0 <= found.size <= 30.0
 
   home = Point(100.0, 100.0)
@@ -98,7 +98,7 @@ test "a fine shake, a broad one and one that goes in circles are each measured i
     Tremor { width: 40.0, rate: 4.0 },
     Tremor { roundness: 1.0 },
   )
-  found = measure(tremor.added_to(aims_through(even_hand, [0.0, length])))
+  found = measure(timed(tremor.added_to(aims_through(even_hand, [0.0, length]))))
   expect found.size.is_near(tremor.width, tremor.width / 4.0)
 }
 
@@ -110,7 +110,7 @@ test "a steady hand is steady at an even pace, easing off, stopping twice or goi
     aims_through(even_hand, [0.0, 400.0, 250.0, length]),
   )
 
-  expect measure(aims).size < 3.0
+  expect measure(timed(aims)).size < 3.0
 }
 
 // Generated numbers are bytes, which this spreads from `low` to `high`.
@@ -184,10 +184,27 @@ test "any regular shake is measured within a quarter of its width" (
     phase: between(0.0, 2.0 * pi, phase),
   }
 
-  found = measure(attempt.samples(tremor).map(sample => sample.point()))
+  found = measure(attempt.samples(tremor))
   expect found.size.is_near(tremor.width, tremor.width / 4.0)
 }
 
 test "any hand with no shake is measured as steady" (attempt: Attempt) {
-  expect measure(attempt.samples(Tremor { width: 0.0 }).map(sample => sample.point())).size < 3.0
+  expect measure(attempt.samples(Tremor { width: 0.0 })).size < 3.0
+}
+
+test "a slow, fine shake is measured even where whole pixels flatten its tips" {
+  attempt = Attempt { speed: 255, is_from_far_end: false, incident: :slips(0), incident_place: 207, time_between_points: 255, is_mouse: true }
+  tremor = Tremor { width: 8.376, rate: 4.0, direction: above_level(37), phase: 6.55 }
+  expect measure(attempt.samples(tremor)).size.is_near(tremor.width, tremor.width / 4.0)
+}
+
+test "a slow shake is measured in a trace of two seconds, though few swings fall in its middle" {
+  tremor = Tremor { rate: 4.0, phase: F64(each(0..12)) * pi / 6.0 }
+  aims = aims_through(Hand { ..even_hand, speed: 350.0, slows: true }, [0.0, length])
+  expect measure(timed(tremor.added_to(aims))).size.is_near(24.0, 6.0)
+}
+
+test "fidgeting in the ring before setting off isn't wobble" {
+  fidgets = Tremor {}.added_to(List.filled(100, start))
+  expect measure(timed(fidgets + aims_through(even_hand, [0.0, length]))).size < 3.0
 }

@@ -91,7 +91,7 @@ fn aim_at(moments: [Station], index: Int, wobble_size: F64) -> Point {
 }
 
 // This falls smoothly from 1 in the middle to 0 at -1 and 1.
-fn bell(x: F64) -> F64 {
+pub fn bell(x: F64) -> F64 {
   rest = max(1.0 - x * x, 0.0)
   rest * rest
 }

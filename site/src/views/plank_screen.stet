@@ -16,9 +16,8 @@ pub view PlankScreen(on.leave) {
   var trace_path = ""
 
   fn measure(traced: Finished) {
-    points = traced.stroke.points()
-    @trace_path = paths.through(points)
-    on_sheet = plank.measure(points) catch mishap {
+    @trace_path = paths.through(traced.stroke.points())
+    on_sheet = plank.measure(traced.stroke.samples) catch mishap {
       @outcome = :failed(mishap)
       return
     }
