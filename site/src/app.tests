@@ -1,6 +1,7 @@
 import test_tabs { BrowserTab, css, open_tab, wait }
-import ./helpers { drag_through, move_to, open_sheet, zigzag_along_plank }
+import ./helpers { Tremor, drag_through, move_to, open_sheet, zigzag_along_plank }
 import ./rules/geometry { Point }
+import ./rules/plank
 
 with test_tabs
 
@@ -18,6 +19,17 @@ test "tracing the plank measures the wobble, in the screen's pixels" {
   // The next visit goes straight to the sheet.
   tab.reload()
   expect tab.is_visible("Draw anything") and tab.texts(css(".wobble dd")) == [size, degrees]
+}
+
+test "a shake that runs along the plank is shown at its full width" {
+  set_time_limit(3m)
+  tab = open_tab("/")
+  tab.resize(1400, 900)
+  aims = List.filled_by(141, i => plank.place(5.0 * F64(i), 0.0))
+  drag_through(tab, Tremor { width: 24.0, direction: plank.direction }.added_to(aims))
+  expect tab.texts(css(".wobble dt")) == ["Shake width", "Stray turns"]
+  pixels = tab.texts(css(".wobble dd"))[0].replace(" px", "").to_float() else panic("a number")
+  expect (pixels * 1000.0 / tab.bounding_box(css(".surface")).width).is_near(24.0, 3.0)
 }
 
 test "a trace that stops short says so, and the next try works" {

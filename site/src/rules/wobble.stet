@@ -7,8 +7,8 @@ const most_size = 1000.0
 pub type WobbleSize = F64 where least_size <= it <= most_size
 pub type Degrees = F64 where 0.0 <= it <= 180.0
 
-// What a hand does without meaning to. It sways by `size` from side to side, and that makes turns
-// of up to `degrees`.
+// What a hand does without meaning to. It shakes by `size` from tip to tip, in whichever direction,
+// and that makes turns of up to `degrees`.
 pub data Wobble { size: WobbleSize, degrees: Degrees }
 pub Wobble is Json
 
