@@ -29,8 +29,8 @@ pub fn timed(points: [Point]) -> List<Sample> {
   List.filled_by(points.size, i => Sample(points[i], 16.0 * F64(i)))
 }
 
-// A sine wave that's `width` from tip to tip, `rate` times a second. With a `roundness` of 0 it goes
-// to and fro along `direction`, and with 1 it goes in circles.
+// A sine wave that's `width` from tip to tip, `rate` times a second. With a `roundness` of 0 it
+// goes to and fro along `direction`, and with 1 it goes in circles.
 pub data Tremor {
   width: F64 = 24.0,
   rate: F64 = 5.0,

@@ -193,7 +193,15 @@ test "any hand with no shake is measured as steady" (attempt: Attempt) {
 }
 
 test "a slow, fine shake is measured even where whole pixels flatten its tips" {
-  attempt = Attempt { speed: 255, is_from_far_end: false, incident: :slips(0), incident_place: 207, time_between_points: 255, is_mouse: true }
+  attempt = Attempt {
+    speed: 255,
+    is_from_far_end: false,
+    incident: :slips(0),
+    incident_place: 207,
+    time_between_points: 255,
+    is_mouse: true,
+  }
+
   tremor = Tremor { width: 8.376, rate: 4.0, direction: above_level(37), phase: 6.55 }
   expect measure(attempt.samples(tremor)).size.is_near(tremor.width, tremor.width / 4.0)
 }
