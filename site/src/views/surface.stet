@@ -1,4 +1,5 @@
 // Something to draw on. It turns a pointer's events into a stroke, and shows the barrow meanwhile.
+import browser
 import ../rules/barrow { Barrow }
 import ../rules/geometry { Point }
 import ../rules/mark { Pen }
@@ -20,6 +21,11 @@ const bounce_ms = 300.0
 
 fn latches(event: PointerEvent) -> Bool {
   preferences.latches and not event.touch and not event.pen
+}
+
+fn is_hovering(event: PointerEvent) -> Bool {
+  pointer = browser.event_of(event.handle)?.as<browser.PointerEvent>() else return false
+  pointer.buttons == 0 and not event.touch
 }
 
 fn place_of(event: PointerEvent) -> Point { Point(event.x, event.y) * (sheet.width / event.width) }
@@ -62,6 +68,15 @@ pub view Surface(
     }
   }
 
+  fn move(event: PointerEvent) {
+    // If a held line's button is up, its release was lost, and the hand has since moved on.
+    if is_held_by(event) and is_hovering(event) { finish() } else { follow(event) }
+  }
+
+  fn is_held_by(event: PointerEvent) -> Bool {
+    @gesture?.pointer == event.id and @gesture?.is_latched == false
+  }
+
   fn follow(event: PointerEvent) {
     if edit @gesture is some(gesture) and gesture.pointer == event.id {
       gesture.barrow.follow(Sample(place_of(event), event.time_stamp - gesture.began_ms))
@@ -69,7 +84,7 @@ pub view Surface(
   }
 
   fn release(event: PointerEvent) {
-    if @gesture?.pointer == event.id and @gesture?.is_latched == false { finish_at(event) }
+    if is_held_by(event) { finish_at(event) }
   }
 
   fn finish_at(event: PointerEvent) {
@@ -112,7 +127,7 @@ pub view Surface(
     role="img"
     aria-label={label}
     on.pointerdown={press(event)}
-    on.pointermove={follow(event)}
+    on.pointermove={move(event)}
     on.pointerup={release(event)}
     on.pointercancel={if @gesture?.pointer == event.id { finish() }}
     on.contextmenu={if @gesture is not none { event.prevent_default() }}

@@ -1,4 +1,4 @@
-import test_tabs { css, wait }
+import test_tabs { BrowserTab, css, wait }
 import ../helpers { are_near, drag_through, draw_level, line_count, move_to, open_sheet, stops }
 
 with test_tabs
@@ -118,4 +118,55 @@ test "with no steadiness, the ink keeps up with the hand" {
   tab.pointer_down()
   move_to(tab, Point(400.0, 100.0))
   expect stops(tab, ".draft .ink").any(point => point.x.is_near(400.0, 0.02))
+}
+
+test "leaving the window ends a line as far as it had got, whether it's held or latched" {
+  set_time_limit(3m)
+  tab = open_sheet()
+  (start, left_at) = (Point(100.0, 100.0), Point(400.0, 100.0))
+  is_latched = each(false, true)
+  if is_latched { tab.click("Click to start, click to stop") }
+  move_to(tab, start)
+  tab.pointer_down()
+  if is_latched { tab.pointer_up() }
+  move_to(tab, left_at)
+  expect tab.count(css(".draft")) == 1
+
+  tab.hide()
+  tab.show()
+  expect tab.count(css(".draft")) == 0
+  move_to(tab, Point(700.0, 500.0))
+  if not is_latched { tab.pointer_up() }
+  expect line_count(tab) == 1 and are_near(stops(tab, ink), [start, left_at], 0.02)
+}
+
+const middle = Point(500.0, 320.0)
+const latest_ink = ink + ":last-of-type"
+
+// The page hears a press in the middle of the sheet, but the button stays as it was.
+fn press_unpaired(tab: BrowserTab) { tab.fire_event(css(".surface"), "pointerdown") }
+
+test "a press after a lost release keeps the line so far, and begins another" {
+  set_time_limit(3m)
+  tab = open_sheet()
+  (start, end) = (Point(100.0, 320.0), Point(500.0, 600.0))
+  move_to(tab, start)
+  tab.pointer_down()
+  move_to(tab, middle)
+  press_unpaired(tab)
+  expect are_near(stops(tab, ink), [start, middle], 0.02)
+  move_to(tab, end)
+  tab.pointer_up()
+  expect line_count(tab) == 2 and are_near(stops(tab, latest_ink), [middle, end], 0.02)
+}
+
+test "after a lost release, the line doesn't follow a hand that's only hovering" {
+  set_time_limit(3m)
+  tab = open_sheet()
+  draw_level(tab, 100.0)
+  press_unpaired(tab)
+  expect tab.count(css(".draft")) == 1
+  move_to(tab, Point(800.0, 500.0))
+  expect tab.count(css(".draft")) == 0
+  expect line_count(tab) == 2 and are_near(stops(tab, latest_ink), [middle, middle], 0.02)
 }
