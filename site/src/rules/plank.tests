@@ -1,4 +1,5 @@
 import math { pi }
+import random
 import ../helpers { Tremor, timed }
 import ./line { Line, Smoothing }
 import ./shaky_hand { Figure, Hand, arc, straight_sides }
@@ -215,4 +216,41 @@ test "a slow shake is measured in a trace of two seconds, though few swings fall
 test "fidgeting in the ring before setting off isn't wobble" {
   fidgets = Tremor {}.added_to(List.filled(100, start))
   expect measure(timed(fidgets + aims_through(even_hand, [0.0, length]))).size < 3.0
+}
+
+// The fastest of the easy traces, from a mouse that sends 50 points a second.
+const brisk_attempt = Attempt {
+  speed: 255,
+  is_from_far_end: true,
+  incident: :nothing,
+  incident_place: 251,
+  time_between_points: 255,
+  is_mouse: true,
+}
+
+test "a quick shake is measured in full even if the mouse skips every other tip" {
+  tremor = Tremor {
+    width: each(12.1, 13.9, 15.7),
+    rate: 10.0,
+    direction: above_level(37),
+    phase: F64(each(0..24)) * pi / 60.0,
+  }
+
+  expect measure(brisk_attempt.samples(tremor)).size.is_near(tremor.width, tremor.width / 4.0)
+}
+
+test "a slip doesn't pass for the usual swing, in a direction where there are few others" {
+  attempt = Attempt { ..brisk_attempt, speed: 230, incident: :slips(113) }
+  tremor = Tremor { width: 8.251, rate: 9.9765, direction: above_level(36), roundness: 0.3255 }
+  expect measure(attempt.samples(tremor)).size.is_near(tremor.width, tremor.width / 4.0)
+}
+
+test "points that are lost on the way don't make a steady hand shaky" {
+  var coin = random.new(each(1, 2, 3))
+  var arrived = List<Sample>()
+  for sample in brisk_attempt.samples(Tremor { width: 0.0 }) {
+    if coin.below(3) > 0 { arrived.push(sample) }
+  }
+
+  expect measure(arrived).size < 3.0
 }

@@ -20,6 +20,13 @@ const tick_ms = 4
 
 const degrees_between_directions = 15
 
+// These are multiples of the usual time between points, and of the steps to either side.
+const shortest_silence = 1.75
+const longest_step = 1.25
+
+// A slip goes out and comes back, so this many of the widest swings have no say.
+const swings_in_a_slip = 2
+
 // The usual swing from tip to tip, in the direction where that's widest. It's 0 with no shake. Only
 // the swings at places that `is_measured` accepts have a say.
 pub fn width(samples: [Sample], is_measured: fn(Point) -> Bool) -> F64 {
@@ -29,7 +36,8 @@ pub fn width(samples: [Sample], is_measured: fn(Point) -> Bool) -> F64 {
     angle = F64(degrees).to_radians()
     swings = shaken_swings(tips_along(Point(angle.cos(), angle.sin()), stations))
     widths = swings.filter(swing => is_measured(swing.place)).map(swing => swing.width).sorted()
-    if widths.get(widths.size / 2) is some(usual) { widest = max(widest, usual) }
+    counted = widths.size - swings_in_a_slip
+    if counted > 0 { widest = max(widest, widths[counted / 2]) }
   }
 
   widest
@@ -38,8 +46,37 @@ pub fn width(samples: [Sample], is_measured: fn(Point) -> Bool) -> F64 {
 // Where the hand was at each tick, and where it was aiming. Unlike a track's, this aim goes by time
 // alone, since the wobble isn't known yet.
 fn moments(samples: [Sample]) -> List<Station> {
-  ticks = evenly_timed(samples)
+  ticks = evenly_timed(with_unsent_points(samples))
   List.filled_by(ticks.size, i => Station { ..ticks[i], aim: aim_at(ticks, i) })
+}
+
+// A mouse sends nothing unless it has moved, so it can skip the very tip of a swing. This puts back
+// the last point of each such silence.
+fn with_unsent_points(samples: [Sample]) -> List<Sample> {
+  gaps = List.filled_by(max(samples.size - 1, 0), i => F64(samples[i + 1].ms) - F64(samples[i].ms))
+  usual_ms = gaps.sorted().get(gaps.size / 2) else return samples
+  var all: List<Sample> = [samples[0]]
+  for i, gap_ms in gaps {
+    (from, to) = (samples[i], samples[i + 1])
+
+    // If the points were only lost on the way, the hand has gone farther than it does in one step.
+    one_step = usual_ms * max(speed_after(samples, i - 1), speed_after(samples, i + 1))
+    was_still = from.point().distance_to(to.point()) < longest_step * one_step
+    if gap_ms > shortest_silence * usual_ms and was_still {
+      all.push(Sample(from.point(), F64(to.ms) - usual_ms))
+    }
+
+    all.push(to)
+  }
+
+  all
+}
+
+// How fast the hand went from a point to the next. It's 0 beyond either end.
+fn speed_after(samples: [Sample], index: Int) -> F64 {
+  if not (0 <= index < samples.size - 1) { return 0.0 }
+  (from, to) = (samples[index], samples[index + 1])
+  from.point().distance_to(to.point()) / max(F64(to.ms) - F64(from.ms), 1.0)
 }
 
 // A pointer sends its points unevenly, which would pull a moving hand's average to and fro. A long
