@@ -16,6 +16,13 @@ const margin = 80.0
 const fewest_points = 18
 const stretches = 3
 
+// A slip is one part of the plank, up to this long, where the hand strays much farther than it does
+// along the rest, and farther than its swings could account for.
+const longest_slip = 180
+const slip_over_rest = 3.0
+const slip_over_swing = 1.5
+const units_between_tries = 10
+
 // Even a ruled line is a staircase of pixels.
 const finest_size = 2.0
 const widest_size = 120.0
@@ -36,9 +43,10 @@ pub fn place(along: F64, aside: F64) -> Point {
 pub fn measure(trace: [Sample]) -> Wobble {
   crossing = crossing_of(trace.map(sample => sample.point()))
   swing = shake.width(trace, point => is_between_margins(leveled(point)))
-  size = max(max(usual_sway(crossing), swing), finest_size)
+  slip = slip_in(crossing, swing)
+  size = max(max(usual_sway(crossing, slip), swing), finest_size)
   if not (size <= widest_size) { fail Mishap.too_wild }
-  Wobble { size, degrees: usual_turn(crossing, arm_length(size)) }
+  Wobble { size, degrees: usual_turn(clear_of(slip, crossing), arm_length(size)) }
 }
 
 // The opposite of `place`: x is how far along the plank a point is, and y how far aside.
@@ -58,13 +66,45 @@ fn crossing_of(trace: [Point]) -> List<Point> {
   if near_start < near_end { middle } else { middle.map(point => Point(length - point.x, point.y)) }
 }
 
-// The width of the band that holds nine points in ten, so that one slip doesn't count. Each stretch
-// is held to a line of its own, because drifting off center or bowing gently isn't wobble either.
-fn usual_sway(crossing: [Point]) -> F64 {
+// How far along the crossing its slip begins, if it has one.
+fn slip_in(crossing: [Point], swing: F64) -> Int? {
+  whole = width_round_bow(crossing)
+  if whole < max(slip_over_swing * swing, finest_size) { return none }
+
+  // If the rest is as good as ruled, even a small slip stands out.
+  var slip: Int? = none, narrowest = max(whole / slip_over_rest, finest_size)
+  for from in 0..length.to_int_clamped() - longest_slip by units_between_tries {
+    rest = clear_of(from, crossing)
+    if rest.size < fewest_points { continue }
+    width = width_round_bow(rest)
+    if width < narrowest { (slip, narrowest) = (from, width) }
+  }
+
+  slip
+}
+
+fn clear_of(slip: Int?, points: [Point]) -> List<Point> {
+  from = slip else return points
+  points.filter(point => not (F64(from) <= point.x <= F64(from + longest_slip)))
+}
+
+// The width of the band that holds every point, round the parabola that fits them best. That's too
+// stiff to follow a slip, or a slow sway.
+fn width_round_bow(points: [Point]) -> F64 {
+  aside = offsets_from_best_line(points)
+  bow = offsets_from_best_line(points.map(point => Point(point.x, point.x * point.x)))
+  offsets = offsets_from_best_line(List.filled_by(points.size, i => Point(bow[i], aside[i])))
+  percentile(offsets, 100) - percentile(offsets, 0)
+}
+
+// The width of the band that holds nine points in ten. Each stretch is held to a line of its own,
+// because drifting off center or bowing gently isn't wobble.
+fn usual_sway(crossing: [Point], slip: Int?) -> F64 {
   var offsets = List<F64>()
   for i in 0..stretches {
     stretch = crossing[crossing.size * i / stretches..crossing.size * (i + 1) / stretches]
-    offsets.append(offsets_from_best_line(stretch))
+    counted = clear_of(slip, stretch)
+    if not counted.is_empty() { offsets.append(offsets_from_best_line(counted)) }
   }
 
   percentile(offsets, 95) - percentile(offsets, 5)

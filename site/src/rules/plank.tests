@@ -40,7 +40,8 @@ test "a tremor that only goes from left to right is seen" {
 }
 
 test "one slip isn't the usual wobble" {
-  expect measure(timed(traced(i => if i == 35 { 40.0 } else { 0.0 }))).size < 3.0
+  found = measure(timed(traced(i => if i == 35 { 40.0 } else { 0.0 })))
+  expect found.size < 3.0 and found.degrees < 0.001
 }
 
 test "going back over part of the plank isn't a wobble" {
@@ -169,6 +170,17 @@ fn Attempt.samples(self, tremor: Tremor) -> List<Sample> {
   samples
 }
 
+// The hand goes out by `reach` and comes back, in `ms`. One that `is_sudden` jumps out and back.
+data Slip { from_ms: F64, ms: F64, reach: Point, is_sudden: Bool = false }
+
+fn Slip.added_to(self, samples: [Sample]) -> List<Sample> {
+  samples.map(sample => {
+    time = (F64(sample.ms) - @from_ms) / @ms
+    share = if not (0.0 < time < 1.0) { 0.0 } else if @is_sudden { 1.0 } else { (pi * time).sin() }
+    Sample(sample.point() + @reach * share, F64(sample.ms))
+  })
+}
+
 test "any regular shake is measured within a quarter of its width" (
   attempt: Attempt,
   width: u8,
@@ -189,8 +201,74 @@ test "any regular shake is measured within a quarter of its width" (
   expect found.size.is_near(tremor.width, tremor.width / 4.0)
 }
 
+// Whole pixels alone make turns of up to 7 degrees.
+fn is_steady(found: Wobble) -> Bool { found.size < 3.0 and found.degrees < 10.0 }
+
 test "any hand with no shake is measured as steady" (attempt: Attempt) {
-  expect measure(attempt.samples(Tremor { width: 0.0 })).size < 3.0
+  expect is_steady(measure(attempt.samples(Tremor { width: 0.0 })))
+}
+
+test "any one slip leaves a steady hand steady" (
+  attempt: Attempt,
+  moment: u8,
+  time: u8,
+  far: u8,
+  heading: u8,
+  is_sudden: Bool,
+) {
+  even = Attempt { ..attempt, incident: :nothing }.samples(Tremor { width: 0.0 })
+  slip = Slip {
+    from_ms: between(0.0, F64(even[even.size - 1].ms) - 400.0, moment),
+    ms: between(400.0, 16.0, time),
+    reach: above_level(Int(heading) * 360 / 256) * between(60.0, 0.0, far),
+    is_sudden,
+  }
+
+  expect is_steady(measure(slip.added_to(even)))
+}
+
+const across = Point(0.6, 0.8)
+
+test "a hand that slips across the plank, anywhere along it, keeps a paused corner of 35 degrees" {
+  even = timed(aims_through(even_hand, [0.0, length]))
+  from_ms = F64(even[even.size * 2 * each(0..49) / 100].ms)
+  found = measure(Slip { from_ms, ms: 96.0, reach: across * 30.0 }.added_to(even))
+  expect found.size == 2.0 and found.degrees < 1.0
+
+  bend = straight_sides([Point(-200.0, 0.0), Point {}, above_level(35) * 200.0])
+  expect line_of(bend, Tremor { width: 0.0 }, found).corners.size == 1
+}
+
+test "a slip that's little wider than a mouse's whole pixels is still a slip" {
+  whole_pixels =
+    aims_through(even_hand, [0.0, length]).map(aim => Point(aim.x.round(), aim.y.round()))
+  reach = across * (F64(each(20..40)) / 10.0)
+  slip = Slip { from_ms: each(1600.0, 2100.0, 3100.0), ms: 400.0, reach, is_sudden: true }
+  expect is_steady(measure(slip.added_to(timed(whole_pixels))))
+}
+
+test "a shaky hand measures about the same with a slip as without" {
+  tremor = Tremor { width: 10.0, direction: each(direction, across) }
+  shaken = timed(tremor.added_to(aims_through(even_hand, [0.0, length])))
+  slip = Slip { from_ms: each(800.0, 1770.0, 3000.0), ms: 400.0, reach: across * 50.0 }
+  (usual, found) = (measure(shaken), measure(slip.added_to(shaken)))
+  expect found.size.is_near(usual.size, 1.0) and found.degrees.is_near(usual.degrees, 3.0)
+}
+
+test "a slow sway that goes on is wobble, and none of it is taken for a slip" {
+  tremor = Tremor { rate: each(1.0, 1.5, 2.0), direction: across, phase: F64(each(0..6)) }
+  swayed = tremor.added_to(aims_through(even_hand, [0.0, length]))
+  expect slip_in(crossing_of(swayed), 0.0) is none
+  expect measure(timed(swayed)).size.is_near(24.0, 6.0)
+}
+
+test "a hand that keeps slipping isn't steady" {
+  var trace = timed(aims_through(even_hand, [0.0, length]))
+  for from_ms in [1000.0, 2200.0, 3400.0] {
+    trace = Slip { from_ms, ms: 200.0, reach: across * 30.0 }.added_to(trace)
+  }
+
+  expect measure(trace).size.is_near(30.0, 7.5)
 }
 
 test "a slow, fine shake is measured even where whole pixels flatten its tips" {
