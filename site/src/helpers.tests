@@ -65,7 +65,14 @@ pub fn line_count(tab: BrowserTab) -> Int { tab.count(css(".steadied-lines .ink"
 pub fn stops(tab: BrowserTab, selector: Str) -> List<Point> {
   path = tab.attribute(css(selector), "d") else panic("not a path")
   path.replace(" C", " L").split_text(" L").list().map(piece => {
-    (x, y) = (piece.replace("M", "").words().list().last() else "").cut(',')
+    points_in(piece).last() else panic("no point")
+  })
+}
+
+// Every point that a path has, with its curves' control points.
+pub fn points_in(path: Str) -> List<Point> {
+  path.replace("M", "").replace("C", "").replace("L", "").words().list().map(pair => {
+    (x, y) = pair.cut(',')
     Point(x.to_float() else panic("no x"), (y else "").to_float() else panic("no y"))
   })
 }

@@ -40,6 +40,15 @@ pub fn Original.picture(self) -> Text {
 }
 
 fn path_element(drawn: Mark, smoothing: Smoothing) -> Html {
-  path = paths.of_line(line.steady(drawn.stroke, smoothing))
+  // The picture has the very path that's proved in `paths`, if that has nothing to escape.
+  claim if paths.steadied(drawn.stroke, smoothing) returns whole and needs_no_escapes(whole) {
+    result.text().ends_with(" d=\"{whole}\"/>\n")
+  }
+
+  path = paths.steadied(drawn.stroke, smoothing)
   "<path stroke=\"{drawn.pen.ink.color}\" stroke-width=\"{drawn.pen.nib.width}\" d=\"{path}\"/>\n"
+}
+
+spec fn needs_no_escapes(text: Str) -> Bool {
+  not text.bytes.any(byte => byte is '<' | '>' | '&' | '"' | '\'' or byte < ' ')
 }

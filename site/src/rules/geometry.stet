@@ -9,6 +9,9 @@ pub fn Point.cross(self, other: Point) -> F64 { @x * other.y - @y * other.x }
 pub fn Point.length(self) -> F64 { @dot(self).sqrt() }
 pub fn Point.distance_to(self, other: Point) -> F64 { (other - self).length() }
 
+// To a hundredth of a unit, which is finer than any screen shows.
+pub fn Point.rounded(self) -> Point { Point(@x.round_to(2), @y.round_to(2)) }
+
 // The same direction at a length of 1. A step of zero has no direction, and stays zero.
 pub fn Point.unit(self) -> Point {
   length = @length()

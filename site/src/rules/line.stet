@@ -2,7 +2,7 @@
 // any time, with other settings.
 import json { Json }
 import ./corners { Corner, Cues }
-import ./curves { Run }
+import ./curves { Curve, Run }
 import ./geometry { Point }
 import ./polyline
 import ./stroke { Stroke }
@@ -24,6 +24,15 @@ pub type Line { pub readonly runs: List<Run>, pub readonly corners: List<Corner>
 pub fn Line.start(self) -> Point { @runs[0].start() }
 pub fn Line.end(self) -> Point { @runs[@runs.size - 1].end() }
 pub fn Line.curve_count(self) -> Int { @runs.sum(run => run.knots.size - 1) }
+
+pub fn Line.curves(self) -> List<Curve> {
+  claim identical(result, @runs.flat_map(run => run.curves()))
+  claim result.size >= 1 and identical(result[result.size - 1].to, @end())
+
+  var all = List<Curve>()
+  for run in @runs { all.append(run.curves()) }
+  all
+}
 
 pub fn steady(stroke: Stroke, smoothing: Smoothing) -> Line {
   // A finished line starts and ends exactly where the hand did.

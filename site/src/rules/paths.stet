@@ -1,23 +1,92 @@
 // Writes the `d` attributes of SVG paths.
+import ./curves { Curve }
 import ./geometry { Point }
-import ./line { Line }
+import ./line { Line, Smoothing }
+import ./stroke { Stroke }
+
+// Both numbers, with all their digits.
+spec fn in_full(point: Point) -> [u8] { "{point.x.text()},{point.y.text()}".bytes }
+
+// The finished line for a stroke.
+pub fn steadied(stroke: Stroke, smoothing: Smoothing) -> Text {
+  // It starts and ends exactly where the hand did, however finely that was noted.
+  spec first = stroke.samples[0]
+  spec last = stroke.samples[stroke.samples.size - 1]
+  claim result.bytes.starts_with("M" + in_full(Point { x: first.x, y: first.y }) + " C")
+  claim result.bytes.ends_with(" " + in_full(Point { x: last.x, y: last.y }))
+
+  of_line(line.steady(stroke, smoothing))
+}
 
 pub fn of_line(finished: Line) -> Text {
-  var path = "M{pair(finished.start())}"
-  for run in finished.runs {
-    for curve in run.curves() {
-      path.add(" C{pair(curve.from_control)} {pair(curve.to_control)} {pair(curve.to)}")
-    }
+  claim result.bytes.starts_with("M" + in_full(finished.start()) + " C")
+  claim result.bytes.ends_with(" " + in_full(finished.end()))
+
+  // It has the line's curves in order, and nothing else. They're rounded, apart from those two
+  // ends.
+  claim if finished.curves() returns all {
+    result
+      == "M"
+        + in_full(finished.start())
+        + all[..all.size - 1].flat_map(rounded_spelling)
+        + spelling(all[all.size - 1], finished.end())
+  }
+
+  curves = finished.curves()
+  last = curves[curves.size - 1]
+  "M" + pair(finished.start()) + rounded_curves(curves[..curves.size - 1]) + curve_to(last, last.to)
+}
+
+spec fn spelling(curve: Curve, to: Point) -> [u8] {
+  controls = in_full(curve.from_control.rounded()) + " " + in_full(curve.to_control.rounded())
+  " C" + controls + " " + in_full(to)
+}
+
+spec fn rounded_spelling(curve: Curve) -> [u8] { spelling(curve, curve.to.rounded()) }
+
+fn rounded_curves(curves: [Curve]) -> Text {
+  claim result == curves.flat_map(rounded_spelling)
+  claim result == "" or result.starts_with(" C")
+
+  var path = ""
+  for done, curve in curves {
+    invariant path == curves[..done].flat_map(rounded_spelling)
+    invariant path == "" or path.starts_with(" C")
+
+    path.add(curve_to(curve, curve.to.rounded()))
   }
 
   path
 }
 
+fn curve_to(curve: Curve, to: Point) -> Text {
+  claim result == spelling(curve, to)
+  claim result.starts_with(" C") and result.bytes.ends_with(" " + in_full(to))
+
+  " C{pair(curve.from_control.rounded())} {pair(curve.to_control.rounded())} {pair(to)}"
+}
+
 // The first point is written twice, so that one by itself is drawn as a dot.
 pub fn through(points: [Point]) -> Text {
+  // A raw line is shown with every one of its points, exactly.
+  claim if points.first() is some(first) {
+    result == "M" + in_full(first) + points.flat_map(step_to)
+  }
+
   var path = "M{pair(points.first() else return "")}"
-  for point in points { path.add(" L{pair(point)}") }
+  for done, point in points {
+    invariant path == "M" + in_full(points[0]) + points[..done].flat_map(step_to)
+
+    path.add(" L{pair(point)}")
+  }
+
   path
 }
 
-fn pair(point: Point) -> Text { "{point.x.round_to(2)},{point.y.round_to(2)}" }
+spec fn step_to(point: Point) -> [u8] { " L" + in_full(point) }
+
+fn pair(point: Point) -> Text {
+  claim result == in_full(point)
+
+  "{point.x.text()},{point.y.text()}"
+}

@@ -1,10 +1,11 @@
+import ../helpers { points_in }
 import ./line { Smoothing }
 import ./shaky_hand { Hand, straight_sides }
 import ./stroke { Sample, Stroke }
 import ./wobble { Wobble }
 
 expect through([]) == ""
-expect through([Point(1.5, 2.0), Point(-3.126, 4.0)]) == "M1.5,2 L1.5,2 L-3.13,4"
+expect through([Point(1.5, 2.0), Point(-3.126, 4.0)]) == "M1.5,2 L1.5,2 L-3.126,4"
 
 test "a straight line is one curve" {
   drawn = Hand { sway: 0.0 }.draw(straight_sides([Point(10.0, 20.0), Point(100.0, 50.0)]))
@@ -25,4 +26,14 @@ test "writing a path doesn't move its ends" (
   path = of_line(line.steady(drawn, smoothing))
   expect path.starts_with("M{drawn.start().x},{drawn.start().y} ")
   expect path.ends_with(" {drawn.end().x},{drawn.end().y}")
+}
+
+// An original that was made elsewhere can have any number that's in range.
+test "a path's ends read back exactly, however fine they are" (first: Sample, step: (i8, i8)) {
+  next = first.point() * 0.99 + Point(F64(step.0), F64(step.1)) / 7.0
+  var drawn = Stroke(first, Wobble { size: 6.0, degrees: 20.0 })
+  drawn.record(Sample { x: next.x, y: next.y, ms: first.ms })
+  for path in [steadied(drawn, Smoothing {}), through(drawn.points())] {
+    expect points_in(path).first() == first.point() and points_in(path).last() == next
+  }
 }

@@ -71,3 +71,16 @@ test "an old measurement stands until the next, and an old original keeps its pi
   tab.click("Save picture")
   expect tab.downloads().map(file => file.text()) == List.filled(3, old_picture.utf8_lossy())
 }
+
+test "an original's finest digits reach the ends of the line that's shown and saved" {
+  tab = open_sheet()
+  samples = `[{"x":100.004,"y":1e-7,"ms":0},{"x":399.99876543210985,"y":-0.005,"ms":900}]`
+  stroke = `{"samples":` + samples + `,"wobble":{"size":8,"degrees":20}}`
+  choose_file(tab, `{"smoothing":{},"marks":[{"pen":{},"stroke":` + stroke + `}]}`)
+  path = "M100.004,1e-7 C200,0 300,0 399.99876543210985,-0.005"
+  expect tab.attribute(css(".steadied-lines .ink"), "d") == path
+  expect tab.attribute(css(".raw-lines path"), "d")
+    == "M100.004,1e-7 L100.004,1e-7 L399.99876543210985,-0.005"
+  tab.click("Save picture")
+  expect tab.downloads()[0].text().contains(` d="` + path + `"`)
+}

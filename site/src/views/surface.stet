@@ -145,7 +145,7 @@ pub view Draft(rolling: Barrow, pen: Pen) {
       class="ink"
       stroke="currentColor"
       stroke-width={pen.nib.width}
-      d={paths.through(rolling.ink)}
+      d={paths.through(rolling.ink.map(point => point.rounded()))}
     />
     <BarrowPicture
       wheel={rolling.wheel}
