@@ -64,9 +64,10 @@ pub fn line_count(tab: BrowserTab) -> Int { tab.count(css(".steadied-lines .ink"
 // The places that a path's pieces end at, beginning with where it starts.
 pub fn stops(tab: BrowserTab, selector: Str) -> List<Point> {
   path = tab.attribute(css(selector), "d") else panic("not a path")
-  path.replace(" C", " L").split_text(" L").list().map(piece => {
-    points_in(piece).last() else panic("no point")
-  })
+  path.replace(" C", " L")
+    .split_text(" L")
+    .list()
+    .map(piece => { points_in(piece).last() else panic("no point") })
 }
 
 // Every point that a path has, with its curves' control points.

@@ -26,6 +26,7 @@ pub data Knot { point: Point, velocity: Point, index: Int }
 // A smooth part of a line, from one end or corner to the next.
 pub type Run { pub readonly knots: List<Knot> }
   claim @knots.size >= 2
+  claim every k in 1..@knots.size { @knots[k - 1].index < @knots[k].index }
 
 pub fn Run.start(self) -> Point { @knots[0].point }
 pub fn Run.end(self) -> Point { @knots[@knots.size - 1].point }
@@ -33,8 +34,56 @@ pub fn Run.end(self) -> Point { @knots[@knots.size - 1].point }
 pub fn Run.curves(self) -> List<Curve> {
   claim result.size == @knots.size - 1
   claim identical(result[0].from, @start()) and identical(result[result.size - 1].to, @end())
+  claim every k in 1..result.size {
+    meet_smoothly(result[k - 1], result[k], @knots[k - 1], @knots[k], @knots[k + 1])
+  }
 
   List.filled_by(@knots.size - 1, i => curve_between(@knots[i], @knots[i + 1]))
+}
+
+// The ink arrives at `knot` and leaves it in one direction: one control point lies behind it along
+// its velocity, and the next lies ahead.
+spec fn meet_smoothly(first: Curve, second: Curve, before: Knot, knot: Knot, after: Knot) -> Bool {
+  (behind, ahead) = (knot.index - before.index, after.index - knot.index)
+  behind > 0
+    and ahead > 0
+    and identical(first.to, knot.point)
+    and identical(second.from, knot.point)
+    and identical(first.to_control, knot.point - knot.velocity * (F64(behind) / 3.0))
+    and identical(second.from_control, knot.point + knot.velocity * (F64(ahead) / 3.0))
+}
+
+// So the ink neither veers nor turns back there. The limits keep the floats' own rounding small.
+pub proof fn has_no_kink(first: Curve, second: Curve, before: Knot, knot: Knot, after: Knot) {
+  require meet_smoothly(first, second, before, knot, after)
+  require knot.index - before.index <= 3000, after.index - knot.index <= 3000
+  require knot.point.x.abs() <= 30_000.0, knot.point.y.abs() <= 30_000.0
+  require knot.velocity.x.abs() <= 100.0, knot.velocity.y.abs() <= 100.0
+
+  spec arriving = first.to - first.to_control
+  spec leaving = second.from_control - second.from
+  claim arriving.cross(leaving).abs() <= 0.0001 and arriving.dot(leaving) >= -0.0001
+
+  third_is_in_range(knot.index - before.index)
+  third_is_in_range(after.index - knot.index)
+  (behind, ahead) = (F64(knot.index - before.index) / 3.0, F64(after.index - knot.index) / 3.0)
+  steps_line_up(knot.point, knot.velocity, behind, ahead)
+}
+
+proof fn third_is_in_range(span: Int) {
+  require 0 < span <= 3000
+  claim 0.0 <= F64(span) / 3.0 <= 1001.0
+}
+
+proof fn steps_line_up(point: Point, velocity: Point, behind: F64, ahead: F64) {
+  require 0.0 <= behind <= 1001.0, 0.0 <= ahead <= 1001.0
+  require point.x.abs() <= 30_000.0, point.y.abs() <= 30_000.0
+  require velocity.x.abs() <= 100.0, velocity.y.abs() <= 100.0
+
+  spec arriving = point - (point - velocity * behind)
+  spec leaving = (point + velocity * ahead) - point
+  claim arriving.cross(leaving).abs() <= 0.0001
+  claim arriving.dot(leaving) >= -0.0001
 }
 
 fn curve_between(from: Knot, to: Knot) -> Curve {

@@ -10,7 +10,12 @@ pub fn Point.length(self) -> F64 { @dot(self).sqrt() }
 pub fn Point.distance_to(self, other: Point) -> F64 { (other - self).length() }
 
 // To a hundredth of a unit, which is finer than any screen shows.
-pub fn Point.rounded(self) -> Point { Point(@x.round_to(2), @y.round_to(2)) }
+pub fn Point.rounded(self) -> Point {
+  claim if @x.abs() <= 1e6 { (result.x - @x).abs() <= 0.00501 }
+  claim if @y.abs() <= 1e6 { (result.y - @y).abs() <= 0.00501 }
+
+  Point((@x * 100.0).round() / 100.0, (@y * 100.0).round() / 100.0)
+}
 
 // The same direction at a length of 1. A step of zero has no direction, and stays zero.
 pub fn Point.unit(self) -> Point {

@@ -1,4 +1,6 @@
 import ../helpers { points_in }
+import ./garden
+import ./geometry { Turn }
 import ./line { Smoothing }
 import ./shaky_hand { Hand, straight_sides }
 import ./stroke { Sample, Stroke }
@@ -36,4 +38,30 @@ test "a path's ends read back exactly, however fine they are" (first: Sample, st
   for path in [steadied(drawn, Smoothing {}), through(drawn.points())] {
     expect points_in(path).first() == first.point() and points_in(path).last() == next
   }
+}
+
+// Where each two curves of a path meet, with the control point to each side.
+fn joints_in(path: Str) -> List<Turn> {
+  points = points_in(path)
+  List.filled_by(points.size / 3 - 1, i => {
+    Turn { before: points[3 * i + 2], tip: points[3 * i + 3], after: points[3 * i + 4] }
+  })
+}
+
+// Curves that slowed to a stop where they met would keep every claim, and could still make a kink.
+test "the garden's ink runs straight on wherever there's no corner, and doesn't stop there" {
+  smoothing = Smoothing { steadiness: each(25, 50, 100), cues: each(:pauses_and_turns, :nothing) }
+  var count = 0
+  for drawn in garden.marks() {
+    finished = line.steady(drawn.stroke, smoothing)
+    for joint in joints_in(of_line(finished)) {
+      if finished.corners.any(corner => corner.point.distance_to(joint.tip) < 0.01) { continue }
+      expect joint.tip.distance_to(joint.before) > 1.0 and joint.tip.distance_to(joint.after) > 1.0
+      expect joint.degrees() < 0.5
+      count += 1
+    }
+  }
+
+  // The wheel and the sun have joints at any steadiness.
+  expect count >= 4
 }
