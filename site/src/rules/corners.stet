@@ -25,6 +25,7 @@ pub table Cues     | label: Str            | has_pauses: Bool | has_turns: Bool 
   nothing          | "None, only curves"   | false            | false
 }
 
+// `turn` is that of the hand's aim at `station`, and `point` is where the ink turns.
 pub type Corner {
   pub readonly point: Point,
   pub readonly station: Int,
@@ -34,20 +35,45 @@ pub type Corner {
 }
   // A turn smaller than the wobble never becomes a corner. No code can make a Corner that is.
   claim @turn.degrees() > @wobble.degrees and @turn.depth() > @wobble.size
+  claim @turn.through(@point).degrees() > @wobble.degrees
+    and @turn.through(@point).depth() > @wobble.size
 
 fn Corner.of(point: Point, station: Int, cue: Cue, turn: Turn, wobble: Wobble) -> Corner? {
-  claim (result is not none) == (turn.degrees() > wobble.degrees and turn.depth() > wobble.size)
+  claim (result is not none) == every made in [turn, turn.through(point)] {
+    made.degrees() > wobble.degrees and made.depth() > wobble.size
+  }
 
-  if wobble.is_smaller_than(turn) { Corner { point, station, cue, turn, wobble } } else { none }
+  is_large = wobble.is_smaller_than(turn) and wobble.is_smaller_than(turn.through(point))
+  if is_large { Corner { point, station, cue, turn, wobble } } else { none }
+}
+
+// The corner's turn is the one that this track makes, from an arm before its station to an arm
+// after. Its point is no farther from that turn's tip than the hand itself was thereabouts.
+pub spec fn Corner.is_on(self, stations: [Station]) -> Bool {
+  0 <= @station < stations.size
+    and identical(@turn.before, stations[max(@station - stations_per_arm, 0)].aim)
+    and identical(@turn.tip, stations[@station].aim)
+    and identical(@turn.after, stations[min(@station + stations_per_arm, stations.size - 1)].aim)
+    and is_within_reach(@point, @turn.tip, stations, @station)
+}
+
+spec fn is_within_reach(point: Point, tip: Point, stations: [Station], index: Int) -> Bool {
+  identical(point, tip) or any near, station in stations {
+    (near - index).abs() <= pause_reach and tip.distance_to(point) <= tip.distance_to(station.hand)
+  }
 }
 
 // The corners along a track, in order.
 pub fn find(stations: [Station], wobble: Wobble, cues: Cues) -> List<Corner> {
-  claim every corner in result { identical(corner.wobble, wobble) }
+  claim every corner in result { identical(corner.wobble, wobble) and corner.is_on(stations) }
 
   pause_ms = pause_threshold(stations)
   var candidates = List<Corner>()
   for index in 0..stations.size {
+    invariant every corner in candidates {
+      identical(corner.wobble, wobble) and corner.is_on(stations)
+    }
+
     cue = cue_at(stations, index, cues, pause_ms) else continue
     turn = turn_at(stations, index, stations_per_arm)
     point = sharpened_tip(turn, stations, index, wobble)
@@ -96,14 +122,21 @@ fn is_sharp(stations: [Station], index: Int, cue: Cue) -> Bool {
 // Averaging rounds off a corner that was taken on the move. So this moves the tip back out as far
 // as the hand went, less what its tremor would account for.
 fn sharpened_tip(turn: Turn, stations: [Station], index: Int, wobble: Wobble) -> Point {
+  require 0 <= index < stations.size
+  claim is_within_reach(result, turn.tip, stations, index)
+
   outward = ((turn.tip - turn.before).unit() + (turn.tip - turn.after).unit()).unit()
-  var beyond = 0.0
-  for near in index - pause_reach..=index + pause_reach {
-    reached = outward.dot(station_near(stations, near).hand - turn.tip)
-    beyond = max(beyond, reached - wobble.size / 4.0)
+  var beyond = 0.0, farthest = index
+  for near in max(index - pause_reach, 0)..min(index + pause_reach + 1, stations.size) {
+    invariant 0 <= farthest < stations.size and (farthest - index).abs() <= pause_reach
+
+    reached = outward.dot(stations[near].hand - turn.tip) - wobble.size / 4.0
+    if reached > beyond { (beyond, farthest) = (reached, near) }
   }
 
-  turn.tip + outward * beyond
+  point = turn.tip + outward * beyond
+  is_reached = turn.tip.distance_to(point) <= turn.tip.distance_to(stations[farthest].hand)
+  if is_reached { point } else { turn.tip }
 }
 
 // Several stations in a row see the same corner. A pause wins, and then the deepest turn.

@@ -44,6 +44,9 @@ pub fn Point.distance_to_segment(self, from: Point, to: Point) -> F64 {
 // A change of direction: the hand came from `before`, turned at `tip` and went on to `after`.
 pub data Turn { before: Point, tip: Point, after: Point }
 
+// The turn between the same ends, by way of another tip.
+pub fn Turn.through(self, tip: Point) -> Turn { Turn { ..self, tip } }
+
 pub fn Turn.signed_degrees(self) -> F64 { (@tip - @before).degrees_to(@after - @tip) }
 
 // This is 0 for going straight on, and 180 for doubling back.

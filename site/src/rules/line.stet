@@ -46,6 +46,16 @@ pub fn steady(stroke: Stroke, smoothing: Smoothing) -> Line {
     corner.turn.degrees() > stroke.wobble.degrees and corner.turn.depth() > stroke.wobble.size
   }
 
+  // That turn is one that this stroke made, and it's still larger by way of the corner's own point.
+  claim if track.stations(stroke) returns aimed {
+    every corner in result.corners { corner.is_on(aimed) }
+  }
+
+  claim every corner in result.corners {
+    corner.turn.through(corner.point).degrees() > stroke.wobble.degrees
+      and corner.turn.through(corner.point).depth() > stroke.wobble.size
+  }
+
   stations = track.stations(stroke)
   found = corners.find(stations, stroke.wobble, smoothing.cues)
   rig = Rig(stroke.wobble, smoothing.steadiness)
