@@ -31,9 +31,16 @@ pub type Run { pub readonly knots: List<Knot> }
 pub fn Run.start(self) -> Point { @knots[0].point }
 pub fn Run.end(self) -> Point { @knots[@knots.size - 1].point }
 
+pub fn Run.first_curve(self) -> Curve { curve_between(@knots[0], @knots[1]) }
+
+pub fn Run.last_curve(self) -> Curve {
+  curve_between(@knots[@knots.size - 2], @knots[@knots.size - 1])
+}
+
 pub fn Run.curves(self) -> List<Curve> {
   claim result.size == @knots.size - 1
   claim identical(result[0].from, @start()) and identical(result[result.size - 1].to, @end())
+  claim identical(result[0], @first_curve()) and identical(result[result.size - 1], @last_curve())
   claim every k in 1..result.size {
     meet_smoothly(result[k - 1], result[k], @knots[k - 1], @knots[k], @knots[k + 1])
   }

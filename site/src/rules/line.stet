@@ -3,7 +3,7 @@
 import json { Json }
 import ./corners { Corner, Cues }
 import ./curves { Curve, Run }
-import ./geometry { Point }
+import ./geometry { Point, Turn }
 import ./polyline
 import ./stroke { Stroke }
 import ./track { Station }
@@ -56,9 +56,61 @@ pub fn steady(stroke: Stroke, smoothing: Smoothing) -> Line {
       and corner.turn.through(corner.point).depth() > stroke.wobble.size
   }
 
+  // The ink itself turns by more than the wobble's angle there.
+  claim every i in 0..result.corners.size { result.inked_turn(i).degrees() > stroke.wobble.degrees }
+
   stations = track.stations(stroke)
-  found = corners.find(stations, stroke.wobble, smoothing.cues)
   rig = Rig(stroke.wobble, smoothing.steadiness)
+  var found = corners.find(stations, stroke.wobble, smoothing.cues)
+
+  // Fitting can flatten a corner. Such a one is dropped, which reshapes the ink at its neighbors.
+  loop {
+    invariant every corner in found {
+      identical(corner.wobble, stroke.wobble) and corner.is_on(stations)
+    }
+
+    finished = by_way_of(found, stroke, stations, rig)
+    sharp = finished.corners_sharper_than(stroke.wobble.degrees)
+    if sharp.size == found.size { return finished }
+    found = sharp
+  }
+}
+
+// How the ink turns at a corner, between the control points to either side, as a path has them.
+pub fn Line.inked_turn(self, index: Int) -> Turn {
+  require 0 <= index < @corners.size
+  claim identical(result.tip, @corners[index].point.rounded())
+
+  (arriving, leaving) = (@runs[index].last_curve(), @runs[index + 1].first_curve())
+  Turn {
+    before: arriving.to_control.rounded(),
+    tip: arriving.to.rounded(),
+    after: leaving.from_control.rounded(),
+  }
+}
+
+fn Line.corners_sharper_than(self, degrees: F64) -> List<Corner> {
+  claim (result.size == @corners.size)
+    == every i in 0..@corners.size { @inked_turn(i).degrees() > degrees }
+  claim every corner in result {
+    any known in @corners { identical(corner, known) }
+  }
+
+  var sharp = List<Corner>()
+  for done, corner in @corners {
+    invariant sharp.size <= done
+    invariant (sharp.size == done) == every i in 0..done { @inked_turn(i).degrees() > degrees }
+
+    if @inked_turn(done).degrees() > degrees { sharp.push(corner) }
+  }
+
+  sharp
+}
+
+fn by_way_of(found: [Corner], stroke: Stroke, stations: [Station], rig: Rig) -> Line {
+  claim identical(result.corners, found)
+  claim identical(result.start(), stroke.start()) and identical(result.end(), stroke.end())
+
   var runs = List<Run>(), from = stroke.start(), passed = 0
   for done, corner in found {
     invariant runs.size == done

@@ -65,3 +65,55 @@ test "the garden's ink runs straight on wherever there's no corner, and doesn't 
   // The wheel and the sun have joints at any steadiness.
   expect count >= 4
 }
+
+// A hand that goes to each place in turn, at the time that's given.
+fn scribble(places: [(Int, Int, Int)], usual: Wobble) -> Stroke {
+  var drawn = Stroke(Sample(Point {}, 0.0), usual)
+  for (x, y, ms) in places { drawn.record(Sample(Point(F64(x), F64(y)), F64(ms))) }
+  drawn
+}
+
+// This reads the path's text, so it doesn't rely on how the code measures its own ink.
+test "a scribble's path turns by more than the wobble at each corner, and nowhere else" (
+  steps: List<(i8, i8, Bool)>,
+  size: u8,
+  degrees: u8,
+  smoothing: Smoothing,
+) {
+  var places = List<(Int, Int, Int)>()
+  for (right, down, rests) in steps {
+    (x, y, ms) = places.last() else (0, 0, 0)
+    places.push((x + right, y + down, ms + if rests { 600 } else { 16 }))
+  }
+
+  usual = Wobble { size: 2.0 + F64(size) / 8.0, degrees: F64(90 - degrees % 91) }
+  finished = line.steady(scribble(places, usual), smoothing)
+  joints = joints_in(of_line(finished))
+  var next = 0
+  for i, run in finished.runs {
+    for joint in joints[next..next + run.knots.size - 2] {
+      // Rounding to hundredths can put a joint this far out of line.
+      expect joint.depth() < 0.015
+    }
+
+    next += run.knots.size - 1
+    if finished.corners.get(i) is some(corner) {
+      expect joints[next - 1].tip.distance_to(corner.point) < 0.01
+      expect joints[next - 1].degrees() > usual.degrees
+    }
+  }
+
+  expect next == joints.size + 1
+}
+
+test "a corner that would be inked at 25 degrees is dropped under a larger wobble" {
+  places = [(11, 62, 16), (-63, 12, 32), (-149, 84, 632), (-54, 161, 1232)]
+  angles = [20.0, 38.0].map(degrees => {
+    drawn = scribble(places, Wobble { size: 21.0, degrees })
+    joints = joints_in(steadied(drawn, Smoothing { steadiness: 80 }))
+    joints.map(joint => joint.degrees().round()).filter(angle => angle > 0.0)
+  })
+
+  // Its sharper neighbor stays.
+  expect angles == [[25.0, 101.0], [97.0]]
+}
