@@ -19,14 +19,26 @@ pub table Unopenable | reason: Str {
   too_large          | "That drawing is too large to open."
 }
 
-pub fn Original.write(self) -> Text { json.encode(self) }
+pub fn Original.write(self) -> Text {
+  claim json.spells(result, self)
+
+  json.encode(self)
+}
 
 pub fn read(text: Str) -> Original {
+  // What `write` wrote opens with every point as it was, unless it has too much ink.
+  claim every saved: Original {
+    if json.spells(text, saved) {
+      if succeeds { identical(result, saved) } else { saved.ink() > most_ink }
+    }
+  }
+
   original = json.try_decode<Original>(text) else fail Unopenable.unreadable
-  ink = original.marks.sum(drawn => polyline.length(drawn.stroke.points()))
-  if ink > most_ink { fail Unopenable.too_large }
+  if original.ink() > most_ink { fail Unopenable.too_large }
   original
 }
+
+fn Original.ink(self) -> F64 { @marks.sum(drawn => polyline.length(drawn.stroke.points())) }
 
 pub fn Original.picture(self) -> Text {
   lines = @marks.map(drawn => path_element(drawn, @smoothing))

@@ -27,3 +27,8 @@ pub Pen is Json
 // from this. The stroke is frozen, so that copies of the drawing share it and can't change it.
 pub data Mark { stroke: Frozen<Stroke>, pen: Pen }
 pub Mark is Json
+
+// The browser keeps a line as JSON, and a reload reads that back with every point as it was.
+pub proof fn reads_back(drawn: Mark) {
+  claim identical(json.try_decode<Mark>(json.encode(drawn)), some(drawn))
+}
