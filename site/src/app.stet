@@ -1,9 +1,24 @@
 import widgets/toasts
 import widgets/tooltips
+import ./rules/barrow
+import ./rules/shaky_hand
+import ./rules/stroke
 import ./state/commands
+import ./state/drawing
 import ./state/preferences
 import ./views/drawing_screen { DrawingScreen }
+import ./views/file_controls
 import ./views/plank_screen { PlankScreen }
+import ./views/sheet_view
+
+// Only a hand, real or make-believe, makes a stroke or adds to one. So no other code can put a
+// smoothed, trimmed or rounded stroke in the place of a raw one.
+claim never uses stroke.Stroke.new except [barrow.Barrow.new, shaky_hand.Hand.draw]
+claim never uses stroke.Stroke.record except [barrow.Barrow.follow, shaky_hand.Hand.draw]
+
+// The lines change only on the sheet, by a command such as Undo, or by opening a file. So
+// adjusting, comparing, measuring and saving can't touch them.
+claim never uses drawing.make except [sheet_view.Sheet, commands.Command.run, file_controls.open]
 
 view Page() {
   var is_at_plank = not preferences.is_measured

@@ -28,6 +28,11 @@ pub fn Sample.point(self) -> Point { Point(@x, @y) }
 // these fields, so all that can ever happen to a stroke is that `record` adds a point to its end.
 pub type Stroke { pub readonly samples: List<Sample>, pub readonly wobble: Wobble }
   claim @samples.size >= 1
+  claim every method {
+    (old @samples).size <= @samples.size
+      and identical(@samples[..(old @samples).size], old @samples)
+      and identical(@wobble, old @wobble)
+  }
 
 pub Stroke is Json
 

@@ -1,12 +1,12 @@
 // The lines on the sheet. They're kept in the browser, and are the same in every tab.
 import page
 import storage
-import extra/undo
+import ../rules/changes { Change, History, Marks }
 import ../rules/mark { Mark }
 
 const undo_steps = 200
 
-var history = undo.History<Map<Text, Mark>>.new(max_steps: undo_steps)
+var history = History.new(max_steps: undo_steps)
 
 // Undo would erase another tab's work, so a change from there ends the history.
 live saved = storage.records<Mark>("marks", on.outside_change: @history.clear())
@@ -23,41 +23,25 @@ pub fn get(id: Str) -> Mark? { @saved.all.get(id) }
 
 pub fn add(drawn: Mark) {
   number = (@ids.last() else "").cut('-').0.to_int() else 0
-  @history.record(@saved.all)
-  @saved.set(new_id(number + 1), drawn)
+  make(:add(new_id(number + 1), drawn))
 }
 
-pub fn erase(id: Str) {
-  @history.record(@saved.all)
-  @saved.remove(id)
-}
+pub fn erase(id: Str) { make(:erase(id)) }
 
 pub fn replace_with(marks: [Mark]) {
-  var next = Map<Text, Mark>()
+  var next = Marks()
   for number, drawn in marks { next[new_id(number)] = drawn }
-  @history.record(@saved.all)
-  save(next)
+  make(:replace_all(next))
 }
 
-pub fn step_back() {
-  var marks = copy @saved.all
-  if @history.undo(edit marks) { save(marks) }
-}
+pub fn step_back() { make(:step_back) }
+pub fn step_forward() { make(:step_forward) }
 
-pub fn step_forward() {
-  var marks = copy @saved.all
-  if @history.redo(edit marks) { save(marks) }
-}
-
-// Lines come and go whole. One that's already saved is never written again.
-fn save(marks: Map<Text, Mark>) {
-  for id in @saved.all.keys() {
-    if not marks.has(id) { @saved.remove(id) }
-  }
-
-  for id, drawn in marks {
-    if not @saved.all.has(id) { @saved.set(id, drawn) }
-  }
+// Every change to the lines goes through here.
+fn make(change: Change) {
+  needed = changes.writes(@saved.all, change.applied_to(@saved.all, edit @history))
+  for id in needed.removed { @saved.remove(id) }
+  for id, drawn in needed.added { @saved.set(id, drawn) }
 }
 
 // The number puts the lines in order, and the rest keeps two tabs from choosing the same id.
