@@ -98,3 +98,8 @@ pub fn shaky_roof() -> Mark {
 pub fn store_roof(tab: BrowserTab) {
   tab.store_file("marks/000000001-roof", json.encode(shaky_roof()).bytes)
 }
+
+pub fn choose_file(tab: BrowserTab, bytes: [u8]) {
+  tab.add_file("drawing.json", "application/json", bytes)
+  tab.type("Open original", "drawing.json")
+}

@@ -1,14 +1,9 @@
 import test_tabs { BrowserTab, css }
 import ../helpers {
-  drag_through, line_count, open_sheet, shaky_roof, stops, store_roof, zigzag_along_plank,
+  choose_file, drag_through, line_count, open_sheet, shaky_roof, stops, store_roof, zigzag_along_plank,
 }
 
 with test_tabs
-
-fn choose_file(tab: BrowserTab, bytes: [u8]) {
-  tab.add_file("drawing.json", "application/json", bytes)
-  tab.type("Open original", "drawing.json")
-}
 
 test "the saved picture has the steadied line that the sheet has, even while Raw is showing" {
   tab = open_sheet()

@@ -1,0 +1,127 @@
+import json
+import random
+import test_tabs { BrowserTab, css }
+import ../helpers { choose_file, open_sheet, stops }
+import ../rules/drawing_file { Original }
+import ../rules/line { Smoothing }
+import ../rules/mark { Ink, Pen }
+import ../rules/stroke { Sample, Stroke }
+import ../rules/wobble { Wobble }
+
+with test_tabs
+
+// Its points have every digit that a float can. One is repeated, and one is out of time order.
+fn fine_mark(number: Int) -> Mark {
+  y = 1e-7 + F64(number) * 100.0 / 7.0
+  first = Sample { x: 100.0 / 3.0, y, ms: 5 }
+  var drawn = Stroke(first, Wobble { size: 10.0 / 3.0, degrees: F64(number) / 3.0 })
+  for sample in [first, Sample { x: 200.005, y, ms: 900 }, Sample { x: -0.1, y: -y, ms: 40 }] {
+    drawn.record(sample)
+  }
+
+  Mark { stroke: Frozen.of(drawn), pen: Pen { ink: Ink.all[number % Ink.all.size] } }
+}
+
+type Step = open | erase(which: u8) | undo | redo | adjust(u8) | reload | clear | another_tab_draws
+
+// What the page should have, as plain lists. `made` keeps every new line different.
+data Model {
+  marks: List<Mark> = [],
+  past: List<List<Mark>> = [],
+  future: List<List<Mark>> = [],
+  made: Int = 0,
+}
+
+fn Model.change_to(edit self, take marks: List<Mark>) {
+  @past.push(replace(edit @marks, marks))
+  @future.clear()
+}
+
+fn Model.forget_history(edit self) {
+  @past.clear()
+  @future.clear()
+}
+
+// Takes the step both here and on the page.
+fn Model.follow(edit self, step: Step, tab: BrowserTab) {
+  @made += 3
+  match step {
+    :open => {
+      @change_to(List.filled_by(3, i => fine_mark(@made + i)))
+      choose_file(tab, json.encode(Original { smoothing: Smoothing {}, marks: @marks }))
+    }
+    :erase(which) => if not @marks.is_empty() {
+      at = Int(which) % @marks.size
+      tab.press("e")
+      tab.fire_event(css(".surface > path:nth-of-type({at + 1})"), "pointerdown")
+      tab.press("e")
+      @change_to(@marks[..at] + @marks[at + 1..])
+    }
+    :undo => {
+      tab.press("ctrl+z")
+      if @past.pop() is some(marks) { @future.push(replace(edit @marks, marks)) }
+    }
+    :redo => {
+      tab.press("ctrl+shift+z")
+      if @future.pop() is some(marks) { @past.push(replace(edit @marks, marks)) }
+    }
+    :adjust(choice) => {
+      tab.type("Steadiness", "{5 * (choice % 21)}")
+      tab.type("Corners", if choice % 2 == 0 { "None, only curves" } else { "Only at pauses" })
+      tab.click("Both")
+    }
+    :reload => {
+      tab.reload()
+      tab.click("Skip for now")
+      @forget_history()
+    }
+    :clear => if not @marks.is_empty() {
+      tab.click("Clear")
+      @change_to([])
+    }
+    :another_tab_draws => {
+      @marks.push(fine_mark(@made))
+      tab.store_file("marks/{@made.zero_pad(9)}-other", json.encode(fine_mark(@made)).bytes)
+      @forget_history()
+    }
+  }
+}
+
+fn expect_page_follows_model(steps: [Step]) {
+  tab = open_sheet()
+  var model = Model {}
+  for step in steps {
+    model.follow(step, tab)
+    expect tab.count(css(".raw-lines path")) == model.marks.size
+    for i, drawn in model.marks {
+      expect stops(tab, ".raw-lines path:nth-of-type({i + 1})")[1..] == drawn.stroke.points()
+    }
+  }
+
+  // This is left until the end, since Chromium allows only ten downloads in a burst.
+  if not model.marks.is_empty() {
+    tab.click("Save original")
+    expect json.decode<Original>(tab.downloads()[0].text()).marks == model.marks
+  }
+}
+
+// A run needs Chromium, so this has a few long sessions in place of hundreds of generated ones.
+test "whatever is done to a drawing, its raw points are shown and saved exactly" {
+  set_time_limit(3m)
+  var dice = random.new(each(1, 2, 3, 4)), steps: List<Step> = [:open]
+  for _ in 0..40 {
+    byte = u8(dice.below(256))
+    common: List<Step> = [:erase(byte), :undo, :redo]
+    choices = common + common + [:open, :adjust(byte), :reload, :clear, :another_tab_draws]
+    steps.push(choices[dice.below(choices.size)])
+  }
+
+  expect_page_follows_model(steps)
+}
+
+test "every kind of change can be undone and done again, several steps deep" {
+  set_time_limit(3m)
+  made: List<Step> = [:open, :erase(1), :adjust(0), :erase(0), :open, :clear]
+  there_and_back = List.filled(6, Step.undo) + List.filled(4, Step.redo)
+  expect_page_follows_model(made + there_and_back + [:another_tab_draws, :undo, :erase(0), :reload])
+}
