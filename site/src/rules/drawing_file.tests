@@ -29,3 +29,10 @@ test "other files are refused" {
   endless = original_through(List.filled_by(200, i => Point(20_000.0 * F64(i % 2), 0.0)))
   expect read(endless.write()) fails Unopenable.too_large
 }
+
+test "a picture has every line, in order" {
+  marks = [30.0, 60.0, 90.0].flat_map(x => original_through([Point(x, 0.0)]).marks)
+  lines = Original { smoothing: Smoothing {}, marks }.picture().lines()
+  expect lines.filter_map(text => text.cut_text(" d=").1)
+    == [`"M0,0 C10,0 20,0 30,0"/>`, `"M0,0 C20,0 40,0 60,0"/>`, `"M0,0 C30,0 60,0 90,0"/>`]
+}

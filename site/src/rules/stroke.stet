@@ -36,7 +36,11 @@ pub type Stroke { pub readonly samples: List<Sample>, pub readonly wobble: Wobbl
 
 pub Stroke is Json
 
-pub fn Stroke.new(first: Sample, wobble: Wobble) -> Stroke { Stroke { samples: [first], wobble } }
+pub fn Stroke.new(first: Sample, wobble: Wobble) -> Stroke {
+  claim identical(result.samples, [first]) and identical(result.wobble, wobble)
+
+  Stroke { samples: [first], wobble }
+}
 
 pub fn Stroke.record(edit self, sample: Sample) {
   claim identical(@samples, old @samples + [sample])
@@ -47,4 +51,10 @@ pub fn Stroke.record(edit self, sample: Sample) {
 
 pub fn Stroke.start(self) -> Point { @samples[0].point() }
 pub fn Stroke.end(self) -> Point { @samples[@samples.size - 1].point() }
-pub fn Stroke.points(self) -> List<Point> { @samples.map(sample => sample.point()) }
+
+pub fn Stroke.points(self) -> List<Point> {
+  claim result.size == @samples.size
+  claim every i, sample in @samples { result[i].x == sample.x and result[i].y == sample.y }
+
+  @samples.map(sample => sample.point())
+}

@@ -170,3 +170,16 @@ test "after a lost release, the line doesn't follow a hand that's only hovering"
   expect tab.count(css(".draft")) == 0
   expect line_count(tab) == 2 and are_near(stops(tab, latest_ink), [middle, middle], 0.02)
 }
+
+test "every move is kept as a raw point, even one too small to move the wheel" {
+  set_time_limit(3m)
+  tab = open_sheet()
+  moves = [
+    Point(100.0, 100.0), Point(102.0, 99.0), Point(100.0, 100.0), Point(400.0, 100.0),
+    Point(399.0, 102.0),
+  ]
+  drag_through(tab, moves)
+
+  // The release is a point too.
+  expect are_near(stops(tab, ".raw-lines path")[1..], moves + [moves[4]], 0.02)
+}
