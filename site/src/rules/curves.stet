@@ -71,6 +71,7 @@ pub proof fn has_no_kink(first: Curve, second: Curve, before: Knot, knot: Knot, 
   spec leaving = second.from_control - second.from
   claim arriving.cross(leaving).abs() <= 0.0001 and arriving.dot(leaving) >= -0.0001
 
+  // Each control point is a third of its span away, in steps of the velocity.
   third_is_in_range(knot.index - before.index)
   third_is_in_range(after.index - knot.index)
   (behind, ahead) = (F64(knot.index - before.index) / 3.0, F64(after.index - knot.index) / 3.0)

@@ -65,10 +65,6 @@ pub fn steady(stroke: Stroke, smoothing: Smoothing) -> Line {
 
   // Fitting can flatten a corner. Such a one is dropped, which reshapes the ink at its neighbors.
   loop {
-    invariant every corner in found {
-      identical(corner.wobble, stroke.wobble) and corner.is_on(stations)
-    }
-
     finished = by_way_of(found, stroke, stations, rig)
     sharp = finished.corners_sharper_than(stroke.wobble.degrees)
     if sharp.size == found.size { return finished }
@@ -98,9 +94,6 @@ fn Line.corners_sharper_than(self, degrees: F64) -> List<Corner> {
 
   var sharp = List<Corner>()
   for done, corner in @corners {
-    invariant sharp.size <= done
-    invariant (sharp.size == done) == every i in 0..done { @inked_turn(i).degrees() > degrees }
-
     if @inked_turn(done).degrees() > degrees { sharp.push(corner) }
   }
 

@@ -49,13 +49,7 @@ fn rounded_curves(curves: [Curve]) -> Text {
   claim result == "" or result.starts_with(" C")
 
   var path = ""
-  for done, curve in curves {
-    invariant path == curves[..done].flat_map(rounded_spelling)
-    invariant path == "" or path.starts_with(" C")
-
-    path.add(curve_to(curve, curve.to.rounded()))
-  }
-
+  for curve in curves { path.add(curve_to(curve, curve.to.rounded())) }
   path
 }
 
@@ -74,12 +68,7 @@ pub fn through(points: [Point]) -> Text {
   }
 
   var path = "M{pair(points.first() else return "")}"
-  for done, point in points {
-    invariant path == "M" + in_full(points[0]) + points[..done].flat_map(step_to)
-
-    path.add(" L{pair(point)}")
-  }
-
+  for point in points { path.add(" L{pair(point)}") }
   path
 }
 

@@ -1,6 +1,7 @@
 import test_tabs { BrowserTab, css }
 import ../helpers {
-  choose_file, drag_through, line_count, open_sheet, shaky_roof, stops, store_roof, zigzag_along_plank,
+  choose_file, drag_through, line_count, open_sheet, shaky_roof, stops, store_roof,
+  zigzag_along_plank,
 }
 
 with test_tabs
