@@ -317,6 +317,12 @@ test "a quick shake is measured in full even if the mouse skips every other tip"
   expect measure(brisk_attempt.samples(tremor)).size.is_near(tremor.width, tremor.width / 4.0)
 }
 
+test "a quick shake is measured in full even if most of the mouse's gaps are silences" {
+  attempt = Attempt { ..brisk_attempt, incident: :goes_back(0), incident_place: 250 }
+  tremor = Tremor { width: 28.329, rate: 10.0, direction: above_level(219), phase: 0.4 * pi }
+  expect measure(attempt.samples(tremor)).size.is_near(tremor.width, tremor.width / 4.0)
+}
+
 test "a slip doesn't pass for the usual swing, in a direction where there are few others" {
   attempt = Attempt { ..brisk_attempt, speed: 230, incident: :slips(113) }
   tremor = Tremor { width: 8.251, rate: 9.9765, direction: above_level(36), roundness: 0.3255 }

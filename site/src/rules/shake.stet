@@ -54,7 +54,11 @@ fn moments(samples: [Sample]) -> List<Station> {
 // the last point of each such silence.
 fn with_unsent_points(samples: [Sample]) -> List<Sample> {
   gaps = List.filled_by(max(samples.size - 1, 0), i => F64(samples[i + 1].ms) - F64(samples[i].ms))
-  usual_ms = gaps.sorted().get(gaps.size / 2) else return samples
+  middle_ms = gaps.sorted().get(gaps.size / 2) else return samples
+
+  // If both tips are skipped, most gaps can be two beats long.
+  halves = gaps.count(gap_ms => gap_ms.is_near(middle_ms / 2.0, 1.0))
+  usual_ms = if 4 * halves > gaps.size { middle_ms / 2.0 } else { middle_ms }
   var all: List<Sample> = [samples[0]]
   for i, gap_ms in gaps {
     (from, to) = (samples[i], samples[i + 1])
