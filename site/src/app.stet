@@ -11,8 +11,7 @@ import ./views/file_controls
 import ./views/plank_screen { PlankScreen }
 import ./views/sheet_view
 
-// Only a hand, real or make-believe, makes a stroke or adds to one. So no other code can put a
-// smoothed, trimmed or rounded stroke in the place of a raw one.
+// Only a hand, real or make-believe, begins a stroke or adds to one.
 claim never uses stroke.Stroke.new except [barrow.Barrow.new, shaky_hand.Hand.draw]
 claim never uses stroke.Stroke.record except [barrow.Barrow.follow, shaky_hand.Hand.draw]
 
