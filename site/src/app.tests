@@ -32,6 +32,14 @@ test "a shake that runs along the plank is shown at its full width" {
   expect (pixels * 1000.0 / tab.bounding_box(css(".surface")).width).is_near(24.0, 3.0)
 }
 
+test "a ruled trace measures the same on a large screen as on a small one" {
+  set_time_limit(3m)
+  tab = open_tab("/")
+  tab.resize(each(600, 2560), 1300)
+  drag_through(tab, List.filled_by(26, i => plank.place(28.0 * F64(i), 0.0)))
+  expect tab.texts(css(".wobble dd")) == ["2.0 px", "0°"]
+}
+
 test "a trace that stops short says so, and the next try works" {
   set_time_limit(3m)
   tab = open_tab("/")
