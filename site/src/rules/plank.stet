@@ -39,14 +39,17 @@ pub fn place(along: F64, aside: F64) -> Point {
 }
 
 // The trace may go either way. Its shape shows any sway across the plank, however slow or uneven,
-// but only its timing shows how much of a shake runs along it.
-pub fn measure(trace: [Sample]) -> Wobble {
+// but only its timing shows how much of a shake runs along it. The trace is in the sheet's units,
+// of which a screen's pixel is `pixel`, and the wobble is in pixels.
+pub fn measure(trace: [Sample], pixel: F64 = 1.0) -> Wobble {
   crossing = crossing_of(trace.map(sample => sample.point()))
   swing = shake.width(trace, point => is_between_margins(leveled(point)))
   slip = slip_in(crossing, swing)
   size = max(max(usual_sway(crossing, slip), swing), finest_size)
   if not (size <= widest_size) { fail Mishap.too_wild }
-  Wobble { size, degrees: usual_turn(clear_of(slip, crossing), arm_length(size)) }
+  Wobble { size, degrees: usual_turn(clear_of(slip, crossing), arm_length(size)) }.scaled(
+    1.0 / pixel
+  )
 }
 
 // The opposite of `place`: x is how far along the plank a point is, and y how far aside.

@@ -1,6 +1,7 @@
 import math { pi }
 import random
 import ../helpers { Tremor, timed }
+import ./corners { Cue }
 import ./line { Line, Smoothing }
 import ./shaky_hand { Figure, Hand, arc, straight_sides }
 import ./stroke { Sample, Stroke }
@@ -127,6 +128,9 @@ type Incident =
   | goes_back(far: u8)
   | slips(heading: u8)
 
+// From a narrow phone's to a 4K monitor's.
+type SheetPixels = Int where 300 <= it <= 3000
+
 // One easy trace, and the pointer that reports it.
 data Attempt {
   speed: u8,
@@ -136,7 +140,10 @@ data Attempt {
   time_between_points: u8,
   // A mouse gives whole pixels, and sends nothing while it's still.
   is_mouse: Bool,
+  sheet_pixels: SheetPixels = 1000,
 }
+
+fn Attempt.pixel(self) -> F64 { 1000.0 / F64(@sheet_pixels) }
 
 // Where the hand is aiming, or none once it has crossed.
 fn Attempt.aim_at(self, ms: F64) -> Point? {
@@ -147,10 +154,10 @@ fn Attempt.aim_at(self, ms: F64) -> Point? {
     :nothing => {}
     :eases => along -= 0.9 * length / (2.0 * pi) * (2.0 * pi * gone / length).sin()
     :rests(time) => along -= (gone - spot).clamp(0.0, per_ms * between(100.0, 5000.0, time))
-    :bows(depth) => aside = between(-20.0, 20.0, depth) * (pi * gone / length).sin()
+    :bows(depth) => aside = @pixel() * between(-20.0, 20.0, depth) * (pi * gone / length).sin()
     :goes_back(far) => along -= 2.0 * (gone - spot).clamp(0.0, between(20.0, 200.0, far))
     :slips(heading) => if 0.0 <= ms - spot / per_ms < 16.0 {
-      slip = above_level(Int(heading) * 360 / 256) * 20.0
+      slip = above_level(Int(heading) * 360 / 256) * (20.0 * @pixel())
     }
   }
 
@@ -161,8 +168,9 @@ fn Attempt.aim_at(self, ms: F64) -> Point? {
 fn Attempt.samples(self, tremor: Tremor) -> List<Sample> {
   var samples = List<Sample>(), ms = 0.0
   while @aim_at(ms) is some(aim) {
-    hand = aim + tremor.at(ms)
-    point = if @is_mouse { Point(hand.x.round(), hand.y.round()) } else { hand }
+    hand = aim / @pixel() + tremor.at(ms)
+    on_screen = if @is_mouse { Point(hand.x.round(), hand.y.round()) } else { hand }
+    point = on_screen * @pixel()
     if not (@is_mouse and samples.last()?.point() == point) { samples.push(Sample(point, ms)) }
     ms += between(4.0, 20.0, @time_between_points)
   }
@@ -197,7 +205,7 @@ test "any regular shake is measured within a quarter of its width" (
     phase: between(0.0, 2.0 * pi, phase),
   }
 
-  found = measure(attempt.samples(tremor))
+  found = measure(attempt.samples(tremor), pixel: attempt.pixel())
   expect found.size.is_near(tremor.width, tremor.width / 4.0)
 }
 
@@ -205,7 +213,7 @@ test "any regular shake is measured within a quarter of its width" (
 fn is_steady(found: Wobble) -> Bool { found.size < 3.0 and found.degrees < 10.0 }
 
 test "any hand with no shake is measured as steady" (attempt: Attempt) {
-  expect is_steady(measure(attempt.samples(Tremor { width: 0.0 })))
+  expect is_steady(measure(attempt.samples(Tremor { width: 0.0 }), pixel: attempt.pixel()))
 }
 
 test "any one slip leaves a steady hand steady" (
@@ -220,11 +228,15 @@ test "any one slip leaves a steady hand steady" (
   slip = Slip {
     from_ms: between(0.0, F64(even[even.size - 1].ms) - 400.0, moment),
     ms: between(400.0, 16.0, time),
-    reach: above_level(Int(heading) * 360 / 256) * between(60.0, 0.0, far),
+    reach: above_level(Int(heading) * 360 / 256) * (between(60.0, 0.0, far) * attempt.pixel()),
     is_sudden,
   }
 
-  expect is_steady(measure(slip.added_to(even)))
+  // On a small sheet a turn's arms are only a few pixels long, so a slip too slight to be left out
+  // can add to the angle. That mustn't be enough to cost a corner.
+  found = measure(slip.added_to(even), pixel: attempt.pixel())
+  expect found.size < 3.0 and found.degrees < Cue.pause.least_degrees
+  if attempt.sheet_pixels >= 1000 { expect is_steady(found) }
 }
 
 const across = Point(0.6, 0.8)

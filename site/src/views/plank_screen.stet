@@ -17,12 +17,12 @@ pub view PlankScreen(on.leave) {
 
   fn measure(traced: Finished) {
     @trace_path = paths.through(traced.stroke.points())
-    on_sheet = plank.measure(traced.stroke.samples) catch mishap {
+    usual = plank.measure(traced.stroke.samples, pixel: traced.units_per_pixel) catch mishap {
       @outcome = :failed(mishap)
       return
     }
 
-    preferences.set_wobble(on_sheet.scaled(1.0 / traced.units_per_pixel))
+    preferences.set_wobble(usual)
     @outcome = :measured
   }
 
