@@ -24,8 +24,14 @@ const slip_over_swing = 1.5
 const units_between_tries = 10
 
 // Even a ruled line is a staircase of pixels.
-const finest_size = 2.0
+const finest_pixels = 2.0
+
+// A trace is too wild only if it's wider than both of these, since a phone's plank is small.
 const widest_size = 120.0
+const widest_pixels = 60.0
+
+// Both arms of a turn have to fit between the margins, with room to move along.
+const longest_arm = (length - 2.0 * margin) / 3.0
 
 pub table Mishap | advice: Str {
   too_short      | "That didn’t cross the whole plank. Go from one ring to the other."
@@ -43,13 +49,13 @@ pub fn place(along: F64, aside: F64) -> Point {
 // of which a screen's pixel is `pixel`, and the wobble is in pixels.
 pub fn measure(trace: [Sample], pixel: F64 = 1.0) -> Wobble {
   crossing = crossing_of(trace.map(sample => sample.point()))
-  swing = shake.width(trace, point => is_between_margins(leveled(point)))
-  slip = slip_in(crossing, swing)
+  swing = shake.width(trace, point => is_between_margins(leveled(point)), pixel: pixel)
+  finest_size = finest_pixels * pixel
+  slip = slip_in(crossing, swing, finest_size)
   size = max(max(usual_sway(crossing, slip), swing), finest_size)
-  if not (size <= widest_size) { fail Mishap.too_wild }
-  Wobble { size, degrees: usual_turn(clear_of(slip, crossing), arm_length(size)) }.scaled(
-    1.0 / pixel
-  )
+  if not (size <= max(widest_size, widest_pixels * pixel)) { fail Mishap.too_wild }
+  degrees = usual_turn(clear_of(slip, crossing), min(arm_length(size), longest_arm))
+  Wobble { size, degrees }.scaled(1.0 / pixel)
 }
 
 // The opposite of `place`: x is how far along the plank a point is, and y how far aside.
@@ -70,7 +76,7 @@ fn crossing_of(trace: [Point]) -> List<Point> {
 }
 
 // How far along the crossing its slip begins, if it has one.
-fn slip_in(crossing: [Point], swing: F64) -> Int? {
+fn slip_in(crossing: [Point], swing: F64, finest_size: F64) -> Int? {
   whole = width_round_bow(crossing)
   if whole < max(slip_over_swing * swing, finest_size) { return none }
 

@@ -270,7 +270,7 @@ test "a shaky hand measures about the same with a slip as without" {
 test "a slow sway that goes on is wobble, and none of it is taken for a slip" {
   tremor = Tremor { rate: each(1.0, 1.5, 2.0), direction: across, phase: F64(each(0..6)) }
   swayed = tremor.added_to(aims_through(even_hand, [0.0, length]))
-  expect slip_in(crossing_of(swayed), 0.0) is none
+  expect slip_in(crossing_of(swayed), 0.0, finest_pixels) is none
   expect measure(timed(swayed)).size.is_near(24.0, 6.0)
 }
 

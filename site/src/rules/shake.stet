@@ -11,7 +11,7 @@ const fewest_swings = 7
 const slowest_swing_ms = 200.0
 
 // Coming back by less than this doesn't end a swing, since whole pixels can account for it.
-const least_swing = 3.0
+const least_swing_pixels = 3.0
 
 // The aim is averaged over this long each way. With less, it would follow a slow shake, and with
 // more, it would lag behind a change of pace.
@@ -29,12 +29,13 @@ const swings_in_a_slip = 2
 
 // The usual swing from tip to tip, in the direction where that's widest. It's 0 with no shake. Only
 // the swings at places that `is_measured` accepts have a say.
-pub fn width(samples: [Sample], is_measured: fn(Point) -> Bool) -> F64 {
+pub fn width(samples: [Sample], is_measured: fn(Point) -> Bool, pixel: F64 = 1.0) -> F64 {
   stations = moments(samples)
   var widest = 0.0
   for degrees in 0..180 by degrees_between_directions {
     angle = F64(degrees).to_radians()
-    swings = shaken_swings(tips_along(Point(angle.cos(), angle.sin()), stations))
+    tips = tips_along(Point(angle.cos(), angle.sin()), stations, least_swing_pixels * pixel)
+    swings = shaken_swings(tips)
     widths = swings.filter(swing => is_measured(swing.place)).map(swing => swing.width).sorted()
     counted = widths.size - swings_in_a_slip
     if counted > 0 { widest = max(widest, widths[counted / 2]) }
@@ -136,7 +137,7 @@ fn aim_at(ticks: [Station], index: Int) -> Point {
 // Where a swing ends. `offset` is how far the hand was from its aim.
 data Tip { aim: Point, offset: F64, ms: F64 }
 
-fn tips_along(direction: Point, stations: [Station]) -> List<Tip> {
+fn tips_along(direction: Point, stations: [Station], least_swing: F64) -> List<Tip> {
   var tips = List<Tip>(), farthest: Tip? = none, outward = 1.0
   for station in stations {
     here = Tip {
