@@ -350,3 +350,11 @@ test "points that are lost on the way don't make a steady hand shaky" {
 
   expect measure(arrived).size < 3.0
 }
+
+test "a steady hand that crosses the plank and then comes back beside its line is steady" {
+  expect is_steady(measure(timed(traced(_ => 0.0) + traced(_ => 20.0).reversed())))
+}
+
+test "a hand that sets off from partway along, and goes back to the ring first, is measured" {
+  expect measure(timed(aims_through(even_hand, [600.0, 0.0, length]))) succeeds
+}
