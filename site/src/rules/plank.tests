@@ -358,3 +358,19 @@ test "a steady hand that crosses the plank and then comes back beside its line i
 test "a hand that sets off from partway along, and goes back to the ring first, is measured" {
   expect measure(timed(aims_through(even_hand, [600.0, 0.0, length]))) succeeds
 }
+
+test "the way to the first ring and away from the last makes no difference to a sway" (
+  before: (u8, i8),
+  after: (u8, i8),
+  width: u8,
+  is_from_far_end: Bool,
+) {
+  sway = Tremor { width: between(0.0, 40.0, width), rate: 1.5, direction: across }
+  forward = sway.added_to(aims_through(even_hand, [0.0, length]))
+  crossing = if is_from_far_end { forward.reversed() } else { forward }
+  (first, last) = (crossing[0], crossing[crossing.size - 1])
+  arrival = straight_sides([place(between(100.0, 600.0, before.0), F64(before.1)), first])
+  departure = straight_sides([last, place(between(0.0, length, after.0), F64(after.1))])
+  whole = even_hand.draw(arrival).points() + crossing + even_hand.draw(departure).points()
+  expect measure(timed(whole)) == measure(timed(crossing))
+}
