@@ -65,12 +65,13 @@ fn leveled(point: Point) -> Point {
 
 fn is_between_margins(level: Point) -> Bool { margin < level.x < length - margin }
 
-// The points between the margins, turned so that x runs along the plank the way that the hand went.
+// The points between the margins, from when the hand first reached one end until it reached the
+// other. They're turned so that x runs along the plank the way that the hand went.
 fn crossing_of(trace: [Point]) -> List<Point> {
   level = trace.map(leveled)
   near_start = level.find_where(point => point.x <= margin) else fail Mishap.too_short
   near_end = level.find_where(point => point.x >= length - margin) else fail Mishap.too_short
-  middle = level.filter(is_between_margins)
+  middle = level[min(near_start, near_end)..max(near_start, near_end)].filter(is_between_margins)
   if middle.size < fewest_points { fail Mishap.too_quick }
   if near_start < near_end { middle } else { middle.map(point => Point(length - point.x, point.y)) }
 }
