@@ -1,3 +1,4 @@
+import ../helpers { Tremor }
 import ./geometry { Point }
 import ./mark { Pen }
 import ./stroke { Sample, Stroke }
@@ -35,4 +36,11 @@ test "a picture has every line, in order" {
   lines = Original { smoothing: Smoothing {}, marks }.picture().lines()
   expect lines.filter_map(text => text.cut_text(" d=").1)
     == [`"M0,0 C10,0 20,0 30,0"/>`, `"M0,0 C20,0 40,0 60,0"/>`, `"M0,0 C30,0 60,0 90,0"/>`]
+}
+
+// A shake of 40 pixels, on a phone.
+test "half an hour's drawing by a very shaky hand opens again" {
+  tremor = Tremor { width: 116.0, rate: 8.0, roundness: 0.5 }
+  original = original_through(tremor.added_to(List.filled(30 * 60_000 / 16, Point {})))
+  expect read(original.write()) == original
 }
