@@ -26,11 +26,9 @@ pub fn Original.write(self) -> Text {
 }
 
 pub fn read(text: Str) -> Original {
-  // What `write` wrote opens with every point as it was, unless it has too much ink.
+  // What `write` wrote opens with every point as it was.
   claim every saved: Original {
-    if json.spells(text, saved) {
-      if succeeds { identical(result, saved) } else { saved.ink() > most_ink }
-    }
+    if json.spells(text, saved) { succeeds and identical(result, saved) }
   }
 
   original = json.try_decode<Original>(text) else fail Unopenable.unreadable
