@@ -1,3 +1,4 @@
+import widgets/dialog
 import widgets/toasts
 import widgets/tooltips
 import ./rules/barrow
@@ -33,6 +34,7 @@ view Page() {
     } else {
       <DrawingScreen on.measure={@is_at_plank = true}/>
     }
+    <dialog.ConfirmDialog/>
     <toasts.ToastList/>
     <tooltips.Tooltips/>
   </div>

@@ -14,10 +14,7 @@ const most_ink = 3_000_000.0
 pub data Original { smoothing: Smoothing, marks: List<Mark> }
 pub Original is Json { is_saved = true }
 
-pub table Unopenable | reason: Str {
-  unreadable         | "That isn’t a file from “Save original”."
-  too_large          | "That drawing is too large to open."
-}
+pub type Unreadable {}
 
 pub fn Original.write(self) -> Text {
   claim json.spells(result, self)
@@ -31,10 +28,10 @@ pub fn read(text: Str) -> Original {
     if json.spells(text, saved) { succeeds and identical(result, saved) }
   }
 
-  original = json.try_decode<Original>(text) else fail Unopenable.unreadable
-  if original.ink() > most_ink { fail Unopenable.too_large }
-  original
+  json.try_decode<Original>(text) else fail Unreadable {}
 }
+
+pub fn Original.may_freeze_page(self) -> Bool { @ink() > most_ink }
 
 fn Original.ink(self) -> F64 { @marks.sum(drawn => polyline.length(drawn.stroke.points())) }
 

@@ -26,9 +26,12 @@ test "a picture has the steadied line and nothing else" {
 }
 
 test "other files are refused" {
-  expect read(each("", "[]", `{"marks":[]}`, "<svg/>")) fails Unopenable.unreadable
+  expect read(each("", "[]", `{"marks":[]}`, "<svg/>")) fails Unreadable {}
+}
+
+test "an endless line may freeze the page" {
   endless = original_through(List.filled_by(200, i => Point(20_000.0 * F64(i % 2), 0.0)))
-  expect read(endless.write()) fails Unopenable.too_large
+  expect read(endless.write()).may_freeze_page()
 }
 
 test "a picture has every line, in order" {

@@ -1,5 +1,6 @@
 import icons { Icon }
 import uploads
+import widgets/dialog
 import widgets/toasts
 import ../rules/drawing_file { Original }
 import ../state/demo
@@ -25,9 +26,18 @@ action open(file: File) {
   queue if running
 
   text = await Files.read_text(file) else ""
-  original = drawing_file.read(text) catch refusal {
-    toasts.show(refusal.reason, kind: :error)
+  original = drawing_file.read(text) catch _ {
+    toasts.show("That isn’t a file from “Save original”.", kind: :error)
     return
+  }
+
+  if original.may_freeze_page() {
+    is_wanted = await dialog.confirm(
+      "Open this very large drawing?",
+      detail: "It may freeze the page for a long time, now and at each visit until you clear it.",
+      accept: "Open anyway",
+    )
+    if not is_wanted { return }
   }
 
   if not drawing.is_blank {

@@ -3,6 +3,10 @@ import ../helpers {
   choose_file, drag_through, line_count, open_sheet, shaky_roof, stops, store_roof,
   zigzag_along_plank,
 }
+import ../rules/line { Smoothing }
+import ../rules/mark { Mark, Pen }
+import ../rules/stroke { Sample, Stroke }
+import ../rules/wobble { Wobble }
 
 with test_tabs
 
@@ -41,6 +45,24 @@ test "opening can be undone, and a wrong file changes nothing" {
   expect line_count(tab) == 0
   tab.click("Undo")
   expect line_count(tab) == 1
+}
+
+test "a very large original opens only if the person says so" {
+  set_time_limit(3m)
+  tab = open_sheet()
+
+  // So wide a wobble makes this line quick to smooth.
+  var drawn = Stroke(Sample { x: 0.0, y: 0.0, ms: 0 }, Wobble { size: 1000.0, degrees: 180.0 })
+  for i in 1..200 {
+    drawn.record(Sample { x: 20_000.0 * F64(i % 2), y: 0.0, ms: 0 })
+  }
+
+  marks = [Mark { stroke: Frozen.of(drawn), pen: Pen {} }]
+  choose_file(tab, Original { smoothing: Smoothing {}, marks }.write())
+  expect line_count(tab) == 0
+  (answer, lines) = each(("Cancel", 0), ("Open anyway", 1))
+  tab.click(answer)
+  expect line_count(tab) == lines
 }
 
 // A shaky line that was drawn with far too small a wobble, so that any other would reshape it.
