@@ -47,3 +47,8 @@ test "half an hour's drawing by a very shaky hand opens again" {
   original = original_through(tremor.added_to(List.filled(30 * 60_000 / 16, Point {})))
   expect read(original.write()) == original
 }
+
+test "a small file whose few points are far apart may freeze the page" {
+  expect original_through(List.filled_by(130, i => Point(20_000.0 * F64(i % 2), 0.0)))
+    .may_freeze_page()
+}
