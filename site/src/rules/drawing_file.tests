@@ -2,6 +2,7 @@ import ../helpers { Tremor }
 import ./geometry { Point }
 import ./mark { Pen }
 import ./stroke { Sample, Stroke }
+import ./track
 import ./wobble { Wobble }
 
 fn original_through(points: [Point], smoothing: Smoothing = Smoothing {}) -> Original {
@@ -51,4 +52,24 @@ test "half an hour's drawing by a very shaky hand opens again" {
 test "a small file whose few points are far apart may freeze the page" {
   expect original_through(List.filled_by(130, i => Point(20_000.0 * F64(i % 2), 0.0)))
     .may_freeze_page()
+}
+
+// The time that a line takes goes by its stations, and the least wobble has the most.
+test "a file that opens unasked has no more to smooth than its size suggests" (
+  places: List<(i8, i8)>,
+) {
+  var drawn = Stroke(Sample(Point {}, 0.0), Wobble { size: 0.5, degrees: 0.0 })
+  for (x, y) in places { drawn.record(Sample(Point(F64(x), F64(y)) * 150.0, 0.0)) }
+  original = Original {
+    smoothing: Smoothing {},
+    marks: [Mark { stroke: Frozen.of(drawn), pen: Pen {} }],
+  }
+
+  expect original.may_freeze_page()
+    or track.stations(drawn).size <= 100_000 + 4 * original.write().size
+}
+
+test "ten minutes of an ordinary shake opens unasked" {
+  points = Tremor { width: 40.0 }.added_to(List.filled(10 * 60_000 / 16, Point {}))
+  expect not original_through(points).may_freeze_page()
 }
