@@ -8,8 +8,12 @@ import ./paths
 import ./polyline
 import ./sheet
 
-// That's 3,000 times across the sheet. A small file with more ink than this could freeze the page.
+// That's 3,000 times across the sheet.
 const most_ink = 3_000_000.0
+
+// A hand seldom goes this far from one point to the next, and a few such leaps do no harm.
+const ink_per_point = 100.0
+const ink_in_leaps = 100_000.0
 
 pub data Original { smoothing: Smoothing, marks: List<Mark> }
 pub Original is Json { is_saved = true }
@@ -31,7 +35,11 @@ pub fn read(text: Str) -> Original {
   json.try_decode<Original>(text) else fail Unreadable {}
 }
 
-pub fn Original.may_freeze_page(self) -> Bool { @ink() > most_ink }
+// Smoothing takes time by the length of the lines, however small their file is.
+pub fn Original.may_freeze_page(self) -> Bool {
+  points = @marks.sum(drawn => drawn.stroke.samples.size)
+  @ink() > min(ink_in_leaps + ink_per_point * F64(points), most_ink)
+}
 
 fn Original.ink(self) -> F64 { @marks.sum(drawn => polyline.length(drawn.stroke.points())) }
 
