@@ -183,3 +183,23 @@ test "every move is kept as a raw point, even one too small to move the wheel" {
   // The release is a point too.
   expect are_near(stops(tab, ".raw-lines path")[1..], moves + [moves[4]], 0.02)
 }
+
+const latched_ends = [Point(100.0, 100.0), Point(400.0, 100.0)]
+
+// Its line is waiting for the second click.
+fn open_latched() -> BrowserTab {
+  tab = open_sheet()
+  tab.click("Click to start, click to stop")
+  drag_through(tab, [latched_ends[0]])
+  move_to(tab, latched_ends[1])
+  wait(400ms)
+  tab
+}
+
+test "a line that's waiting for its second click outlasts a visit to the plank" {
+  set_time_limit(3m)
+  tab = open_latched()
+  tab.press_in("Back to the plank", "enter")
+  tab.click("Skip for now")
+  expect line_count(tab) == 1 and are_near(stops(tab, ink), latched_ends, 0.02)
+}
