@@ -1,4 +1,4 @@
-import test_tabs { BrowserTab, css, wait }
+import test_tabs { BrowserTab, css, role, wait }
 import ../helpers { are_near, drag_through, draw_level, line_count, move_to, open_sheet, stops }
 
 with test_tabs
@@ -200,6 +200,34 @@ test "a line that's waiting for its second click outlasts a visit to the plank" 
   set_time_limit(3m)
   tab = open_latched()
   tab.press_in("Back to the plank", "enter")
+  tab.click("Skip for now")
+  expect line_count(tab) == 1 and are_near(stops(tab, ink), latched_ends, 0.02)
+}
+
+test "whichever of the panel's buttons is pressed, an unfinished line is kept first" {
+  set_time_limit(3m)
+  tab = open_latched()
+  buttons = tab.texts(css(".panel button")).filter(label => not label.is_blank())
+  expect buttons.has("Back to the plank") and buttons.has("Save picture")
+  for done, label in buttons {
+    tab.press_in(role(:button, label), "enter")
+    if label == "Back to the plank" { tab.press_in("Skip for now", "enter") }
+    if label == "Save picture" {
+      expect tab.downloads()[0].text().lines().count(text => text.starts_with("<path")) == done + 1
+    }
+
+    tab.press_in("Both", "enter")
+    expect line_count(tab) == done + 1
+    wait(400ms)
+    drag_through(tab, [middle])
+  }
+}
+
+test "a reload with an unfinished line asks first, and keeps the line" {
+  set_time_limit(3m)
+  tab = open_latched()
+  tab.reload()
+  expect tab.browser_messages() == ["Leave site?"]
   tab.click("Skip for now")
   expect line_count(tab) == 1 and are_near(stops(tab, ink), latched_ends, 0.02)
 }
