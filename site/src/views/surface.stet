@@ -28,6 +28,10 @@ fn is_hovering(event: PointerEvent) -> Bool {
   pointer.buttons == 0 and not event.touch
 }
 
+fn is_off_surface(event: browser.PointerEvent) -> Bool {
+  event.target?.as<browser.Element>()?.closest(".surface") is none
+}
+
 fn place_of(event: PointerEvent) -> Point { Point(event.x, event.y) * (sheet.width / event.width) }
 
 pub view Surface(
@@ -112,6 +116,23 @@ pub view Surface(
 
     await Window.wait_for(["blur"])
     finish()
+  }
+
+  // A control may save the drawing, or take this surface away, so it has to come second.
+  task finish_before_any_control {
+    run while @gesture is not none
+
+    window.on_click(click => if is_off_surface(click) { finish() }, capture: true)
+  }
+
+  // Storing the line takes a moment, which the browser's question gives it.
+  task finish_before_page_goes {
+    run while @gesture is not none
+
+    window.on_beforeunload(leaving => {
+      leaving.prevent_default()
+      finish()
+    })
   }
 
   task drop_on_escape {
