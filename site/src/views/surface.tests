@@ -231,3 +231,19 @@ test "a reload with an unfinished line asks first, and keeps the line" {
   tab.click("Skip for now")
   expect line_count(tab) == 1 and are_near(stops(tab, ink), latched_ends, 0.02)
 }
+
+// Moves the pointer to the middle of something else, and gives that place in the sheet's units.
+fn move_off_sheet(tab: BrowserTab, selector: Str) -> Point {
+  (paper, other) = (tab.bounding_box(css(".surface")), tab.bounding_box(css(selector)))
+  inset = Point(other.width, other.height) / 2.0
+  tab.point_at(css(selector), inset.x, inset.y)
+  (Point(other.x - paper.x, other.y - paper.y) + inset) * (sheet.width / paper.width)
+}
+
+test "a line that's waiting for its second click follows the hand off the sheet and back" {
+  set_time_limit(3m)
+  tab = open_latched()
+  outside = move_off_sheet(tab, "output")
+  drag_through(tab, [middle])
+  expect stops(tab, ".raw-lines path").any(point => point.distance_to(outside) < 0.02)
+}
