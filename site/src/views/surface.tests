@@ -247,3 +247,19 @@ test "a line that's waiting for its second click follows the hand off the sheet 
   drag_through(tab, [middle])
   expect stops(tab, ".raw-lines path").any(point => point.distance_to(outside) < 0.02)
 }
+
+test "held or latched, a line has each move beyond the sheet, and can end out there" {
+  set_time_limit(3m)
+  tab = open_sheet()
+  is_latched = each(false, true)
+  if is_latched { tab.click("Click to start, click to stop") }
+  move_to(tab, middle)
+  tab.pointer_down()
+  if is_latched { tab.pointer_up() }
+  var moves: List<Point> = [middle]
+  for selector in ["h1", ".toolbar", "output"] { moves.push(move_off_sheet(tab, selector)) }
+  wait(400ms)
+  if is_latched { tab.pointer_down() }
+  tab.pointer_up()
+  expect are_near(stops(tab, ".raw-lines path")[1..], moves + [moves[3]], 0.02)
+}
