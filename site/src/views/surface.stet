@@ -1,5 +1,6 @@
 // Something to draw on. It turns a pointer's events into a stroke, and shows the barrow meanwhile.
 import browser
+import page
 import ../rules/barrow { Barrow }
 import ../rules/geometry { Point }
 import ../rules/mark { Pen }
@@ -32,7 +33,20 @@ fn is_off_surface(event: browser.PointerEvent) -> Bool {
   event.target?.as<browser.Element>()?.closest(".surface") is none
 }
 
-fn place_of(event: PointerEvent) -> Point { Point(event.x, event.y) * (sheet.width / event.width) }
+// Where a pointer was, in the sheet's units, and when.
+data Step { pointer: Int, place: Point, ms: F64 }
+
+fn step_of(event: PointerEvent) -> Step {
+  place = Point(event.x, event.y) * (sheet.width / event.width)
+  Step { pointer: event.id, place, ms: event.time_stamp }
+}
+
+// The browser's own events are measured from the window's corner.
+fn step_in_window(event: browser.PointerEvent) -> Step {
+  box = page.rect(".surface") else panic("a pointer is followed only while its surface is drawn")
+  place = Point(event.client_x - box.x, event.client_y - box.y) * (sheet.width / box.width)
+  Step { pointer: event.pointer_id, place, ms: event.time_stamp }
+}
 
 pub view Surface(
   label: Str,
@@ -51,7 +65,7 @@ pub view Surface(
     @latest_press_ms = event.time_stamp
 
     if @gesture?.pointer == event.id {
-      if @gesture?.is_latched == true { return finish_at(event) }
+      if @gesture?.is_latched == true { return finish_at(step_of(event)) }
 
       // This pointer seems to be down already, so its release was lost.
       finish()
@@ -64,7 +78,7 @@ pub view Surface(
     units_per_pixel = sheet.width / event.width
     wobble = preferences.hand_wobble.scaled(units_per_pixel)
     @gesture = Gesture {
-      barrow: Barrow(place_of(event), wobble, steadiness),
+      barrow: Barrow(step_of(event).place, wobble, steadiness),
       pointer: event.id,
       began_ms: event.time_stamp,
       units_per_pixel,
@@ -74,25 +88,25 @@ pub view Surface(
 
   fn move(event: PointerEvent) {
     // If a held line's button is up, its release was lost, and the hand has since moved on.
-    if is_held_by(event) and is_hovering(event) { finish() } else { follow(event) }
+    if is_held_by(event) and is_hovering(event) { finish() } else { follow(step_of(event)) }
   }
 
   fn is_held_by(event: PointerEvent) -> Bool {
     @gesture?.pointer == event.id and @gesture?.is_latched == false
   }
 
-  fn follow(event: PointerEvent) {
-    if edit @gesture is some(gesture) and gesture.pointer == event.id {
-      gesture.barrow.follow(Sample(place_of(event), event.time_stamp - gesture.began_ms))
+  fn follow(step: Step) {
+    if edit @gesture is some(gesture) and gesture.pointer == step.pointer {
+      gesture.barrow.follow(Sample(step.place, step.ms - gesture.began_ms))
     }
   }
 
   fn release(event: PointerEvent) {
-    if is_held_by(event) { finish_at(event) }
+    if is_held_by(event) { finish_at(step_of(event)) }
   }
 
-  fn finish_at(event: PointerEvent) {
-    follow(event)
+  fn finish_at(step: Step) {
+    follow(step)
     finish()
   }
 
@@ -108,6 +122,16 @@ pub view Surface(
       now = await Window.next_frame()
       if edit @gesture is some(gesture) { gesture.barrow.wait_until(now - gesture.began_ms) }
     }
+  }
+
+  // With its button up, a pointer's events no longer come to the surface from beyond its edge.
+  task follow_latched_off_surface {
+    run while @gesture?.is_latched == true
+
+    window.on_pointermove(moved => if is_off_surface(moved) { follow(step_in_window(moved)) })
+    window.on_pointerdown(pressed => {
+      if is_off_surface(pressed) and pressed.button == 0 { finish_at(step_in_window(pressed)) }
+    }, capture: true)
   }
 
   // A line that's interrupted is kept, as far as it had got.
