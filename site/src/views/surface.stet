@@ -129,9 +129,11 @@ pub view Surface(
     run while @gesture?.is_latched == true
 
     window.on_pointermove(moved => if is_off_surface(moved) { follow(step_in_window(moved)) })
-    window.on_pointerdown(pressed => {
-      if is_off_surface(pressed) and pressed.button == 0 { finish_at(step_in_window(pressed)) }
-    }, capture: true)
+
+    // Finishing may change the layout, which at the press would move a button from under its click.
+    window.on_pointerup(lifted => {
+      if is_off_surface(lifted) and lifted.button == 0 { finish_at(step_in_window(lifted)) }
+    })
   }
 
   // A line that's interrupted is kept, as far as it had got.
