@@ -1,0 +1,140 @@
+#!/usr/bin/env python3
+"""Tries what a page test can't do, by driving the built site in Chromium."""
+import fcntl
+import functools
+import http.server
+import json
+import os
+import shutil
+import subprocess
+import tempfile
+import threading
+import time
+import unittest
+
+LEFT, RIGHT = 1, 2
+
+
+class QuietFiles(http.server.SimpleHTTPRequestHandler):
+    def log_message(self, *_):
+        pass
+
+
+class Tab:
+    """One tab of a new browser, which takes commands on its descriptor 3 and answers on 4."""
+
+    def __init__(self):
+        names = ["chromium", "chromium-browser", "google-chrome", "chrome-headless-shell"]
+        program = next(filter(None, map(shutil.which, names)))
+        self.profile = tempfile.mkdtemp()
+        flags = ["--headless", "--remote-debugging-pipe", "--disable-background-networking"]
+        if os.geteuid() == 0:
+            flags.append("--no-sandbox")  # Chromium won't start as root without this.
+        its_input, commands = os.pipe()
+        answers, its_output = os.pipe()
+
+        def connect():
+            ends = [fcntl.fcntl(end, fcntl.F_DUPFD, 5) for end in (its_input, its_output)]
+            os.dup2(ends[0], 3)
+            os.dup2(ends[1], 4)
+
+        self.process = subprocess.Popen(
+            [program, *flags, f"--user-data-dir={self.profile}"],
+            preexec_fn=connect, close_fds=False, stderr=subprocess.DEVNULL)
+        os.close(its_input)
+        os.close(its_output)
+        self.commands, self.answers = commands, answers
+        self.unread, self.sent, self.session = b"", 0, {}
+        target = self.call("Target.createTarget", url="about:blank")
+        self.session = self.call("Target.attachToTarget", **target, flatten=True)
+        self.call("Page.enable")
+        self.call("Emulation.setDeviceMetricsOverride",
+                  width=1280, height=800, deviceScaleFactor=1, mobile=False)
+
+    def close(self):
+        self.process.terminate()
+        self.process.wait()
+        shutil.rmtree(self.profile, ignore_errors=True)
+
+    def send(self, method, **params):
+        self.sent += 1
+        message = {"id": self.sent, "method": method, "params": params, **self.session}
+        os.write(self.commands, json.dumps(message).encode() + b"\0")
+
+    def answer(self):
+        """Waits for the answer to the latest command."""
+        while True:
+            while b"\0" not in self.unread:
+                more = os.read(self.answers, 1 << 20)
+                assert more, "Chromium has gone"
+                self.unread += more
+            text, self.unread = self.unread.split(b"\0", 1)
+            message = json.loads(text)
+            if message.get("id") == self.sent:
+                return message.get("result", {})
+
+    def call(self, method, **params):
+        self.send(method, **params)
+        return self.answer()
+
+    def value(self, script):
+        answer = self.call("Runtime.evaluate", expression=script, returnByValue=True)
+        return answer.get("result", {}).get("value")
+
+    def wait_for(self, script):
+        deadline = time.monotonic() + 60
+        while not (found := self.value(script)):
+            assert time.monotonic() < deadline, f"never true: {script}"
+            time.sleep(0.05)
+        return found
+
+    def click(self, label):
+        button = f"[...document.querySelectorAll('button')].find(b => b.innerText.trim() == '{label}')"
+        self.wait_for(f"{button}?.disabled === false")
+        self.value(f"{button}.click()")
+
+    def open_sheet(self, address):
+        self.call("Page.navigate", url=address)
+        self.click("Skip for now")
+        self.box = self.wait_for("document.querySelector('[aria-label=\"Your drawing\"]')"
+                                 "?.getBoundingClientRect().toJSON()")
+
+    def mouse(self, kind, place, button, held, waits=True, **more):
+        """The place is in the sheet's units, and `held` is the buttons that are down afterward."""
+        scale = self.box["width"] / 1000
+        self.send("Input.dispatchMouseEvent", type=f"mouse{kind}", button=button, buttons=held,
+                  x=self.box["x"] + place[0] * scale, y=self.box["y"] + place[1] * scale,
+                  clickCount=int(kind != "Moved"), **more)
+        if waits:
+            self.answer()
+
+    def raw_points(self):
+        """Those of the first finished line, to the nearest unit."""
+        path = self.wait_for("document.querySelector('.raw-lines path')?.getAttribute('d')")
+        return [tuple(round(float(n)) for n in pair.split(",")) for pair in path.split(" L")[1:]]
+
+
+class RealBrowser(unittest.TestCase):
+    def setUp(self):
+        files = functools.partial(QuietFiles, directory=os.environ["SITE"])
+        server = http.server.ThreadingHTTPServer(("127.0.0.1", 0), files)
+        threading.Thread(target=server.serve_forever, daemon=True).start()
+        self.addCleanup(server.server_close)
+        self.addCleanup(server.shutdown)
+        self.address = f"http://127.0.0.1:{server.server_port}/"
+        self.tab = Tab()
+        self.addCleanup(self.tab.close)
+        self.tab.open_sheet(self.address)
+
+    def test_a_line_ends_where_its_button_is_let_go_though_another_is_down(self):
+        start, end, later = (100, 100), (400, 100), (400, 500)
+        self.tab.mouse("Pressed", start, "left", LEFT)
+        self.tab.mouse("Moved", end, "left", LEFT)
+        self.tab.mouse("Pressed", end, "right", LEFT | RIGHT)
+        self.tab.mouse("Released", end, "left", RIGHT)
+        self.tab.mouse("Moved", later, "right", RIGHT)
+        self.tab.mouse("Released", later, "right", 0)
+        self.assertEqual(self.tab.raw_points()[-1], end)
+
+
+unittest.main()
