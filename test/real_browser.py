@@ -3,6 +3,7 @@
 import fcntl
 import functools
 import http.server
+import itertools
 import json
 import os
 import shutil
@@ -12,7 +13,7 @@ import threading
 import time
 import unittest
 
-LEFT, RIGHT = 1, 2
+LEFT, RIGHT, MIDDLE = 1, 2, 4
 
 
 class QuietFiles(http.server.SimpleHTTPRequestHandler):
@@ -135,6 +136,20 @@ class RealBrowser(unittest.TestCase):
         self.tab.mouse("Moved", later, "right", RIGHT)
         self.tab.mouse("Released", later, "right", 0)
         self.assertEqual(self.tab.raw_points()[-1], end)
+
+    def test_a_line_has_just_the_moves_that_were_made_with_its_button_down(self):
+        start, middle, end = (100, 100), (400, 100), (400, 500)
+        for other in ("right", RIGHT), ("middle", MIDDLE):
+            for first_up, last_up in itertools.permutations([("left", LEFT), other]):
+                self.tab.mouse("Pressed", start, "left", LEFT)
+                self.tab.mouse("Pressed", start, other[0], LEFT | other[1])
+                self.tab.mouse("Moved", middle, "left", LEFT | other[1])
+                self.tab.mouse("Released", middle, first_up[0], last_up[1])
+                self.tab.mouse("Moved", end, *last_up)
+                self.tab.mouse("Released", end, last_up[0], 0)
+                meant = [start, middle, end] if last_up[0] == "left" else [start, middle]
+                self.assertEqual(list(dict.fromkeys(self.tab.raw_points())), meant)
+                self.tab.click("Clear")
 
 
 unittest.main()
