@@ -26,7 +26,10 @@ fn latches(event: PointerEvent) -> Bool {
 
 fn is_hovering(event: PointerEvent) -> Bool {
   pointer = browser.event_of(event.handle)?.as<browser.PointerEvent>() else return false
-  pointer.buttons == 0 and not event.touch
+
+  // A pen may report its side button in place of its tip, but a mouse draws only with its first.
+  held = if event.pen { pointer.buttons } else { pointer.buttons & 1 }
+  held == 0 and not event.touch
 }
 
 fn is_off_surface(event: browser.PointerEvent) -> Bool {
