@@ -109,6 +109,14 @@ class Tab:
         if waits:
             self.answer()
 
+    def move_while_busy(self, places, button, held):
+        """Sends 125 moves a second, to a page that can't take any until the last."""
+        self.send("Runtime.evaluate", expression="for (const t = Date.now(); Date.now() < t + 800;);")
+        for place in places:
+            time.sleep(0.008)
+            self.mouse("Moved", place, button, held, waits=False, timestamp=time.time())
+        self.answer()
+
     def raw_points(self):
         """Those of the first finished line, to the nearest unit."""
         path = self.wait_for("document.querySelector('.raw-lines path')?.getAttribute('d')")
@@ -150,6 +158,13 @@ class RealBrowser(unittest.TestCase):
                 meant = [start, middle, end] if last_up[0] == "left" else [start, middle]
                 self.assertEqual(list(dict.fromkeys(self.tab.raw_points())), meant)
                 self.tab.click("Clear")
+
+    def test_a_busy_page_keeps_every_move(self):
+        moves = [(100 + 10 * i, 100 + 20 * (i % 2)) for i in range(50)]
+        self.tab.mouse("Pressed", moves[0], "left", LEFT)
+        self.tab.move_while_busy(moves[1:], "left", LEFT)
+        self.tab.mouse("Released", moves[-1], "left", 0)
+        self.assertEqual(list(dict.fromkeys(self.tab.raw_points())), moves)
 
 
 unittest.main()
