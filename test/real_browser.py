@@ -166,5 +166,28 @@ class RealBrowser(unittest.TestCase):
         self.tab.mouse("Released", moves[-1], "left", 0)
         self.assertEqual(list(dict.fromkeys(self.tab.raw_points())), moves)
 
+    def test_every_way_of_drawing_keeps_every_move_on_the_sheet_and_off(self):
+        moves = [(800 + 8 * i, 200 + 20 * (i % 2)) for i in range(50)]
+        for button, held in ("left", LEFT), ("none", 0):
+            if not held:
+                self.tab.value("document.querySelector('[role=switch]').click()")
+            self.tab.mouse("Pressed", moves[0], "left", LEFT)
+            if not held:
+                self.tab.mouse("Released", moves[0], "left", 0)
+            self.tab.move_while_busy(moves[1:20], button, held)
+            self.tab.move_while_busy(moves[20:], button, held)
+            if not held:
+                self.tab.mouse("Pressed", moves[0], "left", LEFT)
+            self.tab.mouse("Released", moves[0], "left", 0)
+            self.assertEqual(list(dict.fromkeys(self.tab.raw_points())), moves)
+            self.tab.click("Clear")
+
+    def test_a_browser_that_does_not_list_its_bundled_moves_still_draws(self):
+        self.tab.value("delete PointerEvent.prototype.getCoalescedEvents")
+        self.tab.mouse("Pressed", (100, 100), "left", LEFT)
+        self.tab.mouse("Moved", (400, 100), "left", LEFT)
+        self.tab.mouse("Released", (400, 300), "left", 0)
+        self.assertEqual(self.tab.raw_points(), [(100, 100), (400, 100), (400, 300)])
+
 
 unittest.main()
