@@ -15,17 +15,31 @@ import ./barrow_picture { BarrowPicture }
 pub data Finished { stroke: Stroke, units_per_pixel: F64 }
 
 // One that `is_latched` goes on after the button is let go, until the next press.
-data Gesture { barrow: Barrow, pointer: Int, began_ms: F64, units_per_pixel: F64, is_latched: Bool }
+data Gesture {
+  barrow: Barrow,
+  pointer: Int,
+  began_ms: F64,
+  latest_ms: F64,
+  units_per_pixel: F64,
+  is_latched: Bool,
+}
 
 // A shaky finger often clicks twice, so presses that are closer together than this count as one.
 const bounce_ms = 300.0
+
+// A gaming mouse's thousand points a second would only cost time and space.
+const least_ms_between_bundled = 4.0
 
 fn latches(event: PointerEvent) -> Bool {
   preferences.latches and not event.touch and not event.pen
 }
 
+fn browser_event(event: PointerEvent) -> browser.PointerEvent? {
+  browser.event_of(event.handle)?.as<browser.PointerEvent>()
+}
+
 fn is_hovering(event: PointerEvent) -> Bool {
-  pointer = browser.event_of(event.handle)?.as<browser.PointerEvent>() else return false
+  pointer = browser_event(event) else return false
 
   // A pen may report its side button in place of its tip, but a mouse draws only with its first.
   held = if event.pen { pointer.buttons } else { pointer.buttons & 1 }
@@ -84,6 +98,7 @@ pub view Surface(
       barrow: Barrow(step_of(event).place, wobble, steadiness),
       pointer: event.id,
       began_ms: event.time_stamp,
+      latest_ms: event.time_stamp,
       units_per_pixel,
       is_latched: latches(event),
     }
@@ -91,7 +106,20 @@ pub view Surface(
 
   fn move(event: PointerEvent) {
     // If a held line's button is up, its release was lost, and the hand has since moved on.
-    if is_held_by(event) and is_hovering(event) { finish() } else { follow(step_of(event)) }
+    if is_held_by(event) and is_hovering(event) { return finish() }
+    if browser_event(event) is some(moved) { catch_up_with(moved) }
+    follow(step_of(event))
+  }
+
+  // The browser sends one move for each frame, however slow, and bundles the earlier ones with it.
+  // An older browser, or a page without https, can't list those.
+  fn catch_up_with(moved: browser.PointerEvent) {
+    if @gesture?.pointer != moved.pointer_id { return }
+    bundled = moved.get_coalesced_events() catch _ { return }
+    for earlier in bundled {
+      due_ms = (@gesture?.latest_ms else return) + least_ms_between_bundled
+      if due_ms <= earlier.time_stamp < moved.time_stamp { follow(step_in_window(earlier)) }
+    }
   }
 
   fn is_held_by(event: PointerEvent) -> Bool {
@@ -101,6 +129,7 @@ pub view Surface(
   fn follow(step: Step) {
     if edit @gesture is some(gesture) and gesture.pointer == step.pointer {
       gesture.barrow.follow(Sample(step.place, step.ms - gesture.began_ms))
+      gesture.latest_ms = step.ms
     }
   }
 
@@ -131,7 +160,12 @@ pub view Surface(
   task follow_latched_off_surface {
     run while @gesture?.is_latched == true
 
-    window.on_pointermove(moved => if is_off_surface(moved) { follow(step_in_window(moved)) })
+    window.on_pointermove(moved => {
+      if is_off_surface(moved) {
+        catch_up_with(moved)
+        follow(step_in_window(moved))
+      }
+    })
 
     // Finishing may change the layout, which at the press would move a button from under its click.
     window.on_pointerup(lifted => {
