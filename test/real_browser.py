@@ -14,6 +14,17 @@ import time
 import unittest
 
 LEFT, RIGHT, MIDDLE = 1, 2, 4
+LINE_COUNT = "document.querySelectorAll('.raw-lines path').length"
+
+# Keeps the named databases busy until `is_disk_ready` is set, as a slow disk would.
+SLOW_DISK = """for (const name of %s) {
+  indexedDB.open(name).onsuccess = ({ target: { result: database } }) => {
+    const names = [...database.objectStoreNames]
+    const store = database.transaction(names, "readwrite").objectStore(names[0])
+    const stall = () => { if (!window.is_disk_ready) store.count().onsuccess = stall }
+    stall()
+  }
+}"""
 
 
 class QuietFiles(http.server.SimpleHTTPRequestHandler):
@@ -79,7 +90,8 @@ class Tab:
         return self.answer()
 
     def value(self, script):
-        answer = self.call("Runtime.evaluate", expression=script, returnByValue=True)
+        answer = self.call("Runtime.evaluate", expression=script, returnByValue=True,
+                           awaitPromise=True)
         return answer.get("result", {}).get("value")
 
     def wait_for(self, script):
@@ -108,6 +120,10 @@ class Tab:
                   clickCount=int(kind != "Moved"), **more)
         if waits:
             self.answer()
+
+    def draw_dot(self):
+        self.mouse("Pressed", (100, 100), "left", LEFT)
+        self.mouse("Released", (100, 100), "left", 0)
 
     def move_while_busy(self, places, button, held):
         """Sends 125 moves a second, to a page that can't take any until the last."""
@@ -188,6 +204,25 @@ class RealBrowser(unittest.TestCase):
         self.tab.mouse("Moved", (400, 100), "left", LEFT)
         self.tab.mouse("Released", (400, 300), "left", 0)
         self.assertEqual(self.tab.raw_points(), [(100, 100), (400, 100), (400, 300)])
+
+    def reload_two_lines_slowly(self):
+        self.tab.draw_dot()
+        self.tab.draw_dot()
+        self.tab.wait_for(f"{LINE_COUNT} == 2")
+        self.tab.wait_for("dispatchEvent(new Event('beforeunload', { cancelable: true }))")
+        names = self.tab.value("indexedDB.databases().then(all => all.map(one => one.name))")
+        self.tab.call("Page.addScriptToEvaluateOnNewDocument", source=SLOW_DISK % json.dumps(names))
+        self.tab.open_sheet(self.address)
+        self.assertEqual(self.tab.value(LINE_COUNT), 0)
+
+    def test_undoing_a_line_that_was_drawn_during_loading_leaves_the_others(self):
+        self.reload_two_lines_slowly()
+        self.tab.draw_dot()
+        self.tab.value("window.is_disk_ready = true")
+        self.tab.wait_for(f"{LINE_COUNT} == 3")
+        self.tab.click("Undo")
+        self.tab.wait_for(f"{LINE_COUNT} < 3")
+        self.assertEqual(self.tab.value(LINE_COUNT), 2)
 
 
 unittest.main()
