@@ -39,6 +39,9 @@ pub fn step_forward() { make(:step_forward) }
 
 // Every change to the lines goes through here.
 fn make(change: Change) {
+  // Until the saved lines have been read, the history would take the sheet for a blank one.
+  if @is_loading { panic("a change has to wait for the saved lines") }
+
   needed = changes.writes(@saved.all, change.applied_to(@saved.all, edit @history))
   for id in needed.removed { @saved.remove(id) }
   for id, drawn in needed.added { @saved.set(id, drawn) }
