@@ -21,6 +21,7 @@ pub fn Command.is_possible(self) -> Bool {
 
 pub fn Command.run(self) {
   demo.stop()
+  if not @is_possible() { return }
   match self {
     :undo => drawing.step_back()
     :redo => drawing.step_forward()

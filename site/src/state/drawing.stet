@@ -21,7 +21,10 @@ pub live can_redo = @history.can_redo()
 
 pub fn get(id: Str) -> Mark? { @saved.all.get(id) }
 
-pub fn add(drawn: Mark) {
+pub action add(drawn: Mark) {
+  queue if running
+
+  await until not @is_loading
   number = (@ids.last() else "").cut('-').0.to_int() else 0
   make(:add(new_id(number + 1), drawn))
 }

@@ -40,6 +40,7 @@ action open(file: File) {
     if not is_wanted { return }
   }
 
+  await until not drawing.is_loading
   if not drawing.is_blank {
     toasts.show("Opened. Undo brings back the lines that were here.")
   }
