@@ -69,3 +69,18 @@ test "the eraser removes just the line that it's near, draws nothing, and goes w
   tab.click("Undo")
   expect line_count(tab) == 1
 }
+
+test "the keyboard alone can erase any one line" {
+  set_time_limit(3m)
+  tab = open_sheet()
+  heights = [100.0, 200.0, 300.0]
+  for y in heights { draw_level(tab, y) }
+  number = each(1..=3)
+  tab.press_in("Slate", "e")
+  for _ in number..=3 { tab.press("shift+tab") }
+  expect tab.is_focused("Erase line {number}")
+  tab.press(["enter", "space", "enter"][number - 1])
+  expect line_count(tab) == 2
+  left = [1, 2].map(n => stops(tab, ".raw-lines path:nth-of-type({n})")[0].y.round())
+  expect left == heights.filter(y => y != heights[number - 1])
+}
