@@ -8,4 +8,5 @@ path {
   cursor: pointer;
 }
 
-path:hover { stroke: #d9532c55 }
+path:hover, path:focus-visible { stroke: #d9532c55 }
+.targets { outline: none }

@@ -208,7 +208,7 @@ pub view Surface(
   <svg
     class="surface"
     viewBox="0 0 {sheet.width} {sheet.height}"
-    role="img"
+    role={if takes_ink { "img" } else { "group" }}
     aria-label={label}
     on.pointerdown={press(event)}
     on.pointermove={move(event)}
