@@ -84,3 +84,13 @@ test "the keyboard alone can erase any one line" {
   left = [1, 2].map(n => stops(tab, ".raw-lines path:nth-of-type({n})")[0].y.round())
   expect left == heights.filter(y => y != heights[number - 1])
 }
+
+test "a press right on a line erases that line, though a later one runs beside it" {
+  set_time_limit(3m)
+  tab = open_sheet()
+  draw_level(tab, 100.0)
+  draw_level(tab, 115.0)
+  tab.click("Erase")
+  drag_through(tab, [Point(250.0, 100.0)])
+  expect stops(tab, ".steadied-lines .ink")[0].y.round() == 115.0
+}
