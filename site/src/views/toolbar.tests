@@ -1,4 +1,4 @@
-import test_tabs { css }
+import test_tabs { css, wait }
 import ../helpers {
   are_near, drag_through, draw_level, line_count, open_sheet, shaky_roof, stops, store_roof,
 }
@@ -93,4 +93,20 @@ test "a press right on a line erases that line, though a later one runs beside i
   tab.click("Erase")
   drag_through(tab, [Point(250.0, 100.0)])
   expect stops(tab, ".steadied-lines .ink")[0].y.round() == 115.0
+}
+
+test "of lines that run close together, in whatever order, the eraser takes the nearest" {
+  set_time_limit(3m)
+  tab = open_sheet()
+  heights = [110.0, 100.0, 130.0, 120.0]
+  for y in heights { draw_level(tab, y) }
+  tab.click("Erase")
+  for y in [88.0, 104.0, 106.0, 114.0, 116.0, 124.0, 126.0, 142.0] {
+    drag_through(tab, [Point(250.0, y)])
+    nearest = heights.min_by(height => (height - y).abs())
+    left = [1, 2, 3].map(n => stops(tab, ".raw-lines path:nth-of-type({n})")[0].y.round())
+    expect line_count(tab) == 3 and left == heights.filter(height => height != nearest)
+    tab.press("ctrl+z")
+    wait(400ms)
+  }
 }
