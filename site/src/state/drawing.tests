@@ -53,7 +53,7 @@ fn Model.follow(edit self, step: Step, tab: BrowserTab) {
     :erase(which) => if not @marks.is_empty() {
       at = Int(which) % @marks.size
       tab.press("e")
-      tab.fire_event(css(".targets > path:nth-of-type({at + 1})"), "pointerdown")
+      tab.press_in("Erase line {at + 1}", "enter")
       tab.press("e")
       @change_to(@marks[..at] + @marks[at + 1..])
     }

@@ -1,9 +1,31 @@
+import ../rules/geometry { Point }
+import ../rules/picking
+import ./comparison
 import ./drawing
+import ./preferences
+
+// This is much wider than a line, so that a shaky hand can hit one.
+pub const reach_pixels = 18.0
 
 pub var is_on = false
 
+// The id of the line that a press would erase.
+pub var aimed_at: Text? = none
+
 pub fn toggle() { @is_on = not @is_on and not drawing.is_blank }
 pub fn put_away() { @is_on = false }
+
+pub fn aim(place: Point, units_per_pixel: F64) {
+  marks = drawing.ids.map(id => drawing.get(id) else panic("every id has its line"))
+  smoothing = if comparison.showing == :raw { none } else { some(preferences.smoothing) }
+  picked = picking.nearest(marks, place, reach_pixels * units_per_pixel, smoothing)
+  @aimed_at = picked.map(index => drawing.ids[index])
+}
+
+pub fn erase_at(place: Point, units_per_pixel: F64) {
+  aim(place, units_per_pixel)
+  if @aimed_at.take() is some(id) { drawing.erase(id) }
+}
 
 task put_away_when_blank {
   run while drawing.is_blank

@@ -1,30 +1,33 @@
 import ../rules/mark { Mark }
 import ../rules/paths
 import ../state/drawing
+import ../state/eraser
 
 pub view EraserTargets() {
   // This takes the focus when a line that had it is erased.
   <g class="targets" tabindex="-1">
     for index, id in drawing.ids key id {
       drawn = drawing.get(id) else continue
-      <Target drawn={drawn} number={index + 1} on.hit={drawing.erase(id)}/>
+      <Target
+        drawn={drawn}
+        number={index + 1}
+        is_aimed_at={eraser.aimed_at == id}
+        on.hit={drawing.erase(id)}
+      />
     }
   </g>
 }
 
-// A target is much wider than its line, and takes a press and not a click, since a shaky hand may
-// have moved off it before letting go.
-view Target(drawn: Mark, number: Int, on.hit) {
+// A target shows how near a press has to be, and gives the keyboard a way to the line.
+view Target(drawn: Mark, number: Int, is_aimed_at: Bool, on.hit) {
   <path
     d={paths.through(drawn.stroke.points())}
+    class.aimed-at={is_aimed_at}
+    stroke-width={2.0 * eraser.reach_pixels}
     role="button"
     tabindex="0"
     aria-label="Erase line {number}"
     on.keydown.enter={on.hit()}
     on.keydown.space.prevent={on.hit()}
-    on.pointerdown={
-      event.stop_propagation()
-      if event.button == 0 { on.hit() }
-    }
   />
 }

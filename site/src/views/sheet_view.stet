@@ -15,6 +15,8 @@ pub view Sheet() {
       steadiness={preferences.smoothing.steadiness}
       takes_ink={not eraser.is_on}
       on.finish={drawing.add(Mark { stroke: Frozen.of(value.stroke), pen: preferences.pen })}
+      on.aim={eraser.aim(value.place, value.units_per_pixel)}
+      on.poke={eraser.erase_at(value.place, value.units_per_pixel)}
     >
       <Lines/>
       if eraser.is_on { <EraserTargets/> }

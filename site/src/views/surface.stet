@@ -14,6 +14,8 @@ import ./barrow_picture { BarrowPicture }
 // `units_per_pixel` is how large the screen's pixels were on the sheet.
 pub data Finished { stroke: Stroke, units_per_pixel: F64 }
 
+pub data Spot { place: Point, units_per_pixel: F64 }
+
 // One that `is_latched` goes on after the button is let go, until the next press.
 data Gesture {
   barrow: Barrow,
@@ -65,6 +67,12 @@ fn step_in_window(event: browser.PointerEvent) -> Step {
   Step { pointer: event.pointer_id, place, ms: event.time_stamp }
 }
 
+fn spot_of(event: PointerEvent) -> Spot {
+  Spot { place: step_of(event).place, units_per_pixel: sheet.width / event.width }
+}
+
+// While it takes no ink, it reports each move as `aim` and each press as `poke`. That's a press and
+// not a click, since a shaky hand may have moved away before letting go.
 pub view Surface(
   label: Str,
   pen: Pen,
@@ -72,6 +80,8 @@ pub view Surface(
   takes_ink: Bool = true,
   children: view(),
   on.finish: Finished,
+  on.aim: Spot,
+  on.poke: Spot,
 ) {
   var gesture: Gesture? = none
   var latest_press_ms = -bounce_ms
@@ -88,14 +98,15 @@ pub view Surface(
       finish()
     }
 
-    if @gesture is none and takes_ink { begin(event) }
+    if @gesture is not none { return }
+    if takes_ink { begin(event) } else { on.poke(spot_of(event)) }
   }
 
   fn begin(event: PointerEvent) {
-    units_per_pixel = sheet.width / event.width
+    Spot { place, units_per_pixel } = spot_of(event)
     wobble = preferences.hand_wobble.scaled(units_per_pixel)
     @gesture = Gesture {
-      barrow: Barrow(step_of(event).place, wobble, steadiness),
+      barrow: Barrow(place, wobble, steadiness),
       pointer: event.id,
       began_ms: event.time_stamp,
       latest_ms: event.time_stamp,
@@ -105,6 +116,8 @@ pub view Surface(
   }
 
   fn move(event: PointerEvent) {
+    if not takes_ink { on.aim(spot_of(event)) }
+
     // If a held line's button is up, its release was lost, and the hand has since moved on.
     if is_held_by(event) and is_hovering(event) { return finish() }
     if browser_event(event) is some(moved) { catch_up_with(moved) }

@@ -1,0 +1,22 @@
+import ./mark { Pen }
+import ./shaky_hand { Hand, straight_sides }
+
+fn level(y: F64, sway: F64 = 0.0) -> Mark {
+  drawn = Hand { sway }.draw(straight_sides([Point(0.0, y), Point(400.0, y)]))
+  Mark { stroke: Frozen.of(drawn), pen: Pen {} }
+}
+
+test "the nearest line in reach is picked, and the top one of a tie" (heights: [i8; 4], y: i8) {
+  gaps = heights.map(height => (Int(height) - y).abs())
+  expected = gaps.find_last_where(gap => gap <= 40 and gap == gaps.min())
+  marks = heights.map(height => level(F64(height)))
+  expect nearest(marks, Point(0.0, F64(y)), 40.0, none) == expected
+}
+
+test "a shake that crosses another line is picked there only while it's shown raw" {
+  shaky = level(0.0, sway: 40.0)
+  tip = shaky.stroke.points()[50..90].max_by(point => point.y) else panic("no points")
+  marks = [shaky, level(tip.y - 2.0)]
+  expect nearest(marks, tip, 18.0, Smoothing {}) == 1
+  expect nearest(marks, tip, 18.0, none) == 0
+}
