@@ -110,3 +110,13 @@ test "of lines that run close together, in whatever order, the eraser takes the 
     wait(400ms)
   }
 }
+
+test "a press that bounces erases only one of two close lines" {
+  set_time_limit(3m)
+  tab = open_sheet()
+  draw_level(tab, 100.0)
+  draw_level(tab, 110.0)
+  tab.click("Erase")
+  for _ in 0..2 { drag_through(tab, [Point(250.0, 110.0)]) }
+  expect line_count(tab) == 1
+}
