@@ -120,3 +120,26 @@ test "a press that bounces erases only one of two close lines" {
   for _ in 0..2 { drag_through(tab, [Point(250.0, 110.0)]) }
   expect line_count(tab) == 1
 }
+
+test "however often a press bounces, and however many lines there are, the eraser acts once" {
+  set_time_limit(3m)
+  tab = open_sheet()
+  for y in [100.0, 105.0, 110.0] { draw_level(tab, y) }
+  if each(false, true) { tab.click("Click to start, click to stop") }
+  tab.click("Erase")
+  for left in reverse 0..3 {
+    wait(400ms)
+    for _ in 0..left + 2 { drag_through(tab, [Point(250.0, 105.0)]) }
+    expect line_count(tab) == left and tab.count(css(".draft")) == 0
+  }
+}
+
+test "holding E down picks the eraser up once" {
+  tab = open_sheet()
+  store_roof(tab)
+  tab.key_down("e")
+  for _ in 0..3 {
+    tab.key_repeat("e")
+    expect tab.attribute("Erase", "aria-pressed") == "true"
+  }
+}
