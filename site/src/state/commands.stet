@@ -34,5 +34,8 @@ var listener = shortcuts.Listener()
 
 pub fn press(event: KeyEvent) {
   choices = Command.all.map(id => shortcuts.Command { id, label: id.label, keys: id.keys })
-  if @listener.press(event, choices) is some(command) { command.run() }
+  command = @listener.press(event, choices) else return
+
+  // A held key would flick the eraser on and off.
+  if not (event.repeat and command == :erase) { command.run() }
 }

@@ -85,9 +85,10 @@ pub view Surface(
 ) {
   var gesture: Gesture? = none
   var latest_press_ms = -bounce_ms
+  var latest_poke_ms = -bounce_ms
 
   fn press(event: PointerEvent) {
-    if event.button != 0 { return }
+    if event.button != 0 or event.time_stamp - @latest_poke_ms < bounce_ms { return }
     if latches(event) and event.time_stamp - @latest_press_ms < bounce_ms { return }
     @latest_press_ms = event.time_stamp
 
@@ -99,7 +100,9 @@ pub view Surface(
     }
 
     if @gesture is not none { return }
-    if takes_ink { begin(event) } else { on.poke(spot_of(event)) }
+    if takes_ink { return begin(event) }
+    @latest_poke_ms = event.time_stamp
+    on.poke(spot_of(event))
   }
 
   fn begin(event: PointerEvent) {

@@ -58,12 +58,14 @@ test "the eraser removes just the line that it's near, draws nothing, and goes w
   tab.click("Erase")
   drag_through(tab, [Point(700.0, 500.0)])
   expect line_count(tab) == 2
+  wait(400ms)
   drag_through(tab, [Point(250.0, 112.0)])
   expect are_near(
     stops(tab, ".steadied-lines .ink"),
     [Point(100.0, 200.0), Point(400.0, 200.0)],
     0.02,
   )
+  wait(400ms)
   drag_through(tab, [Point(250.0, 200.0)])
   expect line_count(tab) == 0 and tab.attribute("Erase", "aria-pressed") == "false"
   tab.click("Undo")
