@@ -21,6 +21,8 @@ pub live can_redo = @history.can_redo()
 
 pub fn get(id: Str) -> Mark? { @saved.all.get(id) }
 
+pub fn marks() -> List<Mark> { @ids.map(id => get(id) else panic("every id has its line")) }
+
 pub action add(drawn: Mark) {
   queue if running
 
@@ -31,9 +33,9 @@ pub action add(drawn: Mark) {
 
 pub fn erase(id: Str) { make(:erase(id)) }
 
-pub fn replace_with(marks: [Mark]) {
+pub fn replace_with(others: [Mark]) {
   var next = Marks()
-  for number, drawn in marks { next[new_id(number)] = drawn }
+  for number, drawn in others { next[new_id(number)] = drawn }
   make(:replace_all(next))
 }
 

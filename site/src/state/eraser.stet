@@ -16,9 +16,8 @@ pub fn toggle() { @is_on = not @is_on and not drawing.is_blank }
 pub fn put_away() { @is_on = false }
 
 pub fn aim(place: Point, units_per_pixel: F64) {
-  marks = drawing.ids.map(id => drawing.get(id) else panic("every id has its line"))
   smoothing = if comparison.showing == :raw { none } else { some(preferences.smoothing) }
-  picked = picking.nearest(marks, place, reach_pixels * units_per_pixel, smoothing)
+  picked = picking.nearest(drawing.marks(), place, reach_pixels * units_per_pixel, smoothing)
   @aimed_at = picked.map(index => drawing.ids[index])
 }
 

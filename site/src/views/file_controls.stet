@@ -8,10 +8,7 @@ import ../state/drawing
 import ../state/preferences
 
 fn on_sheet() -> Original {
-  Original {
-    smoothing: preferences.smoothing,
-    marks: drawing.ids.filter_map(id => drawing.get(id)),
-  }
+  Original { smoothing: preferences.smoothing, marks: drawing.marks() }
 }
 
 fn save_picture() {
