@@ -11,6 +11,7 @@ import ./views/drawing_screen { DrawingScreen }
 import ./views/file_controls
 import ./views/plank_screen { PlankScreen }
 import ./views/sheet_view
+import ./views/toolbar
 
 // Only a hand, real or make-believe, begins a stroke or adds to one.
 claim never uses stroke.Stroke.new except [barrow.Barrow.new, shaky_hand.Hand.draw]
@@ -19,6 +20,7 @@ claim never uses stroke.Stroke.record except [barrow.Barrow.follow, shaky_hand.H
 // The lines change only on the sheet, by a command such as Undo, or by opening a file. So
 // adjusting, comparing, measuring and saving can't touch them.
 claim never uses drawing.make except [sheet_view.Sheet, commands.Command.run, file_controls.open]
+claim never uses commands.Command.run except [commands.press, toolbar.CommandButton]
 
 view Page() {
   var is_at_plank = not preferences.is_measured
