@@ -374,3 +374,16 @@ test "the way to the first ring and away from the last makes no difference to a 
   whole = even_hand.draw(arrival).points() + crossing + even_hand.draw(departure).points()
   expect measure(timed(whole)) == measure(timed(crossing))
 }
+
+test "whole pixels don't make a steady mouse turn sharply on a small sheet" {
+  attempt = Attempt {
+    ..brisk_attempt,
+    speed: 0,
+    is_from_far_end: false,
+    time_between_points: 0,
+    sheet_pixels: 529,
+  }
+
+  found = measure(attempt.samples(Tremor { width: 0.0 }), pixel: attempt.pixel())
+  expect found.size < 3.0 and found.degrees < 10.0
+}
