@@ -54,8 +54,10 @@ pub fn measure(trace: [Sample], pixel: F64 = 1.0) -> Wobble {
   slip = slip_in(crossing, swing, finest_size)
   size = max(max(usual_sway(crossing, slip), swing), finest_size)
   if not (size <= max(widest_size, widest_pixels * pixel)) { fail Mishap.too_wild }
-  degrees = usual_turn(clear_of(slip, crossing), min(arm_length(size), longest_arm))
-  Wobble { size, degrees }.scaled(1.0 / pixel)
+
+  // On a small sheet, a fine wobble's arms would be short enough to follow the pixels' staircase.
+  arm = min(max(arm_length(size), arm_length(finest_pixels) * pixel), longest_arm)
+  Wobble { size, degrees: usual_turn(clear_of(slip, crossing), arm) }.scaled(1.0 / pixel)
 }
 
 // The opposite of `place`: x is how far along the plank a point is, and y how far aside.

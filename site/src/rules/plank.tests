@@ -232,11 +232,7 @@ test "any one slip leaves a steady hand steady" (
     is_sudden,
   }
 
-  // On a small sheet a turn's arms are only a few pixels long, so a slip too slight to be left out
-  // can add to the angle. That mustn't be enough to cost a corner.
-  found = measure(slip.added_to(even), pixel: attempt.pixel())
-  expect found.size < 3.0 and found.degrees < Cue.pause.least_degrees
-  if attempt.sheet_pixels >= 1000 { expect is_steady(found) }
+  expect is_steady(measure(slip.added_to(even), pixel: attempt.pixel()))
 }
 
 const across = Point(0.6, 0.8)

@@ -23,5 +23,5 @@ pub fn Wobble.is_smaller_than(self, turn: Turn) -> Bool {
 }
 
 // How far to look before and after a point, to see which way the hand was going through its wobble.
-// The plank's turns and a drawing's are both measured with arms of this length.
+// The plank's turns and a drawing's are both measured with such arms, within the plank's limits.
 pub fn arm_length(wobble_size: F64) -> F64 { 2.0 * wobble_size + 14.0 }
