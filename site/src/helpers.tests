@@ -1,11 +1,14 @@
 import json
 import math { pi }
 import test_tabs { BrowserTab, css, open_tab, wait }
+import ./rules/drawing_file { Original }
 import ./rules/geometry { Point }
+import ./rules/line { Smoothing }
 import ./rules/mark { Mark, Pen }
 import ./rules/plank
 import ./rules/shaky_hand { Hand, straight_sides }
-import ./rules/stroke { Sample }
+import ./rules/stroke { Sample, Stroke }
+import ./rules/wobble { Wobble }
 
 pub fn move_to(tab: BrowserTab, point: Point) {
   tab.point_at(css(".surface"), point.x, point.y)
@@ -102,4 +105,34 @@ pub fn store_roof(tab: BrowserTab) {
 pub fn choose_file(tab: BrowserTab, bytes: [u8]) {
   tab.add_file("drawing.json", "application/json", bytes)
   tab.type("Open original", "drawing.json")
+}
+
+// The waits keep this press and the next from passing for bounces.
+pub fn answer(tab: BrowserTab, label: Str) {
+  wait(400ms)
+  tab.click(label)
+  wait(400ms)
+}
+
+// So wide a wobble makes its line quick to smooth.
+pub fn very_large_original() -> Text {
+  var drawn = Stroke(Sample { x: 0.0, y: 0.0, ms: 0 }, Wobble { size: 1000.0, degrees: 180.0 })
+  for i in 1..200 {
+    drawn.record(Sample { x: 20_000.0 * F64(i % 2), y: 0.0, ms: 0 })
+  }
+
+  marks = [Mark { stroke: Frozen.of(drawn), pen: Pen {} }]
+  Original { smoothing: Smoothing {}, marks }.write()
+}
+
+// One line, saved at 30% with "None, only curves".
+pub fn curves_only_original() -> Text {
+  drawn = Hand {}.draw(straight_sides([Point(600.0, 100.0), Point(800.0, 200.0)]))
+  marks = [Mark { stroke: Frozen.of(drawn), pen: Pen {} }]
+  Original { smoothing: Smoothing { steadiness: 30, cues: :nothing }, marks }.write()
+}
+
+// What the Steadiness and Corners controls show.
+pub fn shown_smoothing(tab: BrowserTab) -> Text {
+  "{tab.texts(css("output"))[0]} {tab.value("Corners")}"
 }

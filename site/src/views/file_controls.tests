@@ -1,12 +1,8 @@
 import test_tabs { BrowserTab, css }
 import ../helpers {
   choose_file, drag_through, line_count, open_sheet, shaky_roof, stops, store_roof,
-  zigzag_along_plank,
+  very_large_original, zigzag_along_plank,
 }
-import ../rules/line { Smoothing }
-import ../rules/mark { Mark, Pen }
-import ../rules/stroke { Sample, Stroke }
-import ../rules/wobble { Wobble }
 
 with test_tabs
 
@@ -50,15 +46,7 @@ test "opening can be undone, and a wrong file changes nothing" {
 test "a very large original opens only if the person says so" {
   set_time_limit(3m)
   tab = open_sheet()
-
-  // So wide a wobble makes this line quick to smooth.
-  var drawn = Stroke(Sample { x: 0.0, y: 0.0, ms: 0 }, Wobble { size: 1000.0, degrees: 180.0 })
-  for i in 1..200 {
-    drawn.record(Sample { x: 20_000.0 * F64(i % 2), y: 0.0, ms: 0 })
-  }
-
-  marks = [Mark { stroke: Frozen.of(drawn), pen: Pen {} }]
-  choose_file(tab, Original { smoothing: Smoothing {}, marks }.write())
+  choose_file(tab, very_large_original())
   expect line_count(tab) == 0
   (answer, lines) = each(("Cancel", 0), ("Open anyway", 1))
   tab.click(answer)
