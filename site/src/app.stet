@@ -22,6 +22,13 @@ claim never uses stroke.Stroke.record except [barrow.Barrow.follow, shaky_hand.H
 claim never uses drawing.make except [sheet_view.Sheet, commands.Command.run, file_controls.open]
 claim never uses commands.Command.run except [commands.press, toolbar.CommandButton]
 
+// The lines are replaced only on a yes, or if there are none.
+claim before drawing.make(change) {
+  change is (:add(_, _) | :erase(_) | :step_back | :step_forward)
+    or dialog.confirm returned true
+    or drawing.has_lines() returned false
+}
+
 view Page() {
   var is_at_plank = not preferences.is_measured
 

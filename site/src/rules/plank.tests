@@ -1,7 +1,6 @@
 import math { pi }
 import random
 import ../helpers { Tremor, timed }
-import ./corners { Cue }
 import ./line { Line, Smoothing }
 import ./shaky_hand { Figure, Hand, arc, straight_sides }
 import ./stroke { Sample, Stroke }

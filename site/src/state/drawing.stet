@@ -19,6 +19,9 @@ pub live is_loading = @saved.is_loading
 pub live can_undo = @history.can_undo()
 pub live can_redo = @history.can_redo()
 
+// A claim can ask what this returned, which it can't of `is_blank`.
+pub fn has_lines() -> Bool { not @is_blank }
+
 pub fn get(id: Str) -> Mark? { @saved.all.get(id) }
 
 pub fn marks() -> List<Mark> { @ids.map(id => get(id) else panic("every id has its line")) }
