@@ -15,6 +15,8 @@ import unittest
 
 LEFT, RIGHT, MIDDLE = 1, 2, 4
 LINE_COUNT = "document.querySelectorAll('.raw-lines path').length"
+QUESTION = "document.querySelector('dialog[open]')?.innerText"
+BUTTON = "[...document.querySelectorAll('button')].find(b => b.innerText.trim() == '%s')"
 
 # Keeps the named databases busy until `is_disk_ready` is set, as a slow disk would.
 SLOW_DISK = """for (const name of %s) {
@@ -102,9 +104,26 @@ class Tab:
         return found
 
     def click(self, label):
-        button = f"[...document.querySelectorAll('button')].find(b => b.innerText.trim() == '{label}')"
+        button = BUTTON % label
         self.wait_for(f"{button}?.disabled === false")
         self.value(f"{button}.click()")
+
+    def answer_question(self, label):
+        """The wait keeps this press from passing for a bounce."""
+        self.wait_for(QUESTION)
+        self.value("new Promise(done => setTimeout(done, 400))")
+        self.click(label)
+        self.wait_for(f"!{QUESTION}")
+
+    def clear_sheet(self):
+        self.click("Clear")
+        self.answer_question("Clear the sheet")
+
+    def middle_of(self, label):
+        """In the sheet's units."""
+        box = self.wait_for(f"{BUTTON % label}?.getBoundingClientRect().toJSON()")
+        return [(box[axis] + box[size] / 2 - self.box[axis]) * 1000 / self.box["width"]
+                for axis, size in (("x", "width"), ("y", "height"))]
 
     def open_sheet(self, address):
         self.call("Page.navigate", url=address)
@@ -173,7 +192,7 @@ class RealBrowser(unittest.TestCase):
                 self.tab.mouse("Released", end, last_up[0], 0)
                 meant = [start, middle, end] if last_up[0] == "left" else [start, middle]
                 self.assertEqual(list(dict.fromkeys(self.tab.raw_points())), meant)
-                self.tab.click("Clear")
+                self.tab.clear_sheet()
 
     def test_a_busy_page_keeps_every_move(self):
         moves = [(100 + 10 * i, 100 + 20 * (i % 2)) for i in range(50)]
@@ -196,7 +215,7 @@ class RealBrowser(unittest.TestCase):
                 self.tab.mouse("Pressed", moves[0], "left", LEFT)
             self.tab.mouse("Released", moves[0], "left", 0)
             self.assertEqual(list(dict.fromkeys(self.tab.raw_points())), moves)
-            self.tab.click("Clear")
+            self.tab.clear_sheet()
 
     def test_a_browser_that_does_not_list_its_bundled_moves_still_draws(self):
         self.tab.value("delete PointerEvent.prototype.getCoalescedEvents")
@@ -204,6 +223,21 @@ class RealBrowser(unittest.TestCase):
         self.tab.mouse("Moved", (400, 100), "left", LEFT)
         self.tab.mouse("Released", (400, 300), "left", 0)
         self.assertEqual(self.tab.raw_points(), [(100, 100), (400, 100), (400, 300)])
+
+    def test_a_bounce_that_a_busy_page_hears_late_does_not_answer(self):
+        self.tab.draw_dot()
+        self.tab.click("Clear")
+        self.tab.value("new Promise(done => setTimeout(done, 400))")
+        accept = self.tab.middle_of("Clear the sheet")
+        self.tab.answer_question("Cancel")
+
+        self.tab.send("Runtime.evaluate", expression=f"""{BUTTON % "Clear"}.click()
+            setTimeout(() => {{ for (const t = Date.now(); Date.now() < t + 1500;); }})""")
+        time.sleep(0.1)
+        self.tab.mouse("Pressed", accept, "left", LEFT, waits=False)
+        self.tab.mouse("Released", accept, "left", 0)
+        self.assertIn("1 line would go", self.tab.value(QUESTION) or "")
+        self.assertEqual(self.tab.value(LINE_COUNT), 1)
 
     def reload_two_lines_slowly(self):
         self.tab.draw_dot()
@@ -234,6 +268,8 @@ class RealBrowser(unittest.TestCase):
         self.tab.call("DOM.setFileInputFiles", files=[path], objectId=field["result"]["objectId"])
         time.sleep(0.5)
         self.tab.value("window.is_disk_ready = true")
+        self.assertIn("2 lines would go", self.tab.wait_for(QUESTION))
+        self.tab.answer_question("Replace mine")
         self.tab.wait_for("document.body.innerText.includes('Undo brings back the lines')")
         self.assertEqual((self.tab.value(LINE_COUNT), self.tab.raw_points()), (1, [(5, 6)]))
         self.tab.click("Undo")

@@ -114,6 +114,11 @@ pub fn answer(tab: BrowserTab, label: Str) {
   wait(400ms)
 }
 
+pub fn clear_sheet(tab: BrowserTab) {
+  tab.click("Clear")
+  answer(tab, "Clear the sheet")
+}
+
 // So wide a wobble makes its line quick to smooth.
 pub fn very_large_original() -> Text {
   var drawn = Stroke(Sample { x: 0.0, y: 0.0, ms: 0 }, Wobble { size: 1000.0, degrees: 180.0 })

@@ -1,8 +1,10 @@
 // What the toolbar's buttons and the keyboard can both do to the drawing.
 import widgets/shortcuts { Keys }
+import ./bounce
 import ./demo
 import ./drawing
 import ./eraser
+import ./question
 
 pub table Command | label: Str | keys: Keys    | tip: Str {
   undo            | "Undo"     | "mod+z"       | "Undo (Ctrl or ⌘ + Z)"
@@ -26,7 +28,16 @@ pub fn Command.run(self) {
     :undo => drawing.step_back()
     :redo => drawing.step_forward()
     :erase => eraser.toggle()
-    :clear => drawing.replace_with([])
+    :clear => ask_to_clear()
+  }
+}
+
+action ask_to_clear() {
+  skip if running
+
+  bounce.ignore_anywhere()
+  if await question.may_replace_lines("Clear the sheet?", "Clear the sheet") {
+    drawing.replace_with([])
   }
 }
 

@@ -1,7 +1,7 @@
 import json
 import random
 import test_tabs { BrowserTab, css }
-import ../helpers { choose_file, open_sheet, stops }
+import ../helpers { answer, choose_file, clear_sheet, open_sheet, stops }
 import ../rules/drawing_file { Original }
 import ../rules/line { Smoothing }
 import ../rules/mark { Ink, Pen }
@@ -47,8 +47,10 @@ fn Model.follow(edit self, step: Step, tab: BrowserTab) {
   @made += 3
   match step {
     :open => {
+      had_lines = not @marks.is_empty()
       @change_to(List.filled_by(3, i => fine_mark(@made + i)))
       choose_file(tab, json.encode(Original { smoothing: Smoothing {}, marks: @marks }))
+      if had_lines { answer(tab, "Replace mine") }
     }
     :erase(which) => if not @marks.is_empty() {
       at = Int(which) % @marks.size
@@ -76,7 +78,7 @@ fn Model.follow(edit self, step: Step, tab: BrowserTab) {
       @forget_history()
     }
     :clear => if not @marks.is_empty() {
-      tab.click("Clear")
+      clear_sheet(tab)
       @change_to([])
     }
     :another_tab_draws => {

@@ -1,11 +1,11 @@
 import icons { Icon }
 import uploads
-import widgets/dialog
 import widgets/toasts
 import ../rules/drawing_file { Original }
 import ../state/demo
 import ../state/drawing
 import ../state/preferences
+import ../state/question
 
 fn on_sheet() -> Original {
   Original { smoothing: preferences.smoothing, marks: drawing.marks() }
@@ -28,24 +28,28 @@ action open(file: File) {
     return
   }
 
-  if original.may_freeze_page() {
-    is_wanted = await dialog.confirm(
-      "Open this very large drawing?",
-      detail: "It may freeze the page for a long time, now and at each visit until you clear it.",
-      accept: "Open anyway",
-    )
-    if not is_wanted { return }
-  }
-
   await until not drawing.is_loading
+  demo.stop()
+  if not await may_open(original) { return }
   if not drawing.is_blank {
     toasts.show("Opened. Undo brings back the lines that were here.")
   }
 
-  demo.stop()
   drawing.replace_with(original.marks)
   preferences.set_steadiness(original.smoothing.steadiness)
   preferences.set_cues(original.smoothing.cues)
+}
+
+fn may_open(original: Original) -> Bool {
+  if original.may_freeze_page() {
+    await question.may_replace_lines(
+      "Open this very large drawing?",
+      "Open anyway",
+      warning: "It may freeze the page for a long time, now and at each visit until you clear it.",
+    )
+  } else {
+    await question.may_replace_lines("Open this drawing in place of yours?", "Replace mine")
+  }
 }
 
 pub view FileControls() {

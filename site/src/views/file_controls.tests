@@ -1,7 +1,7 @@
 import test_tabs { BrowserTab, css }
 import ../helpers {
-  choose_file, drag_through, line_count, open_sheet, shaky_roof, stops, store_roof,
-  very_large_original, zigzag_along_plank,
+  answer, choose_file, clear_sheet, drag_through, line_count, open_sheet, shaky_roof, stops,
+  store_roof, very_large_original, zigzag_along_plank,
 }
 
 with test_tabs
@@ -25,8 +25,9 @@ test "an original brings back its raw points and its smoothing, in place of what
   tab.click("Save original")
   tab.type("Steadiness", "90")
   tab.type("Corners", "None, only curves")
-  tab.click("Clear")
+  clear_sheet(tab)
   for _ in 0..2 { choose_file(tab, tab.downloads()[0].body) }
+  answer(tab, "Replace mine")
   expect line_count(tab) == 1 and tab.texts(css("output")) == ["20%"]
   expect tab.count(css(".corner")) == 2
   expect stops(tab, ".raw-lines path")[1..] == shaky_roof().stroke.points()
@@ -38,6 +39,7 @@ test "opening can be undone, and a wrong file changes nothing" {
   choose_file(tab, "a shopping list")
   expect tab.is_visible("That isn’t a file from “Save original”.") and line_count(tab) == 1
   choose_file(tab, `{"smoothing":{},"marks":[]}`)
+  answer(tab, "Replace mine")
   expect line_count(tab) == 0
   tab.click("Undo")
   expect line_count(tab) == 1
@@ -48,8 +50,8 @@ test "a very large original opens only if the person says so" {
   tab = open_sheet()
   choose_file(tab, very_large_original())
   expect line_count(tab) == 0
-  (answer, lines) = each(("Cancel", 0), ("Open anyway", 1))
-  tab.click(answer)
+  (button, lines) = each(("Cancel", 0), ("Open anyway", 1))
+  tab.click(button)
   expect line_count(tab) == lines
 }
 
@@ -72,7 +74,7 @@ test "an old measurement stands until the next, and an old original keeps its pi
   expect tab.texts(css(".wobble dd"))[0] != "2.0 px"
   tab.click("Save picture")
 
-  tab.click("Clear")
+  clear_sheet(tab)
   choose_file(tab, old_original)
   tab.click("Save picture")
   expect tab.downloads().map(file => file.text()) == List.filled(3, old_picture.utf8_lossy())

@@ -1,5 +1,5 @@
 import test_tabs { css, wait }
-import ../helpers { line_count, open_sheet }
+import ../helpers { clear_sheet, line_count, open_sheet }
 
 with test_tabs
 
@@ -22,7 +22,7 @@ test "the shaky hand stops when it's told to, or when its work is taken away" {
   tab.click("Watch a shaky hand try")
   wait(4500ms)
   (button, lines_left) = each(("Stop watching", 1), ("Clear", 0), ("Undo", 0))
-  tab.click(button)
+  if button == "Clear" { clear_sheet(tab) } else { tab.click(button) }
   wait(10s)
   expect tab.count(css(".barrow")) == 0 and line_count(tab) == lines_left
 }

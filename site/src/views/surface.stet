@@ -8,6 +8,7 @@ import ../rules/paths
 import ../rules/sheet
 import ../rules/stroke { Sample, Stroke }
 import ../rules/wheel { Steadiness }
+import ../state/bounce
 import ../state/preferences
 import ./barrow_picture { BarrowPicture }
 
@@ -26,8 +27,7 @@ data Gesture {
   is_latched: Bool,
 }
 
-// A shaky finger often clicks twice, so presses that are closer together than this count as one.
-const bounce_ms = 300.0
+const bounce_ms = F64(bounce.bounce_ms)
 
 // A gaming mouse's thousand points a second would only cost time and space.
 const least_ms_between_bundled = 4.0

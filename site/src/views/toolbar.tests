@@ -1,6 +1,7 @@
 import test_tabs { css, wait }
 import ../helpers {
-  are_near, drag_through, draw_level, line_count, open_sheet, shaky_roof, stops, store_roof,
+  are_near, clear_sheet, drag_through, draw_level, line_count, open_sheet, shaky_roof, stops,
+  store_roof,
 }
 import ../rules/geometry { Point }
 
@@ -16,7 +17,7 @@ test "a blank sheet has nothing to change" {
 test "clearing can be undone, with every raw point, and done again" {
   tab = open_sheet()
   store_roof(tab)
-  tab.click("Clear")
+  clear_sheet(tab)
   expect line_count(tab) == 0
   tab.press("ctrl+z")
   expect stops(tab, ".raw-lines path")[1..] == shaky_roof().stroke.points()
@@ -29,7 +30,7 @@ test "clearing can be undone, with every raw point, and done again" {
 test "the keys leave the drawing alone while it's out of sight" {
   tab = open_sheet()
   store_roof(tab)
-  tab.click("Clear")
+  clear_sheet(tab)
   tab.click("Back to the plank")
   tab.press("ctrl+z")
   tab.click("Skip for now")
