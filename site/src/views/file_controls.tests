@@ -1,7 +1,8 @@
 import test_tabs { BrowserTab, css }
 import ../helpers {
-  answer, choose_file, clear_sheet, drag_through, line_count, open_sheet, shaky_roof, stops,
-  store_roof, very_large_original, zigzag_along_plank,
+  answer, choose_file, clear_sheet, curves_only_original, drag_through, draw_level, line_count,
+  open_sheet, shaky_roof, shown_smoothing, stops, store_roof, very_large_original,
+  zigzag_along_plank,
 }
 
 with test_tabs
@@ -43,6 +44,45 @@ test "opening can be undone, and a wrong file changes nothing" {
   expect line_count(tab) == 0
   tab.click("Undo")
   expect line_count(tab) == 1
+}
+
+test "undoing an opening gives back the very picture, and Redo the opened one" {
+  tab = open_sheet()
+  store_roof(tab)
+  tab.type("Steadiness", "80")
+  expect tab.count(css(".corner.paused")) == 2
+  tab.click("Save picture")
+  choose_file(tab, curves_only_original())
+  answer(tab, "Replace mine")
+  tab.click("Save picture")
+
+  tab.click("Undo")
+  expect shown_smoothing(tab) == "80% pauses_and_turns"
+  tab.click("Save picture")
+  tab.click("Redo")
+  expect shown_smoothing(tab) == "30% nothing"
+  tab.click("Save picture")
+  [mine, opened, undone, redone] = tab.downloads().map(file => file.body) else panic("four files")
+  expect undone == mine and redone == opened and opened != mine
+}
+
+test "only the step that opened takes the smoothing with it, as that stood when it was undone" {
+  set_time_limit(3m)
+  tab = open_sheet()
+  for y in [100.0, 200.0, 300.0] { draw_level(tab, y) }
+  tab.type("Steadiness", "80")
+  choose_file(tab, curves_only_original())
+  answer(tab, "Replace mine")
+  tab.type("Steadiness", "60")
+  draw_level(tab, 400.0)
+  for (button, lines, smoothing) in [
+    ("Undo", 1, "60% nothing"),
+    ("Undo", 3, "80% pauses_and_turns"),
+    ("Redo", 1, "60% nothing"),
+  ] {
+    tab.click(button)
+    expect line_count(tab) == lines and shown_smoothing(tab) == smoothing
+  }
 }
 
 test "a very large original opens only if the person says so" {
