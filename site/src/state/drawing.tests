@@ -1,7 +1,8 @@
 import json
 import random
 import test_tabs { BrowserTab, css }
-import ../helpers { answer, choose_file, clear_sheet, open_sheet, stops }
+import ../helpers { answer, choose_file, clear_sheet, open_sheet, shown_smoothing, stops }
+import ../rules/corners { Cues }
 import ../rules/drawing_file { Original }
 import ../rules/line { Smoothing }
 import ../rules/mark { Ink, Pen }
@@ -24,17 +25,33 @@ fn fine_mark(number: Int) -> Mark {
 
 type Step = open | erase(which: u8) | undo | redo | adjust(u8) | reload | clear | another_tab_draws
 
+// What Undo or Redo would bring back. Only an opening's has a smoothing.
+data Other { marks: List<Mark>, smoothing: Smoothing? = none }
+
 // What the page should have, as plain lists. `made` keeps every new line different.
 data Model {
   marks: List<Mark> = [],
-  past: List<List<Mark>> = [],
-  future: List<List<Mark>> = [],
+  smoothing: Smoothing = Smoothing {},
+  past: List<Other> = [],
+  future: List<Other> = [],
   made: Int = 0,
 }
 
-fn Model.change_to(edit self, take marks: List<Mark>) {
-  @past.push(replace(edit @marks, marks))
+// Gives what it took away.
+fn Model.swap(edit self, other: Other) -> Other {
+  var taken = Other { marks: replace(edit @marks, other.marks) }
+  if other.smoothing is some(smoothing) { taken.smoothing = replace(edit @smoothing, smoothing) }
+  taken
+}
+
+fn Model.change_to(edit self, take marks: List<Mark>, smoothing: Smoothing? = none) {
+  taken = @swap(Other { marks, smoothing })
+  @past.push(taken)
   @future.clear()
+}
+
+fn some_smoothing(number: Int) -> Smoothing {
+  Smoothing { steadiness: 5 * (number % 21), cues: Cues.all[number / 2 % Cues.all.size] }
 }
 
 fn Model.forget_history(edit self) {
@@ -48,8 +65,8 @@ fn Model.follow(edit self, step: Step, tab: BrowserTab) {
   match step {
     :open => {
       had_lines = not @marks.is_empty()
-      @change_to(List.filled_by(3, i => fine_mark(@made + i)))
-      choose_file(tab, json.encode(Original { smoothing: Smoothing {}, marks: @marks }))
+      @change_to(List.filled_by(3, i => fine_mark(@made + i)), smoothing: some_smoothing(@made))
+      choose_file(tab, json.encode(Original { smoothing: @smoothing, marks: @marks }))
       if had_lines { answer(tab, "Replace mine") }
     }
     :erase(which) => if not @marks.is_empty() {
@@ -61,15 +78,22 @@ fn Model.follow(edit self, step: Step, tab: BrowserTab) {
     }
     :undo => {
       tab.press("ctrl+z")
-      if @past.pop() is some(marks) { @future.push(replace(edit @marks, marks)) }
+      if @past.pop() is some(earlier) {
+        taken = @swap(earlier)
+        @future.push(taken)
+      }
     }
     :redo => {
       tab.press("ctrl+shift+z")
-      if @future.pop() is some(marks) { @past.push(replace(edit @marks, marks)) }
+      if @future.pop() is some(later) {
+        taken = @swap(later)
+        @past.push(taken)
+      }
     }
     :adjust(choice) => {
-      tab.type("Steadiness", "{5 * (choice % 21)}")
-      tab.type("Corners", if choice % 2 == 0 { "None, only curves" } else { "Only at pauses" })
+      @smoothing = some_smoothing(choice)
+      tab.type("Steadiness", "{@smoothing.steadiness}")
+      tab.type("Corners", @smoothing.cues.label)
       tab.click("Both")
     }
     :reload => {
@@ -94,6 +118,7 @@ fn expect_page_follows_model(steps: [Step]) {
   var model = Model {}
   for step in steps {
     model.follow(step, tab)
+    expect shown_smoothing(tab) == "{model.smoothing.steadiness}% {model.smoothing.cues.name}"
     expect tab.count(css(".raw-lines path")) == model.marks.size
     for i, drawn in model.marks {
       expect stops(tab, ".raw-lines path:nth-of-type({i + 1})")[1..] == drawn.stroke.points()
@@ -108,7 +133,7 @@ fn expect_page_follows_model(steps: [Step]) {
 }
 
 // A run needs Chromium, so this has a few long sessions in place of hundreds of generated ones.
-test "whatever is done to a drawing, its raw points are shown and saved exactly" {
+test "whatever is done to a drawing, it has the right smoothing and exactly its raw points" {
   set_time_limit(3m)
   var dice = random.new(each(1, 2, 3, 4)), steps: List<Step> = [:open]
   for _ in 0..40 {
@@ -126,4 +151,13 @@ test "every kind of change can be undone and done again, several steps deep" {
   made: List<Step> = [:open, :erase(1), :adjust(0), :erase(0), :open, :clear]
   there_and_back = List.filled(6, Step.undo) + List.filled(4, Step.redo)
   expect_page_follows_model(made + there_and_back + [:another_tab_draws, :undo, :erase(0), :reload])
+}
+
+test "adjusting between any two steps back or forward is undone only with an opening" {
+  set_time_limit(3m)
+  made: List<Step> = [:open, :erase(0), :open, :open, :clear, :open]
+  there_and_back = List.filled(6, Step.undo) + List.filled(6, Step.redo) + [:undo, :open, :undo]
+  var steps = List<Step>()
+  for i, step in made + there_and_back { steps.extend([step, :adjust(u8(11 * i))]) }
+  expect_page_follows_model(steps)
 }
