@@ -1,65 +1,91 @@
 // What can happen to the lines of a drawing. They come and go whole, and none is ever altered.
 import extra/undo
+import ./line { Smoothing }
 import ./mark { Mark }
 
 // The lines, by their ids.
 pub type Marks = Map<Text, Mark>
-pub type History = undo.History<Marks>
+
+// All that the picture is made from. `openings` counts the originals that were opened on the way to
+// it, so two versions that are a step apart differ there only if that step was an opening.
+pub data Version { marks: Marks, smoothing: Smoothing, openings: Int }
+pub type History = undo.History<Version>
 
 pub type Change =
   | add(id: Text, drawn: Mark)
   | erase(id: Text)
-  | replace_all(Marks)
+  | clear
+  | open(Marks, Smoothing)
   | step_back
   | step_forward
 
-// The lines that there should be after this change.
-pub fn Change.applied_to(self, marks: Marks, edit history: History) -> Marks {
+// The version that there should be after this change.
+pub fn Change.applied_to(self, now: Version, edit history: History) -> Version {
   claim if self is :add(added, drawn) {
     every id: Text {
-      identical(result.get(id), if id == added { some(drawn) } else { marks.get(id) })
+      identical(result.marks.get(id), if id == added { some(drawn) } else { now.marks.get(id) })
     }
   }
 
   claim if self is :erase(erased) {
     every id: Text {
-      if id == erased { not result.has(id) } else { identical(result.get(id), marks.get(id)) }
+      identical(result.marks.get(id), if id == erased { none } else { now.marks.get(id) })
     }
   }
 
-  claim if self is :replace_all(others) { identical(result, others) }
+  claim if self is :clear { result.marks.is_empty() }
+  claim if self is (:add(_, _) | :erase(_) | :clear) { result.smoothing == now.smoothing }
+  claim if self is :open(marks, smoothing) {
+    identical(result.marks, marks) and result.smoothing == smoothing
+  }
 
-  var next = copy marks
+  var next = copy now
   match self {
-    :add(id, drawn) => next[id] = drawn
-    :erase(id) => _ = next.swap_remove(id)
-    :replace_all(others) => next = others
+    :add(id, drawn) => next.marks[id] = drawn
+    :erase(id) => _ = next.marks.swap_remove(id)
+    :clear => next.marks = Marks()
+    :open(marks, smoothing) => next = Version { marks, smoothing, openings: now.openings + 1 }
     :step_back => history.undo(edit next)
     :step_forward => history.redo(edit next)
   }
 
-  if self is not (:step_back | :step_forward) { history.record(marks) }
+  if next.openings == now.openings { next.smoothing = now.smoothing }
+  if self is not (:step_back | :step_forward) { history.record(now) }
   next
 }
 
-fn after_each(
-  first: Change,
-  second: Change,
-  third: Change,
-  marks: Marks,
+// The change is made, undone and redone, and the smoothing may be adjusted in between.
+fn there_and_back(
+  change: Change,
+  first: Version,
   history: History,
-) -> [Marks; 3] {
+  at_undo: Smoothing,
+  at_redo: Smoothing,
+) -> [Version; 3] {
   var steps = copy history
-  one = first.applied_to(marks, edit steps)
-  two = second.applied_to(one, edit steps)
-  [one, two, third.applied_to(two, edit steps)]
+  made = change.applied_to(first, edit steps)
+  undone = Change.step_back.applied_to(Version { ..made, smoothing: at_undo }, edit steps)
+  redone = Change.step_forward.applied_to(Version { ..undone, smoothing: at_redo }, edit steps)
+  [made, undone, redone]
 }
 
 // Undo brings back exactly the lines that were there, and Redo exactly those that it took away.
-pub proof fn undo_and_redo_are_exact(change: Change, marks: Marks, history: History) {
+// They do the same for the smoothing if the change was an opening, and otherwise leave it alone.
+pub proof fn undo_and_redo_are_exact(
+  change: Change,
+  first: Version,
+  history: History,
+  at_undo: Smoothing,
+  at_redo: Smoothing,
+) {
   require history.max_steps >= 1, change is not (:step_back | :step_forward)
-  claim if after_each(change, :step_back, :step_forward, marks, history) returns seen {
-    identical(seen[1], marks) and identical(seen[2], seen[0])
+  claim if there_and_back(change, first, history, at_undo, at_redo) returns seen {
+    identical(seen[1].marks, first.marks) and identical(seen[2].marks, seen[0].marks)
+  }
+
+  claim if there_and_back(change, first, history, at_undo, at_redo) returns seen {
+    (seen[1].smoothing, seen[2].smoothing)
+      == if change is :open(_, _) { (first.smoothing, at_undo) } else { (at_undo, at_redo) }
   }
 }
 

@@ -36,9 +36,7 @@ action ask_to_clear() {
   skip if running
 
   bounce.ignore_anywhere()
-  if await question.may_replace_lines("Clear the sheet?", "Clear the sheet") {
-    drawing.replace_with([])
-  }
+  if await question.may_replace_lines("Clear the sheet?", "Clear the sheet") { drawing.clear() }
 }
 
 var listener = shortcuts.Listener()

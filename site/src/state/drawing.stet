@@ -1,12 +1,15 @@
 // The lines on the sheet. They're kept in the browser, and are the same in every tab.
 import page
 import storage
-import ../rules/changes { Change, History, Marks }
+import ../rules/changes { Change, History, Marks, Version }
+import ../rules/drawing_file { Original }
 import ../rules/mark { Mark }
+import ./preferences
 
 const undo_steps = 200
 
 var history = History.new(max_steps: undo_steps)
+var openings = 0
 
 // Undo would erase another tab's work, so a change from there ends the history.
 live saved = storage.records<Mark>("marks", on.outside_change: @history.clear())
@@ -35,11 +38,12 @@ pub action add(drawn: Mark) {
 }
 
 pub fn erase(id: Str) { make(:erase(id)) }
+pub fn clear() { make(:clear) }
 
-pub fn replace_with(others: [Mark]) {
+pub fn open(original: Original) {
   var next = Marks()
-  for number, drawn in others { next[new_id(number)] = drawn }
-  make(:replace_all(next))
+  for number, drawn in original.marks { next[new_id(number)] = drawn }
+  make(:open(next, original.smoothing))
 }
 
 pub fn step_back() { make(:step_back) }
@@ -50,7 +54,12 @@ fn make(change: Change) {
   // Until the saved lines have been read, the history would take the sheet for a blank one.
   if @is_loading { panic("a change has to wait for the saved lines") }
 
-  needed = changes.writes(@saved.all, change.applied_to(@saved.all, edit @history))
+  now = Version { marks: @saved.all, smoothing: preferences.smoothing, openings: @openings }
+  next = change.applied_to(now, edit @history)
+  @openings = next.openings
+  if next.smoothing != now.smoothing { preferences.set_smoothing(next.smoothing) }
+
+  needed = changes.writes(@saved.all, next.marks)
   for id in needed.removed { @saved.remove(id) }
   for id, drawn in needed.added { @saved.set(id, drawn) }
 }

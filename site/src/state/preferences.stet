@@ -29,6 +29,7 @@ pub live smoothing = @saved.value.smoothing
 pub fn set_wobble(measured: Wobble) { @saved.change(it => it.measured = measured) }
 pub fn set_pen(chosen: Pen) { @saved.change(it => it.pen = chosen) }
 pub fn set_latches(is_on: Bool) { @saved.change(it => it.latches = is_on) }
+pub fn set_smoothing(chosen: Smoothing) { @saved.change(it => it.smoothing = chosen) }
 pub fn set_cues(cues: Cues) { @saved.change(it => it.smoothing.cues = cues) }
 
 pub fn set_steadiness(percent: Int) {

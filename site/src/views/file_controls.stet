@@ -35,9 +35,7 @@ action open(file: File) {
     toasts.show("Opened. Undo brings back the lines that were here.")
   }
 
-  drawing.replace_with(original.marks)
-  preferences.set_steadiness(original.smoothing.steadiness)
-  preferences.set_cues(original.smoothing.cues)
+  drawing.open(original)
 }
 
 fn may_open(original: Original) -> Bool {
