@@ -2,10 +2,11 @@ import json
 import math { pi }
 import test_tabs { BrowserTab, css, open_tab, wait }
 import ./rules/drawing_file { Original }
-import ./rules/geometry { Point }
+import ./rules/geometry { Point, Turn }
 import ./rules/line { Smoothing }
 import ./rules/mark { Mark, Pen }
 import ./rules/plank
+import ./rules/polyline
 import ./rules/shaky_hand { Hand, straight_sides }
 import ./rules/stroke { Sample, Stroke }
 import ./rules/wobble { Wobble }
@@ -79,6 +80,31 @@ pub fn points_in(path: Str) -> List<Point> {
     (x, y) = pair.cut(',')
     Point(x.to_float() else panic("no x"), (y else "").to_float() else panic("no y"))
   })
+}
+
+// The most degrees that a steadied line's path turns by within two units to each side of a place.
+// It reads the path's text, so it sees a point whether or not the pen calls that a corner.
+pub fn sharpest_turn(path: Str) -> F64 {
+  controls = points_in(path)
+  var fine: List<Point> = [controls[0]]
+  for first in 0..controls.size - 1 by 3 {
+    for step in 1..=200 {
+      var between = controls[first..first + 4].map(point => point)
+      for last in reverse 1..4 {
+        for i in 0..last { between[i] = between[i].toward(between[i + 1], F64(step) / 200.0) }
+      }
+
+      fine.push(between[0])
+    }
+  }
+
+  even = polyline.respaced(fine, 0.25)
+  var most = 0.0
+  for i in 8..even.size - 8 {
+    most = max(most, Turn { before: even[i - 8], tip: even[i], after: even[i + 8] }.degrees())
+  }
+
+  most
 }
 
 pub fn are_near(found: [Point], expected: [Point], within: F64) -> Bool {

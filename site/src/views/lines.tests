@@ -1,7 +1,13 @@
 import json
+import math { pi }
 import test_tabs { BrowserTab, css }
-import ../helpers { are_near, open_sheet, roof, shaky_roof, stops, store_roof }
+import ../helpers {
+  are_near, choose_file, line_count, open_sheet, roof, shaky_roof, sharpest_turn, stops, store_roof,
+}
+import ../rules/drawing_file
+import ../rules/geometry { Point }
 import ../rules/shaky_hand { Hand, straight_sides }
+import ../rules/stroke { Sample }
 
 with test_tabs
 
@@ -60,6 +66,45 @@ test "the buttons step the steadiness, and stop at its ends" {
   tab.type("Steadiness", "95")
   tab.click("More steady")
   expect tab.texts(css("output")) == ["100%"] and tab.is_disabled("More steady")
+  tab.type("Steadiness", "25")
+  tab.click("Less steady")
+  expect tab.texts(css("output")) == ["20%"] and tab.is_disabled("Less steady")
+  expect tab.attribute("Steadiness", "min") == "20"
+}
+
+test "a shaky straight line that was saved at 0% opens at 20%, with no point" {
+  samples = List.filled_by(376, i => {
+    angle = 2.0 * pi * 6.0 * 0.016 * F64(i)
+    place = Point(100.0 + 1.6 * F64(i) + 10.0 * angle.sin(), 300.0 + 10.0 * angle.cos())
+    Sample(place, 16.0 * F64(i))
+  })
+
+  stroke = `{"samples":` + json.encode(samples) + `,"wobble":{"size":20,"degrees":25}}`
+  tab = open_sheet()
+  choose_file(tab, `{"smoothing":{"steadiness":0},"marks":[{"pen":{},"stroke":` + stroke + `}]}`)
+  expect sharpest_turn(tab.attribute(css(steadied), "d") else panic("no line")) < 5.0
+  expect tab.texts(css("output")) == ["20%"] and tab.count(css(".corner")) == 0
+  ends = stops(tab, steadied)
+  expect ends.size == 4 and ends[0] == Point(100.0, 310.0) and ends[3] == Point(700.0, 310.0)
+
+  tab.click("Save original")
+  saved = tab.downloads()[0].text()
+  expect saved.starts_with(`{"smoothing":{"steadiness":20,"cues":"pauses_and_turns"},"marks":`)
+  expect drawing_file.read(saved).marks.map(drawn => drawn.stroke.samples) == [samples]
+}
+
+test "a browser that stored 5% shows 20% on its next visit, and keeps all the rest" {
+  tab = open_roof()
+  rest = `"measured":{"size":12,"degrees":30},"pen":{"ink":"poppy","nib":"bold"},"latches":true}`
+  tab.store(:local, "preferences", `{"smoothing":{"steadiness":5,"cues":"pauses"},` + rest)
+  tab.reload()
+  expect tab.texts(css("output")) == ["20%"] and tab.value("Corners") == "pauses"
+  expect tab.texts(css(".wobble dd")) == ["12.0 px", "30°"]
+  expect ["Poppy", "Bold"].all(choice => tab.attribute(choice, "aria-pressed") == "true")
+  expect tab.is_checked("Click to start, click to stop")
+  expect line_count(tab) == 1 and stops(tab, raw)[1..] == shaky_roof().stroke.points()
+  tab.click("More steady")
+  expect tab.texts(css("output")) == ["30%"]
 }
 
 test "each way of comparing shows the lines that it names" {
