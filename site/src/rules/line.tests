@@ -1,3 +1,5 @@
+import ../helpers { Tremor, sharpest_turn, timed }
+import ./paths
 import ./shaky_hand { Figure, Hand, arc, straight_sides }
 import ./stroke { Sample }
 
@@ -99,4 +101,31 @@ test "a rest and then one last step straight on isn't a corner" {
   drawn.record(Sample(Point(-5.95, -7.41), 16.0))
   drawn.record(Sample(Point(-10.96, -13.64), 616.0))
   expect steady(drawn, Smoothing {}).corners.is_empty()
+}
+
+fn stroke_of(samples: [Sample], size: F64) -> Stroke {
+  var drawn = Stroke(samples[0], Wobble { size, degrees: 25.0 })
+  for sample in samples[1..] { drawn.record(sample) }
+  drawn
+}
+
+// `smoothing` is any that its type allows, and so any that the page could come by.
+test "a tremor along a straight line is inked with no corner and no point, at any steadiness" (
+  smoothing: Smoothing,
+  width: u8,
+  rate: u8,
+  pace: u8,
+  direction: u8,
+  roundness: u8,
+) {
+  tremor = Tremor {
+    width: 60.0 - F64(width % 57),
+    rate: 4.0 + F64(rate % 25) / 4.0,
+    direction: Point(F64(direction).cos(), F64(direction).sin()),
+    roundness: 1.0 - F64(roundness % 5) / 4.0,
+  }
+
+  aims = List.filled_by(120, i => Point(F64(i) * (1.0 + F64(pace) / 64.0), 0.0))
+  finished = steady(stroke_of(timed(tremor.added_to(aims)), tremor.width), smoothing)
+  expect finished.corners.is_empty() and sharpest_turn(paths.of_line(finished)) < 45.0
 }
