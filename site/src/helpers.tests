@@ -91,7 +91,9 @@ pub fn sharpest_turn(path: Str) -> F64 {
     for step in 1..=200 {
       var between = controls[first..first + 4].map(point => point)
       for last in reverse 1..4 {
-        for i in 0..last { between[i] = between[i].toward(between[i + 1], F64(step) / 200.0) }
+        for i in 0..last {
+          between[i] = between[i].toward(between[i + 1], F64(step) / 200.0)
+        }
       }
 
       fine.push(between[0])

@@ -73,3 +73,14 @@ test "ten minutes of an ordinary shake opens unasked" {
   points = Tremor { width: 40.0 }.added_to(List.filled(10 * 60_000 / 16, Point {}))
   expect not original_through(points).may_freeze_page()
 }
+
+test "an original opens at the steadiness that it was saved with, or at 20% if that was less" {
+  for percent in 0..=100 {
+    opened = read(`{"smoothing":{"cues":"pauses","steadiness":` + "{percent}" + `},"marks":[]}`)
+    expect opened.smoothing == Smoothing { steadiness: max(percent, 20), cues: :pauses }
+  }
+
+  expect read(
+    `{"smoothing":{"steadiness":` + each("-1", "101") + `},"marks":[]}`
+  ) fails Unreadable {}
+}

@@ -11,7 +11,19 @@ import ./wheel { Rig, Steadiness }
 import ./wobble { Wobble }
 
 pub data Smoothing { steadiness: Steadiness = 50, cues: Cues = :pauses_and_turns }
-pub Smoothing is Json
+
+// A file or a browser may still have a steadiness that's no longer offered.
+type SavedSteadiness = Int where 0 <= it <= 100
+pub data SavedSmoothing { steadiness: SavedSteadiness = 50, cues: Cues = :pauses_and_turns }
+pub SavedSmoothing is Json
+
+pub Smoothing is StandIn {
+  fn stand_in(self) -> SavedSmoothing { SavedSmoothing { steadiness: @steadiness, cues: @cues } }
+
+  fn from_stand_in(take saved: SavedSmoothing) -> Smoothing? {
+    Smoothing { steadiness: max(saved.steadiness, wheel.least_steadiness), cues: saved.cues }
+  }
+}
 
 pub type Line { pub readonly runs: List<Run>, pub readonly corners: List<Corner> }
   // A line has no gaps, and one smooth run gives way to another only at a corner.

@@ -39,8 +39,8 @@ test "a circle keeps its size, even one that's smaller than the handle" {
 }
 
 test "more steadiness means fewer curves" {
-  drawn = Hand {}.draw(straight_sides(roof))
-  counts = [0, 20, 100].map(percent => {
+  drawn = Hand { rate: 4.0 }.draw(straight_sides(roof))
+  counts = [20, 25, 100].map(percent => {
     steady(drawn, Smoothing { steadiness: percent }).curve_count()
   })
 

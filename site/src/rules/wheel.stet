@@ -4,7 +4,10 @@ import ./geometry { Point }
 import ./track { Station }
 import ./wobble { Wobble }
 
-pub type Steadiness = Int where 0 <= it <= 100
+// With any less, the ink follows a tremor closely enough to come to points.
+pub const least_steadiness = 20
+
+pub type Steadiness = Int where least_steadiness <= it <= 100
 
 // What a steadiness comes to, for one hand.
 pub data Rig {

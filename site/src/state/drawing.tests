@@ -51,7 +51,7 @@ fn Model.change_to(edit self, take marks: List<Mark>, smoothing: Smoothing? = no
 }
 
 fn some_smoothing(number: Int) -> Smoothing {
-  Smoothing { steadiness: 5 * (number % 21), cues: Cues.all[number / 2 % Cues.all.size] }
+  Smoothing { steadiness: 20 + 5 * (number % 17), cues: Cues.all[number / 2 % Cues.all.size] }
 }
 
 fn Model.forget_history(edit self) {

@@ -3,6 +3,7 @@ import storage
 import ../rules/corners { Cues }
 import ../rules/line { Smoothing }
 import ../rules/mark { Pen }
+import ../rules/wheel { least_steadiness }
 import ../rules/wobble { Wobble }
 
 // This stands in until the plank has been traced.
@@ -33,5 +34,5 @@ pub fn set_smoothing(chosen: Smoothing) { @saved.change(it => it.smoothing = cho
 pub fn set_cues(cues: Cues) { @saved.change(it => it.smoothing.cues = cues) }
 
 pub fn set_steadiness(percent: Int) {
-  @saved.change(it => it.smoothing.steadiness = percent.clamp(0, 100))
+  @saved.change(it => it.smoothing.steadiness = percent.clamp(least_steadiness, 100))
 }

@@ -38,7 +38,7 @@ test "smoothing reshapes a line but not its ends or its raw points, and can be p
   before = tab.attribute(css(steadied), "d")
   saved = tab.stored_file("marks/000000001-roof")
   for (control, choice) in [
-    ("Steadiness", "0"),
+    ("Steadiness", "20"),
     ("Corners", "None, only curves"),
     ("Steadiness", "100"),
   ] {

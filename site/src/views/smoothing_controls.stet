@@ -1,5 +1,6 @@
 import icons { Icon }
 import ../rules/corners { Cues }
+import ../rules/wheel { least_steadiness }
 import ../state/preferences
 
 const nudge = 10
@@ -13,7 +14,7 @@ pub view SmoothingControls() {
     <div class="slider">
       <button
         aria-label="Less steady"
-        disabled={@steadiness == 0}
+        disabled={@steadiness == least_steadiness}
         on.click={preferences.set_steadiness(@steadiness - nudge)}
       >
         <Icon name={icons.minus}/>
@@ -21,7 +22,7 @@ pub view SmoothingControls() {
       <input
         type="range"
         aria-label="Steadiness"
-        min="0"
+        min={least_steadiness}
         max="100"
         step="5"
         value={@steadiness}

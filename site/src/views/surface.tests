@@ -111,13 +111,15 @@ test "a line that's waiting for its second click can be ended after picking up t
   expect line_count(tab) == 2 and tab.count(css(".draft")) == 0
 }
 
-test "with no steadiness, the ink keeps up with the hand" {
+test "with the least steadiness, the ink trails the hand by a fifth of the longest handle" {
   tab = open_sheet()
-  tab.type("Steadiness", "0")
+  tab.type("Steadiness", "20")
   move_to(tab, Point(100.0, 100.0))
   tab.pointer_down()
   move_to(tab, Point(400.0, 100.0))
-  expect stops(tab, ".draft .ink").any(point => point.x.is_near(400.0, 0.02))
+  guessed_wobble = 8.0 * sheet.width / tab.bounding_box(css(".surface")).width
+  handle = (56.0 + 2.0 * guessed_wobble) / 5.0
+  expect stops(tab, ".draft .ink").any(point => point.x.is_near(400.0 - handle, 0.02))
 }
 
 test "leaving the window ends a line as far as it had got, whether it's held or latched" {
