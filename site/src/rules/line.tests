@@ -129,3 +129,12 @@ test "a tremor along a straight line is inked with no corner and no point, at an
   finished = steady(stroke_of(timed(tremor.added_to(aims)), tremor.width), smoothing)
   expect finished.corners.is_empty() and sharpest_turn(paths.of_line(finished)) < 45.0
 }
+
+test "a slow, shaky straight line has no point where the pointer stopped dead" {
+  aims = List.filled_by(200, i => Point(100.0 + 0.4 * F64(i), 300.0))
+  tremor = Tremor { width: 40.0, rate: 8.0, direction: Point(1.0, 0.0), roundness: 1.0 }
+  var samples = timed(tremor.added_to(aims))
+  for edit sample in samples[115..] { sample.ms += 600 }
+  path = paths.steadied(stroke_of(samples, 40.0), Smoothing { steadiness: 20 })
+  expect sharpest_turn(path) < 45.0
+}
