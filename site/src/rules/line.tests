@@ -138,3 +138,27 @@ test "a slow, shaky straight line has no point where the pointer stopped dead" {
   path = paths.steadied(stroke_of(samples, 40.0), Smoothing { steadiness: 20 })
   expect sharpest_turn(path) < 45.0
 }
+
+// The hand goes anywhere within its wobble of the aim, and stops dead when it likes. A line like
+// that has the most points at a low steadiness and a large wobble, so each input tries one too.
+test "however a hand jerks and rests within its wobble, a straight line has no corner or point" (
+  jerks: [(u8, u8, u8); 24],
+  size: u8,
+  heading: u8,
+  smoothing: Smoothing,
+) {
+  width = 120.0 - F64(size % 119)
+  ahead = Point(F64(heading).cos(), F64(heading).sin())
+  var samples = List<Sample>(), along = 0.0, ms = 0.0
+  for i, (onward, stray, rest) in jerks {
+    along += width * (0.1 + F64(onward % 8) / 16.0)
+    ms += if (rest + i) % 3 == 0 { 600.0 } else { 16.0 }
+    angle = F64(stray) + F64(i * i)
+    samples.push(Sample(ahead * along + Point(angle.cos(), angle.sin()) * (width / 2.0), ms))
+  }
+
+  for steadiness in [wheel.least_steadiness, smoothing.steadiness] {
+    finished = steady(stroke_of(samples, width), Smoothing { ..smoothing, steadiness })
+    expect finished.corners.is_empty() and sharpest_turn(paths.of_line(finished)) < 60.0
+  }
+}
