@@ -5,6 +5,7 @@ import ./corners { Corner, Cues }
 import ./curves { Curve, Run }
 import ./geometry { Point, Turn }
 import ./polyline
+import ./straight
 import ./stroke { Stroke }
 import ./track { Station }
 import ./wheel { Rig, Steadiness }
@@ -78,6 +79,12 @@ pub fn steady(stroke: Stroke, smoothing: Smoothing) -> Line {
   // Fitting can flatten a corner. Such a one is dropped, which reshapes the ink at its neighbors.
   loop {
     finished = by_way_of(found, stroke, stations, rig)
+
+    // With no stations to pull it, the wheel rolls straight from one end to the other.
+    if found.is_empty() and straight.has_false_point(stroke, finished.curves()) {
+      return by_way_of([], stroke, [], rig)
+    }
+
     sharp = finished.corners_sharper_than(stroke.wobble.degrees)
     if sharp.size == found.size { return finished }
     found = sharp
