@@ -7,6 +7,7 @@ import ./rules/stroke
 import ./state/commands
 import ./state/drawing
 import ./state/preferences
+import ./state/stored_lines
 import ./views/drawing_screen { DrawingScreen }
 import ./views/file_controls
 import ./views/plank_screen { PlankScreen }
@@ -19,6 +20,7 @@ claim never uses stroke.Stroke.record except [barrow.Barrow.follow, shaky_hand.H
 
 // The lines change only on the sheet, by a command such as Undo, or by opening a file. So
 // adjusting, comparing, measuring and saving can't touch them.
+claim never uses stored_lines.write except [drawing.make]
 claim never uses drawing.make except [sheet_view.Sheet, commands.Command.run, file_controls.open]
 claim never uses commands.Command.run except [commands.press, toolbar.CommandButton]
 

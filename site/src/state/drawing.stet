@@ -1,31 +1,28 @@
-// The lines on the sheet. They're kept in the browser, and are the same in every tab.
+// The lines on the sheet, the ways to change them, and their history.
 import page
-import storage
 import ../rules/changes { Change, History, Marks, Version }
 import ../rules/drawing_file { Original }
 import ../rules/mark { Mark }
 import ./preferences
+import ./stored_lines
 
 const undo_steps = 200
 
 var history = History.new(max_steps: undo_steps)
 var openings = 0
 
-// Undo would erase another tab's work, so a change from there ends the history.
-live saved = storage.records<Mark>("marks", on.outside_change: @history.clear())
-
 // These are in the order that the lines were drawn.
-pub live ids = @saved.all.keys().sorted()
+pub live ids = stored_lines.all.keys().sorted()
 pub live latest = if @ids.last() is some(id) { get(id) } else { none }
 pub live is_blank = @ids.is_empty()
-pub live is_loading = @saved.is_loading
+pub live is_loading = stored_lines.is_loading
 pub live can_undo = @history.can_undo()
 pub live can_redo = @history.can_redo()
 
 // A claim can ask what this returned, which it can't of `is_blank`.
 pub fn has_lines() -> Bool { not @is_blank }
 
-pub fn get(id: Str) -> Mark? { @saved.all.get(id) }
+pub fn get(id: Str) -> Mark? { stored_lines.all.get(id) }
 
 pub fn marks() -> List<Mark> { @ids.map(id => get(id) else panic("every id has its line")) }
 
@@ -49,19 +46,19 @@ pub fn open(original: Original) {
 pub fn step_back() { make(:step_back) }
 pub fn step_forward() { make(:step_forward) }
 
+// Undo would erase another tab's work, so a change from there ends the history.
+pub fn forget_history() { @history.clear() }
+
 // Every change to the lines goes through here.
 fn make(change: Change) {
   // Until the saved lines have been read, the history would take the sheet for a blank one.
   if @is_loading { panic("a change has to wait for the saved lines") }
 
-  now = Version { marks: @saved.all, smoothing: preferences.smoothing, openings: @openings }
+  now = Version { marks: stored_lines.all, smoothing: preferences.smoothing, openings: @openings }
   next = change.applied_to(now, edit @history)
   @openings = next.openings
   if next.smoothing != now.smoothing { preferences.set_smoothing(next.smoothing) }
-
-  needed = changes.writes(@saved.all, next.marks)
-  for id in needed.removed { @saved.remove(id) }
-  for id, drawn in needed.added { @saved.set(id, drawn) }
+  stored_lines.write(next.marks)
 }
 
 // The number puts the lines in order, and the rest keeps two tabs from choosing the same id.
