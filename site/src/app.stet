@@ -31,19 +31,40 @@ claim before drawing.make(change) {
     or drawing.has_lines() returned false
 }
 
-view Page() {
-  var is_at_plank = not preferences.is_measured
+// Until the stored lines have been read, there's no telling whether to begin at the plank.
+type Screen = undecided | plank | drawing
 
-  <div class="page" on.keydown={if not @is_at_plank { commands.press(event) }}>
+// That seldom takes this long, and the plank is shown meanwhile if it does.
+const longest_blank = 1s
+
+view Page() {
+  var screen: Screen = if preferences.is_measured { :drawing } else { :undecided }
+  var is_slow_to_load = false
+
+  task choose_first_screen {
+    run while @screen == :undecided
+
+    await until not drawing.is_loading
+    @screen = if drawing.is_blank or preferences.is_measured { :plank } else { :drawing }
+  }
+
+  task notice_slow_loading {
+    run while @screen == :undecided
+
+    await sleep(longest_blank)
+    @is_slow_to_load = true
+  }
+
+  <div class="page" on.keydown={if @screen == :drawing { commands.press(event) }}>
     <header class="masthead">
       <img src="/icon.svg" alt="" width="40" height="40"/>
       <h1>"The Steady Wheelbarrow Pen"</h1>
       <p class="muted">"Loses the wobble. Keeps the corners."</p>
     </header>
-    if @is_at_plank {
-      <PlankScreen on.leave={@is_at_plank = false}/>
-    } else {
-      <DrawingScreen on.measure={@is_at_plank = true}/>
+    if @screen == :drawing {
+      <DrawingScreen on.measure={@screen = :plank}/>
+    } else if @screen == :plank or @is_slow_to_load {
+      <PlankScreen on.leave={@screen = :drawing}/>
     }
     <dialog.ConfirmDialog/>
     <toasts.ToastList/>

@@ -1,5 +1,7 @@
 import test_tabs { BrowserTab, css, open_tab, wait }
-import ./helpers { Tremor, drag_through, move_to, open_sheet, zigzag_along_plank }
+import ./helpers {
+  Tremor, drag_through, line_count, move_to, open_sheet, store_roof, zigzag_along_plank,
+}
 import ./rules/geometry { Point }
 import ./rules/plank
 
@@ -48,6 +50,24 @@ test "a trace that stops short says so, and the next try works" {
   expect not tab.is_visible("Start drawing")
   drag_through(tab, zigzag_along_plank())
   expect tab.count(css(".alert")) == 0 and tab.is_visible("Start drawing")
+}
+
+test "someone who skipped the plank comes back to their lines, or to the plank if they have none" {
+  tab = open_sheet()
+  tab.reload()
+  tab.click("Skip for now")
+  store_roof(tab)
+  tab.reload()
+  expect line_count(tab) == 1 and not tab.is_visible("Skip for now")
+  tab.click("Back to the plank")
+  wait(2s)
+  expect tab.is_visible("Skip for now")
+}
+
+test "another tab's first line doesn't take the plank away" {
+  tab = open_tab("/")
+  store_roof(tab)
+  expect tab.is_visible("Skip for now")
 }
 
 test "both screens fit a phone" {

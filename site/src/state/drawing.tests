@@ -98,7 +98,7 @@ fn Model.follow(edit self, step: Step, tab: BrowserTab) {
     }
     :reload => {
       tab.reload()
-      tab.click("Skip for now")
+      if @marks.is_empty() { tab.click("Skip for now") }
       @forget_history()
     }
     :clear => if not @marks.is_empty() {

@@ -35,7 +35,6 @@ test "Clear asks first, and neither Escape nor a reload loses a line" {
 
   tab.click("Clear")
   tab.reload()
-  tab.click("Skip for now")
   expect line_count(tab) == 4
 }
 

@@ -45,6 +45,5 @@ test "adjusting, comparing and saving keep every raw point" {
   }
 
   tab.reload()
-  tab.click("Skip for now")
   expect line_count(tab) == 2 and raw_paths(tab) == before
 }

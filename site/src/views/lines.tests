@@ -51,7 +51,6 @@ test "smoothing reshapes a line but not its ends or its raw points, and can be p
 
   expect tab.count(css(".corner")) == 0
   tab.reload()
-  tab.click("Skip for now")
   expect tab.texts(css("output")) == ["100%"]
   tab.type("Steadiness", "50")
   tab.type("Corners", "At pauses and turns")

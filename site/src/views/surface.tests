@@ -64,7 +64,6 @@ test "each line keeps its own pen and its place in the pile, after a reload too"
   tab.click("Bold")
   draw_level(tab, 200.0)
   tab.reload()
-  tab.click("Skip for now")
   (first, last) = (css("{ink}:first-of-type"), css("{ink}:last-of-type"))
   expect tab.attribute(first, "stroke") == "#26332c" and tab.attribute(first, "stroke-width") == "5"
   expect tab.attribute(last, "stroke") == "#c22f3c" and tab.attribute(last, "stroke-width") == "10"
@@ -230,7 +229,6 @@ test "a reload with an unfinished line asks first, and keeps the line" {
   tab = open_latched()
   tab.reload()
   expect tab.browser_messages() == ["Leave site?"]
-  tab.click("Skip for now")
   expect line_count(tab) == 1 and are_near(stops(tab, ink), latched_ends, 0.02)
 }
 
