@@ -118,6 +118,31 @@ pub const roof = [
   Point(100.0, 500.0), Point(100.0, 300.0), Point(300.0, 100.0), Point(500.0, 300.0),
 ]
 
+// Each side is 50 equal steps, 16 ms apart, and the hand rests for `rest_ms` at each turn.
+pub fn stepped(turns: [Point], rest_ms: F64, usual: Wobble, tremor: Tremor) -> Mark {
+  var drawn = Stroke(Sample(turns[0] + tremor.at(0.0), 0.0), usual)
+  for step in 0..50 * (turns.size - 1) {
+    side = step / 50
+    aim = turns[side].toward(turns[side + 1], F64(step % 50 + 1) / 50.0)
+    ms = 16.0 * F64(step + 1) + rest_ms * F64(side)
+    drawn.record(Sample(aim + tremor.at(ms), ms))
+  }
+
+  Mark { stroke: Frozen.of(drawn), pen: Pen {} }
+}
+
+pub const ramp = [Point(550.0, 550.0), Point(750.0, 550.0), Point(910.0, 420.0)]
+pub const garden_path = [Point(550.0, 150.0), Point(750.0, 150.0), Point(950.0, 115.0)]
+
+pub fn roof_ramp_and_path() -> List<Mark> {
+  (usual, still) = (Wobble { size: 4.0, degrees: 15.0 }, Tremor { width: 0.0 })
+  [
+    stepped(roof, 480.0, usual, still),
+    stepped(ramp, 0.0, usual, still),
+    stepped(garden_path, 480.0, usual, still),
+  ]
+}
+
 pub fn shaky_roof() -> Mark {
   Mark {
     stroke: Frozen.of(Hand {}.draw(straight_sides(roof))),

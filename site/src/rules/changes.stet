@@ -1,7 +1,7 @@
-// What can happen to the lines of a drawing. They come and go whole, and none is ever altered.
+// What can happen to the lines of a drawing. They come and go whole, and no stroke is ever altered.
 import extra/undo
 import ./line { Smoothing }
-import ./mark { Mark }
+import ./mark { Mark, Pen, Touches }
 
 // The lines, by their ids.
 pub type Marks = Map<Text, Mark>
@@ -14,6 +14,7 @@ pub type History = undo.History<Version>
 pub type Change =
   | add(id: Text, drawn: Mark)
   | erase(id: Text)
+  | touch_up(id: Text, pen: Pen, touches: Touches)
   | clear
   | open(Marks, Smoothing)
   | step_back
@@ -33,16 +34,37 @@ pub fn Change.applied_to(self, now: Version, edit history: History) -> Version {
     }
   }
 
+  // No other line changes, nor this one's raw points or its wobble.
+  claim if self is :touch_up(touched, pen, touches) {
+    every id: Text {
+      if id == touched and now.marks.get(id) is some(before) {
+        result.marks.get(id) is some(after)
+          and identical(after.stroke, before.stroke)
+          and after.pen == pen
+          and after.touches == touches
+      } else {
+        identical(result.marks.get(id), now.marks.get(id))
+      }
+    }
+  }
+
   claim if self is :clear { result.marks.is_empty() }
-  claim if self is (:add(_, _) | :erase(_) | :clear) { result.smoothing == now.smoothing }
+  claim if self is (:add(_, _) | :erase(_) | :touch_up(_, _, _) | :clear) {
+    result.smoothing == now.smoothing
+  }
+
   claim if self is :open(marks, smoothing) {
     identical(result.marks, marks) and result.smoothing == smoothing
   }
 
+  claim if @changes_nothing(now) { identical(history, old history) }
+
+  if @changes_nothing(now) { return now }
   var next = copy now
   match self {
     :add(id, drawn) => next.marks[id] = drawn
     :erase(id) => _ = next.marks.swap_remove(id)
+    :touch_up(id, pen, touches) => next.marks[id] = Mark { ..now.marks[id], pen, touches }
     :clear => next.marks = Marks()
     :open(marks, smoothing) => next = Version { marks, smoothing, openings: now.openings + 1 }
     :step_back => history.undo(edit next)
@@ -52,6 +74,12 @@ pub fn Change.applied_to(self, now: Version, edit history: History) -> Version {
   if next.openings == now.openings { next.smoothing = now.smoothing }
   if self is not (:step_back | :step_forward) { history.record(now) }
   next
+}
+
+fn Change.changes_nothing(self, now: Version) -> Bool {
+  :touch_up(id, pen, touches) = self else return false
+  drawn = now.marks.get(id) else return true
+  drawn.pen == pen and drawn.touches == touches
 }
 
 // The change is made, undone and redone, and the smoothing may be adjusted in between.
@@ -79,6 +107,7 @@ pub proof fn undo_and_redo_are_exact(
   at_redo: Smoothing,
 ) {
   require history.max_steps >= 1, change is not (:step_back | :step_forward)
+  require not change.changes_nothing(first)
   claim if there_and_back(change, first, history, at_undo, at_redo) returns seen {
     identical(seen[1].marks, first.marks) and identical(seen[2].marks, seen[0].marks)
   }
@@ -89,7 +118,7 @@ pub proof fn undo_and_redo_are_exact(
   }
 }
 
-pub data Writes { removed: List<Text> = [], added: Marks = Map() }
+pub data Writes { removed: List<Text> = [], set: Marks = Map() }
 
 // What has to be written, for the saved lines to become the wanted ones.
 pub fn writes(saved: Marks, wanted: Marks) -> Writes {
@@ -97,12 +126,18 @@ pub fn writes(saved: Marks, wanted: Marks) -> Writes {
     result.removed.has(id) == (saved.has(id) and not wanted.has(id))
   }
 
-  // A line that's already saved is never written again, and a new one is written just as it is.
+  // A new line is written just as it is. One that's already saved is written again only if it has
+  // been touched up, and then with the stroke that it had.
   claim every id: Text {
-    if saved.has(id) {
-      not result.added.has(id)
+    if saved.get(id) is some(kept) {
+      if wanted.get(id) is some(drawn)
+          and (drawn.pen != kept.pen or drawn.touches != kept.touches) {
+        identical(result.set.get(id), some(Mark { ..drawn, stroke: kept.stroke }))
+      } else {
+        not result.set.has(id)
+      }
     } else {
-      identical(result.added.get(id), wanted.get(id))
+      identical(result.set.get(id), wanted.get(id))
     }
   }
 
@@ -112,7 +147,14 @@ pub fn writes(saved: Marks, wanted: Marks) -> Writes {
   }
 
   for id, drawn in wanted {
-    if not saved.has(id) { needed.added[id] = drawn }
+    kept = saved.get(id) else {
+      needed.set[id] = drawn
+      continue
+    }
+
+    if drawn.pen != kept.pen or drawn.touches != kept.touches {
+      needed.set[id] = Mark { ..drawn, stroke: kept.stroke }
+    }
   }
 
   needed

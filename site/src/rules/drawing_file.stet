@@ -54,13 +54,14 @@ pub fn Original.picture(self) -> Text {
   picture.text()
 }
 
-fn path_element(drawn: Mark, smoothing: Smoothing) -> Html {
+fn path_element(drawn: Mark, on_sheet: Smoothing) -> Html {
   // The picture has the very path that's proved in `paths`, if that has nothing to escape.
+  spec smoothing = drawn.touches.smoothing(on_sheet)
   claim if paths.steadied(drawn.stroke, smoothing) returns whole and needs_no_escapes(whole) {
     result.text().ends_with(" d=\"{whole}\"/>\n")
   }
 
-  path = paths.steadied(drawn.stroke, smoothing)
+  path = paths.steadied(drawn.stroke, drawn.touches.smoothing(on_sheet))
   "<path stroke=\"{drawn.pen.ink.color}\" stroke-width=\"{drawn.pen.nib.width}\" d=\"{path}\"/>\n"
 }
 

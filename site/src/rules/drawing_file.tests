@@ -1,6 +1,6 @@
-import ../helpers { Tremor }
+import ../helpers { Tremor, roof_ramp_and_path }
 import ./geometry { Point }
-import ./mark { Pen }
+import ./mark { Pen, Touches }
 import ./stroke { Sample, Stroke }
 import ./track
 import ./wobble { Wobble }
@@ -83,4 +83,12 @@ test "an original opens at the steadiness that it was saved with, or at 20% if t
   expect read(
     `{"smoothing":{"steadiness":` + each("-1", "101") + `},"marks":[]}`
   ) fails Unreadable {}
+}
+
+test "a line's own smoothing is in both files, whatever the sheet's is" (on_sheet: Smoothing) {
+  ramp = roof_ramp_and_path()[1]
+  marks = [Mark { ..ramp, touches: Touches { steadiness: 80, cues: :nothing } }]
+  touched = Original { smoothing: on_sheet, marks }
+  plain = Original { smoothing: Smoothing { steadiness: 80, cues: :nothing }, marks: [ramp] }
+  expect read(touched.write()) == touched and touched.picture() == plain.picture()
 }

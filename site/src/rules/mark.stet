@@ -1,5 +1,8 @@
 import json { Json }
+import ./corners { Cues }
+import ./line { Line, Smoothing }
 import ./stroke { Stroke }
+import ./wheel { Steadiness }
 
 pub table Ink | label: Str | color: Literal {
   slate       | "Slate"    | "#26332c"
@@ -23,10 +26,22 @@ pub Nib is Json
 pub data Pen { ink: Ink = :slate, nib: Nib = :medium }
 pub Pen is Json
 
+// What's been set for one line by hand. Where a setting is none, the line follows the sheet's.
+pub data Touches { steadiness: Steadiness? = none, cues: Cues? = none }
+pub Touches is Json
+
+pub fn Touches.smoothing(self, on_sheet: Smoothing) -> Smoothing {
+  Smoothing { steadiness: @steadiness else on_sheet.steadiness, cues: @cues else on_sheet.cues }
+}
+
 // One line of a drawing, as it's kept. The steadied line is never stored, but always worked out
 // from this. The stroke is frozen, so that copies of the drawing share it and can't change it.
-pub data Mark { stroke: Frozen<Stroke>, pen: Pen }
+pub data Mark { stroke: Frozen<Stroke>, pen: Pen, touches: Touches = Touches {} }
 pub Mark is Json
+
+pub fn Mark.steadied(self, on_sheet: Smoothing) -> Line {
+  line.steady(@stroke, @touches.smoothing(on_sheet))
+}
 
 // The browser keeps a line as JSON, and a reload reads that back with every point as it was.
 pub proof fn reads_back(drawn: Mark) {

@@ -19,7 +19,7 @@ pub fn nearest(marks: [Mark], place: Point, reach: F64, smoothing: Smoothing?) -
 }
 
 fn as_shown(drawn: Mark, smoothing: Smoothing?) -> List<Point> {
-  finished = line.steady(drawn.stroke, smoothing else return drawn.stroke.points())
+  finished = drawn.steadied(smoothing else return drawn.stroke.points())
   finished.curves().flat_map(curve => {
     List.filled_by(steps_per_curve + 1, step => curve.point_at(F64(step) / F64(steps_per_curve)))
   })

@@ -1,4 +1,4 @@
-import ./mark { Pen }
+import ./mark { Pen, Touches }
 import ./shaky_hand { Hand, straight_sides }
 
 fn level(y: F64, sway: F64 = 0.0) -> Mark {
@@ -19,4 +19,12 @@ test "a shake that crosses another line is picked there only while it's shown ra
   marks = [shaky, level(tip.y - 2.0)]
   expect nearest(marks, tip, 18.0, Smoothing {}) == 1
   expect nearest(marks, tip, 18.0, none) == 0
+}
+
+test "a line is picked where its own Steadiness shows it" {
+  shaky = level(0.0, sway: 40.0)
+  loose = Mark { ..shaky, touches: Touches { steadiness: 20 } }
+  ink = as_shown(shaky, Smoothing { steadiness: 20 })
+  tip = ink.filter(point => 100.0 < point.x < 300.0).max_by(point => point.y) else panic("no ink")
+  expect nearest([loose, shaky], tip, 18.0, Smoothing { steadiness: 100 }) == 0
 }

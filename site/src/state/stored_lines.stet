@@ -13,5 +13,5 @@ pub live is_loading = @saved.is_loading
 pub fn write(wanted: Marks) {
   needed = changes.writes(@saved.all, wanted)
   for id in needed.removed { @saved.remove(id) }
-  for id, drawn in needed.added { @saved.set(id, drawn) }
+  for id, drawn in needed.set { @saved.set(id, drawn) }
 }

@@ -1,4 +1,3 @@
-import ../rules/line
 import ../rules/mark { Mark }
 import ../state/comparison { Showing }
 import ../state/drawing
@@ -34,7 +33,7 @@ pub view CompareControls() {
 }
 
 view Tally(drawn: Mark) {
-  live finished = line.steady(drawn.stroke, preferences.smoothing)
+  live finished = drawn.steadied(preferences.smoothing)
   live points = drawn.stroke.samples.size.with_noun("point", "points")
   live curves = @finished.curve_count().with_noun("curve", "curves")
   live pauses = @finished.corners.count(corner => corner.cue == :pause)

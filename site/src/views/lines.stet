@@ -43,7 +43,7 @@ pub view RawLine(drawn: Mark, is_faint: Bool = false) {
 }
 
 pub view SteadiedLine(drawn: Mark, smoothing: Smoothing, rings_corners: Bool = false) {
-  live finished = line.steady(drawn.stroke, smoothing)
+  live finished = drawn.steadied(smoothing)
 
   <Inked path={paths.of_line(@finished)} pen={drawn.pen}/>
   if rings_corners {
