@@ -18,15 +18,16 @@ import ./views/toolbar
 claim never uses stroke.Stroke.new except [barrow.Barrow.new, shaky_hand.Hand.draw]
 claim never uses stroke.Stroke.record except [barrow.Barrow.follow, shaky_hand.Hand.draw]
 
-// The lines change only on the sheet, by a command such as Undo, or by opening a file. So
-// adjusting, comparing, measuring and saving can't touch them.
+// The lines change only on the sheet, by a command such as Undo, by opening a file, or by a
+// touch-up, which keeps every stroke. So adjusting, comparing, measuring and saving can't touch a
+// raw point.
 claim never uses stored_lines.write except [drawing.make]
-claim never uses drawing.make except [sheet_view.Sheet, commands.Command.run, file_controls.open]
+claim never uses drawing.make except [sheet_view.Sheet, commands.Command.run, file_controls.open, drawing.touch_up]
 claim never uses commands.Command.run except [commands.press, toolbar.CommandButton]
 
 // The lines are replaced only on a yes, or if there are none.
 claim before drawing.make(change) {
-  change is (:add(_, _) | :erase(_) | :step_back | :step_forward)
+  change is (:add(_, _) | :erase(_) | :touch_up(_, _, _) | :step_back | :step_forward)
     or dialog.confirm returned true
     or drawing.has_lines() returned false
 }

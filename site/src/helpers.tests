@@ -194,3 +194,33 @@ pub fn curves_only_original() -> Text {
 pub fn shown_smoothing(tab: BrowserTab) -> Text {
   "{tab.texts(css("output"))[0]} {tab.value("Corners")}"
 }
+
+// The lines are opened, and "Touch up" is in hand.
+pub fn open_to_touch_up(marks: List<Mark> = roof_ramp_and_path()) -> BrowserTab {
+  tab = open_sheet()
+  choose_file(tab, Original { smoothing: Smoothing {}, marks }.write())
+  tab.press("t")
+  tab
+}
+
+// The wait keeps this from passing for a bounce.
+pub fn poke(tab: BrowserTab, x: F64, y: F64) {
+  wait(1s)
+  drag_through(tab, [Point(x, y)])
+}
+
+// One attribute of each steadied line, from the bottom of the pile.
+pub fn inked(tab: BrowserTab, name: Str) -> List<Text> {
+  List.filled_by(line_count(tab), i => {
+    tab.attribute(css(".steadied-lines .ink:nth-of-type({i + 1})"), name) else panic("no line")
+  })
+}
+
+pub fn chosen_line(tab: BrowserTab) -> Text? {
+  if tab.count(css(".chosen")) == 0 { none } else { tab.attribute(css(".chosen"), "aria-label") }
+}
+
+pub fn saved_picture(tab: BrowserTab) -> Text {
+  tab.click("Save picture")
+  (tab.downloads().last() else panic("nothing was saved")).text()
+}

@@ -5,10 +5,12 @@ import ./demo
 import ./drawing
 import ./eraser
 import ./question
+import ./touch_up
 
 pub table Command | label: Str | keys: Keys    | tip: Str {
   undo            | "Undo"     | "mod+z"       | "Undo (Ctrl or ⌘ + Z)"
   redo            | "Redo"     | "mod+shift+z" | "Redo (Ctrl or ⌘ + Shift + Z)"
+  touch_up | "Touch up" | "t" | "Press on a line to change it alone (T)"
   erase           | "Erase"    | "e"           | "Press on a line to remove it (E)"
   clear           | "Clear"    | ""            | "Remove every line. Undo brings them back."
 }
@@ -17,7 +19,7 @@ pub fn Command.is_possible(self) -> Bool {
   match self {
     :undo => drawing.can_undo
     :redo => drawing.can_redo
-    :erase | :clear => not drawing.is_blank
+    :touch_up | :erase | :clear => not drawing.is_blank
   }
 }
 
@@ -27,7 +29,14 @@ pub fn Command.run(self) {
   match self {
     :undo => drawing.step_back()
     :redo => drawing.step_forward()
-    :erase => eraser.toggle()
+    :touch_up => {
+      eraser.put_away()
+      touch_up.toggle()
+    }
+    :erase => {
+      touch_up.put_away()
+      eraser.toggle()
+    }
     :clear => ask_to_clear()
   }
 }
@@ -42,9 +51,10 @@ action ask_to_clear() {
 var listener = shortcuts.Listener()
 
 pub fn press(event: KeyEvent) {
+  if event.key == "Escape" { return touch_up.let_go() }
   choices = Command.all.map(id => shortcuts.Command { id, label: id.label, keys: id.keys })
   command = @listener.press(event, choices) else return
 
-  // A held key would flick the eraser on and off.
-  if not (event.repeat and command == :erase) { command.run() }
+  // A held key would flick a tool on and off.
+  if not (event.repeat and command is (:touch_up | :erase)) { command.run() }
 }

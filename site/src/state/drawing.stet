@@ -2,7 +2,7 @@
 import page
 import ../rules/changes { Change, History, Marks, Version }
 import ../rules/drawing_file { Original }
-import ../rules/mark { Mark }
+import ../rules/mark { Mark, Pen, Touches }
 import ./preferences
 import ./stored_lines
 
@@ -35,6 +35,7 @@ pub action add(drawn: Mark) {
 }
 
 pub fn erase(id: Str) { make(:erase(id)) }
+pub fn touch_up(id: Str, pen: Pen, touches: Touches) { make(:touch_up(id, pen, touches)) }
 pub fn clear() { make(:clear) }
 
 pub fn open(original: Original) {

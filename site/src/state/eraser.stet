@@ -15,11 +15,14 @@ pub var aimed_at: Text? = none
 pub fn toggle() { @is_on = not @is_on and not drawing.is_blank }
 pub fn put_away() { @is_on = false }
 
-pub fn aim(place: Point, units_per_pixel: F64) {
+// The id of the line that a press there is on.
+pub fn line_at(place: Point, units_per_pixel: F64) -> Text? {
   smoothing = if comparison.showing == :raw { none } else { some(preferences.smoothing) }
   picked = picking.nearest(drawing.marks(), place, reach_pixels * units_per_pixel, smoothing)
-  @aimed_at = picked.map(index => drawing.ids[index])
+  picked.map(index => drawing.ids[index])
 }
+
+pub fn aim(place: Point, units_per_pixel: F64) { @aimed_at = line_at(place, units_per_pixel) }
 
 pub fn erase_at(place: Point, units_per_pixel: F64) {
   aim(place, units_per_pixel)

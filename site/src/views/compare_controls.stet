@@ -2,6 +2,7 @@ import ../rules/mark { Mark }
 import ../state/comparison { Showing }
 import ../state/drawing
 import ../state/preferences
+import ../state/touch_up
 
 pub view CompareControls() {
   <section>
@@ -22,8 +23,10 @@ pub view CompareControls() {
         value={comparison.split_percent}
         on.input={comparison.split_at(value)}
       />
+    } else if touch_up.chosen is some(chosen) {
+      <Tally name="Chosen line" drawn={chosen}/>
     } else if drawing.latest is some(latest) {
-      <Tally drawn={latest}/>
+      <Tally name="Last line" drawn={latest}/>
     } else {
       <p class="muted">
         "Your raw points are always kept, so you can change the smoothing at any time."
@@ -32,7 +35,7 @@ pub view CompareControls() {
   </section>
 }
 
-view Tally(drawn: Mark) {
+view Tally(name: Str, drawn: Mark) {
   live finished = drawn.steadied(preferences.smoothing)
   live points = drawn.stroke.samples.size.with_noun("point", "points")
   live curves = @finished.curve_count().with_noun("curve", "curves")
@@ -40,7 +43,7 @@ view Tally(drawn: Mark) {
   live turns = @finished.corners.size - @pauses
 
   <p class="tally muted">
-    <span>"Last line: {@points} became {@curves}."</span>
+    <span>"{name}: {@points} became {@curves}."</span>
     <span>
       "Corners: "
       <b class="paused">{@pauses.with_noun("pause", "pauses")}</b>

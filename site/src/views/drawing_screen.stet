@@ -1,10 +1,12 @@
 import ../state/preferences
+import ../state/touch_up
 import ./compare_controls { CompareControls }
 import ./file_controls { FileControls }
 import ./latch_switch { LatchSwitch }
 import ./sheet_view { Sheet }
 import ./smoothing_controls { SmoothingControls }
 import ./toolbar { Toolbar }
+import ./touch_up_controls { TouchUpControls }
 import ./wobble_figures { WobbleFigures }
 
 pub view DrawingScreen(on.measure) {
@@ -14,6 +16,7 @@ pub view DrawingScreen(on.measure) {
       <Toolbar/>
     </div>
     <div class="panel">
+      if touch_up.is_on { <TouchUpControls/> }
       <SmoothingControls/>
       <CompareControls/>
       <section>

@@ -2,20 +2,20 @@ import icons { Icon }
 import ../rules/mark { Ink, Nib, Pen }
 import ../state/commands { Command }
 import ../state/eraser
-import ../state/preferences
+import ../state/touch_up
 
 pub view Toolbar() {
   <div class="toolbar">
     <div role="group" aria-label="Ink">
       for ink in Ink.all {
-        <PenButton label={ink.label} pen={Pen { ..preferences.pen, ink }}>
+        <PenButton label={ink.label} pen={Pen { ..touch_up.pen, ink }}>
           <span class="dab" style.background-color={ink.color}></span>
         </PenButton>
       }
     </div>
     <div role="group" aria-label="Nib">
       for nib in Nib.all {
-        <PenButton label={nib.label} pen={Pen { ..preferences.pen, nib }}>
+        <PenButton label={nib.label} pen={Pen { ..touch_up.pen, nib }}>
           <span class="nib" style.height="{nib.width}px"></span>
         </PenButton>
       }
@@ -23,6 +23,7 @@ pub view Toolbar() {
     <div role="group" aria-label="Changes">
       <CommandButton command={:undo} icon={icons.undo_2}/>
       <CommandButton command={:redo} icon={icons.redo_2}/>
+      <CommandButton command={:touch_up} icon={icons.spline_pointer} aria-pressed={touch_up.is_on}/>
       <CommandButton command={:erase} icon={icons.eraser} aria-pressed={eraser.is_on}/>
       <CommandButton command={:clear} icon={icons.trash_2}/>
     </div>
@@ -34,9 +35,9 @@ view PenButton(label: Str, pen: Pen, children: view()) {
     class="plain choice"
     aria-label={label}
     data-tip={label}
-    aria-pressed={preferences.pen == pen}
+    aria-pressed={touch_up.pen == pen}
     on.click={
-      preferences.set_pen(pen)
+      touch_up.set_pen(pen)
       eraser.put_away()
     }
   >

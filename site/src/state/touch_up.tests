@@ -1,0 +1,117 @@
+import test_tabs { BrowserTab, css, open_tab, role, wait }
+import ../helpers {
+  chosen_line, clear_sheet, drag_through, inked, line_count, open_to_touch_up, poke, saved_picture,
+}
+import ../rules/mark { Ink, Nib }
+
+with test_tabs
+
+const slate = "#26332c"
+const poppy = "#c22f3c"
+
+fn shown_pen(tab: BrowserTab) -> Text {
+  labels = Ink.all.map(ink => ink.label) + Nib.all.map(nib => nib.label)
+  labels.filter(label => tab.attribute(role(:button, label), "aria-pressed") == "true").join(" ")
+}
+
+fn held(tab: BrowserTab) -> List<Text> {
+  ["Touch up", "Erase"]
+    .filter(tool => tab.attribute(tool, "aria-pressed") == "true")
+    .map(tool => "{tool}")
+}
+
+fn tab_to(tab: BrowserTab, label: Str) {
+  for _ in 0..40 {
+    if tab.is_focused(role(:button, label)) { return }
+    tab.press("tab")
+  }
+
+  panic("Tab never reached {label}")
+}
+
+test "a chosen line alone takes the ink and the nib, by pointer or by keyboard" {
+  set_time_limit(3m)
+  tab = open_to_touch_up()
+  shapes = inked(tab, "d")
+  if each(true, false) {
+    poke(tab, 100.0, 400.0)
+    for label in ["Poppy", "Bold"] { tab.click(label) }
+  } else {
+    key = each("enter", "space")
+    for label in ["Touch up line 1", "Poppy", "Bold"] {
+      tab_to(tab, label)
+      tab.press(key)
+    }
+  }
+
+  expect inked(tab, "stroke") == [poppy, slate, slate] and shown_pen(tab) == "Poppy Bold"
+  expect inked(tab, "stroke-width") == ["10", "5", "5"] and inked(tab, "d") == shapes
+  expect tab.has_text(css(".has-line"), "Line 1 is chosen.")
+  expect tab.texts(css(".tally span"))[0] == "Chosen line: 151 points became 3 curves."
+  tab.press("escape")
+  expect shown_pen(tab) == "Slate Medium" and chosen_line(tab) is none
+  expect tab.texts(css(".tally span"))[0] == "Last line: 101 points became 2 curves."
+  expect saved_picture(tab).lines()[2].starts_with(`<path stroke="#c22f3c" stroke-width="10"`)
+  tab.press("ctrl+z")
+  expect inked(tab, "stroke")[0] == poppy and inked(tab, "stroke-width")[0] == "5"
+  tab.press("ctrl+z")
+  expect inked(tab, "stroke")[0] == slate and line_count(tab) == 3
+}
+
+test "a press near no line lets go and lays no ink, and a bounce counts for nothing" {
+  set_time_limit(3m)
+  tab = open_to_touch_up()
+  poke(tab, 650.0, 560.0)
+  drag_through(tab, [Point(650.0, 150.0)])
+  expect chosen_line(tab) == "Touch up line 2"
+  wait(1s)
+  drag_through(tab, [Point(650.0, 350.0), Point(750.0, 350.0)])
+  expect chosen_line(tab) is none and line_count(tab) == 3
+}
+
+test "putting the tool away lets go, and only one tool is held at a time" {
+  tab = open_to_touch_up()
+  tab.press_in("Touch up line 2", "enter")
+  tab.press(each("t", "e"))
+  expect not held(tab).has("Touch up") and tab.count(css(".has-line")) == 0
+  tab.key_down("t")
+  tab.key_repeat("t")
+  expect held(tab) == ["Touch up"] and chosen_line(tab) is none
+}
+
+test "choosing isn't a step, nor is the pen that a line has, and a removed line is let go" {
+  tab = open_to_touch_up()
+  tab.press_in("Touch up line 2", "enter")
+  tab.click("Slate")
+  tab.click("Undo")
+  expect line_count(tab) == 0 and tab.attribute("Touch up", "aria-pressed") == "false"
+  tab.click("Redo")
+  tab.press("t")
+  expect line_count(tab) == 3 and chosen_line(tab) is none
+}
+
+test "a touched-up line comes back from Clear, and outlasts a reload" {
+  tab = open_to_touch_up()
+  tab.press_in("Touch up line 2", "enter")
+  tab.click("Poppy")
+  clear_sheet(tab)
+  tab.click("Undo")
+  tab.reload()
+  expect inked(tab, "stroke") == [slate, poppy, slate] and shown_pen(tab) == "Slate Medium"
+}
+
+test "another tab sees a touch-up, and lets go of a line that's erased" {
+  set_time_limit(3m)
+  first = open_to_touch_up()
+  second = open_tab("/")
+  second.press("t")
+  for tab in [second, first] { poke(tab, 100.0, 400.0) }
+  first.click("Leaf")
+  expect inked(second, "stroke")[0] == "#3d8a4b" and shown_pen(second) == "Leaf Medium"
+  first.press("e")
+  poke(first, 100.0, 400.0)
+  expect line_count(second) == 2 and chosen_line(second) is none
+  expect shown_pen(second) == "Slate Medium"
+  first.click("Undo")
+  expect line_count(second) == 3 and chosen_line(second) is none
+}

@@ -1,0 +1,7 @@
+section { margin: -0.5rem; padding: 0.5rem; border-radius: 0.6rem; background: var(--muted) }
+
+/* This matches the highlight on the sheet. */
+.has-line { background: light-dark(#fff1a8, #4a4212) }
+
+/* The controls below shouldn't move as a line is chosen. */
+p { min-height: 2lh }

@@ -1,0 +1,37 @@
+import ../rules/mark { Mark }
+import ../rules/paths
+import ../state/drawing
+import ../state/eraser
+import ../state/touch_up
+
+// These lie under the ink, so that the highlight doesn't tint it.
+pub view TouchUpTargets() {
+  // This takes the focus when whatever had it goes.
+  <g class="targets" tabindex="-1">
+    for index, id in drawing.ids key id {
+      drawn = drawing.get(id) else continue
+      <Target
+        drawn={drawn}
+        number={index + 1}
+        is_chosen={touch_up.chosen_id == id}
+        on.hit={touch_up.choose(id)}
+      />
+    }
+  </g>
+}
+
+view Target(drawn: Mark, number: Int, is_chosen: Bool, on.hit) {
+  live path = paths.through(drawn.stroke.points())
+
+  <path
+    d={@path}
+    class.chosen={is_chosen}
+    stroke-width={2.0 * eraser.reach_pixels}
+    role="button"
+    tabindex="0"
+    aria-label="Touch up line {number}"
+    aria-pressed={is_chosen}
+    on.keydown.enter={on.hit()}
+    on.keydown.space.prevent={on.hit()}
+  />
+}
