@@ -27,7 +27,7 @@ claim never uses commands.Command.run except [commands.press, toolbar.CommandBut
 
 // The lines are replaced only on a yes, or if there are none.
 claim before drawing.make(change) {
-  change is (:add(_, _) | :erase(_) | :touch_up(_, _, _) | :step_back | :step_forward)
+  change is (:add(_, _) | :erase(_) | :touch_up(_, _, _, _) | :step_back | :step_forward)
     or dialog.confirm returned true
     or drawing.has_lines() returned false
 }

@@ -9,12 +9,26 @@ pub type Marks = Map<Text, Mark>
 // All that the picture is made from. `openings` counts the originals that were opened on the way to
 // it, so two versions that are a step apart differ there only if that step was an opening.
 pub data Version { marks: Marks, smoothing: Smoothing, openings: Int }
-pub type History = undo.History<Version>
+
+// A drag is one step, which is held back until it ends, since it may end where it began.
+// `before_drag` is what Undo would bring back meanwhile.
+pub type History { steps: undo.History<Version>, before_drag: Version? = none }
+
+pub fn History.new(max_steps: Size) -> History {
+  History { steps: undo.History<Version>.new(max_steps: max_steps) }
+}
+
+pub fn History.can_undo(self) -> Bool { @steps.can_undo() or @before_drag is not none }
+pub fn History.can_redo(self) -> Bool { @steps.can_redo() and @before_drag is none }
+
+pub fn History.end_drag(edit self) {
+  if @before_drag.take() is some(before) { @steps.record(before) }
+}
 
 pub type Change =
   | add(id: Text, drawn: Mark)
   | erase(id: Text)
-  | touch_up(id: Text, pen: Pen, touches: Touches)
+  | touch_up(id: Text, pen: Pen, touches: Touches, is_dragged: Bool)
   | clear
   | open(Marks, Smoothing)
   | step_back
@@ -35,7 +49,7 @@ pub fn Change.applied_to(self, now: Version, edit history: History) -> Version {
   }
 
   // No other line changes, nor this one's raw points or its wobble.
-  claim if self is :touch_up(touched, pen, touches) {
+  claim if self is :touch_up(touched, pen, touches, _) {
     every id: Text {
       if id == touched and now.marks.get(id) is some(before) {
         result.marks.get(id) is some(after)
@@ -49,7 +63,7 @@ pub fn Change.applied_to(self, now: Version, edit history: History) -> Version {
   }
 
   claim if self is :clear { result.marks.is_empty() }
-  claim if self is (:add(_, _) | :erase(_) | :touch_up(_, _, _) | :clear) {
+  claim if self is (:add(_, _) | :erase(_) | :touch_up(_, _, _, _) | :clear) {
     result.smoothing == now.smoothing
   }
 
@@ -60,24 +74,33 @@ pub fn Change.applied_to(self, now: Version, edit history: History) -> Version {
   claim if @changes_nothing(now) { identical(history, old history) }
 
   if @changes_nothing(now) { return now }
+  if not @is_dragged() { history.end_drag() }
   var next = copy now
   match self {
     :add(id, drawn) => next.marks[id] = drawn
     :erase(id) => _ = next.marks.swap_remove(id)
-    :touch_up(id, pen, touches) => next.marks[id] = Mark { ..now.marks[id], pen, touches }
+    :touch_up(id, pen, touches, _) => next.marks[id] = Mark { ..now.marks[id], pen, touches }
     :clear => next.marks = Marks()
     :open(marks, smoothing) => next = Version { marks, smoothing, openings: now.openings + 1 }
-    :step_back => history.undo(edit next)
-    :step_forward => history.redo(edit next)
+    :step_back => history.steps.undo(edit next)
+    :step_forward => history.steps.redo(edit next)
   }
 
   if next.openings == now.openings { next.smoothing = now.smoothing }
-  if self is not (:step_back | :step_forward) { history.record(now) }
+  if @is_dragged() {
+    before = history.before_drag.take() else now
+    if not @changes_nothing(before) { history.before_drag = before }
+  } else if self is not (:step_back | :step_forward) {
+    history.steps.record(now)
+  }
+
   next
 }
 
+fn Change.is_dragged(self) -> Bool { self is :touch_up(_, _, _, true) }
+
 fn Change.changes_nothing(self, now: Version) -> Bool {
-  :touch_up(id, pen, touches) = self else return false
+  :touch_up(id, pen, touches, _) = self else return false
   drawn = now.marks.get(id) else return true
   drawn.pen == pen and drawn.touches == touches
 }
@@ -106,8 +129,9 @@ pub proof fn undo_and_redo_are_exact(
   at_undo: Smoothing,
   at_redo: Smoothing,
 ) {
-  require history.max_steps >= 1, change is not (:step_back | :step_forward)
+  require history.steps.max_steps >= 1, change is not (:step_back | :step_forward)
   require not change.changes_nothing(first)
+  require history.before_drag is none or not change.is_dragged()
   claim if there_and_back(change, first, history, at_undo, at_redo) returns seen {
     identical(seen[1].marks, first.marks) and identical(seen[2].marks, seen[0].marks)
   }

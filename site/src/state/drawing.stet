@@ -8,7 +8,7 @@ import ./stored_lines
 
 const undo_steps = 200
 
-var history = History.new(max_steps: undo_steps)
+var history = History(undo_steps)
 var openings = 0
 
 // These are in the order that the lines were drawn.
@@ -35,8 +35,14 @@ pub action add(drawn: Mark) {
 }
 
 pub fn erase(id: Str) { make(:erase(id)) }
-pub fn touch_up(id: Str, pen: Pen, touches: Touches) { make(:touch_up(id, pen, touches)) }
 pub fn clear() { make(:clear) }
+
+// Touch-ups that are dragged make one step between them, until `end_drag` or another change.
+pub fn touch_up(id: Str, pen: Pen, touches: Touches, is_dragged: Bool = false) {
+  make(:touch_up(id, pen, touches, is_dragged))
+}
+
+pub fn end_drag() { @history.end_drag() }
 
 pub fn open(original: Original) {
   var next = Marks()
@@ -48,7 +54,7 @@ pub fn step_back() { make(:step_back) }
 pub fn step_forward() { make(:step_forward) }
 
 // Undo would erase another tab's work, so a change from there ends the history.
-pub fn forget_history() { @history.clear() }
+pub fn forget_history() { @history = History(undo_steps) }
 
 // Every change to the lines goes through here.
 fn make(change: Change) {

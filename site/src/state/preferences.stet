@@ -3,7 +3,7 @@ import storage
 import ../rules/corners { Cues }
 import ../rules/line { Smoothing }
 import ../rules/mark { Pen }
-import ../rules/wheel { least_steadiness }
+import ../rules/wheel { Steadiness }
 import ../rules/wobble { Wobble }
 
 // This stands in until the plank has been traced.
@@ -33,6 +33,6 @@ pub fn set_latches(is_on: Bool) { @saved.change(it => it.latches = is_on) }
 pub fn set_smoothing(chosen: Smoothing) { @saved.change(it => it.smoothing = chosen) }
 pub fn set_cues(cues: Cues) { @saved.change(it => it.smoothing.cues = cues) }
 
-pub fn set_steadiness(percent: Int) {
-  @saved.change(it => it.smoothing.steadiness = percent.clamp(least_steadiness, 100))
+pub fn set_steadiness(percent: Steadiness) {
+  @saved.change(it => it.smoothing.steadiness = percent)
 }

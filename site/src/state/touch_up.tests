@@ -1,6 +1,6 @@
 import test_tabs { BrowserTab, css, open_tab, role, wait }
 import ../helpers {
-  chosen_line, clear_sheet, drag_through, inked, line_count, open_to_touch_up, poke, saved_picture,
+  chosen_line, clear_sheet, drag_through, inked, line_count, open_to_touch_up, poke, saved_picture, shown_smoothing,
 }
 import ../rules/mark { Ink, Nib }
 

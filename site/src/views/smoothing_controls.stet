@@ -1,13 +1,26 @@
 import icons { Icon }
 import ../rules/corners { Cues }
 import ../rules/wheel { least_steadiness }
-import ../state/preferences
+import ../state/drawing
+import ../state/touch_up
 
 const nudge = 10
 
 // A slider is hard for a shaky hand, so it has a button at each end.
 pub view SmoothingControls() {
-  live steadiness: Int = preferences.smoothing.steadiness
+  live steadiness: Int = touch_up.smoothing.steadiness
+  var held_line: Text? = none
+
+  // If a line is let go partway through a drag, the rest of that isn't meant for the sheet.
+  fn slide_to(percent: Int) {
+    if @held_line is not none and @held_line != touch_up.chosen_id { return }
+    touch_up.set_steadiness(percent, is_dragged: true)
+  }
+
+  fn end_drag() {
+    @held_line = none
+    drawing.end_drag()
+  }
 
   <section>
     <h2>"Steadiness" <output>"{@steadiness}%"</output></h2>
@@ -15,7 +28,7 @@ pub view SmoothingControls() {
       <button
         aria-label="Less steady"
         disabled={@steadiness == least_steadiness}
-        on.click={preferences.set_steadiness(@steadiness - nudge)}
+        on.click={touch_up.set_steadiness(@steadiness - nudge)}
       >
         <Icon name={icons.minus}/>
       </button>
@@ -26,19 +39,23 @@ pub view SmoothingControls() {
         max="100"
         step="5"
         value={@steadiness}
-        on.input={preferences.set_steadiness(value)}
+        on.pointerdown={@held_line = touch_up.chosen_id}
+        on.input={slide_to(value)}
+        on.change={end_drag()}
+        on.pointerup={end_drag()}
+        on.pointercancel={end_drag()}
       />
       <button
         aria-label="More steady"
         disabled={@steadiness == 100}
-        on.click={preferences.set_steadiness(@steadiness + nudge)}
+        on.click={touch_up.set_steadiness(@steadiness + nudge)}
       >
         <Icon name={icons.plus}/>
       </button>
     </div>
     <label>
       "Corners"
-      <select value={preferences.smoothing.cues} on.change={preferences.set_cues(value)}>
+      <select value={touch_up.smoothing.cues} on.change={touch_up.set_cues(value)}>
         for cues in Cues.all { <option value={cues.name}>{cues.label}</option> }
       </select>
     </label>

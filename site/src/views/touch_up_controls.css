@@ -5,3 +5,5 @@ section { margin: -0.5rem; padding: 0.5rem; border-radius: 0.6rem; background: v
 
 /* The controls below shouldn't move as a line is chosen. */
 p { min-height: 2lh }
+
+button { border: 1px solid var(--border); background: var(--card) }

@@ -1,3 +1,4 @@
+import ../rules/mark { Touches }
 import ../state/drawing
 import ../state/touch_up
 
@@ -13,5 +14,8 @@ pub view TouchUpControls() {
         "Press on a line to touch it up."
       }
     </p>
+    <button disabled={touch_up.touches == Touches {}} on.click={touch_up.back_to_automatic()}>
+      "Back to automatic"
+    </button>
   </section>
 }
