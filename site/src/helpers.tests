@@ -216,6 +216,18 @@ pub fn inked(tab: BrowserTab, name: Str) -> List<Text> {
   })
 }
 
+// Where the nth line's ink turns by over 5° between two curves, going by its path alone.
+pub fn inked_corners(tab: BrowserTab, number: Int) -> List<Point> {
+  points = points_in(inked(tab, "d")[number - 1])
+  var found = List<Point>()
+  for i in 3..points.size - 1 by 3 {
+    turn = Turn { before: points[i - 1], tip: points[i], after: points[i + 1] }
+    if turn.degrees() > 5.0 { found.push(turn.tip) }
+  }
+
+  found
+}
+
 pub fn chosen_line(tab: BrowserTab) -> Text? {
   if tab.count(css(".chosen")) == 0 { none } else { tab.attribute(css(".chosen"), "aria-label") }
 }

@@ -1,5 +1,6 @@
 // Tells the corners that a hand meant from its tremor. Pauses and sustained turns propose corners,
 // and `Corner.of` has the last word on each.
+import json { Json }
 import ./geometry { Point, Turn }
 import ./track { Station, station_near, stations_per_arm, turn_at }
 import ./wobble { Wobble }
@@ -24,6 +25,12 @@ pub table Cues     | label: Str            | has_pauses: Bool | has_turns: Bool 
   pauses           | "Only at pauses"      | true             | false
   nothing          | "None, only curves"   | false            | false
 }
+
+// What someone wants at a turn of one line, whatever the pen makes of it. These go by station,
+// since a line may pass a place twice, and its stations are the same at every setting.
+pub type Wish = curve
+pub type Wishes = Map<Int, Wish>
+pub Wish is Json
 
 // `turn` is that of the hand's aim at `station`, and `point` is where the ink turns.
 pub type Corner {
@@ -81,6 +88,11 @@ pub fn find(stations: [Station], wobble: Wobble, cues: Cues) -> List<Corner> {
   }
 
   best_of_each_cluster(candidates)
+}
+
+// The corners that were found, once the wishes have had their say.
+pub fn as_wished(found: [Corner], wishes: Wishes) -> List<Corner> {
+  found.filter(corner => not wishes.has(corner.station))
 }
 
 fn cue_at(stations: [Station], index: Int, cues: Cues, pause_ms: F64) -> Cue? {

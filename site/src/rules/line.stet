@@ -1,7 +1,7 @@
 // Turns a raw stroke into a finished line. The stroke is only read, so this can be done again at
 // any time, with other settings.
 import json { Json }
-import ./corners { Corner, Cues }
+import ./corners { Corner, Cues, Wishes }
 import ./curves { Curve, Run }
 import ./geometry { Point, Turn }
 import ./polyline
@@ -38,6 +38,10 @@ pub fn Line.start(self) -> Point { @runs[0].start() }
 pub fn Line.end(self) -> Point { @runs[@runs.size - 1].end() }
 pub fn Line.curve_count(self) -> Int { @runs.sum(run => run.knots.size - 1) }
 
+pub fn Line.has_corner_at(self, station: Int) -> Bool {
+  @corners.any(corner => corner.station == station)
+}
+
 pub fn Line.curves(self) -> List<Curve> {
   claim identical(result, @runs.flat_map(run => run.curves()))
   claim result.size >= 1 and identical(result[result.size - 1].to, @end())
@@ -47,7 +51,7 @@ pub fn Line.curves(self) -> List<Curve> {
   all
 }
 
-pub fn steady(stroke: Stroke, smoothing: Smoothing) -> Line {
+pub fn steady(stroke: Stroke, smoothing: Smoothing, wishes: Wishes = Map()) -> Line {
   // A finished line starts and ends exactly where the hand did.
   spec first = stroke.samples[0]
   spec last = stroke.samples[stroke.samples.size - 1]
@@ -72,9 +76,12 @@ pub fn steady(stroke: Stroke, smoothing: Smoothing) -> Line {
   // The ink itself turns by more than the wobble's angle there.
   claim every i in 0..result.corners.size { result.inked_turn(i).degrees() > stroke.wobble.degrees }
 
+  // A corner that was rounded off stays so.
+  claim every corner in result.corners { wishes.get(corner.station) != some(:curve) }
+
   stations = track.stations(stroke)
   rig = Rig(stroke.wobble, smoothing.steadiness)
-  var found = corners.find(stations, stroke.wobble, smoothing.cues)
+  var found = corners.as_wished(corners.find(stations, stroke.wobble, smoothing.cues), wishes)
 
   // Fitting can flatten a corner. Such a one is dropped, which reshapes the ink at its neighbors.
   loop {

@@ -1,5 +1,5 @@
 import json { Json }
-import ./corners { Cues }
+import ./corners { Cues, Wishes }
 import ./line { Line, Smoothing }
 import ./stroke { Stroke }
 import ./wheel { Steadiness }
@@ -27,7 +27,7 @@ pub data Pen { ink: Ink = :slate, nib: Nib = :medium }
 pub Pen is Json
 
 // What's been set for one line by hand. Where a setting is none, the line follows the sheet's.
-pub data Touches { steadiness: Steadiness? = none, cues: Cues? = none }
+pub data Touches { steadiness: Steadiness? = none, cues: Cues? = none, wishes: Wishes = Map() }
 pub Touches is Json
 
 pub fn Touches.smoothing(self, on_sheet: Smoothing) -> Smoothing {
@@ -40,7 +40,7 @@ pub data Mark { stroke: Frozen<Stroke>, pen: Pen, touches: Touches = Touches {} 
 pub Mark is Json
 
 pub fn Mark.steadied(self, on_sheet: Smoothing) -> Line {
-  line.steady(@stroke, @touches.smoothing(on_sheet))
+  line.steady(@stroke, @touches.smoothing(on_sheet), wishes: @touches.wishes)
 }
 
 // The browser keeps a line as JSON, and a reload reads that back with every point as it was.

@@ -1,4 +1,5 @@
 // Writes the `d` attributes of SVG paths.
+import ./corners { Wishes }
 import ./curves { Curve }
 import ./geometry { Point }
 import ./line { Line, Smoothing }
@@ -8,14 +9,14 @@ import ./stroke { Stroke }
 spec fn in_full(point: Point) -> [u8] { "{point.x.text()},{point.y.text()}".bytes }
 
 // The finished line for a stroke.
-pub fn steadied(stroke: Stroke, smoothing: Smoothing) -> Text {
+pub fn steadied(stroke: Stroke, smoothing: Smoothing, wishes: Wishes = Map()) -> Text {
   // It starts and ends exactly where the hand did, however finely that was noted.
   spec first = stroke.samples[0]
   spec last = stroke.samples[stroke.samples.size - 1]
   claim result.bytes.starts_with("M" + in_full(Point { x: first.x, y: first.y }) + " C")
   claim result.bytes.ends_with(" " + in_full(Point { x: last.x, y: last.y }))
 
-  of_line(line.steady(stroke, smoothing))
+  of_line(line.steady(stroke, smoothing, wishes: wishes))
 }
 
 pub fn of_line(finished: Line) -> Text {

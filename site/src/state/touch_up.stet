@@ -4,6 +4,7 @@ import ../rules/corners { Cues }
 import ../rules/geometry { Point }
 import ../rules/mark { Pen, Touches }
 import ../rules/wheel { least_steadiness }
+import ../rules/wishing
 import ./drawing
 import ./eraser
 import ./preferences
@@ -15,6 +16,7 @@ pub live chosen = if @chosen_id is some(id) { drawing.get(id) } else { none }
 pub live pen = @chosen?.pen else preferences.pen
 pub live touches = @chosen?.touches else Touches {}
 pub live smoothing = @touches.smoothing(preferences.smoothing)
+pub live finished = @chosen.map(drawn => drawn.steadied(preferences.smoothing))
 
 pub fn toggle() {
   if @is_on { put_away() } else { @is_on = true }
@@ -29,7 +31,17 @@ pub fn choose(id: Str) { @chosen_id = id }
 pub fn let_go() { @chosen_id = none }
 
 pub fn press_at(place: Point, units_per_pixel: F64) {
+  reach = eraser.reach_pixels * units_per_pixel
+  if @finished is some(finished)
+      and wishing.nearest(finished.corners, place, reach) is some(corner) {
+    return round_off(corner.station)
+  }
+
   @chosen_id = eraser.line_at(place, units_per_pixel)
+}
+
+pub fn round_off(station: Int) {
+  set_touches(wishing.round_off(@chosen else return, preferences.smoothing, station).touches)
 }
 
 pub fn set_pen(wanted: Pen) {
@@ -39,16 +51,20 @@ pub fn set_pen(wanted: Pen) {
 
 pub fn set_steadiness(percent: Int, is_dragged: Bool = false) {
   steadiness = percent.clamp(least_steadiness, 100)
-  id = @chosen_id else return preferences.set_steadiness(steadiness)
-  drawing.touch_up(id, @pen, Touches { ..@touches, steadiness }, is_dragged: is_dragged)
+  if @chosen_id is none { return preferences.set_steadiness(steadiness) }
+  set_touches(Touches { ..@touches, steadiness }, is_dragged: is_dragged)
 }
 
 pub fn set_cues(cues: Cues) {
-  id = @chosen_id else return preferences.set_cues(cues)
-  drawing.touch_up(id, @pen, Touches { ..@touches, cues })
+  if @chosen_id is none { return preferences.set_cues(cues) }
+  set_touches(Touches { ..@touches, cues })
 }
 
-pub fn back_to_automatic() { drawing.touch_up(@chosen_id else return, @pen, Touches {}) }
+pub fn back_to_automatic() { set_touches(Touches {}) }
+
+fn set_touches(wanted: Touches, is_dragged: Bool = false) {
+  drawing.touch_up(@chosen_id else return, @pen, wanted, is_dragged: is_dragged)
+}
 
 // A line that comes back by Undo or Redo isn't still chosen.
 task let_go_of_removed_line {

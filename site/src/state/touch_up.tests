@@ -1,8 +1,10 @@
 import test_tabs { BrowserTab, css, open_tab, role, wait }
 import ../helpers {
-  chosen_line, clear_sheet, drag_through, inked, line_count, open_to_touch_up, poke, saved_picture, shown_smoothing,
+  chosen_line, clear_sheet, drag_through, inked, line_count, open_to_touch_up, poke, saved_picture,
+  are_near, inked_corners, roof_ramp_and_path, stepped, Tremor, shown_smoothing,
 }
 import ../rules/mark { Ink, Nib }
+import ../rules/wobble { Wobble }
 
 with test_tabs
 
@@ -114,4 +116,56 @@ test "another tab sees a touch-up, and lets go of a line that's erased" {
   expect shown_pen(second) == "Slate Medium"
   first.click("Undo")
   expect line_count(second) == 3 and chosen_line(second) is none
+}
+
+const eave = Point(100.0, 300.0)
+
+test "a press rounds off one corner, for good, until Back to automatic" {
+  set_time_limit(3m)
+  tab = open_to_touch_up()
+  opened = saved_picture(tab)
+  poke(tab, 100.0, 400.0)
+  poke(tab, 300.0, 100.0)
+  wait(84ms)
+  drag_through(tab, [Point(300.0, 100.0)])
+  for percent in ["50", "20", "100"] {
+    tab.type("Steadiness", percent)
+    expect are_near(inked_corners(tab, 1), [eave], 4.0) and tab.count(css(".corner")) == 1
+  }
+
+  poke(tab, 100.0, 350.0)
+  expect are_near(inked_corners(tab, 1), [eave], 4.0)
+  tab.click("Back to automatic")
+  expect saved_picture(tab) == opened
+}
+
+test "a corner is rounded off from 18 pixels away on any screen, though another line is closer" {
+  set_time_limit(3m)
+  beside = stepped(
+    [Point(0.0, 85.0), Point(900.0, 85.0)],
+    0.0,
+    Wobble { size: 4.0, degrees: 15.0 },
+    Tremor { width: 0.0 },
+  )
+  tab = open_to_touch_up(marks: [roof_ramp_and_path()[0], beside])
+  tab.resize(each(1280, 400), 800)
+  units_per_pixel = 1000.0 / tab.bounding_box(css(".surface")).width
+  for (pixels, chosen, corners_left) in [(19.5, "2", 2), (16.5, "1", 1)] {
+    poke(tab, 100.0, 450.0)
+    poke(tab, 300.0, inked_corners(tab, 1)[1].y - pixels * units_per_pixel)
+    expect chosen_line(tab) == "Touch up line {chosen}"
+      and inked_corners(tab, 1).size == corners_left
+  }
+}
+
+test "the chosen line's corners are ringed in every view, and the keyboard can round one off" {
+  tab = open_to_touch_up()
+  tab.click(each("Steadied", "Both", "Split", "Raw"))
+  tab.press_in("Touch up line 1", "enter")
+  expect tab.count(css(".corner")) == 2 and tab.count(css(".steadied-lines .corner")) == 0
+  for _ in 0..2 { tab.press("tab") }
+  expect tab.is_focused("Round off corner 2")
+  key = each("enter", "space")
+  for _ in 0..2 { tab.press(key) }
+  expect are_near(inked_corners(tab, 1), [eave], 4.0)
 }

@@ -1,4 +1,5 @@
 // The drawing's lines, raw and steadied.
+import ../rules/corners { Corner }
 import ../rules/line { Smoothing }
 import ../rules/mark { Mark, Pen }
 import ../rules/paths
@@ -6,6 +7,7 @@ import ../rules/sheet
 import ../state/comparison
 import ../state/drawing
 import ../state/preferences
+import ../state/touch_up
 
 pub view Lines() {
   live is_split = comparison.showing == :split
@@ -28,9 +30,21 @@ pub view Lines() {
   >
     for id in drawing.ids {
       drawn = drawing.get(id) else continue
-      <SteadiedLine drawn={drawn} smoothing={preferences.smoothing} rings_corners={@is_overlaid}/>
+      <SteadiedLine
+        drawn={drawn}
+        smoothing={preferences.smoothing}
+        rings_corners={@is_overlaid and touch_up.chosen_id != id}
+      />
     }
   </g>
+
+  // The chosen line's rings show in every view.
+  if touch_up.finished is some(finished) {
+    <g>
+      for corner in finished.corners key corner.station { <Ring corner={corner}/> }
+    </g>
+  }
+
   if @is_split {
     <Split x={sheet.width * F64(comparison.split_percent) / 100.0}/>
   }
@@ -47,16 +61,18 @@ pub view SteadiedLine(drawn: Mark, smoothing: Smoothing, rings_corners: Bool = f
 
   <Inked path={paths.of_line(@finished)} pen={drawn.pen}/>
   if rings_corners {
-    for i, corner in @finished.corners key i {
-      <circle
-        class="corner"
-        class.paused={corner.cue == :pause}
-        cx={corner.point.x}
-        cy={corner.point.y}
-        r="9"
-      />
-    }
+    for i, corner in @finished.corners key i { <Ring corner={corner}/> }
   }
+}
+
+view Ring(corner: Corner) {
+  <circle
+    class="corner"
+    class.paused={corner.cue == :pause}
+    cx={corner.point.x}
+    cy={corner.point.y}
+    r="9"
+  />
 }
 
 view Inked(path: Str, pen: Pen) {

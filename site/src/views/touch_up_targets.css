@@ -9,4 +9,6 @@ path {
 
 path:focus-visible { stroke: #2f8fb544 }
 path.chosen { stroke: #ffe45caa }
+.corner-target { stroke: #e0a50080 }
+.corner-target:focus-visible { stroke: #2f8fb5aa }
 .targets, path:focus:not(:focus-visible) { outline: none }

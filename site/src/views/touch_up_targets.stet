@@ -1,3 +1,4 @@
+import ../rules/geometry { Point }
 import ../rules/mark { Mark }
 import ../rules/paths
 import ../state/drawing
@@ -16,8 +17,27 @@ pub view TouchUpTargets() {
         is_chosen={touch_up.chosen_id == id}
         on.hit={touch_up.choose(id)}
       />
+      if touch_up.chosen_id == id and touch_up.finished is some(finished) {
+        for i, corner in finished.corners key corner.station {
+          <CornerTarget place={corner.point} number={i + 1} on.hit={touch_up.round_off(corner.station)}/>
+        }
+      }
     }
   </g>
+}
+
+// It's a dot with a wide stroke, which keeps its size in pixels on any sheet.
+view CornerTarget(place: Point, number: Int, on.hit) {
+  <path
+    class="corner-target"
+    d={paths.through([place])}
+    stroke-width={2.0 * eraser.reach_pixels}
+    role="button"
+    tabindex="0"
+    aria-label="Round off corner {number}"
+    on.keydown.enter={on.hit()}
+    on.keydown.space.prevent={on.hit()}
+  />
 }
 
 view Target(drawn: Mark, number: Int, is_chosen: Bool, on.hit) {
