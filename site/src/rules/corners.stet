@@ -9,7 +9,7 @@ const shortest_pause_ms = 200.0
 
 // These are counts of stations. A pause is timed over `pause_reach` of them to each side.
 const pause_reach = 2
-const closest_corners = 8
+pub const closest_corners = 8
 
 // An arm that bends by more degrees than this hasn't settled on a direction.
 const most_arm_bend = 50.0
@@ -18,6 +18,7 @@ const most_arm_bend = 50.0
 pub table Cue    | least_degrees: F64 | arm: Int {
   pause          | 25.0               | 8
   sustained_turn | 42.0               | 16
+  asked | 0.0 | stations_per_arm
 }
 
 pub table Cues     | label: Str            | has_pauses: Bool | has_turns: Bool {
@@ -28,7 +29,7 @@ pub table Cues     | label: Str            | has_pauses: Bool | has_turns: Bool 
 
 // What someone wants at a turn of one line, whatever the pen makes of it. These go by station,
 // since a line may pass a place twice, and its stations are the same at every setting.
-pub type Wish = curve
+pub type Wish = corner | curve
 pub type Wishes = Map<Int, Wish>
 pub Wish is Json
 
@@ -91,8 +92,28 @@ pub fn find(stations: [Station], wobble: Wobble, cues: Cues) -> List<Corner> {
 }
 
 // The corners that were found, once the wishes have had their say.
-pub fn as_wished(found: [Corner], wishes: Wishes) -> List<Corner> {
-  found.filter(corner => not wishes.has(corner.station))
+pub fn as_wished(found: [Corner], stations: [Station], wobble: Wobble, wishes: Wishes) -> List<Corner> {
+  var wanted = found.filter(corner => not wishes.has(corner.station))
+  if wishes.is_empty() { return wanted }
+
+  pause_ms = pause_threshold(stations)
+  for index in 0..stations.size {
+    if wishes.get(index) != some(:corner) { continue }
+
+    // One that the pen can see for itself comes back just as it was.
+    cue = cue_at(stations, index, :pauses_and_turns, pause_ms) else :asked
+    wanted.push(asked_at(stations, index, cue, wobble) else continue)
+  }
+
+  wanted.sorted_by(corner => corner.station)
+}
+
+// The corner that asking at this station would make, unless its turn is within the wobble.
+pub fn asked_at(stations: [Station], index: Int, cue: Cue, wobble: Wobble) -> Corner? {
+  require 0 <= index < stations.size
+
+  turn = turn_at(stations, index, stations_per_arm)
+  Corner.of(sharpened_tip(turn, stations, index, wobble), index, cue, turn, wobble)
 }
 
 fn cue_at(stations: [Station], index: Int, cues: Cues, pause_ms: F64) -> Cue? {

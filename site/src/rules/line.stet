@@ -81,7 +81,8 @@ pub fn steady(stroke: Stroke, smoothing: Smoothing, wishes: Wishes = Map()) -> L
 
   stations = track.stations(stroke)
   rig = Rig(stroke.wobble, smoothing.steadiness)
-  var found = corners.as_wished(corners.find(stations, stroke.wobble, smoothing.cues), wishes)
+  seen = corners.find(stations, stroke.wobble, smoothing.cues)
+  var found = corners.as_wished(seen, stations, stroke.wobble, wishes)
 
   // Fitting can flatten a corner. Such a one is dropped, which reshapes the ink at its neighbors.
   loop {

@@ -1,9 +1,13 @@
 // Turns a press on the chosen line into wishes for its corners.
-import ./corners { Corner }
+import ./corners { Corner, Wish, closest_corners }
 import ./geometry { Point }
 import ./line { Smoothing }
 import ./mark { Mark }
-import ./track { stations_per_arm }
+import ./track { Station, stations_per_arm }
+import ./wobble { arm_length }
+
+// A corner that's asked for is at most this many units from the press.
+const asking_reach = 40.0
 
 pub fn nearest(found: [Corner], place: Point, reach: F64) -> Corner? {
   corner = try found.min_by(corner => corner.point.distance_to(place))
@@ -12,10 +16,11 @@ pub fn nearest(found: [Corner], place: Point, reach: F64) -> Corner? {
 
 // The line with its corner at `station` rounded off.
 pub fn round_off(drawn: Mark, on_sheet: Smoothing, station: Int) -> Mark {
-  // That corner goes, and none appears that wasn't there.
+  // That corner goes, and none appears that wasn't there, unless it had been asked for.
   claim if drawn.steadied(on_sheet) returns before and result.steadied(on_sheet) returns after {
     every corner in after.corners {
-      corner.station != station and before.has_corner_at(corner.station)
+      corner.station != station
+        and (before.has_corner_at(corner.station) or is_asked_for(drawn, corner.station))
     }
   }
 
@@ -24,7 +29,7 @@ pub fn round_off(drawn: Mark, on_sheet: Smoothing, station: Int) -> Mark {
   rounded.touches.wishes[station] = :curve
 
   // The pen may see one turn twice, and ink either of the two, depending on the settings.
-  for twin in corners.find(track.stations(drawn.stroke), drawn.stroke.wobble, :pauses_and_turns) {
+  for twin in known_corners(drawn, track.stations(drawn.stroke)) {
     if (twin.station - station).abs() <= stations_per_arm
         and not shown.has_corner_at(twin.station) {
       rounded.touches.wishes[twin.station] = :curve
@@ -33,9 +38,69 @@ pub fn round_off(drawn: Mark, on_sheet: Smoothing, station: Int) -> Mark {
 
   // Losing a corner reshapes the ink, which can sharpen one that was too gentle to keep.
   loop {
-    now = rounded.steadied(on_sheet)
-    risen = now.corners.filter(corner => not shown.has_corner_at(corner.station))
+    risen = rounded.steadied(on_sheet).corners.filter(corner => {
+      not shown.has_corner_at(corner.station) and not is_asked_for(drawn, corner.station)
+    })
+
     if risen.is_empty() { return rounded }
     for corner in risen { rounded.touches.wishes[corner.station] = :curve }
   }
+}
+
+fn is_asked_for(drawn: Mark, station: Int) -> Bool {
+  drawn.touches.wishes.get(station) == some(:corner)
+}
+
+// The station at which a press asks for a corner, or none if there's only wobble near it. `reach`
+// is how near a press has to be to round a corner off, and so to bring one back.
+pub fn turn_near(drawn: Mark, place: Point, reach: F64) -> Int? {
+  stations = track.stations(drawn.stroke)
+  known = known_corners(drawn, stations)
+  fresh = peaks_near(drawn, stations, place).filter(peak => {
+    known.all(corner => (corner.station - peak.station).abs() >= closest_corners)
+  })
+
+  in_reach = (known + fresh).filter(corner => corner.point.distance_to(place) <= asking_reach)
+  var choices = List<Corner>()
+  if in_reach.max_by(corner => sharpness(stations, corner.station)) is some(sharpest) {
+    choices.push(sharpest)
+  }
+
+  choices.append(known.filter(corner => {
+    drawn.touches.wishes.get(corner.station) == some(:curve)
+      and corner.point.distance_to(place) <= reach
+  }))
+
+  choices.min_by(corner => corner.point.distance_to(place))?.station
+}
+
+// All that the line has at any setting, or would have if none were rounded off.
+fn known_corners(drawn: Mark, stations: [Station]) -> List<Corner> {
+  seen = corners.find(stations, drawn.stroke.wobble, :pauses_and_turns)
+  all_asked = Map.of(drawn.touches.wishes.keys(), station => (station, Wish.corner))
+  corners.as_wished(seen, stations, drawn.stroke.wobble, all_asked)
+}
+
+// A turn shows from well along its sides, so only the station that sees it best counts.
+fn peaks_near(drawn: Mark, stations: [Station], place: Point) -> List<Corner> {
+  usual = drawn.stroke.wobble
+  var peaks = List<Corner>()
+  for index, station in stations {
+    if station.aim.distance_to(place) > asking_reach + arm_length(usual.size) { continue }
+    here = sharpness(stations, index)
+    is_peak = List.filled_by(closest_corners - 1, i => i + 1).all(away => {
+      sharpness(stations, index - away) < here and sharpness(stations, index + away) <= here
+    })
+
+    if is_peak {
+      peaks.push(corners.asked_at(stations, index, :asked, usual) else continue)
+    }
+  }
+
+  peaks
+}
+
+// The arms are equal, so the deeper turn is the sharper. An angle can't find a hairpin's tip.
+fn sharpness(stations: [Station], index: Int) -> F64 {
+  track.turn_at(stations, index, stations_per_arm).depth()
 }

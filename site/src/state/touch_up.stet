@@ -1,5 +1,6 @@
 // The "Touch up" tool. The controls show and change the line that it has chosen, or the sheet's
 // settings if there's none.
+import widgets/toasts
 import ../rules/corners { Cues }
 import ../rules/geometry { Point }
 import ../rules/mark { Pen, Touches }
@@ -37,8 +38,27 @@ pub fn press_at(place: Point, units_per_pixel: F64) {
     return round_off(corner.station)
   }
 
-  @chosen_id = eraser.line_at(place, units_per_pixel)
+  pressed = eraser.line_at(place, units_per_pixel)
+  if pressed is not none and pressed == @chosen_id { return ask_for_corner(place, reach) }
+  @chosen_id = pressed
 }
+
+fn ask_for_corner(place: Point, reach: F64) {
+  station = wishing.turn_near(@chosen else return, place, reach) else return toasts.show(
+    "No corner there: that turn is within this line’s wobble.",
+    kind: :warning,
+  )
+
+  if has_corner_at(station) { return }
+  var wanted = copy @touches
+  wanted.wishes[station] = :corner
+  set_touches(wanted)
+  if not has_corner_at(station) {
+    toasts.show("That corner is noted, but for now its ink would turn by less than your wobble.")
+  }
+}
+
+fn has_corner_at(station: Int) -> Bool { @finished?.has_corner_at(station) == true }
 
 pub fn round_off(station: Int) {
   set_touches(wishing.round_off(@chosen else return, preferences.smoothing, station).touches)

@@ -1,8 +1,10 @@
 import test_tabs { BrowserTab, css, open_tab, role, wait }
 import ../helpers {
   chosen_line, clear_sheet, drag_through, inked, line_count, open_to_touch_up, poke, saved_picture,
-  are_near, inked_corners, roof_ramp_and_path, stepped, Tremor, shown_smoothing,
+  stops, choose_file, points_in, are_near, inked_corners, roof_ramp_and_path, stepped, Tremor,
+  shown_smoothing,
 }
+import ../rules/drawing_file
 import ../rules/mark { Ink, Nib }
 import ../rules/wobble { Wobble }
 
@@ -168,4 +170,82 @@ test "the chosen line's corners are ringed in every view, and the keyboard can r
   key = each("enter", "space")
   for _ in 0..2 { tab.press(key) }
   expect are_near(inked_corners(tab, 1), [eave], 4.0)
+}
+
+const bend = Point(750.0, 550.0)
+const refusal = "No corner there: that turn is within this line’s wobble."
+
+fn give_ramp_a_corner(tab: BrowserTab) {
+  poke(tab, 650.0, 550.0)
+  poke(tab, 740.0, 550.0)
+}
+
+test "an asked corner outlasts Corners, and a refusal or a corner that's there isn't a step" {
+  set_time_limit(3m)
+  tab = open_to_touch_up()
+  path = inked(tab, "d")[2]
+  give_ramp_a_corner(tab)
+  expect are_near(inked_corners(tab, 2), [bend], 6.0)
+  ends = points_in(inked(tab, "d")[1])
+  expect ends.first() == Point(550.0, 550.0) and ends.last() == Point(910.0, 420.0)
+  tab.type("Corners", "None, only curves")
+  poke(tab, 720.0, 550.0)
+  expect are_near(inked_corners(tab, 2), [bend], 6.0) and tab.count(css(".toast")) == 0
+
+  poke(tab, 650.0, 150.0)
+  poke(tab, 750.0, 150.0)
+  expect tab.is_visible(refusal) and inked(tab, "d")[2] == path
+  tab.click("Undo")
+  poke(tab, 650.0, 550.0)
+  expect shown_smoothing(tab) == "50% pauses_and_turns" and inked_corners(tab, 2).size == 1
+}
+
+test "pressing twice on a corner rounds it off and brings the very line back" {
+  set_time_limit(3m)
+  tab = open_to_touch_up()
+  before = inked(tab, "d")
+  poke(tab, 100.0, 400.0)
+  for _ in 0..2 { poke(tab, 300.0, 100.0) }
+  expect inked(tab, "d") == before and tab.count(css(".corner.paused")) == 2
+}
+
+test "touch-ups outlast a reload, and are in both saved files" {
+  set_time_limit(3m)
+  tab = open_to_touch_up()
+  poke(tab, 100.0, 400.0)
+  poke(tab, 300.0, 100.0)
+  give_ramp_a_corner(tab)
+  tab.click("Brook")
+  poke(tab, 650.0, 150.0)
+  tab.type("Steadiness", "80")
+  picture = saved_picture(tab)
+  expect picture.lines().size == 7
+    and inked(tab, "d").all(path => picture.contains(`d="` + path + `"`))
+  tab.click("Save original")
+  original = tab.downloads()[1].text()
+  strokes = drawing_file.read(original).marks.map(drawn => drawn.stroke)
+  expect strokes == roof_ramp_and_path().map(drawn => drawn.stroke)
+  expect strokes.map(drawn => drawn.samples.size) == [151, 101, 101]
+
+  tab.reload()
+  expect saved_picture(tab) == picture
+  clear_sheet(tab)
+  choose_file(tab, original)
+  expect saved_picture(tab) == picture
+}
+
+test "an erased line comes back in its place, with its corner" {
+  set_time_limit(3m)
+  tab = open_to_touch_up()
+  opened = inked(tab, "d")
+  give_ramp_a_corner(tab)
+  cornered = inked(tab, "d")
+  tab.press("e")
+  poke(tab, 650.0, 550.0)
+  tab.click("Undo")
+  expect inked(tab, "d") == cornered and cornered != opened
+  tab.click("Undo")
+  expect inked(tab, "d") == opened
+  for _ in 0..2 { tab.click("Redo") }
+  expect inked(tab, "d") == [opened[0], opened[2]]
 }
