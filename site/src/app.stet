@@ -22,7 +22,14 @@ claim never uses stroke.Stroke.record except [barrow.Barrow.follow, shaky_hand.H
 // touch-up, which keeps every stroke. So adjusting, comparing, measuring and saving can't touch a
 // raw point.
 claim never uses stored_lines.write except [drawing.make]
-claim never uses drawing.make except [sheet_view.Sheet, commands.Command.run, file_controls.open, drawing.touch_up]
+
+claim never uses drawing.make except [
+  sheet_view.Sheet,
+  commands.Command.run,
+  file_controls.open,
+  drawing.touch_up,
+]
+
 claim never uses commands.Command.run except [commands.press, toolbar.CommandButton]
 
 // The lines are replaced only on a yes, or if there are none.

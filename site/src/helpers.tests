@@ -143,6 +143,16 @@ pub fn roof_ramp_and_path() -> List<Mark> {
   ]
 }
 
+// A hurried turn of 60° and a straight line, by a very shaky hand.
+pub fn shaky_turn_and_level() -> List<Mark> {
+  usual = Wobble { size: 25.0, degrees: 20.0 }
+  tremor = Tremor { rate: 6.0, direction: Point(1.0, 0.0), roundness: 1.0 }
+  [
+    stepped([Point(100.0, 550.0), Point(400.0, 550.0), Point(550.0, 290.0)], 0.0, usual, tremor),
+    stepped([Point(100.0, 100.0), Point(400.0, 100.0), Point(700.0, 100.0)], 0.0, usual, tremor),
+  ]
+}
+
 pub fn shaky_roof() -> Mark {
   Mark {
     stroke: Frozen.of(Hand {}.draw(straight_sides(roof))),

@@ -2,6 +2,7 @@
 // and `Corner.of` has the last word on each.
 import json { Json }
 import ./geometry { Point, Turn }
+import ./sides { Sides }
 import ./track { Station, station_near, stations_per_arm, turn_at }
 import ./wobble { Wobble }
 
@@ -15,10 +16,12 @@ pub const closest_corners = 8
 const most_arm_bend = 50.0
 
 // What gave a corner away. A pause is good evidence, so it needs less of an angle and shorter arms.
+// The last two were asked for, and only have to be larger than the wobble.
 pub table Cue    | least_degrees: F64 | arm: Int {
   pause          | 25.0               | 8
   sustained_turn | 42.0               | 16
-  asked | 0.0 | stations_per_arm
+  asked          | 0.0                | stations_per_arm
+  long_sides     | 0.0                | stations_per_arm
 }
 
 pub table Cues     | label: Str            | has_pauses: Bool | has_turns: Bool {
@@ -46,6 +49,11 @@ pub type Corner {
   claim @turn.through(@point).degrees() > @wobble.degrees
     and @turn.through(@point).depth() > @wobble.size
 
+// The ink goes straight past this many stations to each side, which would only blunt it again.
+pub fn Corner.clearance(self) -> Int {
+  if @cue == :long_sides { sides.blunted } else { 0 }
+}
+
 fn Corner.of(point: Point, station: Int, cue: Cue, turn: Turn, wobble: Wobble) -> Corner? {
   claim (result is not none) == every made in [turn, turn.through(point)] {
     made.degrees() > wobble.degrees and made.depth() > wobble.size
@@ -56,13 +64,25 @@ fn Corner.of(point: Point, station: Int, cue: Cue, turn: Turn, wobble: Wobble) -
 }
 
 // The corner's turn is the one that this track makes, from an arm before its station to an arm
-// after. Its point is no farther from that turn's tip than the hand itself was thereabouts.
+// after, or between long sides. Its point is no farther from the track than the hand itself was
+// thereabouts.
 pub spec fn Corner.is_on(self, stations: [Station]) -> Bool {
   0 <= @station < stations.size
-    and identical(@turn.before, stations[max(@station - stations_per_arm, 0)].aim)
+    and is_within_reach(@point, stations[@station].aim, stations, @station)
+    and if @cue == :long_sides { @is_between_sides(stations) } else { @is_between_arms(stations) }
+}
+
+spec fn Corner.is_between_arms(self, stations: [Station]) -> Bool {
+  identical(@turn.before, stations[max(@station - stations_per_arm, 0)].aim)
     and identical(@turn.tip, stations[@station].aim)
     and identical(@turn.after, stations[min(@station + stations_per_arm, stations.size - 1)].aim)
-    and is_within_reach(@point, @turn.tip, stations, @station)
+}
+
+// Long sides reach farther along the track, which sticks out between them by more than the wobble.
+spec fn Corner.is_between_sides(self, stations: [Station]) -> Bool {
+  (any from in 0..@station { identical(@turn.before, stations[from].aim) })
+    and (any to in @station + 1..stations.size { identical(@turn.after, stations[to].aim) })
+    and @turn.through(stations[@station].aim).depth() > @wobble.size
 }
 
 spec fn is_within_reach(point: Point, tip: Point, stations: [Station], index: Int) -> Bool {
@@ -74,12 +94,13 @@ spec fn is_within_reach(point: Point, tip: Point, stations: [Station], index: In
 // The corners along a track, in order.
 pub fn find(stations: [Station], wobble: Wobble, cues: Cues) -> List<Corner> {
   claim every corner in result { identical(corner.wobble, wobble) and corner.is_on(stations) }
+  claim every corner in result { corner.cue != :long_sides }
 
   pause_ms = pause_threshold(stations)
   var candidates = List<Corner>()
   for index in 0..stations.size {
     invariant every corner in candidates {
-      identical(corner.wobble, wobble) and corner.is_on(stations)
+      identical(corner.wobble, wobble) and corner.is_on(stations) and corner.cue != :long_sides
     }
 
     cue = cue_at(stations, index, cues, pause_ms) else continue
@@ -92,7 +113,12 @@ pub fn find(stations: [Station], wobble: Wobble, cues: Cues) -> List<Corner> {
 }
 
 // The corners that were found, once the wishes have had their say.
-pub fn as_wished(found: [Corner], stations: [Station], wobble: Wobble, wishes: Wishes) -> List<Corner> {
+pub fn as_wished(
+  found: [Corner],
+  stations: [Station],
+  wobble: Wobble,
+  wishes: Wishes,
+) -> List<Corner> {
   var wanted = found.filter(corner => not wishes.has(corner.station))
   if wishes.is_empty() { return wanted }
 
@@ -113,7 +139,48 @@ pub fn asked_at(stations: [Station], index: Int, cue: Cue, wobble: Wobble) -> Co
   require 0 <= index < stations.size
 
   turn = turn_at(stations, index, stations_per_arm)
-  Corner.of(sharpened_tip(turn, stations, index, wobble), index, cue, turn, wobble)
+  close_up = Corner.of(sharpened_tip(turn, stations, index, wobble), index, cue, turn, wobble)
+  if close_up is not none and cue != :asked { return close_up }
+  long = sides.around(stations, index, wobble) else return close_up
+
+  // From close by, a tremor's crest can make a gentle turn look sharp.
+  if long.degrees <= wobble.degrees and turn.tip.distance_to(long.meeting) <= 2.0 * wobble.size {
+    return none
+  }
+
+  between(long, stations, index, wobble) else return close_up
+}
+
+// The turn's tip is put back where the sides meet, so that haste doesn't count against its angle.
+fn between(long: Sides, stations: [Station], index: Int, wobble: Wobble) -> Corner? {
+  require 0 <= index < stations.size
+
+  is_at_middle = (long.middle - index).abs() < closest_corners / 2
+  if not (is_at_middle and long.turn_more_than(wobble)) { return none }
+  tip = stations[index].aim
+  blunt = Turn { before: stations[long.from].aim, tip, after: stations[long.to].aim }
+  if not (blunt.depth() > wobble.size) { return none }
+  point = moved_toward(long.meeting, stations, index)
+  Corner.of(point, index, :long_sides, blunt.through(point), wobble)
+}
+
+// The aim at `index`, moved no farther than the hand itself was from it thereabouts.
+fn moved_toward(goal: Point, stations: [Station], index: Int) -> Point {
+  require 0 <= index < stations.size
+  claim is_within_reach(result, stations[index].aim, stations, index)
+
+  tip = stations[index].aim
+  var reach = 0.0, farthest = index
+  for near in max(index - pause_reach, 0)..min(index + pause_reach + 1, stations.size) {
+    invariant 0 <= farthest < stations.size and (farthest - index).abs() <= pause_reach
+
+    reached = tip.distance_to(stations[near].hand)
+    if reached > reach { (reach, farthest) = (reached, near) }
+  }
+
+  // Stopping just short keeps the floats' own rounding from taking it too far.
+  point = tip + (goal - tip).unit() * min(tip.distance_to(goal), 0.999 * reach)
+  if tip.distance_to(point) <= tip.distance_to(stations[farthest].hand) { point } else { tip }
 }
 
 fn cue_at(stations: [Station], index: Int, cues: Cues, pause_ms: F64) -> Cue? {

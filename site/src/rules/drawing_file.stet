@@ -57,11 +57,13 @@ pub fn Original.picture(self) -> Text {
 fn path_element(drawn: Mark, on_sheet: Smoothing) -> Html {
   // The picture has the very path that's proved in `paths`, if that has nothing to escape.
   spec smoothing = drawn.touches.smoothing(on_sheet)
-  claim if paths.steadied(drawn.stroke, smoothing, wishes: drawn.touches.wishes) returns whole and needs_no_escapes(whole) {
+  claim if paths.steadied(drawn.stroke, smoothing, wishes: drawn.touches.wishes) returns whole
+      and needs_no_escapes(whole) {
     result.text().ends_with(" d=\"{whole}\"/>\n")
   }
 
-  path = paths.steadied(drawn.stroke, drawn.touches.smoothing(on_sheet), wishes: drawn.touches.wishes)
+  path =
+    paths.steadied(drawn.stroke, drawn.touches.smoothing(on_sheet), wishes: drawn.touches.wishes)
   "<path stroke=\"{drawn.pen.ink.color}\" stroke-width=\"{drawn.pen.nib.width}\" d=\"{path}\"/>\n"
 }
 

@@ -58,7 +58,8 @@ pub fn steady(stroke: Stroke, smoothing: Smoothing, wishes: Wishes = Map()) -> L
   claim result.start().x == first.x and result.start().y == first.y
   claim result.end().x == last.x and result.end().y == last.y
 
-  // A turn smaller than the stroke's wobble never becomes a corner, whatever the settings.
+  // A turn smaller than the stroke's wobble never becomes a corner, whatever the settings or
+  // wishes.
   claim every corner in result.corners {
     corner.turn.degrees() > stroke.wobble.degrees and corner.turn.depth() > stroke.wobble.size
   }
@@ -76,8 +77,11 @@ pub fn steady(stroke: Stroke, smoothing: Smoothing, wishes: Wishes = Map()) -> L
   // The ink itself turns by more than the wobble's angle there.
   claim every i in 0..result.corners.size { result.inked_turn(i).degrees() > stroke.wobble.degrees }
 
-  // A corner that was rounded off stays so.
+  // A corner that was rounded off stays so, and long sides count only where one was asked for.
   claim every corner in result.corners { wishes.get(corner.station) != some(:curve) }
+  claim every corner in result.corners {
+    corner.cue != :long_sides or wishes.get(corner.station) == some(:corner)
+  }
 
   stations = track.stations(stroke)
   rig = Rig(stroke.wobble, smoothing.steadiness)
@@ -141,9 +145,10 @@ fn by_way_of(found: [Corner], stroke: Stroke, stations: [Station], rig: Rig) -> 
     invariant every i in 0..done { identical(runs[i].end(), found[i].point) }
     invariant every i in 1..done { identical(runs[i].start(), found[i - 1].point) }
 
-    runs.push(run_along(from, stations[passed..corner.station], corner.point, stroke.wobble, rig))
+    between = stations[passed..max(passed, corner.station - corner.clearance())]
+    runs.push(run_along(from, between, corner.point, stroke.wobble, rig))
     from = corner.point
-    passed = corner.station + 1
+    passed = corner.station + 1 + corner.clearance()
   }
 
   runs.push(run_along(from, stations[passed..], stroke.end(), stroke.wobble, rig))

@@ -3,11 +3,15 @@ import ./corners { Corner, Wish, closest_corners }
 import ./geometry { Point }
 import ./line { Smoothing }
 import ./mark { Mark }
+import ./sides
 import ./track { Station, stations_per_arm }
-import ./wobble { arm_length }
+import ./wobble { Wobble, arm_length }
 
 // A corner that's asked for is at most this many units from the press.
 const asking_reach = 40.0
+
+// Sides that are seen from off to one side meet only roughly at the turn.
+const tries_at_middle = 4
 
 pub fn nearest(found: [Corner], place: Point, reach: F64) -> Corner? {
   corner = try found.min_by(corner => corner.point.distance_to(place))
@@ -93,11 +97,26 @@ fn peaks_near(drawn: Mark, stations: [Station], place: Point) -> List<Corner> {
     })
 
     if is_peak {
-      peaks.push(corners.asked_at(stations, index, :asked, usual) else continue)
+      peaks.push(
+        corners.asked_at(stations, middle_of_turn(stations, index, usual), :asked, usual)
+          else continue
+      )
     }
   }
 
   peaks
+}
+
+// A tremor can shift the peak of a gentle or a rounded turn, but not the place where its sides
+// meet.
+fn middle_of_turn(stations: [Station], peak: Int, usual: Wobble) -> Int {
+  var middle = peak
+  for _ in 0..tries_at_middle {
+    middle = (sides.around(stations, middle, usual) else break).middle
+  }
+
+  // A peak that stands out by more than the wobble is the hand's own, such as a notch in one side.
+  if sharpness(stations, peak) - sharpness(stations, middle) > usual.size { peak } else { middle }
 }
 
 // The arms are equal, so the deeper turn is the sharper. An angle can't find a hairpin's tip.

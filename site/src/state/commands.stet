@@ -10,7 +10,7 @@ import ./touch_up
 pub table Command | label: Str | keys: Keys    | tip: Str {
   undo            | "Undo"     | "mod+z"       | "Undo (Ctrl or ⌘ + Z)"
   redo            | "Redo"     | "mod+shift+z" | "Redo (Ctrl or ⌘ + Shift + Z)"
-  touch_up | "Touch up" | "t" | "Press on a line to change it alone (T)"
+  touch_up        | "Touch up" | "t"           | "Press on a line to change it alone (T)"
   erase           | "Erase"    | "e"           | "Press on a line to remove it (E)"
   clear           | "Clear"    | ""            | "Remove every line. Undo brings them back."
 }

@@ -1,8 +1,8 @@
 import test_tabs { BrowserTab, css, open_tab, role, wait }
 import ../helpers {
   chosen_line, clear_sheet, drag_through, inked, line_count, open_to_touch_up, poke, saved_picture,
-  stops, choose_file, points_in, are_near, inked_corners, roof_ramp_and_path, stepped, Tremor,
-  shown_smoothing,
+  answer, shaky_turn_and_level, stops, choose_file, points_in, are_near, inked_corners,
+  roof_ramp_and_path, stepped, Tremor, shown_smoothing,
 }
 import ../rules/drawing_file
 import ../rules/mark { Ink, Nib }
@@ -248,4 +248,33 @@ test "an erased line comes back in its place, with its corner" {
   expect inked(tab, "d") == opened
   for _ in 0..2 { tab.click("Redo") }
   expect inked(tab, "d") == [opened[0], opened[2]]
+}
+
+test "a very shaky hand's hurried turn can be asked for, but nothing on its straight line" {
+  set_time_limit(3m)
+  tab = open_to_touch_up(marks: shaky_turn_and_level())
+  level = inked(tab, "d")[1]
+  expect tab.count(css(".corner")) == 0
+  for _ in 0..2 { poke(tab, 400.0, 550.0) }
+  expect are_near(inked_corners(tab, 1), [Point(400.0, 550.0)], 25.0)
+  ends = points_in(inked(tab, "d")[0])
+  expect ends.first() == Point(100.0, 562.0) and ends.last() == Point(542.95, 280.29)
+
+  poke(tab, 400.0, 100.0)
+  for step in 0..7 {
+    wait(6s)
+    poke(tab, 110.0 + 97.0 * F64(step), 100.0)
+    expect tab.count(css(".toast"), showing: refusal) == 1 and inked(tab, "d")[1] == level
+  }
+}
+
+test "an original that asks for a corner within the wobble opens without it" {
+  set_time_limit(3m)
+  tab = open_to_touch_up(marks: [roof_ramp_and_path()[1]])
+  give_ramp_a_corner(tab)
+  tab.click("Save original")
+  choose_file(tab, tab.downloads()[0].text().replace(`"degrees":15`, `"degrees":45`))
+  expect tab.count(css(".corner")) == 1
+  answer(tab, "Replace mine")
+  expect line_count(tab) == 1 and inked_corners(tab, 1).is_empty() and chosen_line(tab) is none
 }

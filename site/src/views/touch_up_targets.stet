@@ -19,7 +19,11 @@ pub view TouchUpTargets() {
       />
       if touch_up.chosen_id == id and touch_up.finished is some(finished) {
         for i, corner in finished.corners key corner.station {
-          <CornerTarget place={corner.point} number={i + 1} on.hit={touch_up.round_off(corner.station)}/>
+          <CornerTarget
+            place={corner.point}
+            number={i + 1}
+            on.hit={touch_up.round_off(corner.station)}
+          />
         }
       }
     }
