@@ -1,11 +1,12 @@
 import json
 import random
 import test_tabs { BrowserTab, css }
-import ../helpers { answer, choose_file, clear_sheet, open_sheet, shown_smoothing, stops }
+import ../helpers { answer, choose_file, clear_sheet, open_sheet, shown_smoothing, stops, inked }
 import ../rules/corners { Cues }
 import ../rules/drawing_file { Original }
 import ../rules/line { Smoothing }
-import ../rules/mark { Ink, Pen }
+import ../rules/mark { Ink, Pen, Touches }
+import ../rules/paths
 import ../rules/stroke { Sample, Stroke }
 import ../rules/wobble { Wobble }
 
@@ -23,7 +24,18 @@ fn fine_mark(number: Int) -> Mark {
   Mark { stroke: Frozen.of(drawn), pen: Pen { ink: Ink.all[number % Ink.all.size] } }
 }
 
-type Step = open | erase(which: u8) | undo | redo | adjust(u8) | reload | clear | another_tab_draws
+type Step =
+  | open
+  | erase(which: u8)
+  | undo
+  | redo
+  | adjust(u8)
+  | reload
+  | clear
+  | another_tab_draws
+  | touch_up(which: u8, Touch)
+
+type Touch = ink | steadiness | cues | automatic
 
 // What Undo or Redo would bring back. Only an opening's has a smoothing.
 data Other { marks: List<Mark>, smoothing: Smoothing? = none }
@@ -59,6 +71,28 @@ fn Model.forget_history(edit self) {
   @future.clear()
 }
 
+// A control that's set to what it shows already sends no event.
+fn Touch.make(self, edit drawn: Mark, wanted: Smoothing, on_sheet: Smoothing, tab: BrowserTab) {
+  match self {
+    :ink => {
+      drawn.pen.ink = Ink.all[Int(wanted.cues)]
+      tab.press_in(drawn.pen.ink.label, "enter")
+    }
+    :steadiness => if wanted.steadiness != (drawn.touches.steadiness else on_sheet.steadiness) {
+      drawn.touches.steadiness = wanted.steadiness
+      tab.type("Steadiness", "{wanted.steadiness}")
+    }
+    :cues => if wanted.cues != (drawn.touches.cues else on_sheet.cues) {
+      drawn.touches.cues = wanted.cues
+      tab.type("Corners", wanted.cues.label)
+    }
+    :automatic => if drawn.touches != Touches {} {
+      drawn.touches = Touches {}
+      tab.click("Back to automatic")
+    }
+  }
+}
+
 // Takes the step both here and on the page.
 fn Model.follow(edit self, step: Step, tab: BrowserTab) {
   @made += 3
@@ -75,6 +109,15 @@ fn Model.follow(edit self, step: Step, tab: BrowserTab) {
       tab.press_in("Erase line {at + 1}", "enter")
       tab.press("e")
       @change_to(@marks[..at] + @marks[at + 1..])
+    }
+    :touch_up(which, touch) => if not @marks.is_empty() {
+      at = Int(which) % @marks.size
+      tab.press("t")
+      tab.press_in("Touch up line {at + 1}", "enter")
+      var marks = copy @marks
+      touch.make(edit marks[at], some_smoothing(which), @smoothing, tab)
+      tab.press_in("Both", "t")
+      if marks != @marks { @change_to(marks) }
     }
     :undo => {
       tab.press("ctrl+z")
@@ -123,6 +166,13 @@ fn expect_page_follows_model(steps: [Step]) {
     for i, drawn in model.marks {
       expect stops(tab, ".raw-lines path:nth-of-type({i + 1})")[1..] == drawn.stroke.points()
     }
+
+    expect inked(tab, "stroke") == model.marks.map(drawn => "{drawn.pen.ink.color}")
+    expect inked(tab, "d") == model.marks.map(drawn => {
+      steadiness = drawn.touches.steadiness else model.smoothing.steadiness
+      cues = drawn.touches.cues else model.smoothing.cues
+      paths.steadied(drawn.stroke, Smoothing { steadiness, cues })
+    })
   }
 
   // This is left until the end, since Chromium allows only ten downloads in a burst.
@@ -140,6 +190,19 @@ test "whatever is done to a drawing, it has the right smoothing and exactly its 
     byte = u8(dice.below(256))
     common: List<Step> = [:erase(byte), :undo, :redo]
     choices = common + common + [:open, :adjust(byte), :reload, :clear, :another_tab_draws]
+    steps.push(choices[dice.below(choices.size)])
+  }
+
+  expect_page_follows_model(steps)
+}
+
+test "touch-ups change just their own line, among any other changes, undos and redos" {
+  set_time_limit(3m)
+  var dice = random.new(each(1, 2, 3)), steps: List<Step> = [:open]
+  for _ in 0..40 {
+    byte = u8(dice.below(256))
+    common = Touch.all.map(touch => Step.touch_up(byte, touch)) + [:undo, :undo, :redo]
+    choices = common + common + [:erase(byte), :open, :adjust(byte), :reload, :another_tab_draws]
     steps.push(choices[dice.below(choices.size)])
   }
 

@@ -278,3 +278,16 @@ test "an original that asks for a corner within the wobble opens without it" {
   answer(tab, "Replace mine")
   expect line_count(tab) == 1 and inked_corners(tab, 1).is_empty() and chosen_line(tab) is none
 }
+
+test "the new controls are as large as the old ones, and fit a phone" {
+  tab = open_to_touch_up()
+  tab.resize(each(340, 1280), 700)
+  slider = tab.bounding_box(css("input[type=range]"))
+  tab.press_in("Touch up line 1", "enter")
+  expect tab.bounding_box(css("input[type=range]")) == slider
+  expect not tab.overflows_horizontally(css("html"))
+  for label in ["Touch up", "Back to automatic"] {
+    box = tab.bounding_box(role(:button, label))
+    expect box.width >= 44.0 and box.height >= 44.0
+  }
+}

@@ -1,3 +1,4 @@
+import ../rules/line { Line }
 import ../rules/mark { Mark }
 import ../state/comparison { Showing }
 import ../state/drawing
@@ -23,10 +24,10 @@ pub view CompareControls() {
         value={comparison.split_percent}
         on.input={comparison.split_at(value)}
       />
-    } else if touch_up.chosen is some(chosen) {
-      <Tally name="Chosen line" drawn={chosen}/>
+    } else if touch_up.chosen is some(chosen) and touch_up.finished is some(finished) {
+      <Tally name="Chosen line" drawn={chosen} finished={finished}/>
     } else if drawing.latest is some(latest) {
-      <Tally name="Last line" drawn={latest}/>
+      <LastLineTally drawn={latest}/>
     } else {
       <p class="muted">
         "Your raw points are always kept, so you can change the smoothing at any time."
@@ -35,12 +36,17 @@ pub view CompareControls() {
   </section>
 }
 
-view Tally(name: Str, drawn: Mark) {
+view LastLineTally(drawn: Mark) {
   live finished = drawn.steadied(preferences.smoothing)
+
+  <Tally name="Last line" drawn={drawn} finished={@finished}/>
+}
+
+view Tally(name: Str, drawn: Mark, finished: Line) {
   live points = drawn.stroke.samples.size.with_noun("point", "points")
-  live curves = @finished.curve_count().with_noun("curve", "curves")
-  live pauses = @finished.corners.count(corner => corner.cue == :pause)
-  live turns = @finished.corners.size - @pauses
+  live curves = finished.curve_count().with_noun("curve", "curves")
+  live pauses = finished.corners.count(corner => corner.cue == :pause)
+  live turns = finished.corners.size - @pauses
 
   <p class="tally muted">
     <span>"{name}: {@points} became {@curves}."</span>
