@@ -44,18 +44,23 @@ pub fn press_at(place: Point, units_per_pixel: F64) {
 }
 
 fn ask_for_corner(place: Point, reach: F64) {
-  station = wishing.turn_near(@chosen else return, place, reach) else return toasts.show(
-    "No corner there: that turn is within this line’s wobble.",
-    kind: :warning,
-  )
+  station = wishing.turn_near(@chosen else return, place, reach)
+    else return tell("No corner there: that turn is within this line’s wobble.")
 
   if has_corner_at(station) { return }
   var wanted = copy @touches
   wanted.wishes[station] = :corner
   set_touches(wanted)
   if not has_corner_at(station) {
-    toasts.show("That corner is noted, but for now its ink would turn by less than your wobble.")
+    tell("That corner is noted, but for now its ink would turn by less than your wobble.")
   }
+}
+
+// Each message takes the last one's place, since a pile of them would cover the controls.
+action tell(message: Text) {
+  restart if running
+
+  _ = await toasts.show_with_button(message, "OK", kind: :warning, duration: 5s)
 }
 
 fn has_corner_at(station: Int) -> Bool { @finished?.has_corner_at(station) == true }

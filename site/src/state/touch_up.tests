@@ -262,7 +262,6 @@ test "a very shaky hand's hurried turn can be asked for, but nothing on its stra
 
   poke(tab, 400.0, 100.0)
   for step in 0..7 {
-    wait(6s)
     poke(tab, 110.0 + 97.0 * F64(step), 100.0)
     expect tab.count(css(".toast"), showing: refusal) == 1 and inked(tab, "d")[1] == level
   }
