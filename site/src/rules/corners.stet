@@ -119,11 +119,19 @@ pub fn as_wished(
   wobble: Wobble,
   wishes: Wishes,
 ) -> List<Corner> {
+  proved require every corner in found {
+    identical(corner.wobble, wobble) and corner.is_on(stations) and corner.cue != :long_sides
+  }
+
+  claim every corner in result { corner.is_allowed(stations, wobble, wishes) }
+
   var wanted = found.filter(corner => not wishes.has(corner.station))
   if wishes.is_empty() { return wanted }
 
   pause_ms = pause_threshold(stations)
   for index in 0..stations.size {
+    invariant every corner in wanted { corner.is_allowed(stations, wobble, wishes) }
+
     if wishes.get(index) != some(:corner) { continue }
 
     // One that the pen can see for itself comes back just as it was.
@@ -134,9 +142,19 @@ pub fn as_wished(
   wanted.sorted_by(corner => corner.station)
 }
 
+spec fn Corner.is_allowed(self, stations: [Station], wobble: Wobble, wishes: Wishes) -> Bool {
+  identical(@wobble, wobble)
+    and @is_on(stations)
+    and wishes.get(@station) != some(:curve)
+    and (@cue != :long_sides or wishes.get(@station) == some(:corner))
+}
+
 // The corner that asking at this station would make, unless its turn is within the wobble.
 pub fn asked_at(stations: [Station], index: Int, cue: Cue, wobble: Wobble) -> Corner? {
-  require 0 <= index < stations.size
+  require 0 <= index < stations.size, cue != :long_sides
+  claim if result is some(corner) {
+    corner.station == index and identical(corner.wobble, wobble) and corner.is_on(stations)
+  }
 
   turn = turn_at(stations, index, stations_per_arm)
   close_up = Corner.of(sharpened_tip(turn, stations, index, wobble), index, cue, turn, wobble)
@@ -153,7 +171,10 @@ pub fn asked_at(stations: [Station], index: Int, cue: Cue, wobble: Wobble) -> Co
 
 // The turn's tip is put back where the sides meet, so that haste doesn't count against its angle.
 fn between(long: Sides, stations: [Station], index: Int, wobble: Wobble) -> Corner? {
-  require 0 <= index < stations.size
+  require 0 <= long.from < index < long.to < stations.size
+  claim if result is some(corner) {
+    corner.station == index and identical(corner.wobble, wobble) and corner.is_on(stations)
+  }
 
   is_at_middle = (long.middle - index).abs() < closest_corners / 2
   if not (is_at_middle and long.turn_more_than(wobble)) { return none }

@@ -32,6 +32,7 @@ pub fn read(text: Str) -> Original {
     if json.spells(text, saved) { succeeds and identical(result, saved) }
   }
 
+  proof maps_go_by_entries()
   json.try_decode<Original>(text) else fail Unreadable {}
 }
 

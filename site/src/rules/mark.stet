@@ -40,10 +40,14 @@ pub data Mark { stroke: Frozen<Stroke>, pen: Pen, touches: Touches = Touches {} 
 pub Mark is Json
 
 pub fn Mark.steadied(self, on_sheet: Smoothing) -> Line {
+  claim every corner in result.corners { @touches.wishes.get(corner.station) != some(:curve) }
+
   line.steady(@stroke, @touches.smoothing(on_sheet), wishes: @touches.wishes)
 }
 
 // The browser keeps a line as JSON, and a reload reads that back with every point as it was.
 pub proof fn reads_back(drawn: Mark) {
   claim identical(json.try_decode<Mark>(json.encode(drawn)), some(drawn))
+
+  proof maps_go_by_entries()
 }

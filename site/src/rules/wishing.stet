@@ -34,6 +34,8 @@ pub fn round_off(drawn: Mark, on_sheet: Smoothing, station: Int) -> Mark {
 
   // The pen may see one turn twice, and ink either of the two, depending on the settings.
   for twin in known_corners(drawn, track.stations(drawn.stroke)) {
+    invariant rounded.touches.wishes.get(station) == some(:curve)
+
     if (twin.station - station).abs() <= stations_per_arm
         and not shown.has_corner_at(twin.station) {
       rounded.touches.wishes[twin.station] = :curve
@@ -42,6 +44,8 @@ pub fn round_off(drawn: Mark, on_sheet: Smoothing, station: Int) -> Mark {
 
   // Losing a corner reshapes the ink, which can sharpen one that was too gentle to keep.
   loop {
+    invariant rounded.touches.wishes.get(station) == some(:curve)
+
     risen = rounded.steadied(on_sheet).corners.filter(corner => {
       not shown.has_corner_at(corner.station) and not is_asked_for(drawn, corner.station)
     })
