@@ -239,13 +239,23 @@ class RealBrowser(unittest.TestCase):
         self.assertIn("1 line would go", self.tab.value(QUESTION) or "")
         self.assertEqual(self.tab.value(LINE_COUNT), 1)
 
-    def reload_two_lines_slowly(self):
+    def store_two_lines_on_a_slow_disk(self):
         self.tab.draw_dot()
         self.tab.draw_dot()
         self.tab.wait_for(f"{LINE_COUNT} == 2")
         self.tab.wait_for("dispatchEvent(new Event('beforeunload', { cancelable: true }))")
         names = self.tab.value("indexedDB.databases().then(all => all.map(one => one.name))")
         self.tab.call("Page.addScriptToEvaluateOnNewDocument", source=SLOW_DISK % json.dumps(names))
+
+    def test_the_plank_gives_way_to_lines_that_are_slow_to_load(self):
+        self.store_two_lines_on_a_slow_disk()
+        self.tab.call("Page.navigate", url=self.address)
+        self.tab.middle_of("Skip for now")
+        self.tab.value("window.is_disk_ready = true")
+        self.tab.wait_for(f"{LINE_COUNT} == 2")
+
+    def reload_two_lines_slowly(self):
+        self.store_two_lines_on_a_slow_disk()
         self.tab.open_sheet(self.address)
         self.assertEqual(self.tab.value(LINE_COUNT), 0)
 
