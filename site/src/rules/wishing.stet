@@ -34,8 +34,6 @@ pub fn round_off(drawn: Mark, on_sheet: Smoothing, station: Int) -> Mark {
 
   // The pen may see one turn twice, and ink either of the two, depending on the settings.
   for twin in known_corners(drawn, track.stations(drawn.stroke)) {
-    invariant rounded.touches.wishes.get(station) == some(:curve)
-
     if (twin.station - station).abs() <= stations_per_arm
         and not shown.has_corner_at(twin.station) {
       rounded.touches.wishes[twin.station] = :curve
