@@ -39,11 +39,12 @@ pub view SmoothingControls() {
         max="100"
         step="5"
         value={@steadiness}
-        on.pointerdown={@held_line = touch_up.chosen_id}
+        on.pointerdown={if event.button == 0 { @held_line = touch_up.chosen_id }}
         on.input={slide_to(value)}
         on.change={end_drag()}
         on.pointerup={end_drag()}
         on.pointercancel={end_drag()}
+        on.blur={end_drag()}
       />
       <button
         aria-label="More steady"
