@@ -290,3 +290,16 @@ test "the new controls are as large as the old ones, and fit a phone" {
     expect box.width >= 44.0 and box.height >= 44.0
   }
 }
+
+test "the hint about corners stays in the window once a line is chosen, on a phone too" {
+  set_time_limit(3m)
+  tab = open_to_touch_up()
+  (width, height) = each((1280, 800), (390, 844), (375, 667), (340, 700))
+  tab.resize(width, height)
+  hint = "Press on it again to add a corner, or to round one off."
+  expect tab.is_visible(hint)
+  poke(tab, 100.0, 400.0)
+  expect tab.is_visible("Line 1 is chosen.") and tab.is_visible(hint)
+  (sheet, words) = (tab.bounding_box(css(".surface")), tab.bounding_box(css("p", text: hint)))
+  expect sheet.y >= 0.0 and words.y + words.height <= F64(height)
+}

@@ -11,9 +11,10 @@ pub view TouchUpControls() {
         <b>"Line {position + 1} is chosen."</b>
         " Ink, nib, Steadiness and Corners change it alone."
       } else {
-        "Press on a line to choose it. Press on it again to add a corner, or to round one off."
+        "Press on a line to choose it."
       }
     </p>
+    <p>"Press on it again to add a corner, or to round one off."</p>
     <button disabled={touch_up.touches == Touches {}} on.click={touch_up.back_to_automatic()}>
       "Back to automatic"
     </button>
