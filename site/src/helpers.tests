@@ -82,10 +82,12 @@ pub fn points_in(path: Str) -> List<Point> {
   })
 }
 
-// The most degrees that a steadied line's path turns by within two units to each side of a place.
-// It reads the path's text, so it sees a point whether or not the pen calls that a corner.
-pub fn sharpest_turn(path: Str) -> F64 {
-  controls = points_in(path)
+// A steadied line's path has one piece, or two if it's a shape's: its join, and then the line.
+pub fn pieces_of(path: Str) -> List<Text> { path.split('M').list()[1..].map(piece => "M{piece}") }
+
+// Places close together along one piece of a steadied line's path.
+pub fn places_on(piece: Str) -> List<Point> {
+  controls = points_in(piece)
   var fine: List<Point> = [controls[0]]
   for first in 0..controls.size - 1 by 3 {
     for step in 1..=200 {
@@ -100,7 +102,19 @@ pub fn sharpest_turn(path: Str) -> F64 {
     }
   }
 
-  even = polyline.respaced(fine, 0.25)
+  fine
+}
+
+// Whether the middle of the ink passes within 2 units of every place from `from` to `to`.
+pub fn is_inked(path: Str, from: Point, to: Point) -> Bool {
+  ink = pieces_of(path).flat_map(piece => polyline.respaced(places_on(piece), 0.25))
+  polyline.respaced([from, to], 0.5).all(place => ink.any(near => near.distance_to(place) <= 2.0))
+}
+
+// The most degrees that a steadied line's path turns by within two units to each side of a place.
+// It reads the path's text, so it sees a point whether or not the pen calls that a corner.
+pub fn sharpest_turn(path: Str) -> F64 {
+  even = polyline.respaced(places_on(path), 0.25)
   var most = 0.0
   for i in 8..even.size - 8 {
     most = max(most, Turn { before: even[i - 8], tip: even[i], after: even[i + 8] }.degrees())
@@ -129,6 +143,19 @@ pub fn stepped(turns: [Point], rest_ms: F64, usual: Wobble, tremor: Tremor) -> M
   }
 
   Mark { stroke: Frozen.of(drawn), pen: Pen {} }
+}
+
+// It's Brook and Fine, by a hand that's still, but was measured with a wobble of `size` and 20°.
+pub fn ruled(turns: [(F64, F64)], size: F64 = 10.0) -> Mark {
+  usual = Wobble { size, degrees: 20.0 }
+  drawn = stepped(turns.map(((x, y)) => Point(x, y)), 480.0, usual, Tremor { width: 0.0 })
+  Mark { ..drawn, pen: Pen { ink: :brook, nib: :fine } }
+}
+
+// A square that begins in the middle of its top, at (200, 100), and finishes at (`x`, `y`).
+pub fn frame(x: F64 = 184.0, y: F64 = 100.0, size: F64 = 10.0) -> Mark {
+  turns = [(300.0, 100.0), (300.0, 300.0), (100.0, 300.0), (100.0, 100.0)]
+  ruled([(200.0, 100.0)] + turns + [(x, y)], size: size)
 }
 
 pub const ramp = [Point(550.0, 550.0), Point(750.0, 550.0), Point(910.0, 420.0)]

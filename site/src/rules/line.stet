@@ -1,6 +1,7 @@
 // Turns a raw stroke into a finished line. The stroke is only read, so this can be done again at
 // any time, with other settings.
 import json { Json }
+import ./closing
 import ./corners { Corner, Cues, Wishes }
 import ./curves { Curve, Run }
 import ./geometry { Point, Turn }
@@ -26,12 +27,21 @@ pub Smoothing is StandIn {
   }
 }
 
-pub type Line { pub readonly runs: List<Run>, pub readonly corners: List<Corner> }
+// A shape also has a `join`, which is inked across the gap between its ends.
+pub type Line {
+  pub readonly runs: List<Run>,
+  pub readonly corners: List<Corner>,
+  pub readonly join: Curve?,
+}
   // A line has no gaps, and one smooth run gives way to another only at a corner.
   claim @runs.size == @corners.size + 1
   claim every i in 0..@corners.size {
     identical(@runs[i].end(), @corners[i].point)
       and identical(@runs[i + 1].start(), @corners[i].point)
+  }
+  // A join leaves no gap at either end.
+  claim if @join is some(join) {
+    identical(join.from, @runs[0].start()) and identical(join.to, @runs[@runs.size - 1].end())
   }
 
 pub fn Line.start(self) -> Point { @runs[0].start() }
@@ -152,7 +162,9 @@ fn by_way_of(found: [Corner], stroke: Stroke, stations: [Station], rig: Rig) -> 
   }
 
   runs.push(run_along(from, stations[passed..], stroke.end(), stroke.wobble, rig))
-  Line { runs, corners: found }
+  (first, last) = (runs[0].first_curve(), runs[runs.size - 1].last_curve())
+  join = if closing.is_shape(stroke) { closing.join(first, last, stroke.wobble) } else { none }
+  Line { runs, corners: found, join }
 }
 
 fn run_along(from: Point, stations: [Station], to: Point, wobble: Wobble, rig: Rig) -> Run {

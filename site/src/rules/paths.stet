@@ -23,19 +23,41 @@ pub fn of_line(finished: Line) -> Text {
   claim result.bytes.starts_with("M" + in_full(finished.start()) + " C")
   claim result.bytes.ends_with(" " + in_full(finished.end()))
 
-  // It has the line's curves in order, and nothing else. They're rounded, apart from those two
-  // ends.
+  // It has a shape's join, then the line's curves in order, and nothing else.
   claim if finished.curves() returns all {
-    result
-      == "M"
-        + in_full(finished.start())
-        + all[..all.size - 1].flat_map(rounded_spelling)
-        + spelling(all[all.size - 1], finished.end())
+    result == match finished.join {
+      some(join) => piece(finished.start(), [join], finished.end())
+        + " "
+        + piece(finished.start(), all, finished.end())
+      none => piece(finished.start(), all, finished.end())
+    }
   }
 
-  curves = finished.curves()
+  // The join goes first, so that a shape's path too ends where the hand did.
+  own = along(finished.start(), finished.curves())
+  join = finished.join else return own
+  along(finished.start(), [join]) + " " + own
+}
+
+// The curves are rounded, apart from the two ends.
+spec fn piece(start: Point, curves: [Curve], end: Point) -> [u8] {
+  require curves.size >= 1
+
+  "M"
+    + in_full(start)
+    + curves[..curves.size - 1].flat_map(rounded_spelling)
+    + spelling(curves[curves.size - 1], end)
+}
+
+fn along(start: Point, curves: [Curve]) -> Text {
+  require curves.size >= 1
+  spec end = curves[curves.size - 1].to
+  claim result == piece(start, curves, end)
+  claim result.bytes.starts_with("M" + in_full(start) + " C")
+  claim result.bytes.ends_with(" " + in_full(end))
+
   last = curves[curves.size - 1]
-  "M" + pair(finished.start()) + rounded_curves(curves[..curves.size - 1]) + curve_to(last, last.to)
+  "M" + pair(start) + rounded_curves(curves[..curves.size - 1]) + curve_to(last, last.to)
 }
 
 spec fn spelling(curve: Curve, to: Point) -> [u8] {

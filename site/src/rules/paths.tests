@@ -1,4 +1,4 @@
-import ../helpers { points_in }
+import ../helpers { pieces_of, points_in }
 import ./garden
 import ./geometry { Turn }
 import ./line { Smoothing }
@@ -40,9 +40,10 @@ test "a path's ends read back exactly, however fine they are" (first: Sample, st
   }
 }
 
-// Where each two curves of a path meet, with the control point to each side.
+// Where each two of a line's own curves meet, with the control point to each side. closing.tests
+// looks at where they meet a shape's join.
 fn joints_in(path: Str) -> List<Turn> {
-  points = points_in(path)
+  points = points_in(pieces_of(path).last() else panic("no path"))
   List.filled_by(points.size / 3 - 1, i => {
     Turn { before: points[3 * i + 2], tip: points[3 * i + 3], after: points[3 * i + 4] }
   })

@@ -1,0 +1,92 @@
+import ../helpers { frame, is_inked, pieces_of, places_on, points_in, ruled }
+import ./corners { Cues }
+import ./line { Smoothing }
+import ./paths
+import ./shaky_hand { Figure, Hand, arc }
+import ./stroke { Sample }
+
+// The numbers are in hundredths of a unit.
+fn stroke_through(places: [(Int, Int)], size: Int, degrees: F64 = 20.0) -> Stroke {
+  points = places.map(((x, y)) => Point(F64(x), F64(y)) / 100.0)
+  var drawn = Stroke(Sample(points[0], 0.0), Wobble { size: F64(size) / 100.0, degrees })
+  for i in 1..points.size { drawn.record(Sample(points[i], 300.0 * F64(i))) }
+  drawn
+}
+
+// Each distance is five of something, as the long side of a 3, 4, 5 triangle, and so is exact.
+test "a gap of just two wobbles is closed, and a reach of just four isn't enough" (
+  x: i16,
+  y: i16,
+  size: u8,
+) {
+  fifth = 10 + Int(size)
+  (gap, reach) = (2 * fifth + each(-1, 0, 1), 4 * fifth + each(-1, 0, 1))
+  places: List<(Int, Int)> = [(x, y), (x - 4 * reach, y + 3 * reach), (x + 3 * gap, y + 4 * gap)]
+  expect is_shape(stroke_through(places, 5 * fifth)) == (gap <= 2 * fifth and reach > 4 * fifth)
+}
+
+// How the outline turns where the hand began and where it finished, going by the path's text.
+fn turns_at_join(path: Str) -> List<Turn> {
+  [join, own] = pieces_of(path).map(piece => points_in(piece)) else panic("it isn't closed")
+  expect join.size == 4 and join.first() == own.first() and join.last() == own.last()
+  [
+    Turn { before: join[1], tip: own[0], after: own[1] },
+    Turn { before: own[own.size - 2], tip: join[3], after: join[2] },
+  ]
+}
+
+test "any scribble that comes back is closed by a short join, with one sharp end at most" (
+  way: List<(i8, i8)>,
+  miss: (i8, i8),
+  size: u8,
+  degrees: u8,
+  smoothing: Smoothing,
+) {
+  tenth = 20 + Int(size)
+  end = (miss.0 * tenth / 10, miss.1 * tenth / 10)
+  places = [(0, 0), (41 * tenth, 0)] + way.map(((x, y)) => (100 * Int(x), 100 * Int(y))) + [end]
+  drawn = stroke_through(places, 10 * tenth, degrees: F64(degrees % 91))
+  path = paths.steadied(drawn, smoothing)
+  turns = turns_at_join(path)
+  expect turns.map(turn => turn.tip) == [drawn.start(), drawn.end()]
+
+  // Rounding to hundredths can put a smooth joint this far out of line.
+  expect turns.count(turn => turn.depth() >= 0.015) <= 1
+  gap = drawn.start().distance_to(drawn.end())
+  for place in places_on(pieces_of(path)[0]) {
+    expect place.distance_to_segment(drawn.start(), drawn.end()) <= gap / 4.0 + 0.01
+  }
+}
+
+test "a side that misses itself by no more than the wobble gets no kink, short, wide or past" {
+  drawn = frame(x: each(184.0, 197.0, 200.0, 215.0), y: each(90.0, 97.0, 100.0, 106.0)).stroke
+  for turn in turns_at_join(paths.steadied(drawn, Smoothing {})) { expect turn.depth() < 0.015 }
+}
+
+test "a shaky circle closes with no kink" {
+  hand = Hand { sway: each(6.0, 14.0, 24.0), phase: each(0.0, 2.0, 4.0) }
+  drawn = hand.draw(Figure { sides: [arc(Point {}, 150.0, 0.0, each(359.0, 361.0))] })
+  for turn in turns_at_join(paths.steadied(drawn, Smoothing {})) { expect turn.depth() < 0.015 }
+}
+
+test "a box's first corner is left square, whichever end falls short of it" {
+  turns = [(100.0, 100.0), (300.0, 100.0), (300.0, 300.0), (100.0, 300.0), (100.0, 116.0)]
+  path = paths.steadied(ruled(each(turns, turns.reversed())).stroke, Smoothing {})
+  expect places_on(pieces_of(path)[0]).all(place => place.x.is_near(100.0, 0.05))
+}
+
+test "a corner that's within the wobble's angle isn't left sharp" {
+  box = [(0, 0), (20_000, 0), (20_000, 20_000), (0, 20_000), (0, 1600)]
+  (degrees, kinks) = each((20.0, 1), (120.0, 0))
+  path = paths.steadied(stroke_through(box, 1000, degrees: degrees), Smoothing {})
+  expect turns_at_join(path).count(turn => turn.degrees() > 1.0) == kinks
+}
+
+test "the frame's gap is inked at every Steadiness and Corners" {
+  for steadiness in 20..=100 by 5 {
+    for cues in Cues.all {
+      path = paths.steadied(frame().stroke, Smoothing { steadiness, cues })
+      expect is_inked(path, Point(184.0, 100.0), Point(200.0, 100.0))
+    }
+  }
+}
