@@ -1,0 +1,170 @@
+import test_tabs { BrowserTab, css }
+import ../helpers {
+  are_near, choose_file, clear_sheet, drag_through, frame, inked, is_inked, line_count, open_sheet,
+  pieces_of, points_in, poke, ruled, saved_picture, stops,
+}
+import ../rules/drawing_file { Original }
+import ../rules/geometry { Point }
+import ../rules/line { Smoothing }
+import ../rules/mark { Mark }
+import ../rules/stroke { Sample, Stroke }
+
+with test_tabs
+
+fn open_with(marks: [Mark]) -> BrowserTab {
+  tab = open_sheet()
+  choose_file(tab, Original { smoothing: Smoothing {}, marks }.write())
+  tab
+}
+
+// A saved picture of these paths, all in Brook and Fine.
+fn picture_of(paths: [Text]) -> Text {
+  lines = paths.map(path => "<path stroke=\"#2a6fb0\" stroke-width=\"3\" d=\"{path}\"/>\n").join("")
+  """
+    <svg xmlns="http://www.w3.org/2000/svg" viewBox="0 0 1000 640">
+    <g fill="none" stroke-linecap="round" stroke-linejoin="round">
+    {lines}</g>
+    </svg>
+    """
+}
+
+// The paths on the sheet, which have to be the saved picture's too.
+fn ink(tab: BrowserTab) -> Text {
+  expect saved_picture(tab) == picture_of(inked(tab, "d"))
+  inked(tab, "d").join(" ")
+}
+
+fn rings(tab: BrowserTab) -> List<Point> {
+  List.filled_by(tab.count(css(".corner")), i => {
+    ring = css(".corner:nth-of-type({i + 1})")
+    points_in("{tab.attribute(ring, "cx") else ""},{tab.attribute(ring, "cy") else ""}")[0]
+  })
+}
+
+const began = Point(200.0, 100.0)
+const finished = Point(184.0, 100.0)
+const turns = [Point(300.0, 100.0), Point(300.0, 300.0), Point(100.0, 300.0), Point(100.0, 100.0)]
+
+test "the frame is closed, with its four corners and no more, and that isn't a step" {
+  tab = open_with([frame()])
+  expect is_inked(ink(tab), finished, began) and are_near(rings(tab), turns, 4.0)
+  expect tab.texts(css(".tally span"))
+    == ["Last line: 251 points became 5 curves.", "Corners: 4 pauses, 0 sharp turns"]
+
+  // This is the whole path that it had before shapes were closed.
+  expect pieces_of(ink(tab))[1]
+    == "M200,100 C233.19,100.49 266.39,100.97 299.58,101.46"
+      + " C299.47,167.34 299.35,233.23 299.23,299.12 C233.23,299.39 167.23,299.65 101.22,299.92"
+      + " C100.82,233.93 100.41,167.94 100,101.94 C128,101.3 156,100.65 184,100"
+  tab.click("Undo")
+  expect line_count(tab) == 0
+}
+
+test "the frame stays closed at other settings and after a reload, but its raw points don't" {
+  set_time_limit(3m)
+  tab = open_with([frame()])
+  for (control, choice) in [
+    ("Steadiness", "20"), ("Steadiness", "100"), ("Corners", "None, only curves"),
+    ("Steadiness", "50"),
+  ] {
+    tab.type(control, choice)
+    expect is_inked(ink(tab), finished, began)
+  }
+
+  tab.reload()
+  expect is_inked(ink(tab), finished, began)
+  picture = saved_picture(tab)
+  tab.click("Raw")
+  expect stops(tab, ".raw-lines path")[1..] == frame().stroke.points()
+  expect tab.is_visible(css(".raw-lines .ink")) and not tab.is_visible(css(".steadied-lines .ink"))
+
+  tab.click("Save original")
+  original = (tab.downloads().last() else panic("nothing was saved")).text()
+  expect drawing_file.read(original).marks == [frame()] and frame().stroke.samples.size == 251
+  clear_sheet(tab)
+  choose_file(tab, original)
+  expect saved_picture(tab) == picture
+}
+
+test "a gap of twice the wobble is closed" {
+  expect is_inked(ink(open_with([frame(x: 180.0)])), Point(180.0, 100.0), began)
+}
+
+test "a wider gap leaves the frame as it always was" {
+  expect saved_picture(open_with([frame(x: 179.0)])) == picture_of([
+    "M200,100 C233.14,100.41 266.28,100.81 299.42,101.22 C299.61,167.04 299.81,232.86 300,298.67"
+      + " C233.55,298.71 167.1,298.74 100.65,298.78 C100.43,232.95 100.22,167.12 100,101.3"
+      + " C126.33,100.86 152.67,100.43 179,100",
+  ])
+}
+
+test "a smaller wobble leaves the frame as it always was" {
+  expect saved_picture(open_with([frame(size: 4.0)])) == picture_of([
+    "M200,100 C233.33,100.3 266.67,100.59 300,100.89 C299.79,167.23 299.58,233.58 299.38,299.92"
+      + " C232.96,299.83 166.55,299.74 100.13,299.65 C100.12,233.16 100.1,166.68 100.08,100.19"
+      + " C128.05,100.13 156.03,100.06 184,100",
+  ])
+}
+
+test "a circle is closed, with no ring" {
+  var circle = Stroke(Sample(Point(750.0, 300.0), 0.0), frame().stroke.wobble)
+  for i in 1..119 {
+    angle = F64(3 * i).to_radians()
+    circle.record(
+      Sample(Point(600.0, 300.0) + Point(angle.cos(), angle.sin()) * 150.0, 32.0 * F64(i))
+    )
+  }
+
+  tab = open_with([Mark { ..frame(), stroke: Frozen.of(circle) }])
+  expect is_inked(ink(tab), Point(749.8, 292.1), Point(749.8, 292.1)) and rings(tab).is_empty()
+}
+
+test "a box is closed at its first corner, which gets no ring" {
+  box = ruled([(100.0, 100.0), (300.0, 100.0), (300.0, 300.0), (100.0, 300.0), (100.0, 116.0)])
+  tab = open_with([box])
+  expect is_inked(ink(tab), Point(100.0, 116.0), Point(100.0, 100.0))
+  expect are_near(rings(tab), turns[..3], 4.0)
+}
+
+test "a dab isn't closed, and two lines aren't joined" {
+  tab = open_with([
+    ruled([(500.0, 500.0), (530.0, 500.0), (530.0, 520.0), (510.0, 510.0)]),
+    ruled([(100.0, 500.0), (300.0, 500.0)]),
+    ruled([(316.0, 500.0), (500.0, 500.0)]),
+  ])
+
+  expect not is_inked(ink(tab), Point(308.0, 500.0), Point(308.0, 500.0))
+  expect saved_picture(tab) == picture_of([
+    "M500,500 C509.91,500.58 519.82,501.17 529.73,501.75 C528.62,507.48 527.51,513.22 526.4,518.95"
+      + " C520.94,515.97 515.47,512.98 510,510",
+    "M100,500 C166.67,500 233.33,500 300,500",
+    "M316,500 C377.33,500 438.67,500 500,500",
+  ])
+}
+
+test "the whole outline takes a new pen, is erased, and comes back closed" {
+  set_time_limit(3m)
+  tab = open_with([frame()])
+  tab.press("t")
+  poke(tab, 300.0, 200.0)
+  for label in ["Poppy", "Bold"] { tab.click(label) }
+  [path] = inked(tab, "d") else panic("one path has it all")
+  expect is_inked(path, finished, began)
+  expect inked(tab, "stroke") == ["#c22f3c"] and inked(tab, "stroke-width") == ["10"]
+  expect saved_picture(tab).contains(`<path stroke="#c22f3c" stroke-width="10" d="` + path + `"`)
+
+  tab.press("e")
+  poke(tab, 300.0, 200.0)
+  expect tab.count(css(".ink")) == 0
+  tab.click("Undo")
+  expect inked(tab, "d") == [path]
+}
+
+test "a shape that's just been drawn is closed, and one Undo takes it all away" {
+  set_time_limit(3m)
+  tab = open_sheet()
+  drag_through(tab, [began] + turns + [Point(190.0, 100.0)])
+  expect is_inked(inked(tab, "d")[0], Point(190.0, 100.0), began)
+  tab.click("Undo")
+  expect tab.count(css(".ink")) == 0
+}
