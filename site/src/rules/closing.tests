@@ -90,3 +90,11 @@ test "the frame's gap is inked at every Steadiness and Corners" {
     }
   }
 }
+
+// Seen from one end to the other, it keeps to a band as wide as the wobble and hardly falls back.
+test "a shape that's just one wobble wide isn't taken for a short straight line" {
+  slot = ruled([(0.0, 0.0), (100.0, 0.0), (100.0, 10.0), (1.0, 10.0)]).stroke
+  path = paths.steadied(slot, Smoothing { cues: :nothing })
+  expect turns_at_join(path).size == 2
+    and places_on(pieces_of(path)[1]).any(place => place.x > 85.0)
+}

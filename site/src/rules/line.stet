@@ -103,7 +103,8 @@ pub fn steady(stroke: Stroke, smoothing: Smoothing, wishes: Wishes = Map()) -> L
     finished = by_way_of(found, stroke, stations, rig)
 
     // With no stations to pull it, the wheel rolls straight from one end to the other.
-    if found.is_empty() and straight.has_false_point(stroke, finished.curves()) {
+    may_be_straight = found.is_empty() and finished.join is none
+    if may_be_straight and straight.has_false_point(stroke, finished.curves()) {
       return by_way_of([], stroke, [], rig)
     }
 
