@@ -1,3 +1,4 @@
+import ../helpers { frame }
 import ./mark { Pen, Touches }
 import ./shaky_hand { Hand, straight_sides }
 
@@ -27,4 +28,12 @@ test "a line is picked where its own Steadiness shows it" {
   ink = as_shown(shaky, Smoothing { steadiness: 20 })
   tip = ink.filter(point => 100.0 < point.x < 300.0).max_by(point => point.y) else panic("no ink")
   expect nearest([loose, shaky], tip, 18.0, Smoothing { steadiness: 100 }) == 0
+}
+
+test "a shape is picked by its join, though another line is in reach, but not while it's raw" {
+  (wide, middle) = (frame(x: 150.0, size: 25.0), Point(175.0, 100.0))
+  expect nearest([wide], middle, 18.0, Smoothing {}) == 0
+  expect nearest([wide, level(90.0)], middle, 18.0, Smoothing {}) == 0
+  expect nearest([wide], middle, 18.0, none) is none
+  expect nearest([frame(x: 150.0, size: 24.0)], middle, 18.0, Smoothing {}) is none
 }

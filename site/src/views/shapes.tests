@@ -168,3 +168,12 @@ test "a shape that's just been drawn is closed, and one Undo takes it all away" 
   tab.click("Undo")
   expect tab.count(css(".ink")) == 0
 }
+
+test "a press on a wide join chooses its shape, and another puts no ring there" {
+  set_time_limit(3m)
+  tab = open_with([frame(x: 140.0, size: 30.0)])
+  before = (ink(tab), tab.count(css(".corner")))
+  tab.press("t")
+  for _ in 0..2 { poke(tab, 170.0, 100.0) }
+  expect tab.is_visible("Line 1 is chosen.") and (ink(tab), tab.count(css(".corner"))) == before
+}
