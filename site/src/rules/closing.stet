@@ -19,6 +19,9 @@ pub fn is_shape(stroke: Stroke) -> Bool {
 
 // The curve across the gap, from where a line's `first` curve starts to where its `last` ends.
 pub fn join(first: Curve, last: Curve, wobble: Wobble) -> Curve {
+  claim identical(result.from, first.from) and identical(result.to, last.to)
+  claim adds_no_small_corner(result, first, last, wobble)
+
   (start, end) = (first.from, last.to)
   handle = start.distance_to(end) / 3.0
   (behind, beyond) = ((start - first.from_control).unit(), (end - last.to_control).unit())
@@ -40,6 +43,25 @@ pub fn join(first: Curve, last: Curve, wobble: Wobble) -> Curve {
   } else {
     Curve { ..smooth, to_control: end.toward(start, 1.0 / 3.0) }
   }
+}
+
+// At one end, the join carries on in the ink's own direction. It does at the other too, unless the
+// outline turns there by more than the wobble.
+pub spec fn adds_no_small_corner(across: Curve, first: Curve, last: Curve, wobble: Wobble) -> Bool {
+  third = first.from.distance_to(last.to) / 3.0
+  is_smooth_at_start = carries_on(first.from_control, first.from, across.from_control, third)
+  is_smooth_at_end = carries_on(last.to_control, last.to, across.to_control, third)
+  (is_smooth_at_start or is_smooth_at_end)
+    and (is_smooth_at_start or is_large(outline_turn(first, last, first.from, wobble), wobble))
+    and (is_smooth_at_end or is_large(outline_turn(first, last, last.to, wobble), wobble))
+}
+
+spec fn carries_on(before: Point, tip: Point, after: Point, distance: F64) -> Bool {
+  identical(after, tip + (tip - before).unit() * distance)
+}
+
+spec fn is_large(turn: Turn, wobble: Wobble) -> Bool {
+  turn.degrees() > wobble.degrees and turn.depth() > wobble.size
 }
 
 // From an arm before the gap to an arm after it, going by the way that the ink heads at each end.

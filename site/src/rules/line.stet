@@ -93,6 +93,18 @@ pub fn steady(stroke: Stroke, smoothing: Smoothing, wishes: Wishes = Map()) -> L
     corner.cue != :long_sides or wishes.get(corner.station) == some(:corner)
   }
 
+  // It's closed just if the hand came back to within two wobbles, from over four away. Distances
+  // are taken to a billionth of a unit.
+  spec began = Point { x: first.x, y: first.y }
+  claim (result.join is not none)
+    == (began.distance_to(Point { x: last.x, y: last.y }) <= 2.0 * stroke.wobble.size + 1e-9
+      and any sample in stroke.samples {
+        began.distance_to(Point { x: sample.x, y: sample.y }) > 4.0 * stroke.wobble.size + 1e-9
+      })
+
+  // Closing it makes no corner of a turn that's smaller than the wobble either.
+  claim result.closes_with_no_small_corner(stroke.wobble)
+
   stations = track.stations(stroke)
   rig = Rig(stroke.wobble, smoothing.steadiness)
   seen = corners.find(stations, stroke.wobble, smoothing.cues)
@@ -112,6 +124,11 @@ pub fn steady(stroke: Stroke, smoothing: Smoothing, wishes: Wishes = Map()) -> L
     if sharp.size == found.size { return finished }
     found = sharp
   }
+}
+
+spec fn Line.closes_with_no_small_corner(self, wobble: Wobble) -> Bool {
+  (first, last) = (@runs[0].first_curve(), @runs[@runs.size - 1].last_curve())
+  if @join is some(join) { closing.adds_no_small_corner(join, first, last, wobble) } else { true }
 }
 
 // How the ink turns at a corner, between the control points to either side, as a path has them.
@@ -145,6 +162,8 @@ fn Line.corners_sharper_than(self, degrees: F64) -> List<Corner> {
 fn by_way_of(found: [Corner], stroke: Stroke, stations: [Station], rig: Rig) -> Line {
   claim identical(result.corners, found)
   claim identical(result.start(), stroke.start()) and identical(result.end(), stroke.end())
+  claim (result.join is not none) == closing.is_shape(stroke)
+  claim result.closes_with_no_small_corner(stroke.wobble)
 
   var runs = List<Run>(), from = stroke.start(), passed = 0
   for done, corner in found {
