@@ -86,8 +86,9 @@ pub fn points_in(path: Str) -> List<Point> {
 pub fn pieces_of(path: Str) -> List<Text> { path.split('M').list()[1..].map(piece => "M{piece}") }
 
 // Places close together along one piece of a steadied line's path.
-pub fn places_on(piece: Str) -> List<Point> {
-  controls = points_in(piece)
+pub fn places_on(piece: Str) -> List<Point> { places_along(points_in(piece)) }
+
+fn places_along(controls: [Point]) -> List<Point> {
   var fine: List<Point> = [controls[0]]
   for first in 0..controls.size - 1 by 3 {
     for step in 1..=200 {
@@ -113,14 +114,50 @@ pub fn is_inked(path: Str, from: Point, to: Point) -> Bool {
 
 // The most degrees that a steadied line's path turns by within two units to each side of a place.
 // It reads the path's text, so it sees a point whether or not the pen calls that a corner.
-pub fn sharpest_turn(path: Str) -> F64 {
-  even = polyline.respaced(places_on(path), 0.25)
+pub fn sharpest_turn(path: Str) -> F64 { sharpest_along(places_on(path)) }
+
+fn sharpest_along(places: [Point]) -> F64 {
+  even = polyline.respaced(places, 0.25)
   var most = 0.0
   for i in 8..even.size - 8 {
     most = max(most, Turn { before: even[i - 8], tip: even[i], after: even[i + 8] }.degrees())
   }
 
   most
+}
+
+// The control points of a shape's path. Its outline is `body`, and then `join` back to the start.
+// `tail` goes on from the body to the hand's end, and is just that place if there's no tail.
+pub data Outline { body: List<Point>, join: List<Point>, tail: List<Point> }
+
+pub fn outline_of(path: Str) -> Outline {
+  [join, own] = pieces_of(path).map(piece => points_in(piece)) else panic("it isn't closed")
+  expect join.size == 4 and join[0] == own[0]
+  fork = List.filled_by(own.size / 3 + 1, i => 3 * i).last_where(i => own[i] == join[3])
+    else panic("the join leaves a gap")
+  Outline { body: own[..fork + 1], join: join.reversed(), tail: own[fork..] }
+}
+
+// How the ink turns from the body into the join, from the join into the body, and into any tail.
+pub fn Outline.joints(self) -> List<Turn> {
+  (before, tip) = (@body[@body.size - 2], @join[0])
+  var joints: List<Turn> = [
+    Turn { before, tip, after: @join[1] },
+    Turn { before: @join[2], tip: @body[0], after: @body[1] },
+  ]
+  if @tail.size > 1 { joints.push(Turn { before, tip, after: @tail[1] }) }
+  joints
+}
+
+// Whether there's no break in direction and no point in the join, in any tail, or in this many
+// units of the body to each side. Rounding to hundredths can put a joint a little out of line.
+pub fn Outline.is_smooth(self, within: Int = 10_000) -> Bool {
+  body = polyline.respaced(places_along(@body), 0.25)
+  steps = min(4 * within + 1, body.size)
+  (leading, following) = (body[body.size - steps..], body[..steps])
+  @joints().all(joint => joint.depth() < 0.015 and joint.degrees() < 5.0)
+    and sharpest_along(leading + places_along(@join) + following) <= 45.0
+    and sharpest_along(leading + places_along(@tail)) <= 45.0
 }
 
 pub fn are_near(found: [Point], expected: [Point], within: F64) -> Bool {
@@ -150,6 +187,18 @@ pub fn ruled(turns: [(F64, F64)], size: F64 = 10.0) -> Mark {
   usual = Wobble { size, degrees: 20.0 }
   drawn = stepped(turns.map(((x, y)) => Point(x, y)), 480.0, usual, Tremor { width: 0.0 })
   Mark { ..drawn, pen: Pen { ink: :brook, nib: :fine } }
+}
+
+// It has the same pen, and its points are `ms_apart`.
+pub fn traced(points: [Point], size: F64, ms_apart: F64 = 16.0) -> Mark {
+  var drawn = Stroke(Sample(points[0], 0.0), Wobble { size, degrees: 20.0 })
+  for i in 1..points.size { drawn.record(Sample(points[i], ms_apart * F64(i))) }
+  Mark { stroke: Frozen.of(drawn), pen: Pen { ink: :brook, nib: :fine } }
+}
+
+// The step of this length that's so many degrees clockwise from three o'clock.
+pub fn polar(length: F64, degrees: F64) -> Point {
+  Point(degrees.to_radians().cos(), degrees.to_radians().sin()) * length
 }
 
 // A square that begins in the middle of its top, at (200, 100), and finishes at (`x`, `y`).

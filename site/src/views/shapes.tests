@@ -1,7 +1,7 @@
 import test_tabs { BrowserTab, css }
 import ../helpers {
   are_near, choose_file, clear_sheet, drag_through, frame, inked, is_inked, line_count, open_sheet,
-  pieces_of, points_in, poke, ruled, saved_picture, stops,
+  outline_of, pieces_of, points_in, poke, polar, ruled, saved_picture, stops, traced,
 }
 import ../rules/drawing_file { Original }
 import ../rules/geometry { Point }
@@ -119,11 +119,45 @@ test "a circle is closed, with no ring" {
   expect is_inked(ink(tab), Point(749.8, 292.1), Point(749.8, 292.1)) and rings(tab).is_empty()
 }
 
+test "a circle that ends beside its start is smooth all round, and reaches both ends" {
+  growth = each(4.0, 8.0)
+  points = List.filled_by(121, i => {
+    Point(600.0, 300.0) + polar(150.0 + growth * F64(max(i - 60, 0)) / 60.0, 3.0 * F64(i))
+  })
+
+  tab = open_with([traced(points, 10.0, ms_apart: 32.0)])
+  for steadiness in ["20", "50", "100"] {
+    tab.type("Steadiness", steadiness)
+    path = ink(tab)
+    expect outline_of(path).is_smooth() and rings(tab).is_empty()
+    expect path.starts_with("M750,300 ") and path.ends_with(" {750.0 + growth},300")
+  }
+}
+
+test "a circle that shakes within its wobble closes smoothly at a low Steadiness" {
+  points = List.filled_by(352, i => {
+    Point(500.0, 320.0) + polar(150.0 + 8.0 * F64(30 * i).to_radians().sin(), F64(i))
+  })
+
+  tab = open_with([traced(points, 20.0)])
+  for cues in ["At pauses and turns", "None, only curves"] {
+    tab.type("Corners", cues)
+    for steadiness in ["20", "25"] {
+      tab.type("Steadiness", steadiness)
+      path = ink(tab)
+      expect outline_of(path).is_smooth(within: 40)
+      expect path.starts_with("M650,320 ") and path.ends_with(" 656.05,295.28")
+    }
+  }
+}
+
 test "a box is closed at its first corner, which gets no ring" {
   box = ruled([(100.0, 100.0), (300.0, 100.0), (300.0, 300.0), (100.0, 300.0), (100.0, 116.0)])
   tab = open_with([box])
   expect is_inked(ink(tab), Point(100.0, 116.0), Point(100.0, 100.0))
   expect are_near(rings(tab), turns[..3], 4.0)
+  first_corner = outline_of(ink(tab)).joints()[1]
+  expect first_corner.tip == Point(100.0, 100.0) and first_corner.degrees().is_near(90.0, 2.0)
 }
 
 test "a dab isn't closed, and two lines aren't joined" {
