@@ -1,4 +1,6 @@
-import ../helpers { frame, is_inked, pieces_of, places_on, points_in, ruled }
+import ../helpers {
+  Tremor, frame, is_inked, outline_of, pieces_of, places_on, points_in, polar, ruled, traced,
+}
 import ./corners { Cues }
 import ./line { Smoothing }
 import ./paths
@@ -67,6 +69,69 @@ test "a shaky circle closes with no kink" {
   hand = Hand { sway: each(6.0, 14.0, 24.0), phase: each(0.0, 2.0, 4.0) }
   drawn = hand.draw(Figure { sides: [arc(Point {}, 150.0, 0.0, each(359.0, 361.0))] })
   for turn in turns_at_join(paths.steadied(drawn, Smoothing {})) { expect turn.depth() < 0.015 }
+}
+
+// Anything from no shake to one as wide as the wobble, four to ten times a second.
+fn some_tremor(size: F64, choice: [u8; 3]) -> Tremor {
+  Tremor {
+    width: size * (1.0 - F64(choice[0] % 5) / 4.0),
+    rate: 4.0 + F64(choice[1] % 25) / 4.0,
+    direction: polar(1.0, 7.0 * F64(choice[2])),
+    roundness: F64(choice[2] % 5) / 4.0,
+    phase: F64(choice[1]),
+  }
+}
+
+// The hand shakes along `aims`, and drifts so as to finish `miss` from where it began.
+fn drawn_round(aims: [Point], tremor: Tremor, miss: Point, size: F64) -> Stroke {
+  var points = tremor.added_to(aims)
+  last = points.size - 1
+  drift = points[0] + miss - points[last]
+  for i in 0..=last { points[i] += drift * (F64(i) / F64(last)) }
+  traced(points, size).stroke
+}
+
+// The next two are the harm that must never happen, and read the path's text.
+test "an oval has no corner or point where it closes, however it shakes and wherever it ends" (
+  size: u8,
+  girth: u8,
+  steps: u8,
+  shake: [u8; 3],
+  miss: (u8, u8),
+  smoothing: Smoothing,
+) {
+  (width, count) = (30.0 - F64(size % 28), 100 + Int(steps))
+  radius = 4.0 * width + F64(girth)
+  aims = List.filled_by(count + 1, i => {
+    place = polar(radius, F64(girth) + 360.0 * F64(i) / F64(count))
+    Point(place.x * (1.0 + F64(steps % 3) / 4.0), place.y)
+  })
+
+  gap = polar(width * F64(miss.0 % 20) / 10.0, 7.0 * F64(miss.1))
+  drawn = drawn_round(aims, some_tremor(width, shake), gap, width)
+  for steadiness in [20, smoothing.steadiness] {
+    finished = line.steady(drawn, Smoothing { ..smoothing, steadiness })
+    expect outline_of(paths.of_line(finished)).is_smooth(within: 20)
+  }
+}
+
+test "nor has a shape that closes along a side, or at a turn that's within the wobble's angle" (
+  size: u8,
+  degrees: u8,
+  shake: [u8; 3],
+  miss: (u8, u8),
+  smoothing: Smoothing,
+) {
+  (width, drop) = (30.0 - F64(size % 28), polar(200.0, F64(degrees % 16) / 2.0))
+  turns = [Point {}, drop, Point(200.0, 300.0), Point(-200.0, 300.0), Point(-drop.x, drop.y)]
+  aims =
+    List.filled_by(251, i => turns[i / 50 % 5].toward(turns[(i / 50 + 1) % 5], F64(i % 50) / 50.0))
+  gap = polar(width * F64(miss.0 % 20) / 10.0, 7.0 * F64(miss.1))
+  drawn = drawn_round(aims, some_tremor(width, shake), gap, width)
+  for steadiness in [20, smoothing.steadiness] {
+    finished = line.steady(drawn, Smoothing { ..smoothing, steadiness })
+    expect outline_of(paths.of_line(finished)).is_smooth(within: 20)
+  }
 }
 
 test "a box's first corner is left square, whichever end falls short of it" {
