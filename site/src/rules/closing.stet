@@ -1,7 +1,10 @@
-// Closes a shape that nearly meets itself. Its ends may not move, so a short curve joins them.
-import ./curves { Curve }
+// Closes a shape that nearly meets itself. Its ends may not move, so the outline goes through its
+// start, and an end that's off the outline is left as a tail.
+import math { pi }
+import ./curves { Curve, Knot, Run }
 import ./geometry { Point, Turn }
 import ./stroke { Stroke }
+import ./track { Station, stations_per_arm }
 import ./wobble { Wobble, arm_length }
 
 // These are in wobbles, from where the hand began.
@@ -11,33 +14,105 @@ const least_reach = 4.0
 // Floats can't hold hundredths exactly, and that mustn't decide a distance that's just on a limit.
 const hair = 1e-9
 
+// These are in units. A bend of radius 2.5 turns by 45° within two units to each side.
+const pointed_radius = 3.0
+const shortest_curve = 2.0
+
 pub fn is_shape(stroke: Stroke) -> Bool {
   (start, size) = (stroke.start(), stroke.wobble.size)
   start.distance_to(stroke.end()) <= widest_gap * size + hair
     and stroke.samples.any(sample => start.distance_to(sample.point()) > least_reach * size + hair)
 }
 
-// The curve across the gap, from where a line's `first` curve starts to where its `last` ends.
-pub fn join(first: Curve, last: Curve, wobble: Wobble) -> Curve {
-  claim identical(result.from, first.from) and identical(result.to, last.to)
-  claim adds_no_small_corner(result, first, last, wobble)
+// A shape's outline is its `runs`, and then its `join`, which is written from the start to where
+// the runs end. If that isn't where the hand finished, a `tail` goes on from there.
+pub data Closed { runs: List<Run>, join: Curve, tail: Curve? = none }
 
-  (start, end) = (first.from, last.to)
-  handle = start.distance_to(end) / 3.0
-  (behind, beyond) = ((start - first.from_control).unit(), (end - last.to_control).unit())
-  smooth = Curve {
-    from: start,
-    from_control: start + behind * handle,
-    to_control: end + beyond * handle,
-    to: end,
+// It goes by way of the same corners as `open`, between the same ends, and leaves no gap.
+spec fn Closed.closes(self, open: [Run]) -> Bool {
+  last = open.size - 1
+  @runs.size == open.size
+    and (every i in 0..open.size { identical(@runs[i].start(), open[i].start()) })
+    and (every i in 0..last { identical(@runs[i].end(), open[i].end()) })
+    and identical(@join.from, open[0].start())
+    and identical(@join.to, @runs[last].end())
+    and match @tail {
+      some(tail) =>
+        identical(tail.to, open[last].end()) and leaves_along(tail, @runs[last].last_curve())
+      none => identical(@join.to, open[last].end())
+    }
+}
+
+pub fn close(runs: [Run], stations: [Station], wobble: Wobble) -> Closed {
+  require runs.size >= 1
+  claim result.closes(runs)
+  spec leaving = result.runs[0].first_curve()
+  spec arriving = result.runs[runs.size - 1].last_curve()
+  claim adds_no_small_corner(result.join, leaving, arriving, stations, wobble)
+
+  (first, last) = (runs[0].first_curve(), runs[runs.size - 1].last_curve())
+  if hand_turns_there(stations, wobble) and sharp_join(first, last, wobble) is some(join) {
+    return Closed { runs, join }
   }
 
-  // That would bulge at a box's first corner. So the end that turns more is left sharp, if the
-  // outline turns there by more than the wobble.
-  at_start = behind.degrees_to(end - start).abs()
-  at_end = beyond.degrees_to(start - end).abs()
+  gentlest(runs, wobble)
+}
+
+// A circle's ends make a turn too, but then it bends to each side of them as well. So the turn has
+// to be larger than the wobble even after twice those bends are taken away.
+fn hand_turns_there(stations: [Station], wobble: Wobble) -> Bool {
+  claim if result { is_large(hand_turn(stations), wobble) }
+
+  (turn, arm) = (hand_turn(stations), closing_arm(stations))
+  if arm == 0 or not wobble.is_smaller_than(turn) { return false }
+  leaving = track.turn_at(stations, arm, arm).signed_degrees()
+  arriving = track.turn_at(stations, stations.size - 1 - arm, arm).signed_degrees()
+  bent = max(turn.signed_degrees().sign() * (arriving + leaving), 0.0)
+  kink = max(turn.degrees() - 2.0 * bent, 0.0).to_radians()
+  wobble.is_smaller_than(Turn {
+    before: Point(-turn.before.length(), 0.0),
+    tip: Point {},
+    after: Point(kink.cos(), kink.sin()) * turn.after.length(),
+  })
+}
+
+// The track's last arm and its first, laid end to end, so that a step across the gap isn't a turn.
+fn hand_turn(stations: [Station]) -> Turn {
+  (last, arm) = (stations.size - 1, closing_arm(stations))
+  if arm == 0 {
+    return Turn { before: Point {}, tip: Point {}, after: Point {} }
+  }
+
+  Turn {
+    before: stations[last - arm].aim - stations[last].aim,
+    tip: Point {},
+    after: stations[arm].aim - stations[0].aim,
+  }
+}
+
+// A small shape's arms are shorter, or they would reach round its other corners.
+fn closing_arm(stations: [Station]) -> Int { min(stations_per_arm, stations.size / 10) }
+
+// From where a line's `first` curve starts to where its `last` ends, following on from both.
+fn smooth_join(first: Curve, last: Curve) -> Curve {
+  handle = first.from.distance_to(last.to) / 3.0
+  Curve {
+    from: first.from,
+    from_control: first.from + (first.from - first.from_control).unit() * handle,
+    to_control: last.to + (last.to - last.to_control).unit() * handle,
+    to: last.to,
+  }
+}
+
+// The end that turns more is left sharp. It's none unless the ink turns by more than the wobble
+// too.
+fn sharp_join(first: Curve, last: Curve, wobble: Wobble) -> Curve? {
+  (start, end, smooth) = (first.from, last.to, smooth_join(first, last))
+  at_start = (start - first.from_control).degrees_to(end - start).abs()
+  at_end = (end - last.to_control).degrees_to(start - end).abs()
   turn = outline_turn(first, last, if at_start >= at_end { start } else { end }, wobble)
-  if not (max(at_start, at_end) > wobble.degrees and wobble.is_smaller_than(turn)) { return smooth }
+  if not wobble.is_smaller_than(turn) { return none }
+  if max(at_start, at_end) <= wobble.degrees { return smooth }
   if at_start >= at_end {
     Curve { ..smooth, from_control: start.toward(end, 1.0 / 3.0) }
   } else {
@@ -45,15 +120,135 @@ pub fn join(first: Curve, last: Curve, wobble: Wobble) -> Curve {
   }
 }
 
-// At one end, the join carries on in the ink's own direction. It does at the other too, unless the
-// outline turns there by more than the wobble.
-pub spec fn adds_no_small_corner(across: Curve, first: Curve, last: Curve, wobble: Wobble) -> Bool {
+// Reshapes as little of each end as leaves no tight bend, or else whatever leaves the gentlest.
+fn gentlest(runs: [Run], wobble: Wobble) -> Closed {
+  require runs.size >= 1
+  claim result.closes(runs) and result.is_smooth()
+
+  (steps, arm) = (runs.sum(run => run.steps()), arm_length(wobble.size))
+  radius = F64(steps) * track.spacing(wobble.size) / (2.0 * pi)
+  gentle_enough = min(arm, radius / 2.0)
+  most = min(2 * stations_per_arm, steps / 4)
+  heads = cuts(runs[0], most, is_at_end: false)
+  var best = eased(runs, 0, 0), best_radius = 0.0
+  for tail in cuts(runs[runs.size - 1], most, is_at_end: true) {
+    for head in heads {
+      tried = eased(runs, head, tail)
+      tightest = tried.tightest_radius(head > 0)
+
+      // A join that needs no reshaping may bend more, since it keeps to where the hand went.
+      is_as_drawn = head == 0 and tail == 0
+      if tightest >= gentle_enough or (is_as_drawn and tightest >= arm / 4.0) { return tried }
+      if tightest > best_radius { (best, best_radius) = (tried, tightest) }
+    }
+  }
+
+  best
+}
+
+// How many steps might be reshaped at one end of a run, from the fewest. They take in any point
+// that the ink has within an arm of that end.
+fn cuts(run: Run, most: Int, is_at_end: Bool) -> List<Int> {
+  longest = min(most, run.steps() - 1)
+  var fewest = 0
+  for cut in 1..=min(stations_per_arm, longest) {
+    from = if is_at_end { run.steps() - cut } else { cut - 1 }
+    step = curves.curve_between(run.knot_at(from), run.knot_at(from + 1))
+    if step.tightest_radius() < pointed_radius { fewest = cut }
+  }
+
+  var all = List<Int>()
+  for cut in fewest..=longest by 3 { all.push(cut) }
+  all
+}
+
+// The join leaves the ink `tail` steps before its end, and the first `head` steps bend to meet it.
+fn eased(runs: [Run], head: Int, tail: Int) -> Closed {
+  require runs.size >= 1
+  claim result.closes(runs) and result.is_smooth()
+
+  var outline: List<Run> = runs
+  last = runs.size - 1
+  if tail > 0 { outline[last] = runs[last].up_to(runs[last].steps() - tail) }
+  arriving = outline[last].last_curve()
+  if head > 0 {
+    heading = easiest_heading(arriving, runs[0].start(), outline[0].knot_at(head))
+    outline[0] = outline[0].setting_off(heading, head)
+  }
+
+  (first, fork) = (outline[0].first_curve(), outline[last].last_curve())
+  join = smooth_join(first, fork)
+  if tail == 0 { return Closed { runs: outline, join } }
+  Closed { runs: outline, join, tail: tail_to(runs[last].end(), fork, join, first) }
+}
+
+// The way through `start` that bends least, between the end of one curve and a knot.
+fn easiest_heading(from: Curve, start: Point, to: Knot) -> Point {
+  (before, after) = (start - from.to, to.point - start)
+  from_before = before.unit() * 3.0 - (from.to - from.to_control).unit()
+  from_after = after.unit() * 3.0 - to.velocity.unit()
+  (from_before * after.length() + from_after * before.length()).unit()
+}
+
+// It carries on from `fork`, and finishes heading the way that the outline does beside it.
+fn tail_to(end: Point, fork: Curve, join: Curve, first: Curve) -> Curve {
+  var beside = List<(Point, Point)>()
+  for step in 0..=8 {
+    t = F64(step) / 8.0
+    beside.push((join.point_at(t), join.velocity_at(t) * -1.0))
+    beside.push((first.point_at(t), first.velocity_at(t)))
+  }
+
+  (_, heading) = beside.min_by(((place, _)) => place.distance_to(end)) else panic("there are 18")
+  handle = fork.to.distance_to(end) / 3.0
+  Curve {
+    from: fork.to,
+    from_control: fork.to + (fork.to - fork.to_control).unit() * handle,
+    to_control: end - heading.unit() * handle,
+    to: end,
+  }
+}
+
+// Of the curves that closing made. One that's very short has no direction to speak of.
+fn Closed.tightest_radius(self, has_new_head: Bool) -> F64 {
+  var made: List<Curve> = [@join]
+  if @tail is some(tail) { made.push(tail) }
+  if has_new_head { made.push(@runs[0].first_curve()) }
+  var least = F64.infinity()
+  for curve in made {
+    chord = curve.from.distance_to(curve.to)
+    least = min(least, if chord < shortest_curve { chord } else { curve.tightest_radius() })
+  }
+
+  least
+}
+
+// At one end, the join carries on in the ink's own direction. It does at the other too, unless both
+// the hand and the ink turn there by more than the wobble.
+pub spec fn adds_no_small_corner(
+  across: Curve,
+  first: Curve,
+  last: Curve,
+  stations: [Station],
+  wobble: Wobble,
+) -> Bool {
   third = first.from.distance_to(last.to) / 3.0
   is_smooth_at_start = carries_on(first.from_control, first.from, across.from_control, third)
   is_smooth_at_end = carries_on(last.to_control, last.to, across.to_control, third)
   (is_smooth_at_start or is_smooth_at_end)
+    and (is_smooth_at_start and is_smooth_at_end or is_large(hand_turn(stations), wobble))
     and (is_smooth_at_start or is_large(outline_turn(first, last, first.from, wobble), wobble))
     and (is_smooth_at_end or is_large(outline_turn(first, last, last.to, wobble), wobble))
+}
+
+spec fn Closed.is_smooth(self) -> Bool {
+  identical(@join, smooth_join(@runs[0].first_curve(), @runs[@runs.size - 1].last_curve()))
+}
+
+// The tail begins where `last` ends, and carries on in its direction.
+pub spec fn leaves_along(tail: Curve, last: Curve) -> Bool {
+  identical(tail.from, last.to)
+    and carries_on(last.to_control, last.to, tail.from_control, last.to.distance_to(tail.to) / 3.0)
 }
 
 spec fn carries_on(before: Point, tip: Point, after: Point, distance: F64) -> Bool {

@@ -4,7 +4,7 @@ import ../helpers {
 import ./corners { Cues }
 import ./line { Smoothing }
 import ./paths
-import ./shaky_hand { Figure, Hand, arc }
+import ./shaky_hand { Figure, Hand, arc, straight_sides }
 import ./stroke { Sample }
 
 // The numbers are in hundredths of a unit.
@@ -27,15 +27,8 @@ test "a gap of just two wobbles is closed, and a reach of just four isn't enough
   expect is_shape(stroke_through(places, 5 * fifth)) == (gap <= 2 * fifth and reach > 4 * fifth)
 }
 
-// How the outline turns where the hand began and where it finished, going by the path's text.
-fn turns_at_join(path: Str) -> List<Turn> {
-  [join, own] = pieces_of(path).map(piece => points_in(piece)) else panic("it isn't closed")
-  expect join.size == 4 and join.first() == own.first() and join.last() == own.last()
-  [
-    Turn { before: join[1], tip: own[0], after: own[1] },
-    Turn { before: own[own.size - 2], tip: join[3], after: join[2] },
-  ]
-}
+// How the outline turns into its join and out of it, going by the path's text.
+fn turns_at_join(path: Str) -> List<Turn> { outline_of(path).joints()[..2] }
 
 test "any scribble that comes back is closed by a short join, with one sharp end at most" (
   way: List<(i8, i8)>,
@@ -49,15 +42,20 @@ test "any scribble that comes back is closed by a short join, with one sharp end
   places = [(0, 0), (41 * tenth, 0)] + way.map(((x, y)) => (100 * Int(x), 100 * Int(y))) + [end]
   drawn = stroke_through(places, 10 * tenth, degrees: F64(degrees % 91))
   path = paths.steadied(drawn, smoothing)
-  turns = turns_at_join(path)
-  expect turns.map(turn => turn.tip) == [drawn.start(), drawn.end()]
+  outline = outline_of(path)
+  expect outline.body[0] == drawn.start() and outline.tail.last() == drawn.end()
 
   // Rounding to hundredths can put a smooth joint this far out of line.
-  expect turns.count(turn => turn.depth() >= 0.015) <= 1
-  gap = drawn.start().distance_to(drawn.end())
+  expect outline.joints().count(turn => turn.depth() >= 0.015) <= 1
+  fork = outline.tail[0]
   for place in places_on(pieces_of(path)[0]) {
-    expect place.distance_to_segment(drawn.start(), drawn.end()) <= gap / 4.0 + 0.01
+    expect place.distance_to_segment(drawn.start(), fork)
+      <= drawn.start().distance_to(fork) / 4.0 + 0.01
   }
+
+  // A tail is one curve, about two arms long at most.
+  expect outline.tail.size <= 4
+    and fork.distance_to(drawn.end()) <= 2.5 * arm_length(drawn.wobble.size)
 }
 
 test "a side that misses itself by no more than the wobble gets no kink, short, wide or past" {
@@ -138,6 +136,14 @@ test "a box's first corner is left square, whichever end falls short of it" {
   turns = [(100.0, 100.0), (300.0, 100.0), (300.0, 300.0), (100.0, 300.0), (100.0, 116.0)]
   path = paths.steadied(ruled(each(turns, turns.reversed())).stroke, Smoothing {})
   expect places_on(pieces_of(path)[0]).all(place => place.x.is_near(100.0, 0.05))
+}
+
+test "a shaky hand's first corner is left sharp, between straight sides or curved" {
+  (top, bottom) = (Point(0.0, -150.0), Point(0.0, 150.0))
+  half_moon = Figure { sides: [arc(Point {}, 150.0, -90.0, 90.0), [bottom, top]] }
+  figure = each(half_moon, straight_sides([top, Point(260.0, 0.0), bottom, top]))
+  drawn = Hand { sway: each(6.0, 14.0, 24.0), phase: each(0.0, 2.0, 4.0) }.draw(figure)
+  expect turns_at_join(paths.steadied(drawn, Smoothing {})).any(turn => turn.degrees() > 20.0)
 }
 
 test "a corner that's within the wobble's angle isn't left sharp" {

@@ -16,6 +16,8 @@ const broad_bend = 20.0
 // This keeps a knot still when too few points have a say in it.
 const damping = 0.001
 
+const steps_to_measure = 16
+
 // A cubic Bézier curve.
 pub data Curve { from: Point, from_control: Point, to_control: Point, to: Point }
 
@@ -46,6 +48,50 @@ pub fn Run.curves(self) -> List<Curve> {
   }
 
   List.filled_by(@knots.size - 1, i => curve_between(@knots[i], @knots[i + 1]))
+}
+
+// How many steps of its points it stands for.
+pub fn Run.steps(self) -> Int { @knots[@knots.size - 1].index - @knots[0].index }
+
+// A knot that could be added this many steps from the start, and would leave the ink as it is.
+pub fn Run.knot_at(self, step: Int) -> Knot {
+  claim result.index == @knots[0].index + step
+
+  index = @knots[0].index + step
+  k = @knots.partition_point(knot => knot.index < index).clamp(1, @knots.size - 1)
+  (curve, span) =
+    (curve_between(@knots[k - 1], @knots[k]), F64(@knots[k].index - @knots[k - 1].index))
+  t = F64(index - @knots[k - 1].index) / span
+  Knot { point: curve.point_at(t), velocity: curve.velocity_at(t) / span, index }
+}
+
+// The first so many steps of it. The new end is rounded, as a path would have it.
+pub fn Run.up_to(self, step: Int) -> Run {
+  require 0 < step
+  claim identical(result.start(), @start())
+
+  end = @knot_at(step)
+  var knots: List<Knot> = [@knots[0]]
+  for knot in @knots[1..] {
+    if knot.index >= end.index { break }
+    knots.push(knot)
+  }
+
+  knots.push(Knot { ..end, point: end.point.rounded() })
+  Run { knots }
+}
+
+// The same run, but for its first so many steps, which become one curve that sets off this way.
+pub fn Run.setting_off(self, heading: Point, step: Int) -> Run {
+  require 0 < step < @steps()
+  claim identical(result.start(), @start()) and identical(result.end(), @end())
+
+  met = @knot_at(step)
+  speed = met.velocity.length()
+  span = (@start().distance_to(met.point) / speed).round().to_int_clamped(1, 2 * step)
+  start = Knot { point: @start(), velocity: heading * speed, index: met.index - span }
+  rest = @knots.find_where(knot => knot.index > met.index) else panic("its end is later")
+  Run { knots: [start, met] + @knots[rest..] }
 }
 
 // The ink arrives at `knot` and leaves it in one direction: one control point lies behind it along
@@ -94,7 +140,7 @@ proof fn steps_line_up(point: Point, velocity: Point, behind: F64, ahead: F64) {
   claim arriving.dot(leaving) >= -0.0001
 }
 
-fn curve_between(from: Knot, to: Knot) -> Curve {
+pub fn curve_between(from: Knot, to: Knot) -> Curve {
   third = F64(to.index - from.index) / 3.0
   Curve {
     from: from.point,
@@ -111,6 +157,25 @@ pub fn Curve.point_at(self, t: F64) -> Point {
     a * @from.x + b * @from_control.x + c * @to_control.x + d * @to.x,
     a * @from.y + b * @from_control.y + c * @to_control.y + d * @to.y,
   )
+}
+
+pub fn Curve.velocity_at(self, t: F64) -> Point {
+  (first, second, third) = (@from_control - @from, @to_control - @from_control, @to - @to_control)
+  first.toward(second, t).toward(second.toward(third, t), t) * 3.0
+}
+
+// The radius of its tightest bend, which is next to nothing if it doubles back.
+pub fn Curve.tightest_radius(self) -> F64 {
+  var least = F64.infinity()
+  for step in 0..steps_to_measure {
+    (from, to) = (F64(step) / F64(steps_to_measure), F64(step + 1) / F64(steps_to_measure))
+    turned = @velocity_at(from).degrees_to(@velocity_at(to)).abs().to_radians()
+    if turned > 0.0 {
+      least = min(least, @point_at(from).distance_to(@point_at(to)) / turned)
+    }
+  }
+
+  least
 }
 
 // Begins with a straight line, bends it, and adds knots only where it misses by over `tolerance`.

@@ -27,11 +27,13 @@ pub Smoothing is StandIn {
   }
 }
 
-// A shape also has a `join`, which is inked across the gap between its ends.
+// A shape also has a `join`, which is inked across the gap between the ends of its runs. If they
+// stop short of the hand's end, a `tail` goes on to it.
 pub type Line {
   pub readonly runs: List<Run>,
   pub readonly corners: List<Corner>,
-  pub readonly join: Curve?,
+  pub readonly join: Curve? = none,
+  pub readonly tail: Curve? = none,
 }
   // A line has no gaps, and one smooth run gives way to another only at a corner.
   claim @runs.size == @corners.size + 1
@@ -43,9 +45,11 @@ pub type Line {
   claim if @join is some(join) {
     identical(join.from, @runs[0].start()) and identical(join.to, @runs[@runs.size - 1].end())
   }
+  // Only a shape has a tail, which leaves no gap either.
+  claim if @tail is some(tail) { @join is some(join) and identical(tail.from, join.to) }
 
 pub fn Line.start(self) -> Point { @runs[0].start() }
-pub fn Line.end(self) -> Point { @runs[@runs.size - 1].end() }
+pub fn Line.end(self) -> Point { @tail?.to else @runs[@runs.size - 1].end() }
 pub fn Line.curve_count(self) -> Int { @runs.sum(run => run.knots.size - 1) }
 
 pub fn Line.has_corner_at(self, station: Int) -> Bool {
@@ -53,11 +57,15 @@ pub fn Line.has_corner_at(self, station: Int) -> Bool {
 }
 
 pub fn Line.curves(self) -> List<Curve> {
-  claim identical(result, @runs.flat_map(run => run.curves()))
+  claim identical(
+    result,
+    @runs.flat_map(run => run.curves()) + if @tail is some(tail) { [tail] } else { [] },
+  )
   claim result.size >= 1 and identical(result[result.size - 1].to, @end())
 
   var all = List<Curve>()
   for run in @runs { all.append(run.curves()) }
+  if @tail is some(tail) { all.push(tail) }
   all
 }
 
@@ -103,7 +111,9 @@ pub fn steady(stroke: Stroke, smoothing: Smoothing, wishes: Wishes = Map()) -> L
       })
 
   // Closing it makes no corner of a turn that's smaller than the wobble either.
-  claim result.closes_with_no_small_corner(stroke.wobble)
+  claim if track.stations(stroke) returns aimed {
+    result.closes_with_no_small_corner(aimed, stroke.wobble)
+  }
 
   stations = track.stations(stroke)
   rig = Rig(stroke.wobble, smoothing.steadiness)
@@ -126,9 +136,11 @@ pub fn steady(stroke: Stroke, smoothing: Smoothing, wishes: Wishes = Map()) -> L
   }
 }
 
-spec fn Line.closes_with_no_small_corner(self, wobble: Wobble) -> Bool {
+spec fn Line.closes_with_no_small_corner(self, stations: [Station], wobble: Wobble) -> Bool {
   (first, last) = (@runs[0].first_curve(), @runs[@runs.size - 1].last_curve())
-  if @join is some(join) { closing.adds_no_small_corner(join, first, last, wobble) } else { true }
+  join = @join else return true
+  closing.adds_no_small_corner(join, first, last, stations, wobble)
+    and if @tail is some(tail) { closing.leaves_along(tail, last) } else { true }
 }
 
 // How the ink turns at a corner, between the control points to either side, as a path has them.
@@ -163,7 +175,7 @@ fn by_way_of(found: [Corner], stroke: Stroke, stations: [Station], rig: Rig) -> 
   claim identical(result.corners, found)
   claim identical(result.start(), stroke.start()) and identical(result.end(), stroke.end())
   claim (result.join is not none) == closing.is_shape(stroke)
-  claim result.closes_with_no_small_corner(stroke.wobble)
+  claim result.closes_with_no_small_corner(stations, stroke.wobble)
 
   var runs = List<Run>(), from = stroke.start(), passed = 0
   for done, corner in found {
@@ -182,9 +194,9 @@ fn by_way_of(found: [Corner], stroke: Stroke, stations: [Station], rig: Rig) -> 
   }
 
   runs.push(run_along(from, stations[passed..], stroke.end(), stroke.wobble, rig))
-  (first, last) = (runs[0].first_curve(), runs[runs.size - 1].last_curve())
-  join = if closing.is_shape(stroke) { closing.join(first, last, stroke.wobble) } else { none }
-  Line { runs, corners: found, join }
+  if not closing.is_shape(stroke) { return Line { runs, corners: found } }
+  closed = closing.close(runs, stations, stroke.wobble)
+  Line { runs: closed.runs, corners: found, join: closed.join, tail: closed.tail }
 }
 
 fn run_along(from: Point, stations: [Station], to: Point, wobble: Wobble, rig: Rig) -> Run {

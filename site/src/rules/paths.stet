@@ -26,7 +26,7 @@ pub fn of_line(finished: Line) -> Text {
   // It has a shape's join, then the line's curves in order, and nothing else.
   claim if finished.curves() returns all {
     result == match finished.join {
-      some(join) => piece(finished.start(), [join], finished.end())
+      some(join) => piece(finished.start(), [join], join.to)
         + " "
         + piece(finished.start(), all, finished.end())
       none => piece(finished.start(), all, finished.end())

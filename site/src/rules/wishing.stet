@@ -1,4 +1,5 @@
 // Turns a press on the chosen line into wishes for its corners.
+import ./closing
 import ./corners { Corner, Wish, closest_corners }
 import ./geometry { Point }
 import ./line { Smoothing }
@@ -78,6 +79,12 @@ pub fn turn_near(drawn: Mark, place: Point, reach: F64) -> Int? {
   }))
 
   choices.min_by(corner => corner.point.distance_to(place))?.station
+}
+
+// Whether a press could mean the place where a shape closes, which no wish can change.
+pub fn is_near_closing(drawn: Mark, place: Point) -> Bool {
+  closing.is_shape(drawn.stroke)
+    and place.distance_to_segment(drawn.stroke.start(), drawn.stroke.end()) <= asking_reach
 }
 
 // All that the line has at any setting, or would have if none were rounded off.

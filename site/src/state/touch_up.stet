@@ -44,9 +44,14 @@ pub fn press_at(place: Point, units_per_pixel: F64) {
 }
 
 fn ask_for_corner(place: Point, reach: F64) {
-  station = wishing.turn_near(@chosen else return, place, reach)
-    else return tell("No corner there: that turn is within this line’s wobble.")
+  drawn = @chosen else return
+  turn = wishing.turn_near(drawn, place, reach)
+  if (turn is none or turn.map(at => has_corner_at(at)) == true)
+      and wishing.is_near_closing(drawn, place) {
+    return tell("The place where a shape closes can’t be touched up.")
+  }
 
+  station = turn else return tell("No corner there: that turn is within this line’s wobble.")
   if has_corner_at(station) { return }
   var wanted = copy @touches
   wanted.wishes[station] = :corner

@@ -160,6 +160,19 @@ test "a box is closed at its first corner, which gets no ring" {
   expect first_corner.tip == Point(100.0, 100.0) and first_corner.degrees().is_near(90.0, 2.0)
 }
 
+test "a press on a box's first corner changes nothing, and says why" {
+  set_time_limit(3m)
+  box = ruled([(100.0, 100.0), (300.0, 100.0), (300.0, 300.0), (100.0, 300.0), (100.0, 116.0)])
+  tab = open_with([box])
+  before = ink(tab)
+  tab.press("t")
+  for _ in 0..2 { poke(tab, 100.0, 100.0) }
+  expect tab.is_visible("The place where a shape closes can’t be touched up.")
+  expect ink(tab) == before and tab.is_disabled("Back to automatic")
+  poke(tab, 200.0, 100.0)
+  expect tab.is_visible("No corner there: that turn is within this line’s wobble.")
+}
+
 test "a dab isn't closed, and two lines aren't joined" {
   tab = open_with([
     ruled([(500.0, 500.0), (530.0, 500.0), (530.0, 520.0), (510.0, 510.0)]),
