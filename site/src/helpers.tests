@@ -138,6 +138,21 @@ pub fn outline_of(path: Str) -> Outline {
   Outline { body: own[..fork + 1], join: join.reversed(), tail: own[fork..] }
 }
 
+// Whether the outline goes once round `center`, and is at least so wide and so tall.
+pub fn Outline.is_ring(self, center: Point, width: F64, height: F64) -> Bool {
+  places = (places_along(@body) + places_along(@join)).map(place => place - center)
+  var degrees = 0.0
+  for i in 1..places.size { degrees += places[i - 1].degrees_to(places[i]) }
+  extent = extent_of(places)
+  degrees.abs().is_near(360.0, 1.0) and extent.x >= width and extent.y >= height
+}
+
+// How wide and how tall they are.
+pub fn extent_of(places: [Point]) -> Point {
+  (xs, ys) = (places.map(place => place.x).sorted(), places.map(place => place.y).sorted())
+  Point(xs[xs.size - 1] - xs[0], ys[ys.size - 1] - ys[0])
+}
+
 // How the ink turns from the body into the join, from the join into the body, and into any tail.
 pub fn Outline.joints(self) -> List<Turn> {
   (before, tip) = (@body[@body.size - 2], @join[0])

@@ -151,6 +151,18 @@ test "a circle that shakes within its wobble closes smoothly at a low Steadiness
   }
 }
 
+test "a small circle stays a smooth ring at every Steadiness" {
+  center = Point(500.0, 300.0)
+  tab = open_with([traced(List.filled_by(101, i => center + polar(12.0, 3.6 * F64(i))), 4.0)])
+  for steadiness in 20..=100 by 5 {
+    tab.type("Steadiness", "{steadiness}")
+    outline = outline_of(inked(tab, "d")[0])
+    expect outline.is_ring(center, 12.0, 12.0) and outline.is_smooth()
+  }
+
+  expect outline_of(ink(tab)).is_ring(center, 12.0, 12.0)
+}
+
 test "a box is closed at its first corner, which gets no ring" {
   box = ruled([(100.0, 100.0), (300.0, 100.0), (300.0, 300.0), (100.0, 300.0), (100.0, 116.0)])
   tab = open_with([box])
