@@ -1,4 +1,4 @@
-import ../helpers { Tremor, sharpest_turn, timed }
+import ../helpers { Tremor, extent_of, outline_of, polar, sharpest_turn, timed }
 import ./paths
 import ./shaky_hand { Figure, Hand, arc, straight_sides }
 import ./stroke { Sample }
@@ -168,4 +168,31 @@ test "a zigzag that's larger than the wobble keeps its shape, though it's pointe
   drawn = stroke_of(Hand { sway: 0.0 }.draw(straight_sides(zigzag)).samples, 40.0)
   finished = steady(drawn, Smoothing { steadiness: 20, cues: :nothing })
   expect finished.curve_count() > 1 and sharpest_turn(paths.of_line(finished)) > 60.0
+}
+
+// This is the harm that steadying must never do. The oval is from just over four wobbles across, is
+// drawn in a third of a second or more, and may lie any way up.
+test "a round shape stays a ring of at least half its size, at any steadiness" (
+  size: u8,
+  girth: u8,
+  steps: u8,
+  tilt: u8,
+  shake: u8,
+  smoothing: Smoothing,
+) {
+  (width, count) = (1.0 + F64(size % 40) / 2.0, 20 + Int(steps))
+  long = polar(width * (2.6 + F64(girth % 32) / 4.0), F64(tilt))
+  short = Point(-long.y, long.x) * (1.0 - F64(girth % 3) / 4.0)
+  aims = List.filled_by(count + 1, i => {
+    along = polar(1.0, 360.0 * F64(i) / F64(count))
+    long * along.x + short * along.y
+  })
+
+  tremor = Tremor { width: width * F64(shake % 3) / 2.0, roundness: F64(shake % 5) / 4.0 }
+  points = tremor.added_to(aims)
+  half = extent_of(points) / 2.0
+  for steadiness in [100, smoothing.steadiness] {
+    finished = steady(stroke_of(timed(points), width), Smoothing { ..smoothing, steadiness })
+    expect outline_of(paths.of_line(finished)).is_ring(Point {}, half.x, half.y)
+  }
 }
