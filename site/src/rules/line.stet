@@ -6,11 +6,15 @@ import ./corners { Corner, Cues, Wishes }
 import ./curves { Curve, Run }
 import ./geometry { Point, Turn }
 import ./polyline
+import ./shrinking
 import ./straight
 import ./stroke { Stroke }
 import ./track { Station }
 import ./wheel { Rig, Steadiness }
 import ./wobble { Wobble }
+
+// By then the wheel is all but at the hand.
+const most_easings = 16
 
 pub data Smoothing { steadiness: Steadiness = 50, cues: Cues = :pauses_and_turns }
 
@@ -116,12 +120,13 @@ pub fn steady(stroke: Stroke, smoothing: Smoothing, wishes: Wishes = Map()) -> L
   }
 
   stations = track.stations(stroke)
-  rig = Rig(stroke.wobble, smoothing.steadiness)
   seen = corners.find(stations, stroke.wobble, smoothing.cues)
-  var found = corners.as_wished(seen, stations, stroke.wobble, wishes)
+  wanted = corners.as_wished(seen, stations, stroke.wobble, wishes)
+  var found = copy wanted, easings = 0
 
   // Fitting can flatten a corner. Such a one is dropped, which reshapes the ink at its neighbors.
   loop {
+    rig = Rig(stroke.wobble, smoothing.steadiness, easings: easings)
     finished = by_way_of(found, stroke, stations, rig)
 
     // With no stations to pull it, the wheel rolls straight from one end to the other.
@@ -131,9 +136,20 @@ pub fn steady(stroke: Stroke, smoothing: Smoothing, wishes: Wishes = Map()) -> L
     }
 
     sharp = finished.corners_sharper_than(stroke.wobble.degrees)
-    if sharp.size == found.size { return finished }
-    found = sharp
+    if sharp.size < found.size {
+      found = sharp
+    } else if easings < most_easings and finished.has_shrunk(stroke) {
+      (found, easings) = (wanted, easings + 1)
+    } else {
+      return finished
+    }
   }
+}
+
+// It's the outline that counts, and not the tail.
+fn Line.has_shrunk(self, stroke: Stroke) -> Bool {
+  join = @join else return false
+  shrinking.has_shrunk(stroke, @runs.flat_map(run => run.curves()) + [join])
 }
 
 spec fn Line.closes_with_no_small_corner(self, stations: [Station], wobble: Wobble) -> Bool {

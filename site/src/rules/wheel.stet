@@ -18,8 +18,9 @@ pub data Rig {
   leeway: F64,
 }
 
-pub fn Rig.new(wobble: Wobble, steadiness: Steadiness) -> Rig {
-  share = F64(steadiness) / 100.0
+// Each easing takes a fifth of the steadiness away, for a shape that's too small to bear it all.
+pub fn Rig.new(wobble: Wobble, steadiness: Steadiness, easings: Int = 0) -> Rig {
+  share = F64(steadiness) / 100.0 * 0.8.pow(F64(easings))
   Rig {
     handle: share * (56.0 + 2.0 * wobble.size),
     hindsight: min(2.0 * share, 1.0),
