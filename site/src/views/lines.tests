@@ -2,12 +2,14 @@ import json
 import math { pi }
 import test_tabs { BrowserTab, css }
 import ../helpers {
-  are_near, choose_file, line_count, open_sheet, roof, shaky_roof, sharpest_turn, stops, store_roof,
+  Tremor, are_near, choose_file, inked_corners, line_count, open_sheet, open_to_touch_up, poke,
+  roof, shaky_roof, sharpest_turn, stepped, stops, store_roof,
 }
 import ../rules/drawing_file
 import ../rules/geometry { Point }
 import ../rules/shaky_hand { Hand, straight_sides }
 import ../rules/stroke { Sample }
+import ../rules/wobble { Wobble }
 
 with test_tabs
 
@@ -130,4 +132,54 @@ test "a corner that was taken without a pause is counted and ringed as a sharp t
   )
   expect tab.texts(css(".tally span"))[1] == "Corners: 0 pauses, 1 sharp turn"
   expect tab.count(css(".corner")) == 3 and tab.count(css(".corner.paused")) == 2
+}
+
+const resting_place = Point(500.0, 400.0)
+
+// The hand is level as far as `resting_place`, where it rests for a second.
+fn open_rested(end: Point) -> BrowserTab {
+  usual = Wobble { size: 22.0, degrees: 20.0 }
+  turns = [Point(100.0, 400.0), resting_place, end]
+  open_to_touch_up(marks: [stepped(turns, 1000.0, usual, Tremor { width: 0.0 })])
+}
+
+fn has_one_pause(tab: BrowserTab) -> Bool {
+  are_near(inked_corners(tab, 1), [resting_place], 4.0)
+    and tab.count(css(".corner.paused")) == 1
+    and tab.texts(css(".tally span"))[1] == "Corners: 1 pause, 0 sharp turns"
+}
+
+test "a rest at a gentle turn between long sides is a corner, under both settings with pauses" {
+  tab = open_rested(each(Point(800.0, 100.0), Point(828.0, 170.0)))
+  for steadiness in ["50", "20", "100"] {
+    tab.type("Steadiness", steadiness)
+    for cues in ["At pauses and turns", "Only at pauses"] {
+      tab.type("Corners", cues)
+      expect has_one_pause(tab)
+    }
+
+    tab.type("Corners", "None, only curves")
+    expect tab.count(css(".corner")) == 0
+  }
+}
+
+test "a rest at a turn that's within the wobble, or at none, isn't a corner" {
+  expect open_rested(each(Point(886.0, 296.0), Point(900.0, 400.0))).count(css(".corner")) == 0
+}
+
+test "a rest's corner stays rounded off at every setting, and comes back as a pause" {
+  set_time_limit(3m)
+  tab = open_rested(Point(800.0, 100.0))
+  poke(tab, 300.0, 400.0)
+  poke(tab, 500.0, 400.0)
+  for cues in ["At pauses and turns", "Only at pauses", "None, only curves"] {
+    tab.type("Corners", cues)
+    for steadiness in ["20", "100", "50"] {
+      tab.type("Steadiness", steadiness)
+      expect tab.count(css(".corner")) == 0 and inked_corners(tab, 1).is_empty()
+    }
+  }
+
+  poke(tab, 500.0, 400.0)
+  expect has_one_pause(tab)
 }
