@@ -1,9 +1,12 @@
 import random
-import ../helpers { Tremor, are_near, roof_ramp_and_path, stepped, shaky_turn_and_level, timed }
+import ../helpers {
+  Tremor, are_near, polar, roof_ramp_and_path, stepped, shaky_turn_and_level, timed,
+}
 import ./corners { Cues }
 import ./mark { Pen, Touches }
 import ./shaky_hand { Figure, Hand, arc }
 import ./stroke { Sample, Stroke }
+import ./wheel { Steadiness }
 import ./wobble { Wobble }
 
 // Short sides, with or without rests, whose turns crowd each other and are near the wobble's angle.
@@ -213,4 +216,54 @@ test "a hurried turn that the hand rounded, or that has others beside it, can be
   stroke = hand.draw(Figure { sides: [each(rounded, hexagon.map(point => point))] })
   drawn = Mark { stroke: Frozen.of(stroke), pen: Pen {} }
   expect are_near(asked_points(drawn, Point {}, Smoothing { cues: :nothing }), [Point {}], 10.0)
+}
+
+// The hand goes along `sides`, shaking all the while, and rests between them.
+fn rested(sides: List<List<Point>>, size: F64, choice: u8) -> Mark {
+  hand = Hand {
+    sway: size * F64(choice % 3) / 2.0,
+    rate: 5.0 + F64(choice % 4),
+    phase: F64(choice),
+    speed: 120.0 + 60.0 * F64(choice % 5),
+    pause_ms: 1000.0,
+    slows: choice % 2 == 0,
+  }
+
+  samples = hand.draw(Figure { sides }).samples
+  var stroke = Stroke(samples[0], Wobble { size, degrees: 20.0 })
+  for sample in samples[1..] { stroke.record(sample) }
+  Mark { stroke: Frozen.of(stroke), pen: Pen {} }
+}
+
+test "a rest between long sides makes a corner wherever asking would, and it's a pause" (
+  size: u8,
+  degrees: u8,
+  choice: u8,
+  steadiness: Steadiness,
+) {
+  (width, onward) =
+    (40.0 - F64(size % 39), polar(450.0, 45.0 + F64(degrees) / 2.0 - 60.0 * F64(degrees % 2)))
+  drawn = rested([[Point(-450.0, 0.0), Point {}], [Point {}, onward]], width, choice)
+  by_asking = asked_count(drawn, Smoothing { steadiness, cues: :nothing })
+  for cues in [Cues.pauses, :pauses_and_turns] {
+    found = drawn.steadied(Smoothing { steadiness, cues }).corners
+    expect by_asking <= found.size <= 1
+    expect found.all(corner => corner.cue == :pause and corner.point.length() <= max(width, 4.0))
+  }
+}
+
+fn asked_count(drawn: Mark, on_sheet: Smoothing) -> Int {
+  corner_points(asked(drawn, Point {}) else return 0, on_sheet).size
+}
+
+test "a rest on a line, an arc or a wave's crest makes no corner" (size: u8, bow: u8, choice: u8) {
+  (width, height) = (40.0 - F64(size % 39), F64(bow) / 2.0)
+  shape = each(0, 1)
+  curve = List.filled_by(121, i => {
+    share = F64(i - 60) / 60.0
+    rise = if shape == 0 { 2.0 * share * share } else { 1.0 - (3.0 * share).cos() }
+    Point(400.0 * share, height * rise)
+  })
+
+  expect corner_points(rested([curve[..61], curve[60..]], width, choice)).is_empty()
 }
