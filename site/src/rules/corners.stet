@@ -12,11 +12,14 @@ const shortest_pause_ms = 200.0
 const pause_reach = 2
 pub const closest_corners = 8
 
+// A pause is at a turn if it's within this many stations of it.
+const rest_reach = 3
+
 // An arm that bends by more degrees than this hasn't settled on a direction.
 const most_arm_bend = 50.0
 
 // What gave a corner away. A pause is good evidence, so it needs less of an angle and shorter arms.
-// The last two were asked for, and only have to be larger than the wobble.
+// The last two were asked for, by a press or by a rest, and only have to be larger than the wobble.
 pub table Cue    | least_degrees: F64 | arm: Int {
   pause          | 25.0               | 8
   sustained_turn | 42.0               | 16
@@ -43,6 +46,7 @@ pub type Corner {
   pub readonly cue: Cue,
   pub readonly turn: Turn,
   pub readonly wobble: Wobble,
+  pub readonly is_pause: Bool = false,
 }
   // A turn smaller than the wobble never becomes a corner. No code can make a Corner that is.
   claim @turn.degrees() > @wobble.degrees and @turn.depth() > @wobble.size
@@ -94,7 +98,9 @@ spec fn is_within_reach(point: Point, tip: Point, stations: [Station], index: In
 // The corners along a track, in order.
 pub fn find(stations: [Station], wobble: Wobble, cues: Cues) -> List<Corner> {
   claim every corner in result { identical(corner.wobble, wobble) and corner.is_on(stations) }
-  claim every corner in result { corner.cue != :long_sides }
+  claim every corner in result {
+    corner.cue != :long_sides or (cues.has_pauses and corner.is_pause)
+  }
 
   pause_ms = pause_threshold(stations)
   var candidates = List<Corner>()
@@ -109,7 +115,59 @@ pub fn find(stations: [Station], wobble: Wobble, cues: Cues) -> List<Corner> {
     candidates.push(Corner.of(point, index, cue, turn, wobble) else continue)
   }
 
-  best_of_each_cluster(candidates)
+  var found = best_of_each_cluster(candidates).map(corner => corner.timed(stations, pause_ms))
+  if not cues.has_pauses { return found }
+  found.append(at_rests(found, stations, wobble, pause_ms))
+  found.sorted_by(corner => corner.station)
+}
+
+// From close by, a gentle turn is within a large wobble. So a rest that made none of the `known`
+// corners is measured by its long sides.
+fn at_rests(known: [Corner], stations: [Station], wobble: Wobble, pause_ms: F64) -> List<Corner> {
+  claim every corner in result {
+    identical(corner.wobble, wobble) and corner.is_on(stations) and corner.is_pause
+  }
+
+  var taken = List.filled(stations.size, false)
+  for corner in known {
+    for near in within(stations, corner.station, stations_per_arm) { taken[near] = true }
+  }
+
+  var best = List<Corner>(), best_miss = 0.0
+  for index in 0..stations.size {
+    if taken[index] or not has_rested(stations, index, pause_ms) { continue }
+    long = sides.around(stations, index, wobble) else continue
+    if not (long.turn_more_than(wobble) and long.come_to_tip(stations, index, wobble)) { continue }
+    corner = Corner { ..asked_at(stations, index, :asked, wobble) else continue, is_pause: true }
+    miss = stations[index].aim.distance_to(long.meeting)
+    if best.last() is some(rival) and index - rival.station <= stations_per_arm {
+      if miss < best_miss { (best[best.size - 1], best_miss) = (corner, miss) }
+    } else {
+      best.push(corner)
+      best_miss = miss
+    }
+  }
+
+  best
+}
+
+// Whether it would be no corner, but for the rest that the hand took there.
+pub fn Corner.is_only_by_rest(self, wishes: Wishes) -> Bool {
+  @cue is (:asked | :long_sides) and not wishes.has(@station)
+}
+
+// It counts as a pause if the hand paused there, however it was found.
+fn Corner.timed(self, stations: [Station], pause_ms: F64) -> Corner {
+  Corner { ..self, is_pause: has_rested(stations, @station, pause_ms) }
+}
+
+fn has_rested(stations: [Station], index: Int, pause_ms: F64) -> Bool {
+  within(stations, index, rest_reach).any(near => time_near(stations, near) >= pause_ms)
+}
+
+fn within(stations: [Station], index: Int, reach: Int) -> List<Int> {
+  first = max(index - reach, 0)
+  List.filled_by(min(index + reach + 1, stations.size) - first, i => first + i)
 }
 
 // The corners that were found, once the wishes have had their say.
@@ -120,33 +178,46 @@ pub fn as_wished(
   wishes: Wishes,
 ) -> List<Corner> {
   proved require every corner in found {
-    identical(corner.wobble, wobble) and corner.is_on(stations) and corner.cue != :long_sides
+    identical(corner.wobble, wobble) and corner.is_on(stations)
   }
 
-  claim every corner in result { corner.is_allowed(stations, wobble, wishes) }
+  claim every corner in result { corner.is_allowed(found, stations, wobble, wishes) }
 
-  var wanted = found.filter(corner => not wishes.has(corner.station))
+  var wanted =
+    found.filter(corner => not wishes.has(corner.station) and not corner.yields_to(wishes))
   if wishes.is_empty() { return wanted }
 
   pause_ms = pause_threshold(stations)
   for index in 0..stations.size {
-    invariant every corner in wanted { corner.is_allowed(stations, wobble, wishes) }
+    invariant every corner in wanted { corner.is_allowed(found, stations, wobble, wishes) }
 
     if wishes.get(index) != some(:corner) { continue }
 
     // One that the pen can see for itself comes back just as it was.
     cue = cue_at(stations, index, :pauses_and_turns, pause_ms) else :asked
-    wanted.push(asked_at(stations, index, cue, wobble) else continue)
+    wanted.push((asked_at(stations, index, cue, wobble) else continue).timed(stations, pause_ms))
   }
 
   wanted.sorted_by(corner => corner.station)
 }
 
-spec fn Corner.is_allowed(self, stations: [Station], wobble: Wobble, wishes: Wishes) -> Bool {
+// A wish at a rest's turn has the last word, though it may name a station a little to one side.
+fn Corner.yields_to(self, wishes: Wishes) -> Bool {
+  @is_only_by_rest(wishes)
+    and wishes.any((at, _) => @station - stations_per_arm <= at <= @station + stations_per_arm)
+}
+
+spec fn Corner.is_allowed(
+  self,
+  found: [Corner],
+  stations: [Station],
+  wobble: Wobble,
+  wishes: Wishes,
+) -> Bool {
   identical(@wobble, wobble)
     and @is_on(stations)
     and wishes.get(@station) != some(:curve)
-    and (@cue != :long_sides or wishes.get(@station) == some(:corner))
+    and (wishes.get(@station) == some(:corner) or any seen in found { identical(self, seen) })
 }
 
 // The corner that asking at this station would make, unless its turn is within the wobble.

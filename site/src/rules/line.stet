@@ -99,10 +99,13 @@ pub fn steady(stroke: Stroke, smoothing: Smoothing, wishes: Wishes = Map()) -> L
   // The ink itself turns by more than the wobble's angle there.
   claim every i in 0..result.corners.size { result.inked_turn(i).degrees() > stroke.wobble.degrees }
 
-  // A corner that was rounded off stays so, and long sides count only where one was asked for.
+  // A corner that was rounded off stays so. Long sides count only where one was asked for, or at a
+  // pause if pauses make corners.
   claim every corner in result.corners { wishes.get(corner.station) != some(:curve) }
   claim every corner in result.corners {
-    corner.cue != :long_sides or wishes.get(corner.station) == some(:corner)
+    corner.cue != :long_sides
+      or wishes.get(corner.station) == some(:corner)
+      or (smoothing.cues.has_pauses and corner.is_pause)
   }
 
   // It's closed just if the hand came back to within two wobbles, from over four away. Distances
@@ -122,11 +125,33 @@ pub fn steady(stroke: Stroke, smoothing: Smoothing, wishes: Wishes = Map()) -> L
   stations = track.stations(stroke)
   seen = corners.find(stations, stroke.wobble, smoothing.cues)
   wanted = corners.as_wished(seen, stations, stroke.wobble, wishes)
-  var found = copy wanted, easings = 0
-
-  // Fitting can flatten a corner. Such a one is dropped, which reshapes the ink at its neighbors.
+  var easings = 0
   loop {
     rig = Rig(stroke.wobble, smoothing.steadiness, easings: easings)
+    finished = by_way_of_sharp(wanted, wishes, stroke, stations, rig)
+    if easings == most_easings or not finished.has_shrunk(stroke) { return finished }
+    easings += 1
+  }
+}
+
+// Fitting can flatten a corner. Such a one is dropped, which reshapes the ink at its neighbors.
+fn by_way_of_sharp(
+  wanted: [Corner],
+  wishes: Wishes,
+  stroke: Stroke,
+  stations: [Station],
+  rig: Rig,
+) -> Line {
+  claim are_among(result.corners, wanted)
+  claim every i in 0..result.corners.size { result.inked_turn(i).degrees() > stroke.wobble.degrees }
+  claim identical(result.start(), stroke.start()) and identical(result.end(), stroke.end())
+  claim (result.join is not none) == closing.is_shape(stroke)
+  claim result.closes_with_no_small_corner(stations, stroke.wobble)
+
+  var possible: List<Corner> = wanted, found: List<Corner> = wanted
+  loop {
+    invariant are_among(possible, wanted) and are_among(found, wanted)
+
     finished = by_way_of(found, stroke, stations, rig)
 
     // With no stations to pull it, the wheel rolls straight from one end to the other.
@@ -136,13 +161,18 @@ pub fn steady(stroke: Stroke, smoothing: Smoothing, wishes: Wishes = Map()) -> L
     }
 
     sharp = finished.corners_sharper_than(stroke.wobble.degrees)
-    if sharp.size < found.size {
-      found = sharp
-    } else if easings < most_easings and finished.has_shrunk(stroke) {
-      (found, easings) = (wanted, easings + 1)
-    } else {
-      return finished
-    }
+    if sharp.size == found.size { return finished }
+
+    // A rest that makes no corner after all has to leave the others as they'd be without it.
+    still = possible.filter(corner => not corner.is_only_by_rest(wishes) or sharp.has(corner))
+    found = if still.size < possible.size { still } else { sharp }
+    possible = still
+  }
+}
+
+spec fn are_among(some_corners: [Corner], all: [Corner]) -> Bool {
+  every corner in some_corners {
+    any known in all { identical(corner, known) }
   }
 }
 
@@ -175,9 +205,7 @@ pub fn Line.inked_turn(self, index: Int) -> Turn {
 fn Line.corners_sharper_than(self, degrees: F64) -> List<Corner> {
   claim (result.size == @corners.size)
     == every i in 0..@corners.size { @inked_turn(i).degrees() > degrees }
-  claim every corner in result {
-    any known in @corners { identical(corner, known) }
-  }
+  claim are_among(result, @corners)
 
   var sharp = List<Corner>()
   for done, corner in @corners {

@@ -33,7 +33,10 @@ fn breadths(points: [Point]) -> List<F64> {
     angle = pi * F64(i) / F64(directions)
     way = Point(angle.cos(), angle.sin())
     var least = F64.infinity(), most = -F64.infinity()
-    for point in points { (least, most) = (min(least, way.dot(point)), max(most, way.dot(point))) }
+    for point in points {
+      (least, most) = (min(least, way.dot(point)), max(most, way.dot(point)))
+    }
+
     most - least
   })
 }

@@ -1,5 +1,5 @@
-// Averaging blunts a turn that was taken in a hurry, so that from close by it can pass for wobble.
-// This measures it by the straight sides that lead up to it.
+// From close by, a turn can pass for wobble, if it's gentle or was taken in a hurry and so blunted
+// by averaging. This measures it by the straight sides that lead up to it.
 import ./geometry { Point, Turn }
 import ./polyline
 import ./track { Station, stations_per_arm }
@@ -21,6 +21,16 @@ data Side { size: Int, center: Point, heading: Point, bend: F64 }
 // Any two stretches of a wide arc differ too, but only by their bends.
 pub fn Sides.turn_more_than(self, wobble: Wobble) -> Bool {
   @degrees - @bent > max(wobble.degrees, @degrees / 3.0)
+}
+
+// Averaging hardly blunts a turn that the hand rested at. So unlike a curve, it reaches to where
+// its sides meet, and most of it shows from close by. A short stretch of any curve passes for
+// straight, so short sides have to show more.
+pub fn Sides.come_to_tip(self, stations: [Station], index: Int, wobble: Wobble) -> Bool {
+  are_long = min(index - @from, @to - index) >= 4 * stations_per_arm
+  share = if are_long { 0.5 } else { 0.85 }
+  stations[index].aim.distance_to(@meeting) <= wobble.size / 2.0 + 1.0
+    and track.turn_at(stations, index, stations_per_arm).degrees() > share * @degrees
 }
 
 // It's none unless there are two straight sides, which meet within two arms of this station.

@@ -4,7 +4,7 @@ import ../helpers {
 }
 import ./corners { Cues }
 import ./mark { Pen, Touches }
-import ./shaky_hand { Figure, Hand, arc }
+import ./shaky_hand { Figure, Hand, arc, straight_sides }
 import ./stroke { Sample, Stroke }
 import ./wheel { Steadiness }
 import ./wobble { Wobble }
@@ -248,7 +248,7 @@ test "a rest between long sides makes a corner wherever asking would, and it's a
   for cues in [Cues.pauses, :pauses_and_turns] {
     found = drawn.steadied(Smoothing { steadiness, cues }).corners
     expect by_asking <= found.size <= 1
-    expect found.all(corner => corner.cue == :pause and corner.point.length() <= max(width, 4.0))
+    expect found.all(corner => corner.is_pause and corner.point.length() <= max(width, 4.0))
   }
 }
 
@@ -266,4 +266,22 @@ test "a rest on a line, an arc or a wave's crest makes no corner" (size: u8, bow
   })
 
   expect corner_points(rested([curve[..61], curve[60..]], width, choice)).is_empty()
+}
+
+// A release that didn't see such a rest kept the station that a press had picked.
+test "a wish that's a little to one side of a rest's corner takes its place" (on_sheet: Smoothing) {
+  drawn = rested([[Point(-450.0, 0.0), Point {}], [Point {}, polar(450.0, 45.0)]], 22.0, 1)
+  [corner] = drawn.steadied(Smoothing {}).corners else panic("one corner")
+  station = corner.station + each(-2, 0, 2)
+  for (wish, count) in [(Wish.curve, 0), (Wish.corner, 1)] {
+    wished = Mark { ..drawn, touches: Touches { wishes: Map.of([station], at => (at, wish)) } }
+    expect wished.steadied(on_sheet).corners.map(made => made.station)
+      == List.filled(count, station)
+  }
+}
+
+test "an octagon gets a corner at each rest, though its wobble is a phone's" {
+  turns = List.filled_by(9, i => polar(290.0, 45.0 * F64(i)))
+  drawn = rested(straight_sides(turns).sides, 28.0, each(0, 1, 2))
+  expect are_near(corner_points(drawn), turns[1..8], 14.0)
 }

@@ -68,7 +68,7 @@ pub view SteadiedLine(drawn: Mark, smoothing: Smoothing, rings_corners: Bool = f
 view Ring(corner: Corner) {
   <circle
     class="corner"
-    class.paused={corner.cue == :pause}
+    class.paused={corner.is_pause}
     cx={corner.point.x}
     cy={corner.point.y}
     r="9"
