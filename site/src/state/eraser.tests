@@ -1,0 +1,42 @@
+import test_tabs { BrowserTab, css }
+import ../helpers { chosen_line, inked, line_count, open_to_touch_up, poke, traced }
+import ../rules/mark { Mark }
+
+with test_tabs
+
+fn steps_through(turns: [Point], steps: Int) -> List<Point> {
+  var points: List<Point> = [turns[0]]
+  for side in 1..turns.size {
+    for step in 1..=steps {
+      points.push(turns[side - 1].toward(turns[side], F64(step) / F64(steps)))
+    }
+  }
+
+  points
+}
+
+// The first line's hurried turn is inked round, and the second line ends just inside it.
+fn open_bend_and_spoke(count: Int = 2) -> BrowserTab {
+  bend = steps_through([Point(200.0, 200.0), Point(600.0, 200.0), Point(600.0, 600.0)], 30)
+  spoke = steps_through([Point(400.0, 400.0), Point(558.0, 237.0)], 50)
+  tab = open_to_touch_up(marks: [traced(bend, 30.0), traced(spoke, 30.0)][..count])
+  tab.resize(1280, 800)
+  tab.click("Steadied")
+  tab
+}
+
+test "a press on a line's ink erases that line, though its hand went far from there" {
+  set_time_limit(3m)
+  tab = open_bend_and_spoke(count: each(2, 1))
+  before = inked(tab, "d")
+  tab.press("e")
+  poke(tab, 568.0, 227.0)
+  expect inked(tab, "d") == before[1..]
+}
+
+test "Touch up chooses by the ink too" {
+  set_time_limit(3m)
+  tab = open_bend_and_spoke()
+  poke(tab, 568.0, 227.0)
+  expect chosen_line(tab) == "Touch up line 1"
+}
