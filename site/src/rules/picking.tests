@@ -1,5 +1,7 @@
-import ../helpers { frame }
+import ../helpers { frame, pieces_of, places_on, polar, traced }
 import ./mark { Pen, Touches }
+import ./paths
+import ./polyline
 import ./shaky_hand { Hand, straight_sides }
 
 fn level(y: F64, sway: F64 = 0.0) -> Mark {
@@ -36,4 +38,34 @@ test "a shape is picked by its join, though another line is in reach, but not wh
   expect nearest([wide, level(90.0)], middle, 18.0, Smoothing {}) == 0
   expect nearest([wide], middle, 18.0, none) is none
   expect nearest([frame(x: 150.0, size: 24.0)], middle, 18.0, Smoothing {}) is none
+}
+
+// A hurried line through these places, which may come back to its start.
+fn hurried(places: [(u8, u8); 4], size: u8) -> Mark {
+  turns = places.map(((x, y)) => Point(F64(Int(x) * 37 % 251), F64(Int(y) * 53 % 241)))
+  back = if size % 2 == 0 { turns[0] + Point(3.0, 4.0) } else { turns[0] * 2.0 }
+  traced(polyline.respaced(turns + [back], 16.0), 40.0 - F64(size % 37))
+}
+
+// This is the harm that must never happen. It reads the paths' text, so it goes by what's shown.
+test "a press within reach of any ink finds the line whose ink is nearest" (
+  ways: [([(u8, u8); 4], u8); 3],
+  along: u16,
+  aside: (u8, u8),
+  smoothing: Smoothing,
+) {
+  marks = List.filled_by(3, i => hurried(ways[i].0, ways[i].1))
+  inks = marks.map(drawn => {
+    pieces_of(paths.steadied(drawn.stroke, smoothing)).map(piece => places_on(piece))
+  })
+
+  aimed_at = inks[along % 3].flat_map(piece => piece)
+  place = aimed_at[37 * Int(along) % aimed_at.size] + polar(F64(aside.0 % 18), 7.0 * F64(aside.1))
+  gaps = inks.map(pieces => pieces.map(piece => gap_to(place, piece)).sorted()[0])
+  picked = nearest(marks, place, 18.0, smoothing) else panic("it found no line")
+  expect gaps[picked] <= gaps.sorted()[0] + 0.2
+}
+
+fn gap_to(place: Point, ink: [Point]) -> F64 {
+  List.filled_by(ink.size - 1, i => place.distance_to_segment(ink[i], ink[i + 1])).sorted()[0]
 }

@@ -40,3 +40,15 @@ test "Touch up chooses by the ink too" {
   poke(tab, 568.0, 227.0)
   expect chosen_line(tab) == "Touch up line 1"
 }
+
+// The bend's ink passes through the place that's pressed, but its raw line is far from there.
+test "across a split, a press goes by the raw lines to the left and the ink to the right" {
+  set_time_limit(3m)
+  tab = open_bend_and_spoke()
+  tab.click("Split")
+  for (percent, chosen) in [("80", "2"), ("30", "1")] {
+    tab.type("Where to split", percent)
+    poke(tab, 568.0, 227.0)
+    expect chosen_line(tab) == "Touch up line {chosen}"
+  }
+}
