@@ -1,44 +1,66 @@
 // Works out which line a pointer is meant to be on.
-import ./closing
 import ./curves { Curve }
 import ./geometry { Point }
-import ./line { Smoothing }
-import ./mark { Mark }
+import ./line { Line }
+import ./stroke { Stroke }
 
-const steps_per_curve = 16
+// Straight steps follow a curve to within this many units.
+const tolerance = 0.05
 
-// Of the lines whose hand passed within `reach`, or whose gap is closed there, the position of the
-// one that's shown nearest. With no smoothing, they're shown raw. A tie goes to the latest, which
-// is on top.
-pub fn nearest(marks: [Mark], place: Point, reach: F64, smoothing: Smoothing?) -> Int? {
-  var near = List<Int>()
-  for index, drawn in reverse marks {
-    var way = drawn.stroke.points()
-    if smoothing is not none and closing.is_shape(drawn.stroke) { way.push(drawn.stroke.start()) }
-    if distance(place, way) <= reach { near.push(index) }
+pub data Shown { stroke: Frozen<Stroke>, finished: Line }
+
+// Of the lines whose ink or hand passed within `reach`, the position of the one that's shown
+// nearest. They're shown raw to the left of `split`, and steadied to the right. A tie goes to the
+// latest, which is on top.
+pub fn nearest(lines: [Shown], place: Point, reach: F64, split: F64) -> Int? {
+  var near = List<(Int, F64)>()
+  for index, shown in reverse lines {
+    raw = shown.stroke.points()
+    var gap = distance(place, raw, right: split)
+    for curve in shown.finished.curves() {
+      gap = min(gap, distance(place, points_on(curve), left: split))
+    }
+
+    if shown.finished.join is some(join) {
+      gap = min(gap, distance(place, points_on(join), left: split))
+    }
+
+    if gap <= reach or distance(place, raw) <= reach { near.push((index, gap)) }
   }
 
-  // Smoothing a long line is too slow to do at every move, if there's no need.
-  if near.size == 1 { return near[0] }
-  near.min_by(index => distance(place, as_shown(marks[index], smoothing)))
+  near.min_by(((_, gap)) => gap)?.0
 }
 
-fn as_shown(drawn: Mark, smoothing: Smoothing?) -> List<Point> {
-  finished = drawn.steadied(smoothing else return drawn.stroke.points())
-  var shown = finished.curves().flat_map(points_on)
-  if finished.join is some(join) { shown.append(points_on(join).reversed()) }
-  shown
-}
-
+// The more its control points are out of step, the more steps it needs.
 fn points_on(curve: Curve) -> List<Point> {
-  List.filled_by(steps_per_curve + 1, step => curve.point_at(F64(step) / F64(steps_per_curve)))
+  bend = max(
+    (curve.from + curve.to_control - curve.from_control * 2.0).length(),
+    (curve.from_control + curve.to - curve.to_control * 2.0).length(),
+  )
+  steps = (0.75 * bend / tolerance).sqrt().ceil().to_int_clamped(low: 1)
+  List.filled_by(steps + 1, step => curve.point_at(F64(step) / F64(steps)))
 }
 
-fn distance(place: Point, points: [Point]) -> F64 {
-  var least = place.distance_to(points[0])
-  for i in 1..points.size {
-    least = min(least, place.distance_to_segment(points[i - 1], points[i]))
+// To as much of the way through `points` as lies between `left` and `right`.
+fn distance(
+  place: Point,
+  points: [Point],
+  left: F64 = -F64.infinity(),
+  right: F64 = F64.infinity(),
+) -> F64 {
+  var least = F64.infinity()
+  for i, to in points {
+    from = points[max(i - 1, 0)]
+    if max(from.x, to.x) < left or min(from.x, to.x) > right { continue }
+    least =
+      min(least, place.distance_to_segment(cut(from, to, left, right), cut(to, from, left, right)))
   }
 
   least
+}
+
+// The end of a step, moved along it until it's between `left` and `right`.
+fn cut(end: Point, other: Point, left: F64, right: F64) -> Point {
+  x = end.x.clamp(left, right)
+  if x == end.x { end } else { end.toward(other, (x - end.x) / (other.x - end.x)) }
 }

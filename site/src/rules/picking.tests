@@ -1,8 +1,19 @@
 import ../helpers { frame, pieces_of, places_on, polar, traced }
-import ./mark { Pen, Touches }
+import ./line { Smoothing }
+import ./mark { Mark, Pen, Touches }
 import ./paths
 import ./polyline
 import ./shaky_hand { Hand, straight_sides }
+
+// With no smoothing, the lines are shown raw.
+fn picked(marks: [Mark], place: Point, reach: F64, smoothing: Smoothing?) -> Int? {
+  lines = marks.map(drawn => Shown {
+    stroke: drawn.stroke,
+    finished: drawn.steadied(smoothing else Smoothing {}),
+  })
+
+  nearest(lines, place, reach, if smoothing is none { F64.infinity() } else { -F64.infinity() })
+}
 
 fn level(y: F64, sway: F64 = 0.0) -> Mark {
   drawn = Hand { sway }.draw(straight_sides([Point(0.0, y), Point(400.0, y)]))
@@ -13,31 +24,36 @@ test "the nearest line in reach is picked, and the top one of a tie" (heights: [
   gaps = heights.map(height => (Int(height) - y).abs())
   expected = gaps.find_last_where(gap => gap <= 40 and gap == gaps.min())
   marks = heights.map(height => level(F64(height)))
-  expect nearest(marks, Point(0.0, F64(y)), 40.0, none) == expected
+  expect picked(marks, Point(0.0, F64(y)), 40.0, none) == expected
 }
 
 test "a shake that crosses another line is picked there only while it's shown raw" {
   shaky = level(0.0, sway: 40.0)
   tip = shaky.stroke.points()[50..90].max_by(point => point.y) else panic("no points")
   marks = [shaky, level(tip.y - 2.0)]
-  expect nearest(marks, tip, 18.0, Smoothing {}) == 1
-  expect nearest(marks, tip, 18.0, none) == 0
+  expect picked(marks, tip, 18.0, Smoothing {}) == 1
+  expect picked(marks, tip, 18.0, none) == 0
 }
 
 test "a line is picked where its own Steadiness shows it" {
   shaky = level(0.0, sway: 40.0)
   loose = Mark { ..shaky, touches: Touches { steadiness: 20 } }
-  ink = as_shown(shaky, Smoothing { steadiness: 20 })
+  ink = shaky.steadied(Smoothing { steadiness: 20 }).curves().flat_map(points_on)
   tip = ink.filter(point => 100.0 < point.x < 300.0).max_by(point => point.y) else panic("no ink")
-  expect nearest([loose, shaky], tip, 18.0, Smoothing { steadiness: 100 }) == 0
+  expect picked([loose, shaky], tip, 18.0, Smoothing { steadiness: 100 }) == 0
 }
 
 test "a shape is picked by its join, though another line is in reach, but not while it's raw" {
   (wide, middle) = (frame(x: 150.0, size: 25.0), Point(175.0, 100.0))
-  expect nearest([wide], middle, 18.0, Smoothing {}) == 0
-  expect nearest([wide, level(90.0)], middle, 18.0, Smoothing {}) == 0
-  expect nearest([wide], middle, 18.0, none) is none
-  expect nearest([frame(x: 150.0, size: 24.0)], middle, 18.0, Smoothing {}) is none
+  expect picked([wide], middle, 18.0, Smoothing {}) == 0
+  expect picked([wide, level(90.0)], middle, 18.0, Smoothing {}) == 0
+  expect picked([wide], middle, 18.0, none) is none
+  expect picked([frame(x: 150.0, size: 24.0)], middle, 18.0, Smoothing {}) is none
+}
+
+test "a line that crosses the split is measured only on the side where it's shown" {
+  (place, way) = (Point(0.0, 30.0), [Point(-100.0, 0.0), Point(100.0, 0.0)])
+  expect distance(place, way, left: 40.0) == 50.0 and distance(place, way, right: 40.0) == 30.0
 }
 
 // A hurried line through these places, which may come back to its start.
@@ -62,8 +78,8 @@ test "a press within reach of any ink finds the line whose ink is nearest" (
   aimed_at = inks[along % 3].flat_map(piece => piece)
   place = aimed_at[37 * Int(along) % aimed_at.size] + polar(F64(aside.0 % 18), 7.0 * F64(aside.1))
   gaps = inks.map(pieces => pieces.map(piece => gap_to(place, piece)).sorted()[0])
-  picked = nearest(marks, place, 18.0, smoothing) else panic("it found no line")
-  expect gaps[picked] <= gaps.sorted()[0] + 0.2
+  found = picked(marks, place, 18.0, smoothing) else panic("it found no line")
+  expect gaps[found] <= gaps.sorted()[0] + 0.2
 }
 
 fn gap_to(place: Point, ink: [Point]) -> F64 {

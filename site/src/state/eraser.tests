@@ -1,6 +1,5 @@
 import test_tabs { BrowserTab, css }
 import ../helpers { chosen_line, inked, line_count, open_to_touch_up, poke, traced }
-import ../rules/mark { Mark }
 
 with test_tabs
 
@@ -50,5 +49,24 @@ test "across a split, a press goes by the raw lines to the left and the ink to t
     tab.type("Where to split", percent)
     poke(tab, 568.0, 227.0)
     expect chosen_line(tab) == "Touch up line {chosen}"
+  }
+}
+
+// At the least Steadiness, the ink goes nearly into the turn.
+test "a press goes by the ink as it is now, after a change of Steadiness or an Undo" {
+  set_time_limit(3m)
+  tab = open_bend_and_spoke(count: 1)
+  for (steadiness, is_found) in [("20", false), ("50", true)] {
+    tab.type("Steadiness", steadiness)
+    poke(tab, 560.0, 235.0)
+    expect (chosen_line(tab) is not none) == is_found
+  }
+
+  tab.press("e")
+  for _ in 0..2 {
+    poke(tab, 560.0, 235.0)
+    expect line_count(tab) == 0
+    tab.click("Undo")
+    tab.press("e")
   }
 }

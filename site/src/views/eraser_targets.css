@@ -7,5 +7,5 @@ path {
   cursor: pointer;
 }
 
-.targets:hover .aimed-at, path:focus-visible { stroke: #d9532c55 }
+:global(.surface):hover .aimed-at, path:focus-visible { stroke: #d9532c55 }
 .targets { outline: none }

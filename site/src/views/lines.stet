@@ -1,11 +1,12 @@
 // The drawing's lines, raw and steadied.
 import ../rules/corners { Corner }
-import ../rules/line { Smoothing }
+import ../rules/line { Line, Smoothing }
 import ../rules/mark { Mark, Pen }
 import ../rules/paths
 import ../rules/sheet
 import ../state/comparison
 import ../state/drawing
+import ../state/ink
 import ../state/preferences
 import ../state/touch_up
 
@@ -34,6 +35,7 @@ pub view Lines() {
         drawn={drawn}
         smoothing={preferences.smoothing}
         rings_corners={@is_overlaid and touch_up.chosen_id != id}
+        on.inked={ink.remember(id, value)}
       />
     }
   </g>
@@ -46,7 +48,7 @@ pub view Lines() {
   }
 
   if @is_split {
-    <Split x={sheet.width * F64(comparison.split_percent) / 100.0}/>
+    <Split x={comparison.split_x}/>
   }
 }
 
@@ -56,8 +58,19 @@ pub view RawLine(drawn: Mark, is_faint: Bool = false) {
   if is_faint { <path class="raw" d={@path}/> } else { <Inked path={@path} pen={drawn.pen}/> }
 }
 
-pub view SteadiedLine(drawn: Mark, smoothing: Smoothing, rings_corners: Bool = false) {
+pub view SteadiedLine(
+  drawn: Mark,
+  smoothing: Smoothing,
+  rings_corners: Bool = false,
+  on.inked: Line,
+) {
   live finished = drawn.steadied(smoothing)
+
+  task report {
+    restart on @finished
+
+    on.inked(@finished)
+  }
 
   <Inked path={paths.of_line(@finished)} pen={drawn.pen}/>
   if rings_corners {
