@@ -6,6 +6,7 @@ import http.server
 import itertools
 import json
 import os
+import select
 import shutil
 import subprocess
 import tempfile
@@ -15,6 +16,8 @@ import unittest
 
 LEFT, RIGHT, MIDDLE = 1, 2, 4
 LINE_COUNT = "document.querySelectorAll('.raw-lines path').length"
+LINES = """[...document.querySelectorAll('.raw-lines path')].map((raw, i) =>
+  [document.querySelectorAll('.steadied-lines .ink')[i].getAttribute('stroke'), raw.getAttribute('d')])"""
 QUESTION = "document.querySelector('dialog[open]')?.innerText"
 BUTTON = "[...document.querySelectorAll('button')].find(b => b.innerText.trim() == '%s')"
 
@@ -75,17 +78,28 @@ class Tab:
         message = {"id": self.sent, "method": method, "params": params, **self.session}
         os.write(self.commands, json.dumps(message).encode() + b"\0")
 
+    def next_message(self):
+        while b"\0" not in self.unread:
+            assert select.select([self.answers], [], [], 120)[0], "Chromium is silent"
+            more = os.read(self.answers, 1 << 20)
+            assert more, "Chromium has gone"
+            self.unread += more
+        text, self.unread = self.unread.split(b"\0", 1)
+        return json.loads(text)
+
     def answer(self):
         """Waits for the answer to the latest command."""
-        while True:
-            while b"\0" not in self.unread:
-                more = os.read(self.answers, 1 << 20)
-                assert more, "Chromium has gone"
-                self.unread += more
-            text, self.unread = self.unread.split(b"\0", 1)
-            message = json.loads(text)
-            if message.get("id") == self.sent:
-                return message.get("result", {})
+        while (message := self.next_message()).get("id") != self.sent:
+            pass
+        return message.get("result", {})
+
+    def reload(self, leaves=True):
+        """Gives that answer if the browser asks whether to leave."""
+        self.send("Page.reload")
+        last = "Page.frameNavigated" if leaves else "Page.javascriptDialogClosed"
+        while (event := self.next_message().get("method")) != last:
+            if event == "Page.javascriptDialogOpening":
+                self.send("Page.handleJavaScriptDialog", accept=leaves)
 
     def call(self, method, **params):
         self.send(method, **params)
@@ -139,6 +153,31 @@ class Tab:
                   clickCount=int(kind != "Moved"), **more)
         if waits:
             self.answer()
+
+    def begin_latched_line(self):
+        self.value("document.querySelector('[role=switch]:not(:checked)')?.click()")
+        self.mouse("Pressed", (100, 100), "left", LEFT)
+        self.mouse("Released", (100, 100), "left", 0)
+        self.mouse("Moved", (400, 200), "none", 0)
+
+    def slow_disk(self):
+        names = self.value("indexedDB.databases().then(all => all.map(one => one.name))")
+        return SLOW_DISK % json.dumps(names)
+
+    def stall_disk(self):
+        """Nothing more is stored until the page has gone, as can happen on a busy computer."""
+        self.value(f"window.is_disk_ready = false; {self.slow_disk()}")
+        self.value("new Promise(done => setTimeout(done, 200))")
+
+    def wait_until_stored(self):
+        self.wait_for("dispatchEvent(new Event('beforeunload', { cancelable: true }))")
+
+    def lines_once_loaded(self):
+        """The colors and raw paths on the sheet. It invites a first line once it's known to be blank."""
+        self.wait_for(f"{BUTTON % 'Skip for now'}?.click(), "
+                      f"{LINE_COUNT} > 0 || !!document.querySelector('.invitation')")
+        self.wait_until_stored()
+        return self.value(LINES)
 
     def draw_dot(self):
         self.mouse("Pressed", (100, 100), "left", LEFT)
@@ -243,9 +282,9 @@ class RealBrowser(unittest.TestCase):
         self.tab.draw_dot()
         self.tab.draw_dot()
         self.tab.wait_for(f"{LINE_COUNT} == 2")
-        self.tab.wait_for("dispatchEvent(new Event('beforeunload', { cancelable: true }))")
-        names = self.tab.value("indexedDB.databases().then(all => all.map(one => one.name))")
-        self.tab.call("Page.addScriptToEvaluateOnNewDocument", source=SLOW_DISK % json.dumps(names))
+        self.tab.wait_until_stored()
+        self.slow_start = self.tab.call("Page.addScriptToEvaluateOnNewDocument",
+                                        source=self.tab.slow_disk())
 
     def test_the_plank_gives_way_to_lines_that_are_slow_to_load(self):
         self.store_two_lines_on_a_slow_disk()
@@ -284,6 +323,14 @@ class RealBrowser(unittest.TestCase):
         self.assertEqual((self.tab.value(LINE_COUNT), self.tab.raw_points()), (1, [(5, 6)]))
         self.tab.click("Undo")
         self.tab.wait_for(f"{LINE_COUNT} == 2")
+
+    def test_an_unfinished_line_outlasts_a_reload_just_once_though_the_disk_is_busy(self):
+        self.tab.stall_disk()
+        self.tab.begin_latched_line()
+        for _ in range(2):
+            self.tab.reload()
+            self.assertEqual(len(self.tab.lines_once_loaded()), 1)
+            self.assertEqual(self.tab.raw_points(), [(100, 100), (400, 200)])
 
     def test_a_browser_that_will_not_store_anything_still_draws(self):
         refusal = "indexedDB.open = () => { throw new DOMException('no', 'SecurityError') }"
