@@ -7,6 +7,6 @@ limits site
   // The stored lines have one way in, which is `write`, and app.stet says who may call that. A
   // claim can't say this, since `storage.records` also writes by itself.
   only site/src/state/stored_lines may use Storage.set_file
-  only site/src/state/stored_lines may use site/src/state/stored_lines.stet except site/src/state/stored_lines.write, site/src/state/stored_lines.all, site/src/state/stored_lines.is_loading
+  only site/src/state/stored_lines may use site/src/state/stored_lines.stet except site/src/state/stored_lines.write, site/src/state/stored_lines.all, site/src/state/stored_lines.is_loading, site/src/state/stored_lines.unstored
 
 ui site/

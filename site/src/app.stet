@@ -20,8 +20,8 @@ claim never uses stroke.Stroke.record except [barrow.Barrow.follow, shaky_hand.H
 
 // The lines change only on the sheet, by a command such as Undo, by opening a file, or by a
 // touch-up, which keeps every stroke. So adjusting, comparing, measuring and saving can't touch a
-// raw point.
-claim never uses stored_lines.write except [drawing.make]
+// raw point. `take_over` only finishes storing such changes, for a page that has gone.
+claim never uses stored_lines.write except [drawing.make, drawing.take_over]
 
 claim never uses drawing.make except [
   sheet_view.Sheet,

@@ -1,9 +1,10 @@
 import json
 import random
-import test_tabs { BrowserTab, css }
+import test_tabs { BrowserTab, css, open_tab }
 import ../helpers { answer, choose_file, clear_sheet, open_sheet, shown_smoothing, stops, inked }
 import ../rules/corners { Cues }
 import ../rules/drawing_file { Original }
+import ../rules/handover { Handover }
 import ../rules/line { Smoothing }
 import ../rules/mark { Ink, Pen, Touches }
 import ../rules/paths
@@ -223,4 +224,25 @@ test "adjusting between any two steps back or forward is undone only with an ope
   var steps = List<Step>()
   for i, step in made + there_and_back { steps.extend([step, :adjust(u8(11 * i))]) }
   expect_page_follows_model(steps)
+}
+
+test "tabs that all hear a closed tab's note store each of its changes just once" {
+  tabs = [open_sheet(), open_sheet(), open_sheet()]
+  for number in 0..2 {
+    tabs[0].store_file("marks/00000000{number}-old", json.encode(fine_mark(number)).bytes)
+  }
+
+  var left = Handover {}
+  left.changed["000000000-old"] = none
+  left.changed["000000002-new"] = some(fine_mark(2))
+  left.waiting["newest"] = fine_mark(3)
+  tabs[0].store(:local, "handover", json.encode(left))
+  tabs[1].reload()
+  for tab in tabs {
+    expect inked(tab, "stroke") == [1, 2, 3].map(number => "{fine_mark(number).pen.ink.color}")
+  }
+
+  clear_sheet(tabs[0])
+  tabs[2].reload()
+  expect tabs.all(tab => inked(tab, "stroke").is_empty())
 }

@@ -204,7 +204,7 @@ pub view Surface(
     window.on_click(click => if is_off_surface(click) { finish() }, capture: true)
   }
 
-  // Storing the line takes a moment, which the browser's question gives it.
+  // Whichever way the browser's question is answered, the line is kept as far as it had got.
   task finish_before_page_goes {
     run while @gesture is not none
 
