@@ -1,5 +1,6 @@
 #!/usr/bin/env python3
 """Tries what a page test can't do, by driving the built site in Chromium."""
+import collections
 import fcntl
 import functools
 import http.server
@@ -21,6 +22,24 @@ LINES = """[...document.querySelectorAll('.raw-lines path')].map((raw, i) =>
   [document.querySelectorAll('.steadied-lines .ink')[i].getAttribute('stroke'), raw.getAttribute('d')])"""
 QUESTION = "document.querySelector('dialog[open]')?.innerText"
 BUTTON = "[...document.querySelectorAll('button')].find(b => b.innerText.trim() == '%s')"
+
+PAPER = "#fffdf7"
+INKS = {"Slate": "#26332c", "Leaf": "#3d8a4b", "Brook": "#2a6fb0", "Plum": "#8a3f8f",
+        "Poppy": "#c22f3c", "Marigold": "#d98a0b"}
+
+# How many pixels of each color a PNG has.
+COLORS = """(async () => {
+  const bytes = Uint8Array.from(atob("%s"), letter => letter.charCodeAt(0))
+  const picture = await createImageBitmap(new Blob([bytes]))
+  const canvas = new OffscreenCanvas(picture.width, picture.height).getContext("2d")
+  canvas.drawImage(picture, 0, 0)
+  const { data } = canvas.getImageData(0, 0, picture.width, picture.height), counts = {}
+  for (let i = 0; i < data.length; i += 4) {
+    const color = "#" + (1 << 24 | data[i] << 16 | data[i + 1] << 8 | data[i + 2]).toString(16).slice(1)
+    counts[color] = (counts[color] ?? 0) + 1
+  }
+  return counts
+})()"""
 
 # Keeps the named databases busy until `is_disk_ready` is set, as a slow disk would.
 SLOW_DISK = """for (const name of %s) {
@@ -191,6 +210,25 @@ class Tab:
             time.sleep(0.008)
             self.mouse("Moved", place, button, held, waits=False, timestamp=time.time())
         self.answer()
+
+    def use_theme(self, scheme, forces_colors):
+        self.call("Emulation.setEmulatedMedia", features=[
+            {"name": "prefers-color-scheme", "value": scheme},
+            {"name": "forced-colors", "value": "active" if forces_colors else "none"}])
+
+    def colors_in(self, selector, inset=0):
+        """Those that the screen really shows there, once any transition is over."""
+        self.wait_for("document.getAnimations().length == 0")
+        box = self.wait_for(f"document.querySelector('{selector}')?.getBoundingClientRect().toJSON()")
+        clip = {"x": round(box["x"]) + inset, "y": round(box["y"]) + inset, "scale": 1,
+                "width": round(box["width"]) - 2 * inset, "height": round(box["height"]) - 2 * inset}
+        picture = self.call("Page.captureScreenshot", clip=clip)["data"]
+        return collections.Counter(self.value(COLORS % picture))
+
+    def draw_level(self):
+        self.mouse("Pressed", (100, 300), "left", LEFT)
+        self.mouse("Released", (400, 300), "left", 0)
+        self.wait_for(f"{LINE_COUNT} == 1")
 
     def raw_points(self):
         """Those of the first finished line, to the nearest unit."""
@@ -402,6 +440,12 @@ class RealBrowser(unittest.TestCase):
         self.tab.open_sheet(self.address)
         self.tab.draw_dot()
         self.tab.wait_for(f"{LINE_COUNT} == 1")
+
+    def test_a_slate_line_is_on_paper_in_a_dark_contrast_theme(self):
+        self.tab.use_theme("dark", forces_colors=True)
+        self.tab.draw_level()
+        self.assertEqual([color for color, _ in self.tab.colors_in(".stage", 20).most_common(2)],
+                         [PAPER, INKS["Slate"]])
 
 
 unittest.main()
