@@ -53,6 +53,11 @@ button { min-height: 2.75rem }
   box-shadow: 0 1px 2px #3a2e1426, 0 10px 30px -12px #3a2e1459;
 }
 
+/* A contrast theme would repaint the paper, but not the ink on it. */
+@media (forced-colors: active) {
+  .stage { forced-color-adjust: none; outline: 1px solid CanvasText; box-shadow: none }
+}
+
 .panel {
   display: grid;
   gap: 1rem;

@@ -22,3 +22,12 @@
 
 .command { padding-inline: 0.6rem }
 .command[aria-pressed=true] { background: var(--foreground); color: var(--background) }
+
+/* A contrast theme takes away backgrounds and shadows, which are all that these have. */
+@media (forced-colors: active) {
+  .choice[aria-pressed] { forced-color-adjust: none; border: none; background: Canvas }
+  .choice[aria-pressed=true] { box-shadow: inset 0 0 0 4px Highlight }
+  .choice:focus-visible { outline-color: CanvasText }
+  .dab { border-color: CanvasText }
+  .nib { background: CanvasText }
+}
