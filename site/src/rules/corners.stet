@@ -136,6 +136,7 @@ fn at_rests(known: [Corner], stations: [Station], wobble: Wobble, pause_ms: F64)
   var best = List<Corner>(), best_miss = 0.0
   for index in 0..stations.size {
     if taken[index] or not has_rested(stations, index, pause_ms) { continue }
+    if not sides.may_come_to_tip(stations, index, wobble) { continue }
     long = sides.around(stations, index, wobble) else continue
     if not (long.turn_more_than(wobble) and long.come_to_tip(stations, index, wobble)) { continue }
     corner = Corner { ..asked_at(stations, index, :asked, wobble) else continue, is_pause: true }

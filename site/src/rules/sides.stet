@@ -11,6 +11,10 @@ pub const blunted = stations_per_arm
 const shortest_side = 6
 const longest_side = 32 * stations_per_arm
 
+// This share of a rest's turn has to show from close by, if its sides are long or if they're short.
+const shown_by_long = 0.5
+const shown_by_short = 0.85
+
 // The sides reach to the stations `from` and `to`, and would meet at `meeting`, to which `middle`
 // is the nearest station. They differ by `degrees`, of which their own bends account for `bent`.
 pub data Sides { from: Int, to: Int, middle: Int, meeting: Point, degrees: F64, bent: F64 }
@@ -28,9 +32,14 @@ pub fn Sides.turn_more_than(self, wobble: Wobble) -> Bool {
 // straight, so short sides have to show more.
 pub fn Sides.come_to_tip(self, stations: [Station], index: Int, wobble: Wobble) -> Bool {
   are_long = min(index - @from, @to - index) >= 4 * stations_per_arm
-  share = if are_long { 0.5 } else { 0.85 }
+  share = if are_long { shown_by_long } else { shown_by_short }
   stations[index].aim.distance_to(@meeting) <= wobble.size / 2.0 + 1.0
     and track.turn_at(stations, index, stations_per_arm).degrees() > share * @degrees
+}
+
+// Finding the sides is slow, and this rules out most rests on a straight stretch without them.
+pub fn may_come_to_tip(stations: [Station], index: Int, wobble: Wobble) -> Bool {
+  track.turn_at(stations, index, stations_per_arm).degrees() > shown_by_long * wobble.degrees
 }
 
 // It's none unless there are two straight sides, which meet within two arms of this station.
