@@ -1,5 +1,7 @@
 # Reviews
 
+Bugs 1, 2, 4, 5, 6 and 8 have since been fixed, and circles now close smoothly. README.md gives the other findings as limits.
+
 ## 2027-01-08, at 32e1740
 
 I drove the built page in Chromium with a mouse, keys and touch, in windows from 390 to 2,560 pixels wide. I tried:
