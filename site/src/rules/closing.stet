@@ -14,6 +14,9 @@ const least_reach = 4.0
 // Floats can't hold hundredths exactly, and that mustn't decide a distance that's just on a limit.
 const hair = 1e-9
 
+// A quick hand's tremor isn't averaged away, and its crest can pass for any gentler turn.
+const least_sharp_degrees = 40.0
+
 // These are in units. A bend of radius 2.5 turns by 45° within two units to each side.
 const pointed_radius = 3.0
 const shortest_curve = 2.0
@@ -58,40 +61,40 @@ pub fn close(runs: [Run], stations: [Station], wobble: Wobble) -> Closed {
   gentlest(runs, wobble)
 }
 
-// A circle's ends make a turn too, but then it bends to each side of them as well. So the turn has
-// to be larger than the wobble even after twice those bends are taken away.
+// A circle's ends make a turn too, but then its last and first stretches are bent as well. So the
+// turn has to be sharp, and larger than the wobble, even after three times their bends are taken
+// away.
 fn hand_turns_there(stations: [Station], wobble: Wobble) -> Bool {
   claim if result { is_large(hand_turn(stations), wobble) }
 
-  (turn, arm) = (hand_turn(stations), closing_arm(stations))
-  if arm == 0 or not wobble.is_smaller_than(turn) { return false }
-  leaving = track.turn_at(stations, arm, arm).signed_degrees()
-  arriving = track.turn_at(stations, stations.size - 1 - arm, arm).signed_degrees()
+  (turn, half) = (hand_turn(stations), half_stretch(stations))
+  if half == 0 or not wobble.is_smaller_than(turn) { return false }
+  leaving = track.turn_at(stations, half, half).signed_degrees()
+  arriving = track.turn_at(stations, stations.size - 1 - half, half).signed_degrees()
   bent = max(turn.signed_degrees().sign() * (arriving + leaving), 0.0)
-  kink = max(turn.degrees() - 2.0 * bent, 0.0).to_radians()
-  wobble.is_smaller_than(Turn {
-    before: Point(-turn.before.length(), 0.0),
-    tip: Point {},
-    after: Point(kink.cos(), kink.sin()) * turn.after.length(),
-  })
+  kink = turn.degrees() - 3.0 * bent
+  arm = min(min(turn.before.length(), turn.after.length()), arm_length(wobble.size))
+  kink > max(least_sharp_degrees, wobble.degrees)
+    and arm * (kink / 2.0).to_radians().sin() > wobble.size
 }
 
-// The track's last arm and its first, laid end to end, so that a step across the gap isn't a turn.
+// The track's last stretch and its first, laid end to end, so that a step across the gap isn't a
+// turn.
 fn hand_turn(stations: [Station]) -> Turn {
-  (last, arm) = (stations.size - 1, closing_arm(stations))
-  if arm == 0 {
+  (last, stretch) = (stations.size - 1, 2 * half_stretch(stations))
+  if stretch == 0 {
     return Turn { before: Point {}, tip: Point {}, after: Point {} }
   }
 
   Turn {
-    before: stations[last - arm].aim - stations[last].aim,
+    before: stations[last - stretch].aim - stations[last].aim,
     tip: Point {},
-    after: stations[arm].aim - stations[0].aim,
+    after: stations[stretch].aim - stations[0].aim,
   }
 }
 
-// A small shape's arms are shorter, or they would reach round its other corners.
-fn closing_arm(stations: [Station]) -> Int { min(stations_per_arm, stations.size / 10) }
+// A small shape's stretches are shorter, or they would reach round its other corners.
+fn half_stretch(stations: [Station]) -> Int { min(stations_per_arm, stations.size / 12) }
 
 // From where a line's `first` curve starts to where its `last` ends, following on from both.
 fn smooth_join(first: Curve, last: Curve) -> Curve {

@@ -89,7 +89,7 @@ fn drawn_round(aims: [Point], tremor: Tremor, miss: Point, size: F64) -> Stroke 
   traced(points, size).stroke
 }
 
-// The next two are the harm that must never happen, and read the path's text.
+// These are the harm that must never happen, and read the path's text.
 test "an oval has no corner or point where it closes, however it shakes and wherever it ends" (
   size: u8,
   girth: u8,
@@ -113,7 +113,17 @@ test "an oval has no corner or point where it closes, however it shakes and wher
   }
 }
 
-test "nor has a shape that closes along a side, or at a turn that's within the wobble's angle" (
+test "a quick hand's oval isn't sharp where it closes on a slow tremor's crest" {
+  aims = List.filled_by(268, i => {
+    place = polar(188.0, 160.0 + 360.0 * F64(i) / 267.0)
+    Point(place.x * 1.5, place.y)
+  })
+
+  drawn = drawn_round(aims, some_tremor(7.0, [26, 26, 25]), Point(0.7, 0.0), 7.0)
+  expect outline_of(paths.steadied(drawn, Smoothing { steadiness: 20 })).is_smooth(within: 20)
+}
+
+test "a shape is smooth if it closes along a side, or at a turn within the wobble's angle" (
   size: u8,
   degrees: u8,
   shake: [u8; 3],
