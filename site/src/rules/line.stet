@@ -14,7 +14,10 @@ import ./wheel { Rig, Steadiness }
 import ./wobble { Wobble }
 
 // By then the wheel is all but at the hand.
-const most_easings = 16
+const most_easings = 12
+
+// A shape that's too small for the wheel is fitted in this many steps.
+const steps_in_tracing = 48.0
 
 pub data Smoothing { steadiness: Steadiness = 50, cues: Cues = :pauses_and_turns }
 
@@ -129,7 +132,11 @@ pub fn steady(stroke: Stroke, smoothing: Smoothing, wishes: Wishes = Map()) -> L
   loop {
     rig = Rig(stroke.wobble, smoothing.steadiness, easings: easings)
     finished = by_way_of_sharp(wanted, wishes, stroke, stations, rig)
-    if easings == most_easings or not finished.has_shrunk(stroke) { return finished }
+    if not finished.has_shrunk(stroke) { return finished }
+    if easings == most_easings {
+      return if finished.corners.is_empty() { traced(stroke, stations) } else { finished }
+    }
+
     easings += 1
   }
 }
@@ -238,8 +245,30 @@ fn by_way_of(found: [Corner], stroke: Stroke, stations: [Station], rig: Rig) -> 
   }
 
   runs.push(run_along(from, stations[passed..], stroke.end(), stroke.wobble, rig))
-  if not closing.is_shape(stroke) { return Line { runs, corners: found } }
-  closed = closing.close(runs, stations, stroke.wobble)
+  if closing.is_shape(stroke) {
+    shape(runs, found, stations, stroke.wobble)
+  } else {
+    Line { runs, corners: found }
+  }
+}
+
+// A shape that's only a few stations round has to follow the raw points themselves.
+fn traced(stroke: Stroke, stations: [Station]) -> Line {
+  claim result.corners.is_empty() and result.join is not none
+  claim identical(result.start(), stroke.start()) and identical(result.end(), stroke.end())
+  claim result.closes_with_no_small_corner(stations, stroke.wobble)
+
+  step = polyline.length(stroke.points()) / steps_in_tracing
+  shape(
+    [curves.fit(polyline.respaced(stroke.points(), step), step / 2.0)],
+    [],
+    stations,
+    stroke.wobble,
+  )
+}
+
+fn shape(runs: [Run], found: [Corner], stations: [Station], wobble: Wobble) -> Line {
+  closed = closing.close(runs, stations, wobble)
   Line { runs: closed.runs, corners: found, join: closed.join, tail: closed.tail }
 }
 

@@ -170,6 +170,14 @@ test "a zigzag that's larger than the wobble keeps its shape, though it's pointe
   expect finished.curve_count() > 1 and sharpest_turn(paths.of_line(finished)) > 60.0
 }
 
+test "an oval that's only five units long stays a ring" {
+  aims = List.filled_by(21, i => Point(polar(2.6, 18.0 * F64(i)).x, polar(1.3, 18.0 * F64(i)).y))
+  points = Tremor { width: 1.0, roundness: 0.5 }.added_to(aims)
+  (half, smoothing) = (extent_of(points) / 2.0, Smoothing { steadiness: each(20, 100) })
+  path = paths.steadied(stroke_of(timed(points), 1.0), smoothing)
+  expect outline_of(path).is_ring(Point {}, half.x, half.y)
+}
+
 // This is the harm that steadying must never do. The oval is from just over four wobbles across, is
 // drawn in a third of a second or more, and may lie any way up.
 test "a round shape stays a ring of at least half its size, at any steadiness" (
