@@ -94,7 +94,7 @@ fn hand_turn(stations: [Station]) -> Turn {
 }
 
 // A small shape's stretches are shorter, or they would reach round its other corners.
-fn half_stretch(stations: [Station]) -> Int { min(stations_per_arm, stations.size / 12) }
+fn half_stretch(stations: [Station]) -> Int { min(stations_per_arm, stations.size / 10) }
 
 // From where a line's `first` curve starts to where its `last` ends, following on from both.
 fn smooth_join(first: Curve, last: Curve) -> Curve {
