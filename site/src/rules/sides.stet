@@ -14,6 +14,8 @@ const longest_side = 32 * stations_per_arm
 // This share of a rest's turn has to show from close by, if its sides are long or if they're short.
 const shown_by_long = 0.5
 const shown_by_short = 0.85
+const long_arms = 6.0
+const short_arms = 4.0
 
 // The sides reach to the stations `from` and `to`, and would meet at `meeting`, to which `middle`
 // is the nearest station. They differ by `degrees`, of which their own bends account for `bent`.
@@ -31,8 +33,9 @@ pub fn Sides.turn_more_than(self, wobble: Wobble) -> Bool {
 // its sides meet, and most of it shows from close by. A short stretch of any curve passes for
 // straight, so short sides have to show more.
 pub fn Sides.come_to_tip(self, stations: [Station], index: Int, wobble: Wobble) -> Bool {
-  are_long = min(index - @from, @to - index) >= 4 * stations_per_arm
-  share = if are_long { shown_by_long } else { shown_by_short }
+  arms = F64(min(index - @from, @to - index)) / F64(stations_per_arm)
+  longness = ((arms - short_arms) / (long_arms - short_arms)).clamp(0.0, 1.0)
+  share = shown_by_short + (shown_by_long - shown_by_short) * longness
   stations[index].aim.distance_to(@meeting) <= wobble.size / 2.0 + 1.0
     and track.turn_at(stations, index, stations_per_arm).degrees() > share * @degrees
 }

@@ -285,3 +285,12 @@ test "an octagon gets a corner at each rest, though its wobble is a phone's" {
   drawn = rested(straight_sides(turns).sides, 28.0, each(0, 1, 2))
   expect are_near(corner_points(drawn), turns[1..8], 14.0)
 }
+
+test "a rest on a low wave's crest makes no corner, though a shake makes its sides look straight" {
+  wave = List.filled_by(121, i => {
+    share = F64(i - 60) / 60.0
+    Point(400.0 * share, 30.0 * (1.0 - (3.0 * share).cos()))
+  })
+
+  expect corner_points(rested([wave[..61], wave[60..]], 38.0, 14)).is_empty()
+}
