@@ -268,6 +268,11 @@ fn traced(stroke: Stroke, stations: [Station]) -> Line {
 }
 
 fn shape(runs: [Run], found: [Corner], stations: [Station], wobble: Wobble) -> Line {
+  proved require runs.size == found.size + 1
+  proved require every i in 0..found.size {
+    identical(runs[i].end(), found[i].point) and identical(runs[i + 1].start(), found[i].point)
+  }
+
   closed = closing.close(runs, stations, wobble)
   Line { runs: closed.runs, corners: found, join: closed.join, tail: closed.tail }
 }
