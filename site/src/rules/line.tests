@@ -178,6 +178,13 @@ test "an oval that's only five units long stays a ring" {
   expect outline_of(path).is_ring(Point {}, half.x, half.y)
 }
 
+test "a short, shaky line that goes out and back isn't given its tremor to keep its breadth" {
+  (far, phase) = (polar(each(28.0, 36.0), each(0.0, 10.0, 45.0)), each(0.0, 2.0))
+  aims = List.filled_by(121, i => far * (1.0 - F64((i - 60).abs()) / 60.0))
+  points = Tremor { width: 4.0, roundness: 1.0, phase }.added_to(aims)
+  expect steady(stroke_of(timed(points), 4.0), Smoothing {}).curve_count() <= 3
+}
+
 // This is the harm that steadying must never do. The oval is from just over four wobbles across, is
 // drawn in a third of a second or more, and may lie any way up.
 test "a round shape stays a ring of at least half its size, at any steadiness" (

@@ -5,13 +5,16 @@ import ./curves { Curve }
 import ./geometry { Point }
 import ./stroke { Stroke }
 
-// The ink keeps this share of the hand's breadth, in each of so many directions.
-const least_share = 0.7
+// The ink keeps this share of the hand's breadth, in each of so many directions. More of a narrow
+// shape's breadth is tremor, which keeping as much of it would bring back.
+const share_if_round = 0.7
+const share_if_narrow = 0.52
 const directions = 8
 const steps_per_curve = 8
 
-// A shape that's more slender than this isn't round, and its breadth may be mostly tremor.
-const most_slender = 4.0
+// These are shares of the greatest breadth. One that's under the least may be nothing but tremor.
+const round_breadth = 0.4
+const least_breadth = 0.25
 
 pub fn has_shrunk(stroke: Stroke, ink: [Curve]) -> Bool {
   drawn = breadths(stroke.points())
@@ -20,8 +23,10 @@ pub fn has_shrunk(stroke: Stroke, ink: [Curve]) -> Bool {
   }))
 
   widest = drawn.max() else panic("there's a direction")
+  is_round = drawn.all(breadth => breadth >= round_breadth * widest)
+  least_share = if is_round { share_if_round } else { share_if_narrow }
   for i, breadth in drawn {
-    is_meant = breadth > min(widest / most_slender, 3.0 * stroke.wobble.size)
+    is_meant = breadth > min(least_breadth * widest, 3.0 * stroke.wobble.size)
     if is_meant and inked[i] < least_share * breadth { return true }
   }
 
