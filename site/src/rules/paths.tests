@@ -104,6 +104,11 @@ test "a scribble's path turns by more than the wobble at each corner, and nowher
     }
   }
 
+  if finished.tail is not none {
+    expect joints[next - 1].depth() < 0.015
+    next += 1
+  }
+
   expect next == joints.size + 1
 }
 
