@@ -52,6 +52,25 @@ test "a trace that stops short says so, and the next try works" {
   expect tab.count(css(".alert")) == 0 and tab.is_visible("Start drawing")
 }
 
+test "the pen guesses until a trace is measured, and a trace that's refused leaves that one be" {
+  set_time_limit(3m)
+  tab = open_sheet()
+  expect tab.is_visible("It hasn’t been measured, so the pen is guessing.")
+  tab.click("Back to the plank")
+  (start, end) = (Point(220.0, 530.0), Point(780.0, 110.0))
+  drag_through(tab, List.filled_by(26, i => start.toward(end, F64(i) / 25.0)))
+  expect tab.texts(css(".wobble dd")) == ["2.0 px", "0°"]
+  tab.click("Start drawing")
+
+  tab.click("Back to the plank")
+  drag_through(tab, [start, start.toward(end, 0.5), end])
+  expect tab.is_visible("That was too quick to measure. Take two or three seconds over it.")
+  drag_through(tab, List.filled_by(71, i => plank.place(10.0 * F64(i), [90.0, -90.0][i % 2])))
+  expect tab.is_visible("That wandered too far from the plank to measure. Have another go.")
+  tab.click("Keep my last measurement")
+  expect tab.texts(css(".wobble dd")) == ["2.0 px", "0°"]
+}
+
 test "someone who skipped the plank comes back to their lines, or to the plank if they have none" {
   tab = open_sheet()
   tab.reload()

@@ -296,10 +296,16 @@ pub fn shown_smoothing(tab: BrowserTab) -> Text {
   "{tab.texts(css("output"))[0]} {tab.value("Corners")}"
 }
 
+// The lines are opened from an original, on a blank sheet.
+pub fn open_with(marks: [Mark], smoothing: Smoothing = Smoothing {}) -> BrowserTab {
+  tab = open_sheet()
+  choose_file(tab, Original { smoothing, marks }.write())
+  tab
+}
+
 // The lines are opened, and "Touch up" is in hand.
 pub fn open_to_touch_up(marks: List<Mark> = roof_ramp_and_path()) -> BrowserTab {
-  tab = open_sheet()
-  choose_file(tab, Original { smoothing: Smoothing {}, marks }.write())
+  tab = open_with(marks)
   tab.press("t")
   tab
 }

@@ -1,5 +1,9 @@
 import test_tabs { BrowserTab, css }
-import ../helpers { chosen_line, inked, line_count, open_to_touch_up, poke, traced }
+import ../helpers {
+  chosen_line, inked, line_count, move_to, open_to_touch_up, open_with, poke, traced,
+}
+import ../rules/line { Smoothing }
+import ../rules/mark { Mark }
 
 with test_tabs
 
@@ -14,11 +18,15 @@ fn steps_through(turns: [Point], steps: Int) -> List<Point> {
   points
 }
 
-// The first line's hurried turn is inked round, and the second line ends just inside it.
+// Its hurried turn is inked round.
+fn bend() -> Mark {
+  traced(steps_through([Point(200.0, 200.0), Point(600.0, 200.0), Point(600.0, 600.0)], 30), 30.0)
+}
+
+// The second line ends just inside the bend.
 fn open_bend_and_spoke(count: Int = 2) -> BrowserTab {
-  bend = steps_through([Point(200.0, 200.0), Point(600.0, 200.0), Point(600.0, 600.0)], 30)
   spoke = steps_through([Point(400.0, 400.0), Point(558.0, 237.0)], 50)
-  tab = open_to_touch_up(marks: [traced(bend, 30.0), traced(spoke, 30.0)][..count])
+  tab = open_to_touch_up(marks: [bend(), traced(spoke, 30.0)][..count])
   tab.resize(1280, 800)
   tab.click("Steadied")
   tab
@@ -69,4 +77,30 @@ test "a press goes by the ink as it is now, after a change of Steadiness or an U
     tab.click("Undo")
     tab.press("e")
   }
+}
+
+test "the tally and a press both follow a Steadiness that was set while only raw lines showed" {
+  set_time_limit(3m)
+  tab = open_with([bend()], smoothing: Smoothing { steadiness: 20 })
+  tab.click("Raw")
+  expect tab.texts(css(".tally span"))[0] == "Last line: 61 points became 6 curves."
+  tab.type("Steadiness", "50")
+  expect tab.texts(css(".tally span"))[0] == "Last line: 61 points became 4 curves."
+  tab.click("Steadied")
+  tab.press("e")
+  poke(tab, 560.0, 235.0)
+  expect line_count(tab) == 0
+}
+
+test "moving the eraser highlights the line that a press would take, and takes none" {
+  set_time_limit(3m)
+  tab = open_with([100.0, 130.0].map(y => traced([Point(100.0, y), Point(400.0, y)], 10.0)))
+  tab.click("Erase")
+  for (y, number) in [(110.0, 1), (120.0, 2)] {
+    move_to(tab, Point(250.0, y))
+    expect tab.attribute(css(".aimed-at"), "aria-label") == "Erase line {number}"
+  }
+
+  move_to(tab, Point(250.0, 200.0))
+  expect tab.count(css(".aimed-at")) == 0 and line_count(tab) == 2
 }

@@ -2,10 +2,12 @@ import test_tabs { BrowserTab, css, open_tab, role, wait }
 import ../helpers {
   chosen_line, clear_sheet, drag_through, inked, line_count, open_to_touch_up, poke, saved_picture,
   answer, shaky_turn_and_level, stops, choose_file, points_in, are_near, inked_corners,
-  roof_ramp_and_path, stepped, Tremor, shown_smoothing,
+  roof_ramp_and_path, stepped, Tremor, shown_smoothing, open_with, ruled,
 }
 import ../rules/drawing_file
-import ../rules/mark { Ink, Nib }
+import ../rules/line { Smoothing }
+import ../rules/mark { Ink, Mark, Nib }
+import ../rules/stroke { Sample, Stroke }
 import ../rules/wobble { Wobble }
 
 with test_tabs
@@ -92,6 +94,17 @@ test "choosing isn't a step, nor is the pen that a line has, and a removed line 
   tab.click("Redo")
   tab.press("t")
   expect line_count(tab) == 3 and chosen_line(tab) is none
+}
+
+test "Undo goes back 200 steps, and no more" {
+  set_time_limit(5m)
+  tab = open_to_touch_up(marks: [ruled([(100.0, 100.0), (400.0, 100.0)])])
+  tab.press_in("Touch up line 1", "enter")
+  changes = each(200, 199)
+  for i in 0..changes { tab.press_in(["Poppy", "Leaf"][i % 2], "enter") }
+  for _ in 0..200 { tab.press("ctrl+z") }
+  expect tab.is_disabled("Undo")
+  expect inked(tab, "stroke") == if changes == 200 { ["#2a6fb0"] } else { [] }
 }
 
 test "a touched-up line comes back from Clear, and outlasts a reload" {
@@ -198,6 +211,28 @@ test "an asked corner outlasts Corners, and a refusal or a corner that's there i
   tab.click("Undo")
   poke(tab, 650.0, 550.0)
   expect shown_smoothing(tab) == "50% pauses_and_turns" and inked_corners(tab, 2).size == 1
+}
+
+test "an asked corner that would be inked too gently is noted, and is a step" {
+  set_time_limit(3m)
+  var drawn = Stroke(Sample(Point(400.0, 200.0), 0.0), Wobble { size: 21.0, degrees: 38.0 })
+  for (x, y, ms) in [(411, 262, 16), (337, 212, 32), (251, 284, 632), (346, 361, 1232)] {
+    drawn.record(Sample(Point(F64(x), F64(y)), F64(ms)))
+  }
+
+  marks = [Mark { stroke: Frozen.of(drawn), pen: Pen {} }]
+  tab = open_with(marks, smoothing: Smoothing { steadiness: 80 })
+  before = inked(tab, "d")
+  tab.press("t")
+  tab.press_in("Touch up line 1", "enter")
+  poke(tab, 337.0, 212.0)
+  expect tab.is_visible(
+    "That corner is noted, but for now its ink would turn by less than your wobble."
+  )
+  expect inked(tab, "d") == before and not tab.is_disabled("Back to automatic")
+  expect tab.texts(css(".tally span"))[1] == "Corners: 0 pauses, 1 sharp turn"
+  tab.click("Undo")
+  expect inked(tab, "d") == before and tab.is_disabled("Back to automatic")
 }
 
 test "pressing twice on a corner rounds it off and brings the very line back" {

@@ -1,21 +1,15 @@
 import test_tabs { BrowserTab, css }
 import ../helpers {
   are_near, choose_file, clear_sheet, drag_through, frame, inked, is_inked, line_count, open_sheet,
-  outline_of, pieces_of, points_in, poke, polar, ruled, saved_picture, stops, traced,
+  open_with, outline_of, pieces_of, points_in, poke, polar, ruled, saved_picture, stops, traced,
 }
-import ../rules/drawing_file { Original }
+import ../rules/drawing_file
 import ../rules/geometry { Point }
 import ../rules/line { Smoothing }
 import ../rules/mark { Mark }
 import ../rules/stroke { Sample, Stroke }
 
 with test_tabs
-
-fn open_with(marks: [Mark]) -> BrowserTab {
-  tab = open_sheet()
-  choose_file(tab, Original { smoothing: Smoothing {}, marks }.write())
-  tab
-}
 
 // A saved picture of these paths, all in Brook and Fine.
 fn picture_of(paths: [Text]) -> Text {
@@ -119,13 +113,28 @@ test "a circle is closed, with no ring" {
   expect is_inked(ink(tab), Point(749.8, 292.1), Point(749.8, 292.1)) and rings(tab).is_empty()
 }
 
-test "a circle that ends beside its start is smooth all round, and reaches both ends" {
-  growth = each(4.0, 8.0)
+// Its radius is 150 for the first half, and then grows evenly by `growth`.
+fn widening_circle(growth: F64) -> Mark {
   points = List.filled_by(121, i => {
     Point(600.0, 300.0) + polar(150.0 + growth * F64(max(i - 60, 0)) / 60.0, 3.0 * F64(i))
   })
 
-  tab = open_with([traced(points, 10.0, ms_apart: 32.0)])
+  traced(points, 10.0, ms_apart: 32.0)
+}
+
+test "a shape's path has its join and its tail, but the tally counts neither" {
+  tab = open_with([widening_circle(8.0)])
+  expect tab.texts(css(".tally span"))[0] == "Last line: 121 points became 4 curves."
+  expect ink(tab)
+    == "M750,300 C750.41,286 754.42,271.26 749.97,257.98"
+      + " M750,300 C747.63,380.07 678.68,449.56 597.72,448.24"
+      + " C516.75,446.92 449.59,375.84 451.58,295.12 C453.58,214.4 523.4,146.66 604.39,147.76"
+      + " C671.72,148.68 729.24,196.16 749.97,257.98 C754.5,271.5 758.42,285.75 758,300"
+}
+
+test "a circle that ends beside its start is smooth all round, and reaches both ends" {
+  growth = each(4.0, 8.0)
+  tab = open_with([widening_circle(growth)])
   for steadiness in ["20", "50", "100"] {
     tab.type("Steadiness", steadiness)
     path = ink(tab)
@@ -151,9 +160,23 @@ test "a circle that shakes within its wobble closes smoothly at a low Steadiness
   }
 }
 
+const center = Point(500.0, 300.0)
+
+fn small_circle() -> Mark {
+  traced(List.filled_by(101, i => center + polar(12.0, 3.6 * F64(i))), 4.0)
+}
+
+test "the controls don't show that a small circle is steadied less" {
+  set_time_limit(3m)
+  tab = open_with([small_circle()], smoothing: Smoothing { steadiness: 100 })
+  tab.press("t")
+  poke(tab, 488.0, 300.0)
+  expect tab.texts(css("output")) == ["100%"] and tab.is_disabled("Back to automatic")
+  expect tab.texts(css(".tally span"))[0] == "Chosen line: 101 points became 3 curves."
+}
+
 test "a small circle stays a smooth ring at every Steadiness" {
-  center = Point(500.0, 300.0)
-  tab = open_with([traced(List.filled_by(101, i => center + polar(12.0, 3.6 * F64(i))), 4.0)])
+  tab = open_with([small_circle()])
   for steadiness in 20..=100 by 5 {
     tab.type("Steadiness", "{steadiness}")
     outline = outline_of(inked(tab, "d")[0])
@@ -235,4 +258,19 @@ test "a press on a wide join chooses its shape, and another puts no ring there" 
   tab.press("t")
   for _ in 0..2 { poke(tab, 170.0, 100.0) }
   expect tab.is_visible("Line 1 is chosen.") and (ink(tab), tab.count(css(".corner"))) == before
+}
+
+test "a press in a shape's gap erases it only where its join is shown" {
+  set_time_limit(3m)
+  tab = open_with([frame(x: 140.0, size: 30.0)])
+  tab.press("e")
+  for view in ["Raw", "Split"] {
+    tab.click(view)
+    poke(tab, 170.0, 100.0)
+    expect line_count(tab) == 1
+  }
+
+  tab.type("Where to split", "10")
+  poke(tab, 170.0, 100.0)
+  expect line_count(tab) == 0
 }
