@@ -3,6 +3,7 @@
 import math { pi }
 import ./curves { Curve, Knot, Run }
 import ./geometry { Point, Turn }
+import ./line { Line }
 import ./stroke { Stroke }
 import ./track { Station, stations_per_arm }
 import ./wobble { Wobble, arm_length }
@@ -27,38 +28,24 @@ pub fn is_shape(stroke: Stroke) -> Bool {
     and stroke.samples.any(sample => start.distance_to(sample.point()) > least_reach * size + hair)
 }
 
-// A shape's outline is its `runs`, and then its `join`, which is written from the start to where
-// the runs end. If that isn't where the hand finished, a `tail` goes on from there.
-pub data Closed { runs: List<Run>, join: Curve, tail: Curve? = none }
-
-// It goes by way of the same corners as `open`, between the same ends, and leaves no gap.
-spec fn Closed.closes(self, open: [Run]) -> Bool {
-  last = open.size - 1
-  @runs.size == open.size
-    and (every i in 0..open.size { identical(@runs[i].start(), open[i].start()) })
-    and (every i in 0..last { identical(@runs[i].end(), open[i].end()) })
-    and identical(@join.from, open[0].start())
-    and identical(@join.to, @runs[last].end())
-    and match @tail {
-      some(tail) =>
-        identical(tail.to, open[last].end()) and leaves_along(tail, @runs[last].last_curve())
-      none => identical(@join.to, open[last].end())
-    }
+// It has a join, and goes by way of the same corners as `open`, between the same ends.
+spec fn closes(shape: Line, open: Line) -> Bool {
+  shape.join is not none
+    and identical(shape.corners, open.corners)
+    and identical(shape.start(), open.start())
+    and identical(shape.end(), open.end())
 }
 
-pub fn close(runs: [Run], stations: [Station], wobble: Wobble) -> Closed {
-  require runs.size >= 1
-  claim result.closes(runs)
-  spec leaving = result.runs[0].first_curve()
-  spec arriving = result.runs[runs.size - 1].last_curve()
-  claim adds_no_small_corner(result.join, leaving, arriving, stations, wobble)
+pub fn close(open: Line, stations: [Station], wobble: Wobble) -> Line {
+  proved require open.join is none
+  claim closes(result, open) and adds_no_small_corner(result, stations, wobble)
 
-  (first, last) = (runs[0].first_curve(), runs[runs.size - 1].last_curve())
-  if hand_turns_there(stations, wobble) and sharp_join(first, last, wobble) is some(join) {
-    return Closed { runs, join }
+  if hand_turns_there(stations, wobble)
+      and sharp_join(open.first_curve(), open.last_curve(), wobble) is some(join) {
+    return open.closed(open.runs, join)
   }
 
-  gentlest(runs, wobble)
+  gentlest(open, wobble)
 }
 
 // A circle's ends make a turn too, but then its last and first stretches are bent as well. So the
@@ -124,20 +111,21 @@ fn sharp_join(first: Curve, last: Curve, wobble: Wobble) -> Curve? {
 }
 
 // Reshapes as little of each end as leaves no tight bend, or else whatever leaves the gentlest.
-fn gentlest(runs: [Run], wobble: Wobble) -> Closed {
-  require runs.size >= 1
-  claim result.closes(runs) and result.is_smooth()
+fn gentlest(open: Line, wobble: Wobble) -> Line {
+  proved require open.join is none
+  claim closes(result, open) and is_smooth(result)
 
+  runs = open.runs
   (steps, arm) = (runs.sum(run => run.steps()), arm_length(wobble.size))
   radius = F64(steps) * track.spacing(wobble.size) / (2.0 * pi)
   gentle_enough = min(arm, radius / 2.0)
   most = min(2 * stations_per_arm, steps / 4)
   heads = cuts(runs[0], most, is_at_end: false)
-  var best = eased(runs, 0, 0), best_radius = 0.0
+  var best = eased(open, 0, 0), best_radius = 0.0
   for tail in cuts(runs[runs.size - 1], most, is_at_end: true) {
     for head in heads {
-      tried = eased(runs, head, tail)
-      tightest = tried.tightest_radius(head > 0)
+      tried = eased(open, head, tail)
+      tightest = tightest_new_radius(tried, head > 0)
 
       // A join that needs no reshaping may bend more, since it keeps to where the hand went.
       is_as_drawn = head == 0 and tail == 0
@@ -166,10 +154,11 @@ fn cuts(run: Run, most: Int, is_at_end: Bool) -> List<Int> {
 }
 
 // The join leaves the ink `tail` steps before its end, and the first `head` steps bend to meet it.
-fn eased(runs: [Run], head: Int, tail: Int) -> Closed {
-  require runs.size >= 1
-  claim result.closes(runs) and result.is_smooth()
+fn eased(open: Line, head: Int, tail: Int) -> Line {
+  proved require open.join is none
+  claim closes(result, open) and is_smooth(result)
 
+  runs = open.runs
   var outline: List<Run> = runs
   last = runs.size - 1
   if tail > 0 { outline[last] = runs[last].up_to(runs[last].steps() - tail) }
@@ -181,8 +170,8 @@ fn eased(runs: [Run], head: Int, tail: Int) -> Closed {
 
   (first, fork) = (outline[0].first_curve(), outline[last].last_curve())
   join = smooth_join(first, fork)
-  if tail == 0 { return Closed { runs: outline, join } }
-  Closed { runs: outline, join, tail: tail_to(runs[last].end(), fork, join, first) }
+  if tail == 0 { return open.closed(outline, join) }
+  open.closed(outline, join, tail: tail_to(open.end(), fork, join, first))
 }
 
 // The way through `start` that bends least, between the end of one curve and a knot.
@@ -213,10 +202,9 @@ fn tail_to(end: Point, fork: Curve, join: Curve, first: Curve) -> Curve {
 }
 
 // Of the curves that closing made. One that's very short has no direction to speak of.
-fn Closed.tightest_radius(self, has_new_head: Bool) -> F64 {
-  var made: List<Curve> = [@join]
-  if @tail is some(tail) { made.push(tail) }
-  if has_new_head { made.push(@runs[0].first_curve()) }
+fn tightest_new_radius(shape: Line, has_new_head: Bool) -> F64 {
+  var made = [shape.join, shape.tail].filter_map(curve => curve)
+  if has_new_head { made.push(shape.first_curve()) }
   var least = F64.infinity()
   for curve in made {
     chord = curve.from.distance_to(curve.to)
@@ -226,9 +214,15 @@ fn Closed.tightest_radius(self, has_new_head: Bool) -> F64 {
   least
 }
 
+pub spec fn adds_no_small_corner(line: Line, stations: [Station], wobble: Wobble) -> Bool {
+  join = line.join else return true
+  joins_with_no_small_corner(join, line.first_curve(), line.last_curve(), stations, wobble)
+    and tail_carries_on(line)
+}
+
 // At one end, the join carries on in the ink's own direction. It does at the other too, unless both
 // the hand and the ink turn there by more than the wobble.
-pub spec fn adds_no_small_corner(
+spec fn joins_with_no_small_corner(
   across: Curve,
   first: Curve,
   last: Curve,
@@ -244,12 +238,15 @@ pub spec fn adds_no_small_corner(
     and (is_smooth_at_end or is_large(outline_turn(first, last, last.to, wobble), wobble))
 }
 
-spec fn Closed.is_smooth(self) -> Bool {
-  identical(@join, smooth_join(@runs[0].first_curve(), @runs[@runs.size - 1].last_curve()))
+spec fn is_smooth(shape: Line) -> Bool {
+  identical(shape.join, some(smooth_join(shape.first_curve(), shape.last_curve())))
+    and tail_carries_on(shape)
 }
 
-// The tail begins where `last` ends, and carries on in its direction.
-pub spec fn leaves_along(tail: Curve, last: Curve) -> Bool {
+// Any tail begins where the body ends, and carries on in its direction.
+spec fn tail_carries_on(shape: Line) -> Bool {
+  tail = shape.tail else return true
+  last = shape.last_curve()
   identical(tail.from, last.to)
     and carries_on(last.to_control, last.to, tail.from_control, last.to.distance_to(tail.to) / 3.0)
 }

@@ -34,8 +34,9 @@ pub Smoothing is StandIn {
   }
 }
 
-// A shape also has a `join`, which is inked across the gap between the ends of its runs. If they
-// stop short of the hand's end, a `tail` goes on to it.
+// Its body is smooth `runs`, which meet at its `corners`. A shape also has a `join`, which is
+// written from the body's start to its end, and so closes the gap. If a shape's body stops short of
+// where the hand finished, a `tail` goes on from there.
 pub type Line {
   pub readonly runs: List<Run>,
   pub readonly corners: List<Corner>,
@@ -55,25 +56,75 @@ pub type Line {
   // Only a shape has a tail, which leaves no gap either.
   claim if @tail is some(tail) { @join is some(join) and identical(tail.from, join.to) }
 
+pub fn Line.new(take runs: List<Run>, take corners: List<Corner>) -> Line {
+  proved require meet_at(runs, corners)
+
+  Line { runs, corners }
+}
+
+// The same corners, between `runs` that may have been reshaped to meet the join.
+pub fn Line.closed(self, take runs: List<Run>, join: Curve, tail: Curve? = none) -> Line {
+  proved require meet_at(runs, @corners)
+  proved require identical(join.from, runs[0].start())
+    and identical(join.to, runs[runs.size - 1].end())
+  proved require if tail is some(onward) { identical(onward.from, join.to) }
+
+  Line { runs, corners: @corners, join, tail }
+}
+
+spec fn meet_at(runs: [Run], corners: [Corner]) -> Bool {
+  runs.size == corners.size + 1 and every i in 0..corners.size {
+    identical(runs[i].end(), corners[i].point) and identical(runs[i + 1].start(), corners[i].point)
+  }
+}
+
 pub fn Line.start(self) -> Point { @runs[0].start() }
 pub fn Line.end(self) -> Point { @tail?.to else @runs[@runs.size - 1].end() }
-pub fn Line.curve_count(self) -> Int { @runs.sum(run => run.knots.size - 1) }
+
+// The curves at the two ends of the body.
+pub fn Line.first_curve(self) -> Curve { @runs[0].first_curve() }
+pub fn Line.last_curve(self) -> Curve { @runs[@runs.size - 1].last_curve() }
 
 pub fn Line.has_corner_at(self, station: Int) -> Bool {
   @corners.any(corner => corner.station == station)
 }
 
-pub fn Line.curves(self) -> List<Curve> {
+// These are the ways to take a line's curves. For an open line they're all the same.
+//
+//                 body  join  tail
+//   body           x
+//   end_to_end     x           x
+//   outline        x     x
+//   all_curves     x     x     x
+
+pub fn Line.body(self) -> List<Curve> {
+  claim identical(result, @runs.flat_map(run => run.curves()))
+  claim result.size >= 1 and identical(result[result.size - 1].to, @runs[@runs.size - 1].end())
+
+  var curves = List<Curve>()
+  for run in @runs { curves.append(run.curves()) }
+  curves
+}
+
+// From where the hand began to where it finished.
+pub fn Line.end_to_end(self) -> List<Curve> {
   claim identical(
     result,
     @runs.flat_map(run => run.curves()) + if @tail is some(tail) { [tail] } else { [] },
   )
   claim result.size >= 1 and identical(result[result.size - 1].to, @end())
 
-  var all = List<Curve>()
-  for run in @runs { all.append(run.curves()) }
-  if @tail is some(tail) { all.push(tail) }
-  all
+  with_any(@body(), @tail)
+}
+
+// Once round a shape.
+pub fn Line.outline(self) -> List<Curve> { with_any(@body(), @join) }
+
+pub fn Line.all_curves(self) -> List<Curve> { with_any(@end_to_end(), @join) }
+
+fn with_any(take curves: List<Curve>, another: Curve?) -> List<Curve> {
+  if another is some(curve) { curves.push(curve) }
+  curves
 }
 
 pub fn steady(stroke: Stroke, smoothing: Smoothing, wishes: Wishes = Map()) -> Line {
@@ -122,7 +173,7 @@ pub fn steady(stroke: Stroke, smoothing: Smoothing, wishes: Wishes = Map()) -> L
 
   // Closing it makes no corner of a turn that's smaller than the wobble either.
   claim if track.stations(stroke) returns aimed {
-    result.closes_with_no_small_corner(aimed, stroke.wobble)
+    closing.adds_no_small_corner(result, aimed, stroke.wobble)
   }
 
   stations = track.stations(stroke)
@@ -132,7 +183,10 @@ pub fn steady(stroke: Stroke, smoothing: Smoothing, wishes: Wishes = Map()) -> L
   loop {
     rig = Rig(stroke.wobble, smoothing.steadiness, easings: easings)
     finished = by_way_of_sharp(wanted, wishes, stroke, stations, rig)
-    if not finished.has_shrunk(stroke) { return finished }
+    if finished.join is none or not shrinking.has_shrunk(stroke, finished.outline()) {
+      return finished
+    }
+
     if easings == most_easings {
       return if finished.corners.is_empty() { traced(stroke, stations) } else { finished }
     }
@@ -153,7 +207,7 @@ fn by_way_of_sharp(
   claim every i in 0..result.corners.size { result.inked_turn(i).degrees() > stroke.wobble.degrees }
   claim identical(result.start(), stroke.start()) and identical(result.end(), stroke.end())
   claim (result.join is not none) == closing.is_shape(stroke)
-  claim result.closes_with_no_small_corner(stations, stroke.wobble)
+  claim closing.adds_no_small_corner(result, stations, stroke.wobble)
 
   var possible: List<Corner> = wanted, found: List<Corner> = wanted
   loop {
@@ -163,7 +217,7 @@ fn by_way_of_sharp(
 
     // With no stations to pull it, the wheel rolls straight from one end to the other.
     may_be_straight = found.is_empty() and finished.join is none
-    if may_be_straight and straight.has_false_point(stroke, finished.curves()) {
+    if may_be_straight and straight.has_false_point(stroke, finished.body()) {
       return by_way_of([], stroke, [], rig)
     }
 
@@ -181,19 +235,6 @@ spec fn are_among(some_corners: [Corner], all: [Corner]) -> Bool {
   every corner in some_corners {
     any known in all { identical(corner, known) }
   }
-}
-
-// It's the outline that counts, and not the tail.
-fn Line.has_shrunk(self, stroke: Stroke) -> Bool {
-  join = @join else return false
-  shrinking.has_shrunk(stroke, @runs.flat_map(run => run.curves()) + [join])
-}
-
-spec fn Line.closes_with_no_small_corner(self, stations: [Station], wobble: Wobble) -> Bool {
-  (first, last) = (@runs[0].first_curve(), @runs[@runs.size - 1].last_curve())
-  join = @join else return true
-  closing.adds_no_small_corner(join, first, last, stations, wobble)
-    and if @tail is some(tail) { closing.leaves_along(tail, last) } else { true }
 }
 
 // How the ink turns at a corner, between the control points to either side, as a path has them.
@@ -226,7 +267,7 @@ fn by_way_of(found: [Corner], stroke: Stroke, stations: [Station], rig: Rig) -> 
   claim identical(result.corners, found)
   claim identical(result.start(), stroke.start()) and identical(result.end(), stroke.end())
   claim (result.join is not none) == closing.is_shape(stroke)
-  claim result.closes_with_no_small_corner(stations, stroke.wobble)
+  claim closing.adds_no_small_corner(result, stations, stroke.wobble)
 
   var runs = List<Run>(), from = stroke.start(), passed = 0
   for done, corner in found {
@@ -245,36 +286,19 @@ fn by_way_of(found: [Corner], stroke: Stroke, stations: [Station], rig: Rig) -> 
   }
 
   runs.push(run_along(from, stations[passed..], stroke.end(), stroke.wobble, rig))
-  if closing.is_shape(stroke) {
-    shape(runs, found, stations, stroke.wobble)
-  } else {
-    Line { runs, corners: found }
-  }
+  open = Line(runs, found)
+  if closing.is_shape(stroke) { closing.close(open, stations, stroke.wobble) } else { open }
 }
 
 // A shape that's only a few stations round has to follow the raw points themselves.
 fn traced(stroke: Stroke, stations: [Station]) -> Line {
   claim result.corners.is_empty() and result.join is not none
   claim identical(result.start(), stroke.start()) and identical(result.end(), stroke.end())
-  claim result.closes_with_no_small_corner(stations, stroke.wobble)
+  claim closing.adds_no_small_corner(result, stations, stroke.wobble)
 
   step = polyline.length(stroke.points()) / steps_in_tracing
-  shape(
-    [curves.fit(polyline.respaced(stroke.points(), step), step / 2.0)],
-    [],
-    stations,
-    stroke.wobble,
-  )
-}
-
-fn shape(runs: [Run], found: [Corner], stations: [Station], wobble: Wobble) -> Line {
-  proved require runs.size == found.size + 1
-  proved require every i in 0..found.size {
-    identical(runs[i].end(), found[i].point) and identical(runs[i + 1].start(), found[i].point)
-  }
-
-  closed = closing.close(runs, stations, wobble)
-  Line { runs: closed.runs, corners: found, join: closed.join, tail: closed.tail }
+  run = curves.fit(polyline.respaced(stroke.points(), step), step / 2.0)
+  closing.close(Line([run], []), stations, stroke.wobble)
 }
 
 fn run_along(from: Point, stations: [Station], to: Point, wobble: Wobble, rig: Rig) -> Run {

@@ -6,9 +6,7 @@ import ./stroke { Sample }
 const roof = [Point(0.0, 200.0), Point(0.0, 0.0), Point(150.0, -120.0), Point(300.0, 0.0)]
 
 fn points_on(line: Line) -> List<Point> {
-  line.runs
-    .flat_map(run => run.curves())
-    .flat_map(curve => { List.filled_by(21, i => curve.point_at(F64(i) / 20.0)) })
+  line.body().flat_map(curve => { List.filled_by(21, i => curve.point_at(F64(i) / 20.0)) })
 }
 
 fn farthest_from_roof(points: [Point]) -> F64 {
@@ -26,7 +24,7 @@ test "a shaky roof becomes three clean sides" {
     straight_sides(roof)
   )
   line = steady(drawn, Smoothing {})
-  expect line.corners.size == 2 and line.curve_count() == 3
+  expect line.corners.size == 2 and line.body().size == 3
   expect farthest_from_roof(points_on(line)) <= farthest_from_roof(drawn.points())
 }
 
@@ -34,22 +32,21 @@ test "a circle keeps its size, even one that's smaller than the handle" {
   (radius, sway) = each((14.0, 2.0), (50.0, 8.0), (150.0, 16.0))
   drawn = Hand { sway, speed: 80.0 }.draw(Figure { sides: [arc(Point {}, radius, 0.0, 360.0)] })
   line = steady(drawn, Smoothing {})
-  expect line.corners.is_empty() and line.curve_count() <= 5
+  expect line.corners.is_empty() and line.body().size <= 5
   expect points_on(line).all(point => point.length().is_near(radius, 1.5 + sway / 2.0))
 }
 
 test "more steadiness means fewer curves" {
   drawn = Hand { rate: 4.0 }.draw(straight_sides(roof))
-  counts = [20, 25, 100].map(percent => {
-    steady(drawn, Smoothing { steadiness: percent }).curve_count()
-  })
+  counts =
+    [20, 25, 100].map(percent => { steady(drawn, Smoothing { steadiness: percent }).body().size })
 
   expect counts[0] > counts[1] > counts[2] and counts[2] == 3
 }
 
 test "a tap is a dot" (tap: Sample, usual: Wobble, smoothing: Smoothing) {
   line = steady(Stroke(tap, usual), smoothing)
-  expect line.curve_count() == 1 and line.start() == tap.point() and line.end() == tap.point()
+  expect line.body().size == 1 and line.start() == tap.point() and line.end() == tap.point()
 }
 
 // The steps' times can repeat or go backward, as they might in a file.
@@ -167,7 +164,7 @@ test "a zigzag that's larger than the wobble keeps its shape, though it's pointe
   zigzag = List.filled_by(8, i => Point(12.0 * F64(i), 60.0 * F64(i % 2)))
   drawn = stroke_of(Hand { sway: 0.0 }.draw(straight_sides(zigzag)).samples, 40.0)
   finished = steady(drawn, Smoothing { steadiness: 20, cues: :nothing })
-  expect finished.curve_count() > 1 and sharpest_turn(paths.of_line(finished)) > 60.0
+  expect finished.body().size > 1 and sharpest_turn(paths.of_line(finished)) > 60.0
 }
 
 test "an oval that's only five units long stays a ring" {
@@ -182,7 +179,7 @@ test "a short, shaky line that goes out and back isn't given its tremor to keep 
   (far, phase) = (polar(each(28.0, 36.0), each(0.0, 10.0, 45.0)), each(0.0, 2.0))
   aims = List.filled_by(121, i => far * (1.0 - F64((i - 60).abs()) / 60.0))
   points = Tremor { width: 4.0, roundness: 1.0, phase }.added_to(aims)
-  expect steady(stroke_of(timed(points), 4.0), Smoothing {}).curve_count() <= 3
+  expect steady(stroke_of(timed(points), 4.0), Smoothing {}).body().size <= 3
 }
 
 // This is the harm that steadying must never do. The oval is from just over four wobbles across, is

@@ -4,7 +4,7 @@ import ./geometry { Point }
 
 test "an untouched line follows the sheet" {
   lines = roof_ramp_and_path().map(drawn => drawn.steadied(Smoothing {}))
-  expect lines.map(it => (it.curve_count(), it.corners.size)) == [(3, 2), (4, 0), (2, 0)]
+  expect lines.map(it => (it.body().size, it.corners.size)) == [(3, 2), (4, 0), (2, 0)]
 }
 
 test "a line's own Steadiness and its own Corners each stand in for the sheet's, separately" {

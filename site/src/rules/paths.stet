@@ -24,7 +24,7 @@ pub fn of_line(finished: Line) -> Text {
   claim result.bytes.ends_with(" " + in_full(finished.end()))
 
   // It has a shape's join, then the line's curves in order, and nothing else.
-  claim if finished.curves() returns all {
+  claim if finished.end_to_end() returns all {
     result == match finished.join {
       some(join) => piece(finished.start(), [join], join.to)
         + " "
@@ -34,7 +34,7 @@ pub fn of_line(finished: Line) -> Text {
   }
 
   // The join goes first, so that a shape's path too ends where the hand did.
-  own = along(finished.start(), finished.curves())
+  own = along(finished.start(), finished.end_to_end())
   join = finished.join else return own
   along(finished.start(), [join]) + " " + own
 }

@@ -17,12 +17,8 @@ pub fn nearest(lines: [Shown], place: Point, reach: F64, split: F64) -> Int? {
   for index, shown in reverse lines {
     raw = shown.stroke.points()
     var gap = distance(place, raw, right: split)
-    for curve in shown.finished.curves() {
+    for curve in shown.finished.all_curves() {
       gap = min(gap, distance(place, points_on(curve), left: split))
-    }
-
-    if shown.finished.join is some(join) {
-      gap = min(gap, distance(place, points_on(join), left: split))
     }
 
     if gap <= reach or distance(place, raw) <= reach { near.push((index, gap)) }

@@ -38,7 +38,7 @@ test "a shake that crosses another line is picked there only while it's shown ra
 test "a line is picked where its own Steadiness shows it" {
   shaky = level(0.0, sway: 40.0)
   loose = Mark { ..shaky, touches: Touches { steadiness: 20 } }
-  ink = shaky.steadied(Smoothing { steadiness: 20 }).curves().flat_map(points_on)
+  ink = shaky.steadied(Smoothing { steadiness: 20 }).body().flat_map(points_on)
   tip = ink.filter(point => 100.0 < point.x < 300.0).max_by(point => point.y) else panic("no ink")
   expect picked([loose, shaky], tip, 18.0, Smoothing { steadiness: 100 }) == 0
 }

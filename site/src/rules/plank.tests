@@ -88,7 +88,7 @@ test "whichever way a hand shakes, it's measured in full, and draws a clean squa
   sides =
     straight_sides([home, Point(300.0, 100.0), Point(300.0, 300.0), Point(100.0, 300.0), home])
   square = line_of(sides, tremor, found)
-  expect square.corners.size == 3 and square.curve_count() == 4
+  expect square.corners.size == 3 and square.body().size == 4
 
   circle = Figure { sides: [arc(Point(300.0, 300.0), 100.0, 0.0, 360.0)] }
   expect line_of(circle, tremor, found).corners.is_empty()
