@@ -3,7 +3,7 @@ import math { pi }
 import test_tabs { BrowserTab, css, open_tab, wait }
 import ./rules/drawing_file { Original }
 import ./rules/geometry { Point, Turn }
-import ./rules/line { Smoothing }
+import ./rules/smoothing { Smoothing }
 import ./rules/mark { Mark, Pen }
 import ./rules/plank
 import ./rules/polyline

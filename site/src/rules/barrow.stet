@@ -1,5 +1,5 @@
 // The wheelbarrow while a line is still being drawn. It can't know what's coming, so its ink is a
-// first draft, which `line.steady` replaces when the hand lifts.
+// first draft, which `steadying.steady` replaces when the hand lifts.
 import ./geometry { Point }
 import ./polyline
 import ./stroke { Sample, Stroke }

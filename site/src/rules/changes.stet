@@ -1,6 +1,6 @@
 // What can happen to the lines of a drawing. They come and go whole, and no stroke is ever altered.
 import extra/undo
-import ./line { Smoothing }
+import ./smoothing { Smoothing }
 import ./mark { Mark, Pen, Touches }
 
 // The lines, by their ids.

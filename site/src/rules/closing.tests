@@ -2,7 +2,8 @@ import ../helpers {
   Tremor, frame, is_inked, outline_of, pieces_of, places_on, points_in, polar, ruled, traced,
 }
 import ./corners { Cues }
-import ./line { Smoothing }
+import ./smoothing { Smoothing }
+import ./steadying
 import ./paths
 import ./shaky_hand { Figure, Hand, arc, straight_sides }
 import ./stroke { Sample }
@@ -108,7 +109,7 @@ test "an oval has no corner or point where it closes, however it shakes and wher
   gap = polar(width * F64(miss.0 % 20) / 10.0, 7.0 * F64(miss.1))
   drawn = drawn_round(aims, some_tremor(width, shake), gap, width)
   for steadiness in [20, smoothing.steadiness] {
-    finished = line.steady(drawn, Smoothing { ..smoothing, steadiness })
+    finished = steadying.steady(drawn, Smoothing { ..smoothing, steadiness })
     expect outline_of(paths.of_line(finished)).is_smooth(within: 20)
   }
 }
@@ -137,7 +138,7 @@ test "a shape is smooth if it closes along a side, or at a turn within the wobbl
   gap = polar(width * F64(miss.0 % 20) / 10.0, 7.0 * F64(miss.1))
   drawn = drawn_round(aims, some_tremor(width, shake), gap, width)
   for steadiness in [20, smoothing.steadiness] {
-    finished = line.steady(drawn, Smoothing { ..smoothing, steadiness })
+    finished = steadying.steady(drawn, Smoothing { ..smoothing, steadiness })
     expect outline_of(paths.of_line(finished)).is_smooth(within: 20)
   }
 }

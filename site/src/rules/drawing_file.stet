@@ -2,7 +2,7 @@
 // leaves the raw points out: they show how someone's hand shakes.
 import json { Json }
 import markup
-import ./line { Smoothing }
+import ./smoothing { Smoothing }
 import ./mark { Mark }
 import ./paths
 import ./polyline

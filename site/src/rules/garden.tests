@@ -1,4 +1,5 @@
-import ./line { Smoothing, steady }
+import ./smoothing { Smoothing }
+import ./steadying { steady }
 
 test "every part of the garden gets the corners that were meant" {
   smoothing = Smoothing { steadiness: each(25, 50, 100) }

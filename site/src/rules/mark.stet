@@ -1,6 +1,8 @@
 import json { Json }
 import ./corners { Cues, Wishes }
-import ./line { Line, Smoothing }
+import ./line { Line }
+import ./smoothing { Smoothing }
+import ./steadying
 import ./stroke { Stroke }
 import ./wheel { Steadiness }
 
@@ -42,7 +44,7 @@ pub Mark is Json
 pub fn Mark.steadied(self, on_sheet: Smoothing) -> Line {
   claim every corner in result.corners { @touches.wishes.get(corner.station) != some(:curve) }
 
-  line.steady(@stroke, @touches.smoothing(on_sheet), wishes: @touches.wishes)
+  steadying.steady(@stroke, @touches.smoothing(on_sheet), wishes: @touches.wishes)
 }
 
 // The browser keeps a line as JSON, and a reload reads that back with every point as it was.

@@ -2,7 +2,9 @@
 import ./corners { Wishes }
 import ./curves { Curve }
 import ./geometry { Point }
-import ./line { Line, Smoothing }
+import ./line { Line }
+import ./smoothing { Smoothing }
+import ./steadying
 import ./stroke { Stroke }
 
 // Both numbers, with all their digits.
@@ -16,7 +18,7 @@ pub fn steadied(stroke: Stroke, smoothing: Smoothing, wishes: Wishes = Map()) ->
   claim result.bytes.starts_with("M" + in_full(Point { x: first.x, y: first.y }) + " C")
   claim result.bytes.ends_with(" " + in_full(Point { x: last.x, y: last.y }))
 
-  of_line(line.steady(stroke, smoothing, wishes: wishes))
+  of_line(steadying.steady(stroke, smoothing, wishes: wishes))
 }
 
 pub fn of_line(finished: Line) -> Text {

@@ -1,7 +1,8 @@
 import ../helpers { pieces_of, points_in }
 import ./garden
 import ./geometry { Turn }
-import ./line { Smoothing }
+import ./smoothing { Smoothing }
+import ./steadying
 import ./shaky_hand { Hand, straight_sides }
 import ./stroke { Sample, Stroke }
 import ./wobble { Wobble }
@@ -11,7 +12,7 @@ expect through([Point(1.5, 2.0), Point(-3.126, 4.0)]) == "M1.5,2 L1.5,2 L-3.126,
 
 test "a straight line is one curve" {
   drawn = Hand { sway: 0.0 }.draw(straight_sides([Point(10.0, 20.0), Point(100.0, 50.0)]))
-  expect of_line(line.steady(drawn, Smoothing {})) == "M10,20 C40,30 70,40 100,50"
+  expect of_line(steadying.steady(drawn, Smoothing {})) == "M10,20 C40,30 70,40 100,50"
 }
 
 test "writing a path doesn't move its ends" (
@@ -25,7 +26,7 @@ test "writing a path doesn't move its ends" (
     drawn.record(Sample(Point(F64(x), F64(y)) / 97.0, 300.0 * F64(i)))
   }
 
-  path = of_line(line.steady(drawn, smoothing))
+  path = of_line(steadying.steady(drawn, smoothing))
   expect path.starts_with("M{drawn.start().x},{drawn.start().y} ")
   expect path.ends_with(" {drawn.end().x},{drawn.end().y}")
 }
@@ -54,7 +55,7 @@ test "the garden's ink runs straight on wherever there's no corner, and doesn't 
   smoothing = Smoothing { steadiness: each(25, 50, 100), cues: each(:pauses_and_turns, :nothing) }
   var count = 0
   for drawn in garden.marks() {
-    finished = line.steady(drawn.stroke, smoothing)
+    finished = steadying.steady(drawn.stroke, smoothing)
     for joint in joints_in(of_line(finished)) {
       if finished.corners.any(corner => corner.point.distance_to(joint.tip) < 0.01) { continue }
       expect joint.tip.distance_to(joint.before) > 1.0 and joint.tip.distance_to(joint.after) > 1.0
@@ -88,7 +89,7 @@ test "a scribble's path turns by more than the wobble at each corner, and nowher
   }
 
   usual = Wobble { size: 2.0 + F64(size) / 8.0, degrees: F64(90 - degrees % 91) }
-  finished = line.steady(scribble(places, usual), smoothing)
+  finished = steadying.steady(scribble(places, usual), smoothing)
   joints = joints_in(of_line(finished))
   var next = 0
   for i, run in finished.runs {

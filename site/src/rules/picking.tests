@@ -1,5 +1,5 @@
 import ../helpers { frame, pieces_of, places_on, polar, traced }
-import ./line { Smoothing }
+import ./smoothing { Smoothing }
 import ./mark { Mark, Pen, Touches }
 import ./paths
 import ./polyline

@@ -1,7 +1,9 @@
 import math { pi }
 import random
 import ../helpers { Tremor, timed }
-import ./line { Line, Smoothing }
+import ./line { Line }
+import ./smoothing { Smoothing }
+import ./steadying
 import ./shaky_hand { Figure, Hand, arc, straight_sides }
 import ./stroke { Sample, Stroke }
 
@@ -74,7 +76,7 @@ fn line_of(figure: Figure, tremor: Tremor, usual: Wobble) -> Line {
   samples = timed(tremor.added_to(Hand { ..even_hand, pause_ms: 480.0 }.draw(figure).points()))
   var drawn = Stroke(samples[0], usual)
   for sample in samples[1..] { drawn.record(sample) }
-  line.steady(drawn, Smoothing {})
+  steadying.steady(drawn, Smoothing {})
 }
 
 test "whichever way a hand shakes, it's measured in full, and draws a clean square and circle" {

@@ -2,7 +2,7 @@
 import ./closing
 import ./corners { Corner, Wish, closest_corners }
 import ./geometry { Point }
-import ./line { Smoothing }
+import ./smoothing { Smoothing }
 import ./mark { Mark }
 import ./sides
 import ./track { Station, stations_per_arm }

@@ -5,7 +5,7 @@ import ../helpers { answer, choose_file, clear_sheet, open_sheet, shown_smoothin
 import ../rules/corners { Cues }
 import ../rules/drawing_file { Original }
 import ../rules/handover { Handover }
-import ../rules/line { Smoothing }
+import ../rules/smoothing { Smoothing }
 import ../rules/mark { Ink, Pen, Touches }
 import ../rules/paths
 import ../rules/stroke { Sample, Stroke }

@@ -2,7 +2,7 @@ import test_tabs { BrowserTab, css }
 import ../helpers {
   chosen_line, inked, line_count, move_to, open_to_touch_up, open_with, poke, traced,
 }
-import ../rules/line { Smoothing }
+import ../rules/smoothing { Smoothing }
 import ../rules/mark { Mark }
 
 with test_tabs

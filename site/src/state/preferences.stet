@@ -1,7 +1,7 @@
 import json { Json }
 import storage
 import ../rules/corners { Cues }
-import ../rules/line { Smoothing }
+import ../rules/smoothing { Smoothing }
 import ../rules/mark { Pen }
 import ../rules/wheel { Steadiness }
 import ../rules/wobble { Wobble }

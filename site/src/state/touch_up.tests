@@ -5,7 +5,7 @@ import ../helpers {
   roof_ramp_and_path, stepped, Tremor, shown_smoothing, open_with, ruled,
 }
 import ../rules/drawing_file
-import ../rules/line { Smoothing }
+import ../rules/smoothing { Smoothing }
 import ../rules/mark { Ink, Mark, Nib }
 import ../rules/stroke { Sample, Stroke }
 import ../rules/wobble { Wobble }

@@ -1,5 +1,5 @@
 import ../rules/garden
-import ../rules/line { Smoothing }
+import ../rules/smoothing { Smoothing }
 import ./lines { RawLine, SteadiedLine }
 
 // The second tulip is worked out from the first, just as a person's lines are.

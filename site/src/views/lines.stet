@@ -1,6 +1,7 @@
 // The drawing's lines, raw and steadied.
 import ../rules/corners { Corner }
-import ../rules/line { Line, Smoothing }
+import ../rules/line { Line }
+import ../rules/smoothing { Smoothing }
 import ../rules/mark { Mark, Pen }
 import ../rules/paths
 import ../rules/sheet

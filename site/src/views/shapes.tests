@@ -5,7 +5,7 @@ import ../helpers {
 }
 import ../rules/drawing_file
 import ../rules/geometry { Point }
-import ../rules/line { Smoothing }
+import ../rules/smoothing { Smoothing }
 import ../rules/mark { Mark }
 import ../rules/stroke { Sample, Stroke }
 

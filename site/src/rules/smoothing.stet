@@ -1,0 +1,19 @@
+// The two settings that reshape a line.
+import json { Json }
+import ./corners { Cues }
+import ./wheel { Steadiness }
+
+pub data Smoothing { steadiness: Steadiness = 50, cues: Cues = :pauses_and_turns }
+
+// A file or a browser may still have a steadiness that's no longer offered.
+type SavedSteadiness = Int where 0 <= it <= 100
+pub data SavedSmoothing { steadiness: SavedSteadiness = 50, cues: Cues = :pauses_and_turns }
+pub SavedSmoothing is Json
+
+pub Smoothing is StandIn {
+  fn stand_in(self) -> SavedSmoothing { SavedSmoothing { steadiness: @steadiness, cues: @cues } }
+
+  fn from_stand_in(take saved: SavedSmoothing) -> Smoothing? {
+    Smoothing { steadiness: max(saved.steadiness, wheel.least_steadiness), cues: saved.cues }
+  }
+}
