@@ -18,14 +18,25 @@ const rest_reach = 3
 // An arm that bends by more degrees than this hasn't settled on a direction.
 const most_arm_bend = 50.0
 
-// What gave a corner away. A pause is good evidence, so it needs less of an angle and shorter arms.
-// The last two were asked for, by a press or by a rest, and only have to be larger than the wobble.
-pub table Cue    | least_degrees: F64 | arm: Int {
-  pause          | 25.0               | 8
-  sustained_turn | 42.0               | 16
-  asked          | 0.0                | stations_per_arm
-  long_sides     | 0.0                | stations_per_arm
-}
+// A turn has to be this sharp, between arms of so many stations. A pause is good evidence, so it
+// needs less of an angle and shorter arms.
+data Sharpness { least_degrees: F64, arm: Int }
+const sharp_at_pause = Sharpness { least_degrees: 25.0, arm: 8 }
+const sharp_on_the_move = Sharpness { least_degrees: 42.0, arm: 16 }
+
+// Why a corner exists.
+pub type Reason =
+  // The hand paused at a turn that's sharp from close by.
+  | sharp_pause
+  // The hand turned sharply, and kept going.
+  | sustained_turn
+  // The hand paused at a turn that only its long, straight sides give away.
+  | gentle_pause
+  // Someone asked for it with "Touch up".
+  | wish
+
+// What its turn was measured between: an arm of the track to each side, or long, straight sides.
+pub type Measure = arms | long_sides
 
 pub table Cues     | label: Str            | has_pauses: Bool | has_turns: Bool {
   pauses_and_turns | "At pauses and turns" | true             | true
@@ -39,14 +50,16 @@ pub type Wish = corner | curve
 pub type Wishes = Map<Int, Wish>
 pub Wish is Json
 
-// `turn` is that of the hand's aim at `station`, and `point` is where the ink turns.
+// `turn` is that of the hand's aim at `station`, and `point` is where the ink turns. `has_paused`
+// is whether the hand paused thereabouts, which it may have done whatever the reason is.
 pub type Corner {
   pub readonly point: Point,
   pub readonly station: Int,
-  pub readonly cue: Cue,
+  pub readonly reason: Reason,
+  pub readonly measure: Measure,
   pub readonly turn: Turn,
   pub readonly wobble: Wobble,
-  pub readonly is_pause: Bool = false,
+  pub readonly has_paused: Bool = false,
 }
   // A turn smaller than the wobble never becomes a corner. No code can make a Corner that is.
   claim @turn.degrees() > @wobble.degrees and @turn.depth() > @wobble.size
@@ -55,16 +68,23 @@ pub type Corner {
 
 // The ink goes straight past this many stations to each side, which would only blunt it again.
 pub fn Corner.clearance(self) -> Int {
-  if @cue == :long_sides { sides.blunted } else { 0 }
+  if @measure == :long_sides { sides.blunted } else { 0 }
 }
 
-fn Corner.of(point: Point, station: Int, cue: Cue, turn: Turn, wobble: Wobble) -> Corner? {
+fn Corner.of(
+  point: Point,
+  station: Int,
+  reason: Reason,
+  measure: Measure,
+  turn: Turn,
+  wobble: Wobble,
+) -> Corner? {
   claim (result is not none) == every made in [turn, turn.through(point)] {
     made.degrees() > wobble.degrees and made.depth() > wobble.size
   }
 
   is_large = wobble.is_smaller_than(turn) and wobble.is_smaller_than(turn.through(point))
-  if is_large { Corner { point, station, cue, turn, wobble } } else { none }
+  if is_large { Corner { point, station, reason, measure, turn, wobble } } else { none }
 }
 
 // The corner's turn is the one that this track makes, from an arm before its station to an arm
@@ -73,7 +93,11 @@ fn Corner.of(point: Point, station: Int, cue: Cue, turn: Turn, wobble: Wobble) -
 pub spec fn Corner.is_on(self, stations: [Station]) -> Bool {
   0 <= @station < stations.size
     and is_within_reach(@point, stations[@station].aim, stations, @station)
-    and if @cue == :long_sides { @is_between_sides(stations) } else { @is_between_arms(stations) }
+    and if @measure == :long_sides {
+      @is_between_sides(stations)
+    } else {
+      @is_between_arms(stations)
+    }
 }
 
 spec fn Corner.is_between_arms(self, stations: [Station]) -> Bool {
@@ -99,33 +123,44 @@ spec fn is_within_reach(point: Point, tip: Point, stations: [Station], index: In
 pub fn find(stations: [Station], wobble: Wobble, cues: Cues) -> List<Corner> {
   claim every corner in result { identical(corner.wobble, wobble) and corner.is_on(stations) }
   claim every corner in result {
-    corner.cue != :long_sides or (cues.has_pauses and corner.is_pause)
+    corner.measure != :long_sides or (cues.has_pauses and corner.has_paused)
   }
+
+  claim every corner in result { corner.reason != :wish }
 
   pause_ms = pause_threshold(stations)
   var candidates = List<Corner>()
   for index in 0..stations.size {
     invariant every corner in candidates {
-      identical(corner.wobble, wobble) and corner.is_on(stations) and corner.cue != :long_sides
+      identical(corner.wobble, wobble)
+        and corner.is_on(stations)
+        and corner.measure == :arms
+        and corner.reason != :wish
     }
 
-    cue = cue_at(stations, index, cues, pause_ms) else continue
-    turn = turn_at(stations, index, stations_per_arm)
-    point = sharpened_tip(turn, stations, index, wobble)
-    candidates.push(Corner.of(point, index, cue, turn, wobble) else continue)
+    reason = reason_at(stations, index, cues, pause_ms) else continue
+    candidates.push(by_arms(stations, index, reason, wobble) else continue)
   }
 
   var found = best_of_each_cluster(candidates).map(corner => corner.timed(stations, pause_ms))
   if not cues.has_pauses { return found }
-  found.append(at_rests(found, stations, wobble, pause_ms))
+  found.append(at_gentle_pauses(found, stations, wobble, pause_ms))
   found.sorted_by(corner => corner.station)
 }
 
-// From close by, a gentle turn is within a large wobble. So a rest that made none of the `known`
+// From close by, a gentle turn is within a large wobble. So a pause that made none of the `known`
 // corners is measured by its long sides.
-fn at_rests(known: [Corner], stations: [Station], wobble: Wobble, pause_ms: F64) -> List<Corner> {
+fn at_gentle_pauses(
+  known: [Corner],
+  stations: [Station],
+  wobble: Wobble,
+  pause_ms: F64,
+) -> List<Corner> {
   claim every corner in result {
-    identical(corner.wobble, wobble) and corner.is_on(stations) and corner.is_pause
+    identical(corner.wobble, wobble)
+      and corner.is_on(stations)
+      and corner.has_paused
+      and corner.reason == :gentle_pause
   }
 
   var taken = List.filled(stations.size, false)
@@ -139,7 +174,11 @@ fn at_rests(known: [Corner], stations: [Station], wobble: Wobble, pause_ms: F64)
     if not sides.may_come_to_tip(stations, index, wobble) { continue }
     long = sides.around(stations, index, wobble) else continue
     if not (long.turn_more_than(wobble) and long.come_to_tip(stations, index, wobble)) { continue }
-    corner = Corner { ..asked_at(stations, index, :asked, wobble) else continue, is_pause: true }
+    corner = Corner {
+      ..by_sides_or_arms(stations, index, :gentle_pause, wobble) else continue,
+      has_paused: true,
+    }
+
     miss = stations[index].aim.distance_to(long.meeting)
     if best.last() is some(rival) and index - rival.station <= stations_per_arm {
       if miss < best_miss { (best[best.size - 1], best_miss) = (corner, miss) }
@@ -152,14 +191,9 @@ fn at_rests(known: [Corner], stations: [Station], wobble: Wobble, pause_ms: F64)
   best
 }
 
-// Whether it would be no corner, but for the rest that the hand took there.
-pub fn Corner.is_only_by_rest(self, wishes: Wishes) -> Bool {
-  @cue is (:asked | :long_sides) and not wishes.has(@station)
-}
-
 // It counts as a pause if the hand paused there, however it was found.
 fn Corner.timed(self, stations: [Station], pause_ms: F64) -> Corner {
-  Corner { ..self, is_pause: has_rested(stations, @station, pause_ms) }
+  Corner { ..self, has_paused: has_rested(stations, @station, pause_ms) }
 }
 
 fn has_rested(stations: [Station], index: Int, pause_ms: F64) -> Bool {
@@ -194,17 +228,27 @@ pub fn as_wished(
 
     if wishes.get(index) != some(:corner) { continue }
 
-    // One that the pen can see for itself comes back just as it was.
-    cue = cue_at(stations, index, :pauses_and_turns, pause_ms) else :asked
-    wanted.push((asked_at(stations, index, cue, wobble) else continue).timed(stations, pause_ms))
+    wanted.push(
+      (wished_at(stations, index, wobble, pause_ms) else continue).timed(stations, pause_ms)
+    )
   }
 
   wanted.sorted_by(corner => corner.station)
 }
 
-// A wish at a rest's turn has the last word, though it may name a station a little to one side.
+// One that the pen can see for itself comes back just as it was.
+fn wished_at(stations: [Station], index: Int, wobble: Wobble, pause_ms: F64) -> Corner? {
+  require 0 <= index < stations.size
+  claim if result is some(corner) { corner.is_made_at(stations, index, :wish, wobble) }
+
+  is_seen = reason_at(stations, index, :pauses_and_turns, pause_ms) is not none
+  if is_seen and by_arms(stations, index, :wish, wobble) is some(corner) { return corner }
+  by_sides_or_arms(stations, index, :wish, wobble)
+}
+
+// A wish at a gentle pause has the last word, though it may name a station a little to one side.
 fn Corner.yields_to(self, wishes: Wishes) -> Bool {
-  @is_only_by_rest(wishes)
+  @reason == :gentle_pause
     and wishes.any((at, _) => @station - stations_per_arm <= at <= @station + stations_per_arm)
 }
 
@@ -218,35 +262,63 @@ spec fn Corner.is_allowed(
   identical(@wobble, wobble)
     and @is_on(stations)
     and wishes.get(@station) != some(:curve)
-    and (wishes.get(@station) == some(:corner) or any seen in found { identical(self, seen) })
+    and if wishes.get(@station) == some(:corner) {
+      @reason == :wish
+    } else {
+      any seen in found { identical(self, seen) }
+    }
 }
 
-// The corner that asking at this station would make, unless its turn is within the wobble.
-pub fn asked_at(stations: [Station], index: Int, cue: Cue, wobble: Wobble) -> Corner? {
-  require 0 <= index < stations.size, cue != :long_sides
+spec fn Corner.is_made_at(
+  self,
+  stations: [Station],
+  index: Int,
+  reason: Reason,
+  wobble: Wobble,
+) -> Bool {
+  @station == index and @reason == reason and identical(@wobble, wobble) and @is_on(stations)
+}
+
+// The corner at this station, unless its turn is within the wobble from close by.
+fn by_arms(stations: [Station], index: Int, reason: Reason, wobble: Wobble) -> Corner? {
+  require 0 <= index < stations.size
   claim if result is some(corner) {
-    corner.station == index and identical(corner.wobble, wobble) and corner.is_on(stations)
+    corner.is_made_at(stations, index, reason, wobble) and corner.measure == :arms
   }
 
   turn = turn_at(stations, index, stations_per_arm)
-  close_up = Corner.of(sharpened_tip(turn, stations, index, wobble), index, cue, turn, wobble)
-  if close_up is not none and cue != :asked { return close_up }
+  Corner.of(sharpened_tip(turn, stations, index, wobble), index, reason, :arms, turn, wobble)
+}
+
+// The same, but long sides have the first say, if the turn has them.
+pub fn by_sides_or_arms(
+  stations: [Station],
+  index: Int,
+  reason: Reason,
+  wobble: Wobble,
+) -> Corner? {
+  require 0 <= index < stations.size
+  claim if result is some(corner) { corner.is_made_at(stations, index, reason, wobble) }
+
+  close_up = by_arms(stations, index, reason, wobble)
   long = sides.around(stations, index, wobble) else return close_up
 
   // From close by, a tremor's crest can make a gentle turn look sharp.
-  if long.degrees <= wobble.degrees and turn.tip.distance_to(long.meeting) <= 2.0 * wobble.size {
-    return none
-  }
-
-  between(long, stations, index, wobble) else return close_up
+  is_same_turn = stations[index].aim.distance_to(long.meeting) <= 2.0 * wobble.size
+  if is_same_turn and long.degrees <= wobble.degrees { return none }
+  by_sides(long, stations, index, reason, wobble) else return close_up
 }
 
 // The turn's tip is put back where the sides meet, so that haste doesn't count against its angle.
-fn between(long: Sides, stations: [Station], index: Int, wobble: Wobble) -> Corner? {
+fn by_sides(
+  long: Sides,
+  stations: [Station],
+  index: Int,
+  reason: Reason,
+  wobble: Wobble,
+) -> Corner? {
   require 0 <= long.from < index < long.to < stations.size
-  claim if result is some(corner) {
-    corner.station == index and identical(corner.wobble, wobble) and corner.is_on(stations)
-  }
+  claim if result is some(corner) { corner.is_made_at(stations, index, reason, wobble) }
 
   is_at_middle = (long.middle - index).abs() < closest_corners / 2
   if not (is_at_middle and long.turn_more_than(wobble)) { return none }
@@ -254,7 +326,7 @@ fn between(long: Sides, stations: [Station], index: Int, wobble: Wobble) -> Corn
   blunt = Turn { before: stations[long.from].aim, tip, after: stations[long.to].aim }
   if not (blunt.depth() > wobble.size) { return none }
   point = moved_toward(long.meeting, stations, index)
-  Corner.of(point, index, :long_sides, blunt.through(point), wobble)
+  Corner.of(point, index, reason, :long_sides, blunt.through(point), wobble)
 }
 
 // The aim at `index`, moved no farther than the hand itself was from it thereabouts.
@@ -276,12 +348,15 @@ fn moved_toward(goal: Point, stations: [Station], index: Int) -> Point {
   if tip.distance_to(point) <= tip.distance_to(stations[farthest].hand) { point } else { tip }
 }
 
-fn cue_at(stations: [Station], index: Int, cues: Cues, pause_ms: F64) -> Cue? {
+// Why the pen would see a corner at this station, from close by.
+fn reason_at(stations: [Station], index: Int, cues: Cues, pause_ms: F64) -> Reason? {
   has_paused = time_near(stations, index) >= pause_ms
-  if cues.has_pauses and has_paused and is_sharp(stations, index, :pause) { return :pause }
+  if cues.has_pauses and has_paused and is_sharp(stations, index, sharp_at_pause) {
+    return :sharp_pause
+  }
 
   is_sustained = stations_per_arm <= index < stations.size - stations_per_arm
-  if cues.has_turns and is_sustained and is_sharp(stations, index, :sustained_turn) {
+  if cues.has_turns and is_sustained and is_sharp(stations, index, sharp_on_the_move) {
     return :sustained_turn
   }
 
@@ -301,15 +376,15 @@ fn pause_threshold(stations: [Station]) -> F64 {
 
 // A circle turns too, but no more at one place than along the arms to either side of it. So this
 // takes the arms' own bends away from the turn. What's left is 0 on a circle of any size.
-fn is_sharp(stations: [Station], index: Int, cue: Cue) -> Bool {
-  degrees = turn_at(stations, index, cue.arm).signed_degrees()
-  if degrees.abs() < cue.least_degrees { return false }
+fn is_sharp(stations: [Station], index: Int, needed: Sharpness) -> Bool {
+  degrees = turn_at(stations, index, needed.arm).signed_degrees()
+  if degrees.abs() < needed.least_degrees { return false }
 
-  half = cue.arm / 2
+  half = needed.arm / 2
   bend_before = turn_at(stations, index - half, half).signed_degrees()
   bend_after = turn_at(stations, index + half, half).signed_degrees()
   kink = degrees.abs() - degrees.sign() * (bend_before + bend_after)
-  max(bend_before.abs(), bend_after.abs()) <= most_arm_bend and kink >= cue.least_degrees
+  max(bend_before.abs(), bend_after.abs()) <= most_arm_bend and kink >= needed.least_degrees
 }
 
 // Averaging rounds off a corner that was taken on the move. So this moves the tip back out as far
@@ -350,4 +425,4 @@ fn best_of_each_cluster(candidates: [Corner]) -> List<Corner> {
   best
 }
 
-fn Corner.rank(self) -> (Bool, F64) { (@cue == :pause, @turn.depth()) }
+fn Corner.rank(self) -> (Bool, F64) { (@reason == :sharp_pause, @turn.depth()) }

@@ -29,7 +29,7 @@ test "a pause at each corner of a square finds it, for any hand" {
 
   found = corners_of(hand.draw(straight_sides(square)))
   expect are_the_squares(found, 2.0 + hand.sway / 2.0)
-  expect found.all(corner => corner.cue == :pause)
+  expect found.all(corner => corner.reason == :sharp_pause)
 }
 
 test "a sharp turn that's kept up is a corner without a pause" {
@@ -52,7 +52,7 @@ test "a still mouse sends no points, and that's a pause too" {
     drawn.record(Sample(Point(200.0, 0.0) + Point(4.0, 3.0) * F64(i), 1300.0 + 16.0 * F64(i)))
   }
 
-  expect corners_of(drawn).map(corner => corner.cue) == [:pause]
+  expect corners_of(drawn).map(corner => corner.reason) == [:sharp_pause]
 }
 
 test "doubling back is one corner, at the far end" {

@@ -7,7 +7,7 @@
 // 4. See that a shape hasn't shrunk (`ink_shape`), and that a line which was drawn straight has no
 //    point in it (`ink_open_line`).
 import ./closing
-import ./corners { Corner, Wishes }
+import ./corners { Corner, Reason, Wishes }
 import ./curves { Run }
 import ./geometry { Point }
 import ./line { Line }
@@ -56,9 +56,14 @@ pub fn steady(stroke: Stroke, smoothing: Smoothing, wishes: Wishes = Map()) -> L
   // pause if pauses make corners.
   claim every corner in result.corners { wishes.get(corner.station) != some(:curve) }
   claim every corner in result.corners {
-    corner.cue != :long_sides
+    corner.measure != :long_sides
       or wishes.get(corner.station) == some(:corner)
-      or (smoothing.cues.has_pauses and corner.is_pause)
+      or (smoothing.cues.has_pauses and corner.has_paused)
+  }
+
+  // A corner's reason is a wish just if someone asked for it.
+  claim every corner in result.corners {
+    (corner.reason == :wish) == (wishes.get(corner.station) == some(:corner))
   }
 
   // It's closed just if the hand came back to within two wobbles, from over four away. Distances
@@ -79,9 +84,9 @@ pub fn steady(stroke: Stroke, smoothing: Smoothing, wishes: Wishes = Map()) -> L
   seen = corners.find(stations, stroke.wobble, smoothing.cues)
   wanted = corners.as_wished(seen, stations, stroke.wobble, wishes)
   if closing.is_shape(stroke) {
-    ink_shape(wanted, wishes, stroke, stations, smoothing.steadiness)
+    ink_shape(wanted, stroke, stations, smoothing.steadiness)
   } else {
-    ink_open_line(wanted, wishes, stroke, stations, smoothing.steadiness)
+    ink_open_line(wanted, stroke, stations, smoothing.steadiness)
   }
 }
 
@@ -103,7 +108,6 @@ spec fn has_right_corners(inked: Line, wanted: [Corner], wobble: Wobble) -> Bool
 // A shape is steadied less and less, until it keeps its size.
 fn ink_shape(
   wanted: [Corner],
-  wishes: Wishes,
   stroke: Stroke,
   stations: [Station],
   steadiness: Steadiness,
@@ -114,7 +118,7 @@ fn ink_shape(
 
   for easings in 0..=most_easings {
     rig = Rig(stroke.wobble, steadiness, easings: easings)
-    inked = ink_sharply(wanted, wishes, stroke, stations, rig)
+    inked = ink_sharply(wanted, stroke, stations, rig)
     if not shrinking.has_shrunk(stroke, inked.outline()) { return inked }
 
     // Following the raw points would lose its corners, which matter more than its size.
@@ -136,7 +140,6 @@ fn along_raw_points(stroke: Stroke) -> Line {
 // If the hand went straight but its ink came to a point, the line is ruled from end to end.
 fn ink_open_line(
   wanted: [Corner],
-  wishes: Wishes,
   stroke: Stroke,
   stations: [Station],
   steadiness: Steadiness,
@@ -146,7 +149,7 @@ fn ink_open_line(
   claim has_right_corners(result, wanted, stroke.wobble)
 
   rig = Rig(stroke.wobble, steadiness)
-  inked = ink_sharply(wanted, wishes, stroke, stations, rig)
+  inked = ink_sharply(wanted, stroke, stations, rig)
   if inked.corners.is_empty() and straight.has_false_point(stroke, inked.body()) {
     return Line([fit_to([stroke.start(), stroke.end()], stroke.wobble, rig)], [])
   }
@@ -155,29 +158,23 @@ fn ink_open_line(
 }
 
 // Fitting can flatten a corner. Such a one is dropped, which reshapes the ink at its neighbors.
-fn ink_sharply(
-  wanted: [Corner],
-  wishes: Wishes,
-  stroke: Stroke,
-  stations: [Station],
-  rig: Rig,
-) -> Line {
+fn ink_sharply(wanted: [Corner], stroke: Stroke, stations: [Station], rig: Rig) -> Line {
   claim has_right_ends(result, stroke, stations)
   claim has_right_corners(result, wanted, stroke.wobble)
 
   // These go by station.
-  var dropped = Map<Int, Corner>()
+  var dropped = Map<Int, Reason>()
   loop {
     kept = wanted.filter(corner => not dropped.has(corner.station))
     inked = ink_by_way_of(kept, stroke, stations, rig)
     gentle = inked.gentle_corners(stroke.wobble.degrees)
     if gentle.is_empty() { return inked }
-    for corner in gentle { dropped[corner.station] = corner }
+    for corner in gentle { dropped[corner.station] = corner.reason }
 
-    // A rest that makes no corner after all has to leave the others as they'd be without it, so
-    // they get another chance.
-    if gentle.any(corner => corner.is_only_by_rest(wishes)) {
-      dropped.retain((_, corner) => corner.is_only_by_rest(wishes))
+    // A gentle pause that makes no corner after all has to leave the others as they'd be without
+    // it, so they get another chance.
+    if gentle.any(corner => corner.reason == :gentle_pause) {
+      dropped.retain((_, reason) => reason == :gentle_pause)
     }
   }
 }

@@ -107,7 +107,7 @@ fn peaks_near(drawn: Mark, stations: [Station], place: Point) -> List<Corner> {
 
     if is_peak {
       peaks.push(
-        corners.asked_at(stations, middle_of_turn(stations, index, usual), :asked, usual)
+        corners.by_sides_or_arms(stations, middle_of_turn(stations, index, usual), :wish, usual)
           else continue
       )
     }

@@ -248,7 +248,7 @@ test "a rest between long sides makes a corner wherever asking would, and it's a
   for cues in [Cues.pauses, :pauses_and_turns] {
     found = drawn.steadied(Smoothing { steadiness, cues }).corners
     expect by_asking <= found.size <= 1
-    expect found.all(corner => corner.is_pause and corner.point.length() <= max(width, 4.0))
+    expect found.all(corner => corner.has_paused and corner.point.length() <= max(width, 4.0))
   }
 }
 

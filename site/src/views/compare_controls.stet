@@ -45,7 +45,7 @@ view LastLineTally(drawn: Mark) {
 view Tally(name: Str, drawn: Mark, finished: Line) {
   live points = drawn.stroke.samples.size.with_noun("point", "points")
   live curves = finished.body().size.with_noun("curve", "curves")
-  live pauses = finished.corners.count(corner => corner.is_pause)
+  live pauses = finished.corners.count(corner => corner.has_paused)
   live turns = finished.corners.size - @pauses
 
   <p class="tally muted">

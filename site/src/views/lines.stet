@@ -82,7 +82,7 @@ pub view SteadiedLine(
 view Ring(corner: Corner) {
   <circle
     class="corner"
-    class.paused={corner.is_pause}
+    class.paused={corner.has_paused}
     cx={corner.point.x}
     cy={corner.point.y}
     r="9"
