@@ -1,8 +1,7 @@
 import ../helpers {
   Tremor, frame, is_inked, outline_of, pieces_of, places_on, points_in, polar, ruled, traced,
 }
-import ./corners { Cues }
-import ./smoothing { Smoothing }
+import ./smoothing { Cues, Smoothing }
 import ./steadying
 import ./paths
 import ./shaky_hand { Figure, Hand, arc, straight_sides }

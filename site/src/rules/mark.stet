@@ -1,10 +1,10 @@
 import json { Json }
-import ./corners { Cues, Wishes }
 import ./line { Line }
-import ./smoothing { Smoothing }
+import ./smoothing { Cues, Smoothing }
 import ./steadying
 import ./stroke { Stroke }
 import ./wheel { Steadiness }
+import ./wishes { Wishes }
 
 pub table Ink | label: Str | color: Literal {
   slate       | "Slate"    | "#26332c"

@@ -1,11 +1,11 @@
 // Writes the `d` attributes of SVG paths.
-import ./corners { Wishes }
 import ./curves { Curve }
 import ./geometry { Point }
 import ./line { Line }
 import ./smoothing { Smoothing }
 import ./steadying
 import ./stroke { Stroke }
+import ./wishes { Wishes }
 
 // Both numbers, with all their digits.
 spec fn in_full(point: Point) -> [u8] { "{point.x.text()},{point.y.text()}".bytes }

@@ -1,7 +1,12 @@
 // The two settings that reshape a line.
 import json { Json }
-import ./corners { Cues }
 import ./wheel { Steadiness }
+
+pub table Cues     | label: Str            | has_pauses: Bool | has_turns: Bool {
+  pauses_and_turns | "At pauses and turns" | true             | true
+  pauses           | "Only at pauses"      | true             | false
+  nothing          | "None, only curves"   | false            | false
+}
 
 pub data Smoothing { steadiness: Steadiness = 50, cues: Cues = :pauses_and_turns }
 

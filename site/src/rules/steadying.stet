@@ -7,17 +7,19 @@
 // 4. See that a shape hasn't shrunk (`ink_shape`), and that a line which was drawn straight has no
 //    point in it (`ink_open_line`).
 import ./closing
-import ./corners { Corner, Reason, Wishes }
+import ./corners { Corner, Reason }
 import ./curves { Run }
 import ./geometry { Point }
 import ./line { Line }
 import ./polyline
 import ./shrinking
 import ./smoothing { Smoothing }
+import ./spotting
 import ./straight
 import ./stroke { Stroke }
 import ./track { Station }
 import ./wheel { Rig, Steadiness }
+import ./wishes { Wishes, as_wished }
 import ./wobble { Wobble }
 
 // By then the wheel is all but at the hand.
@@ -81,8 +83,8 @@ pub fn steady(stroke: Stroke, smoothing: Smoothing, wishes: Wishes = Map()) -> L
   }
 
   stations = track.stations(stroke)
-  seen = corners.find(stations, stroke.wobble, smoothing.cues)
-  wanted = corners.as_wished(seen, stations, stroke.wobble, wishes)
+  seen = spotting.find(stations, stroke.wobble, smoothing.cues)
+  wanted = as_wished(seen, stations, stroke.wobble, wishes)
   if closing.is_shape(stroke) {
     ink_shape(wanted, stroke, stations, smoothing.steadiness)
   } else {

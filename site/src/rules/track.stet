@@ -46,6 +46,12 @@ pub fn station_near(stations: [Station], index: Int) -> Station {
   stations[index.clamp(0, stations.size - 1)]
 }
 
+// The indexes that are no more than `reach` from this one.
+pub fn indexes_near(stations: [Station], index: Int, reach: Int) -> List<Int> {
+  first = max(index - reach, 0)
+  List.filled_by(min(index + reach + 1, stations.size) - first, i => first + i)
+}
+
 pub fn turn_at(stations: [Station], index: Int, arm: Int) -> Turn {
   Turn {
     before: station_near(stations, index - arm).aim,

@@ -1,11 +1,13 @@
 // Turns a press on the chosen line into wishes for its corners.
 import ./closing
-import ./corners { Corner, Wish, closest_corners }
+import ./corners { Corner, closest_corners }
 import ./geometry { Point }
 import ./smoothing { Smoothing }
 import ./mark { Mark }
 import ./sides
+import ./spotting
 import ./track { Station, stations_per_arm }
+import ./wishes { Wish, as_wished }
 import ./wobble { Wobble, arm_length }
 
 // A corner that's asked for is at most this many units from the press.
@@ -89,9 +91,9 @@ pub fn is_near_closing(drawn: Mark, place: Point) -> Bool {
 
 // All that the line has at any setting, or would have if none were rounded off.
 fn known_corners(drawn: Mark, stations: [Station]) -> List<Corner> {
-  seen = corners.find(stations, drawn.stroke.wobble, :pauses_and_turns)
+  seen = spotting.find(stations, drawn.stroke.wobble, :pauses_and_turns)
   all_asked = Map.of(drawn.touches.wishes.keys(), station => (station, Wish.corner))
-  corners.as_wished(seen, stations, drawn.stroke.wobble, all_asked)
+  as_wished(seen, stations, drawn.stroke.wobble, all_asked)
 }
 
 // A turn shows from well along its sides, so only the station that sees it best counts.

@@ -2,9 +2,9 @@ import random
 import ../helpers {
   Tremor, are_near, polar, roof_ramp_and_path, stepped, shaky_turn_and_level, timed,
 }
-import ./corners { Cues }
 import ./mark { Pen, Touches }
 import ./shaky_hand { Figure, Hand, arc, straight_sides }
+import ./smoothing { Cues }
 import ./stroke { Sample, Stroke }
 import ./wheel { Steadiness }
 import ./wobble { Wobble }

@@ -2,10 +2,9 @@ import json
 import random
 import test_tabs { BrowserTab, css, open_tab }
 import ../helpers { answer, choose_file, clear_sheet, open_sheet, shown_smoothing, stops, inked }
-import ../rules/corners { Cues }
 import ../rules/drawing_file { Original }
 import ../rules/handover { Handover }
-import ../rules/smoothing { Smoothing }
+import ../rules/smoothing { Cues, Smoothing }
 import ../rules/mark { Ink, Pen, Touches }
 import ../rules/paths
 import ../rules/stroke { Sample, Stroke }

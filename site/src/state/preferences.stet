@@ -1,7 +1,6 @@
 import json { Json }
 import storage
-import ../rules/corners { Cues }
-import ../rules/smoothing { Smoothing }
+import ../rules/smoothing { Cues, Smoothing }
 import ../rules/mark { Pen }
 import ../rules/wheel { Steadiness }
 import ../rules/wobble { Wobble }

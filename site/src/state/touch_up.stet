@@ -1,9 +1,9 @@
 // The "Touch up" tool. The controls show and change the line that it has chosen, or the sheet's
 // settings if there's none.
 import widgets/toasts
-import ../rules/corners { Cues }
 import ../rules/geometry { Point }
 import ../rules/mark { Pen, Touches }
+import ../rules/smoothing { Cues }
 import ../rules/wheel { least_steadiness }
 import ../rules/wishing
 import ./drawing

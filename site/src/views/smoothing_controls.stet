@@ -1,5 +1,5 @@
 import icons { Icon }
-import ../rules/corners { Cues }
+import ../rules/smoothing { Cues }
 import ../rules/wheel { least_steadiness }
 import ../state/drawing
 import ../state/touch_up

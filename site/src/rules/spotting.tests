@@ -1,5 +1,6 @@
 import ./shaky_hand { Figure, Hand, arc, straight_sides }
 import ./stroke { Sample, Stroke }
+import ./geometry { Point }
 
 const square = [
   Point(0.0, 0.0),
@@ -64,6 +65,7 @@ test "doubling back is one corner, at the far end" {
 test "a rest partway along a straight line or a circle isn't a corner" {
   straight = straight_sides([Point {}, Point(400.0, 100.0), Point(800.0, 200.0)])
   circle = Figure { sides: [arc(Point {}, 120.0, 0.0, 180.0), arc(Point {}, 120.0, 180.0, 360.0)] }
+
   hand = Hand { sway: each(0.0, 8.0, 24.0, 40.0), rate: each(3.0, 6.0), speed: each(40.0, 400.0) }
   expect corners_of(hand.draw(straight)).is_empty()
   expect corners_of(hand.draw(circle)).is_empty()
