@@ -288,7 +288,7 @@ pub fn very_large_original() -> Text {
 pub fn curves_only_original() -> Text {
   drawn = Hand {}.draw(straight_sides([Point(600.0, 100.0), Point(800.0, 200.0)]))
   marks = [Mark { stroke: Frozen.of(drawn), pen: Pen {} }]
-  Original { smoothing: Smoothing { steadiness: 30, cues: :nothing }, marks }.write()
+  Original { smoothing: Smoothing { steadiness: 30, corner_mode: :nothing }, marks }.write()
 }
 
 // What the Steadiness and Corners controls show.

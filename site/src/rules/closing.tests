@@ -1,7 +1,7 @@
 import ../helpers {
   Tremor, frame, is_inked, outline_of, pieces_of, places_on, points_in, polar, ruled, traced,
 }
-import ./smoothing { Cues, Smoothing }
+import ./smoothing { CornerMode, Smoothing }
 import ./steadying
 import ./paths
 import ./shaky_hand { Figure, Hand, arc, straight_sides }
@@ -165,8 +165,8 @@ test "a corner that's within the wobble's angle isn't left sharp" {
 
 test "the frame's gap is inked at every Steadiness and Corners" {
   for steadiness in 20..=100 by 5 {
-    for cues in Cues.all {
-      path = paths.steadied(frame().stroke, Smoothing { steadiness, cues })
+    for corner_mode in CornerMode.all {
+      path = paths.steadied(frame().stroke, Smoothing { steadiness, corner_mode })
       expect is_inked(path, Point(184.0, 100.0), Point(200.0, 100.0))
     }
   }
@@ -175,7 +175,7 @@ test "the frame's gap is inked at every Steadiness and Corners" {
 // Seen from one end to the other, it keeps to a band as wide as the wobble and hardly falls back.
 test "a shape that's just one wobble wide isn't taken for a short straight line" {
   slot = ruled([(0.0, 0.0), (100.0, 0.0), (100.0, 10.0), (1.0, 10.0)]).stroke
-  path = paths.steadied(slot, Smoothing { cues: :nothing })
+  path = paths.steadied(slot, Smoothing { corner_mode: :nothing })
   expect turns_at_join(path).size == 2
     and places_on(pieces_of(path)[1]).any(place => place.x > 85.0)
 }

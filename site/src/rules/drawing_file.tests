@@ -77,7 +77,7 @@ test "ten minutes of an ordinary shake opens unasked" {
 test "an original opens at the steadiness that it was saved with, or at 20% if that was less" {
   for percent in 0..=100 {
     opened = read(`{"smoothing":{"cues":"pauses","steadiness":` + "{percent}" + `},"marks":[]}`)
-    expect opened.smoothing == Smoothing { steadiness: max(percent, 20), cues: :pauses }
+    expect opened.smoothing == Smoothing { steadiness: max(percent, 20), corner_mode: :pauses }
   }
 
   expect read(
@@ -87,8 +87,8 @@ test "an original opens at the steadiness that it was saved with, or at 20% if t
 
 test "a line's own smoothing is in both files, whatever the sheet's is" (on_sheet: Smoothing) {
   ramp = roof_ramp_and_path()[1]
-  marks = [Mark { ..ramp, touches: Touches { steadiness: 80, cues: :nothing } }]
+  marks = [Mark { ..ramp, touches: Touches { steadiness: 80, corner_mode: :nothing } }]
   touched = Original { smoothing: on_sheet, marks }
-  plain = Original { smoothing: Smoothing { steadiness: 80, cues: :nothing }, marks: [ramp] }
+  plain = Original { smoothing: Smoothing { steadiness: 80, corner_mode: :nothing }, marks: [ramp] }
   expect read(touched.write()) == touched and touched.picture() == plain.picture()
 }

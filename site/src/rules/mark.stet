@@ -1,6 +1,6 @@
 import json { Json }
 import ./line { Line }
-import ./smoothing { Cues, Smoothing }
+import ./smoothing { CornerMode, Smoothing }
 import ./steadying
 import ./stroke { Stroke }
 import ./wheel { Steadiness }
@@ -29,11 +29,19 @@ pub data Pen { ink: Ink = :slate, nib: Nib = :medium }
 pub Pen is Json
 
 // What's been set for one line by hand. Where a setting is none, the line follows the sheet's.
-pub data Touches { steadiness: Steadiness? = none, cues: Cues? = none, wishes: Wishes = Map() }
-pub Touches is Json
+pub data Touches {
+  steadiness: Steadiness? = none,
+  corner_mode: CornerMode? = none,
+  wishes: Wishes = Map(),
+}
+
+pub Touches is Json { corner_mode as "cues" }
 
 pub fn Touches.smoothing(self, on_sheet: Smoothing) -> Smoothing {
-  Smoothing { steadiness: @steadiness else on_sheet.steadiness, cues: @cues else on_sheet.cues }
+  Smoothing {
+    steadiness: @steadiness else on_sheet.steadiness,
+    corner_mode: @corner_mode else on_sheet.corner_mode,
+  }
 }
 
 // One line of a drawing, as it's kept. The steadied line is never stored, but always worked out

@@ -8,11 +8,11 @@ test "an untouched line follows the sheet" {
 }
 
 test "a line's own Steadiness and its own Corners each stand in for the sheet's, separately" {
-  on_sheet = Smoothing { steadiness: 30, cues: :pauses }
+  on_sheet = Smoothing { steadiness: 30, corner_mode: :pauses }
   expect Touches { steadiness: 80 }.smoothing(on_sheet)
-    == Smoothing { steadiness: 80, cues: :pauses }
-  expect Touches { cues: :nothing }.smoothing(on_sheet)
-    == Smoothing { steadiness: 30, cues: :nothing }
+    == Smoothing { steadiness: 80, corner_mode: :pauses }
+  expect Touches { corner_mode: :nothing }.smoothing(on_sheet)
+    == Smoothing { steadiness: 30, corner_mode: :nothing }
 }
 
 // Wishes are saved by station, so a change to the track would have to convert them.

@@ -52,7 +52,11 @@ fn joints_in(path: Str) -> List<Turn> {
 
 // Curves that slowed to a stop where they met would keep every claim, and could still make a kink.
 test "the garden's ink runs straight on wherever there's no corner, and doesn't stop there" {
-  smoothing = Smoothing { steadiness: each(25, 50, 100), cues: each(:pauses_and_turns, :nothing) }
+  smoothing = Smoothing {
+    steadiness: each(25, 50, 100),
+    corner_mode: each(:pauses_and_turns, :nothing),
+  }
+
   var count = 0
   for drawn in garden.marks() {
     finished = steadying.steady(drawn.stroke, smoothing)

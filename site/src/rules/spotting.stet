@@ -2,7 +2,7 @@
 import ./corners { Corner, Reason, closest_corners }
 import ./pauses
 import ./sides
-import ./smoothing { Cues }
+import ./smoothing { CornerMode }
 import ./track { Station, stations_per_arm, turn_at }
 import ./wobble { Wobble }
 
@@ -16,28 +16,33 @@ const sharp_at_pause = Sharpness { least_degrees: 25.0, arm: 8 }
 const sharp_on_the_move = Sharpness { least_degrees: 42.0, arm: 16 }
 
 // The corners along a track, in order.
-pub fn find(stations: [Station], wobble: Wobble, cues: Cues) -> List<Corner> {
+pub fn find(stations: [Station], wobble: Wobble, corner_mode: CornerMode) -> List<Corner> {
   claim every corner in result { identical(corner.wobble, wobble) and corner.is_on(stations) }
   claim every corner in result {
-    corner.measure != :long_sides or (cues.has_pauses and corner.has_paused)
+    corner.measure != :long_sides or (corner_mode.has_pauses and corner.has_paused)
   }
 
   claim every corner in result { corner.reason != :wish }
 
   pause_ms = pauses.threshold(stations)
-  sharp = at_sharp_turns(stations, wobble, cues, pause_ms)
-  if not cues.has_pauses { return sharp }
+  sharp = at_sharp_turns(stations, wobble, corner_mode, pause_ms)
+  if not corner_mode.has_pauses { return sharp }
   (sharp + at_gentle_pauses(sharp, stations, wobble, pause_ms)).sorted_by(corner => corner.station)
 }
 
-fn at_sharp_turns(stations: [Station], wobble: Wobble, cues: Cues, pause_ms: F64) -> List<Corner> {
+fn at_sharp_turns(
+  stations: [Station],
+  wobble: Wobble,
+  corner_mode: CornerMode,
+  pause_ms: F64,
+) -> List<Corner> {
   claim every corner in result { is_seen_close_up(corner, stations, wobble) }
 
   var candidates = List<Corner>()
   for index in 0..stations.size {
     invariant every corner in candidates { is_seen_close_up(corner, stations, wobble) }
 
-    reason = reason_at(stations, index, cues, pause_ms) else continue
+    reason = reason_at(stations, index, corner_mode, pause_ms) else continue
     candidates.push(corners.by_arms(stations, index, reason, wobble) else continue)
   }
 
@@ -94,14 +99,19 @@ fn at_gentle_pauses(
 }
 
 // Why the pen would see a corner at this station, from close by.
-pub fn reason_at(stations: [Station], index: Int, cues: Cues, pause_ms: F64) -> Reason? {
+pub fn reason_at(
+  stations: [Station],
+  index: Int,
+  corner_mode: CornerMode,
+  pause_ms: F64,
+) -> Reason? {
   has_paused = pauses.is_at(stations, index, pause_ms)
-  if cues.has_pauses and has_paused and is_sharp(stations, index, sharp_at_pause) {
+  if corner_mode.has_pauses and has_paused and is_sharp(stations, index, sharp_at_pause) {
     return :sharp_pause
   }
 
   is_sustained = stations_per_arm <= index < stations.size - stations_per_arm
-  if cues.has_turns and is_sustained and is_sharp(stations, index, sharp_on_the_move) {
+  if corner_mode.has_turns and is_sustained and is_sharp(stations, index, sharp_on_the_move) {
     return :sustained_turn
   }
 

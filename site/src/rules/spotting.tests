@@ -12,8 +12,8 @@ const square = [
 
 const gentle_bend = straight_sides([Point(0.0, 0.0), Point(250.0, 0.0), Point(450.0, 200.0)])
 
-fn corners_of(drawn: Stroke, cues: Cues = :pauses_and_turns) -> List<Corner> {
-  find(track.stations(drawn), drawn.wobble, cues)
+fn corners_of(drawn: Stroke, corner_mode: CornerMode = :pauses_and_turns) -> List<Corner> {
+  find(track.stations(drawn), drawn.wobble, corner_mode)
 }
 
 fn are_the_squares(found: [Corner], within: F64) -> Bool {
@@ -80,6 +80,6 @@ test "the same turn stops being a corner when the wobble's angle is larger" {
 test "either cue can be turned off" {
   paused = Hand {}.draw(straight_sides(square))
   hurried = Hand { sway: 0.0, pause_ms: 0.0, slows: false }.draw(straight_sides(square))
-  expect Cues.all.map(cues => corners_of(paused, cues).size) == [3, 3, 0]
-  expect Cues.all.map(cues => corners_of(hurried, cues).size) == [3, 0, 0]
+  expect CornerMode.all.map(corner_mode => corners_of(paused, corner_mode).size) == [3, 3, 0]
+  expect CornerMode.all.map(corner_mode => corners_of(hurried, corner_mode).size) == [3, 0, 0]
 }

@@ -60,7 +60,7 @@ pub fn steady(stroke: Stroke, smoothing: Smoothing, wishes: Wishes = Map()) -> L
   claim every corner in result.corners {
     corner.measure != :long_sides
       or wishes.get(corner.station) == some(:corner)
-      or (smoothing.cues.has_pauses and corner.has_paused)
+      or (smoothing.corner_mode.has_pauses and corner.has_paused)
   }
 
   // A corner's reason is a wish just if someone asked for it.
@@ -83,7 +83,7 @@ pub fn steady(stroke: Stroke, smoothing: Smoothing, wishes: Wishes = Map()) -> L
   }
 
   stations = track.stations(stroke)
-  seen = spotting.find(stations, stroke.wobble, smoothing.cues)
+  seen = spotting.find(stations, stroke.wobble, smoothing.corner_mode)
   wanted = as_wished(seen, stations, stroke.wobble, wishes)
   if closing.is_shape(stroke) {
     ink_shape(wanted, stroke, stations, smoothing.steadiness)

@@ -163,7 +163,7 @@ test "however a hand jerks and rests within its wobble, a straight line has no c
 test "a zigzag that's larger than the wobble keeps its shape, though it's pointed and has no corner" {
   zigzag = List.filled_by(8, i => Point(12.0 * F64(i), 60.0 * F64(i % 2)))
   drawn = stroke_of(Hand { sway: 0.0 }.draw(straight_sides(zigzag)).samples, 40.0)
-  finished = steady(drawn, Smoothing { steadiness: 20, cues: :nothing })
+  finished = steady(drawn, Smoothing { steadiness: 20, corner_mode: :nothing })
   expect finished.body().size > 1 and sharpest_turn(paths.of_line(finished)) > 60.0
 }
 

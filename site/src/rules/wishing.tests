@@ -4,7 +4,7 @@ import ../helpers {
 }
 import ./mark { Pen, Touches }
 import ./shaky_hand { Figure, Hand, arc, straight_sides }
-import ./smoothing { Cues }
+import ./smoothing { CornerMode }
 import ./stroke { Sample, Stroke }
 import ./wheel { Steadiness }
 import ./wobble { Wobble }
@@ -33,7 +33,11 @@ test "the roof's top stays rounded off at every setting, and its other corner st
   roof = roof_ramp_and_path()[0]
   [eave, top] = roof.steadied(Smoothing {}).corners else panic("two corners")
   rounded = round_off(roof, Smoothing {}, top.station)
-  on_sheet = Smoothing { steadiness: each(20, 50, 100), cues: each(Cues.pauses, :pauses_and_turns) }
+  on_sheet = Smoothing {
+    steadiness: each(20, 50, 100),
+    corner_mode: each(CornerMode.pauses, :pauses_and_turns),
+  }
+
   expect corner_points(rounded, on_sheet) == [eave.point]
 }
 
@@ -80,7 +84,7 @@ test "of two turns in reach, the sharper gets the corner" {
   turns = [Point(0.0, 0.0), Point(200.0, 0.0), Point(240.0, 30.0), Point(200.0, 200.0)]
   drawn = stepped(turns, 0.0, Wobble { size: 2.0, degrees: 15.0 }, Tremor { width: 0.0 })
   expect are_near(
-    asked_points(drawn, Point(212.0, 9.0), Smoothing { cues: :nothing }),
+    asked_points(drawn, Point(212.0, 9.0), Smoothing { corner_mode: :nothing }),
     [turns[2]],
     3.0,
   )
@@ -98,7 +102,7 @@ test "asking where a corner was rounded off brings that corner back" {
 test "rounding off a corner that was asked for leaves none there at any setting" (
   on_sheet: Smoothing,
 ) {
-  curves_only = Smoothing { cues: :nothing }
+  curves_only = Smoothing { corner_mode: :nothing }
   (line, place) = each((0, Point(300.0, 100.0)), (1, Point(750.0, 550.0)))
   wished = asked(roof_ramp_and_path()[line], place) else panic("it was refused")
   [corner] = wished.steadied(curves_only).corners else panic("one corner")
@@ -193,7 +197,11 @@ test "a notch in a straight line is a turn, though the sides beyond it are in li
     ((x, y)) => Point(x, y)
   )
   drawn = stepped(turns, 0.0, Wobble { size: 4.0, degrees: 15.0 }, Tremor { width: 0.0 })
-  expect are_near(asked_points(drawn, turns[2], Smoothing { cues: :nothing }), [turns[2]], 4.0)
+  expect are_near(
+    asked_points(drawn, turns[2], Smoothing { corner_mode: :nothing }),
+    [turns[2]],
+    4.0,
+  )
 }
 
 test "a corner that's too gentle at one Steadiness is dropped only there" {
@@ -215,7 +223,11 @@ test "a hurried turn that the hand rounded, or that has others beside it, can be
   ]
   stroke = hand.draw(Figure { sides: [each(rounded, hexagon.map(point => point))] })
   drawn = Mark { stroke: Frozen.of(stroke), pen: Pen {} }
-  expect are_near(asked_points(drawn, Point {}, Smoothing { cues: :nothing }), [Point {}], 10.0)
+  expect are_near(
+    asked_points(drawn, Point {}, Smoothing { corner_mode: :nothing }),
+    [Point {}],
+    10.0,
+  )
 }
 
 // The hand goes along `sides`, shaking all the while, and rests between them.
@@ -244,9 +256,9 @@ test "a rest between long sides makes a corner wherever asking would, and it's a
   (width, onward) =
     (40.0 - F64(size % 39), polar(450.0, 45.0 + F64(degrees) / 2.0 - 60.0 * F64(degrees % 2)))
   drawn = rested([[Point(-450.0, 0.0), Point {}], [Point {}, onward]], width, choice)
-  by_asking = asked_count(drawn, Smoothing { steadiness, cues: :nothing })
-  for cues in [Cues.pauses, :pauses_and_turns] {
-    found = drawn.steadied(Smoothing { steadiness, cues }).corners
+  by_asking = asked_count(drawn, Smoothing { steadiness, corner_mode: :nothing })
+  for corner_mode in [CornerMode.pauses, :pauses_and_turns] {
+    found = drawn.steadied(Smoothing { steadiness, corner_mode }).corners
     expect by_asking <= found.size <= 1
     expect found.all(corner => corner.has_paused and corner.point.length() <= max(width, 4.0))
   }

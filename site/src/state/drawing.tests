@@ -4,7 +4,7 @@ import test_tabs { BrowserTab, css, open_tab }
 import ../helpers { answer, choose_file, clear_sheet, open_sheet, shown_smoothing, stops, inked }
 import ../rules/drawing_file { Original }
 import ../rules/handover { Handover }
-import ../rules/smoothing { Cues, Smoothing }
+import ../rules/smoothing { CornerMode, Smoothing }
 import ../rules/mark { Ink, Pen, Touches }
 import ../rules/paths
 import ../rules/stroke { Sample, Stroke }
@@ -35,7 +35,7 @@ type Step =
   | another_tab_draws
   | touch_up(which: u8, Touch)
 
-type Touch = ink | steadiness | cues | automatic
+type Touch = ink | steadiness | corner_mode | automatic
 
 // What Undo or Redo would bring back. Only an opening's has a smoothing.
 data Other { marks: List<Mark>, smoothing: Smoothing? = none }
@@ -63,7 +63,10 @@ fn Model.change_to(edit self, take marks: List<Mark>, smoothing: Smoothing? = no
 }
 
 fn some_smoothing(number: Int) -> Smoothing {
-  Smoothing { steadiness: 20 + 5 * (number % 17), cues: Cues.all[number / 2 % Cues.all.size] }
+  Smoothing {
+    steadiness: 20 + 5 * (number % 17),
+    corner_mode: CornerMode.all[number / 2 % CornerMode.all.size],
+  }
 }
 
 fn Model.forget_history(edit self) {
@@ -75,16 +78,16 @@ fn Model.forget_history(edit self) {
 fn Touch.make(self, edit drawn: Mark, wanted: Smoothing, on_sheet: Smoothing, tab: BrowserTab) {
   match self {
     :ink => {
-      drawn.pen.ink = Ink.all[Int(wanted.cues)]
+      drawn.pen.ink = Ink.all[Int(wanted.corner_mode)]
       tab.press_in(drawn.pen.ink.label, "enter")
     }
     :steadiness => if wanted.steadiness != (drawn.touches.steadiness else on_sheet.steadiness) {
       drawn.touches.steadiness = wanted.steadiness
       tab.type("Steadiness", "{wanted.steadiness}")
     }
-    :cues => if wanted.cues != (drawn.touches.cues else on_sheet.cues) {
-      drawn.touches.cues = wanted.cues
-      tab.type("Corners", wanted.cues.label)
+    :corner_mode => if wanted.corner_mode != (drawn.touches.corner_mode else on_sheet.corner_mode) {
+      drawn.touches.corner_mode = wanted.corner_mode
+      tab.type("Corners", wanted.corner_mode.label)
     }
     :automatic => if drawn.touches != Touches {} {
       drawn.touches = Touches {}
@@ -136,7 +139,7 @@ fn Model.follow(edit self, step: Step, tab: BrowserTab) {
     :adjust(choice) => {
       @smoothing = some_smoothing(choice)
       tab.type("Steadiness", "{@smoothing.steadiness}")
-      tab.type("Corners", @smoothing.cues.label)
+      tab.type("Corners", @smoothing.corner_mode.label)
       tab.click("Both")
     }
     :reload => {
@@ -161,7 +164,8 @@ fn expect_page_follows_model(steps: [Step]) {
   var model = Model {}
   for step in steps {
     model.follow(step, tab)
-    expect shown_smoothing(tab) == "{model.smoothing.steadiness}% {model.smoothing.cues.name}"
+    expect shown_smoothing(tab)
+      == "{model.smoothing.steadiness}% {model.smoothing.corner_mode.name}"
     expect tab.count(css(".raw-lines path")) == model.marks.size
     for i, drawn in model.marks {
       expect stops(tab, ".raw-lines path:nth-of-type({i + 1})")[1..] == drawn.stroke.points()
@@ -170,8 +174,8 @@ fn expect_page_follows_model(steps: [Step]) {
     expect inked(tab, "stroke") == model.marks.map(drawn => "{drawn.pen.ink.color}")
     expect inked(tab, "d") == model.marks.map(drawn => {
       steadiness = drawn.touches.steadiness else model.smoothing.steadiness
-      cues = drawn.touches.cues else model.smoothing.cues
-      paths.steadied(drawn.stroke, Smoothing { steadiness, cues })
+      corner_mode = drawn.touches.corner_mode else model.smoothing.corner_mode
+      paths.steadied(drawn.stroke, Smoothing { steadiness, corner_mode })
     })
   }
 

@@ -1,6 +1,6 @@
 import json { Json }
 import storage
-import ../rules/smoothing { Cues, Smoothing }
+import ../rules/smoothing { CornerMode, Smoothing }
 import ../rules/mark { Pen }
 import ../rules/wheel { Steadiness }
 import ../rules/wobble { Wobble }
@@ -30,7 +30,10 @@ pub fn set_wobble(measured: Wobble) { @saved.change(it => it.measured = measured
 pub fn set_pen(chosen: Pen) { @saved.change(it => it.pen = chosen) }
 pub fn set_latches(is_on: Bool) { @saved.change(it => it.latches = is_on) }
 pub fn set_smoothing(chosen: Smoothing) { @saved.change(it => it.smoothing = chosen) }
-pub fn set_cues(cues: Cues) { @saved.change(it => it.smoothing.cues = cues) }
+
+pub fn set_corner_mode(corner_mode: CornerMode) {
+  @saved.change(it => it.smoothing.corner_mode = corner_mode)
+}
 
 pub fn set_steadiness(percent: Steadiness) {
   @saved.change(it => it.smoothing.steadiness = percent)

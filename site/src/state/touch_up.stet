@@ -3,7 +3,7 @@
 import widgets/toasts
 import ../rules/geometry { Point }
 import ../rules/mark { Pen, Touches }
-import ../rules/smoothing { Cues }
+import ../rules/smoothing { CornerMode }
 import ../rules/wheel { least_steadiness }
 import ../rules/wishing
 import ./drawing
@@ -85,9 +85,9 @@ pub fn set_steadiness(percent: Int, is_dragged: Bool = false) {
   set_touches(Touches { ..@touches, steadiness }, is_dragged: is_dragged)
 }
 
-pub fn set_cues(cues: Cues) {
-  if @chosen_id is none { return preferences.set_cues(cues) }
-  set_touches(Touches { ..@touches, cues })
+pub fn set_corner_mode(corner_mode: CornerMode) {
+  if @chosen_id is none { return preferences.set_corner_mode(corner_mode) }
+  set_touches(Touches { ..@touches, corner_mode })
 }
 
 pub fn back_to_automatic() { set_touches(Touches {}) }

@@ -153,8 +153,8 @@ test "a rest at a gentle turn between long sides is a corner, under both setting
   tab = open_rested(each(Point(800.0, 100.0), Point(828.0, 170.0)))
   for steadiness in ["50", "20", "100"] {
     tab.type("Steadiness", steadiness)
-    for cues in ["At pauses and turns", "Only at pauses"] {
-      tab.type("Corners", cues)
+    for corner_mode in ["At pauses and turns", "Only at pauses"] {
+      tab.type("Corners", corner_mode)
       expect has_one_pause(tab)
     }
 
@@ -172,8 +172,8 @@ test "a rest's corner stays rounded off at every setting, and comes back as a pa
   tab = open_rested(Point(800.0, 100.0))
   poke(tab, 300.0, 400.0)
   poke(tab, 500.0, 400.0)
-  for cues in ["At pauses and turns", "Only at pauses", "None, only curves"] {
-    tab.type("Corners", cues)
+  for corner_mode in ["At pauses and turns", "Only at pauses", "None, only curves"] {
+    tab.type("Corners", corner_mode)
     for steadiness in ["20", "100", "50"] {
       tab.type("Steadiness", steadiness)
       expect tab.count(css(".corner")) == 0 and inked_corners(tab, 1).is_empty()

@@ -149,8 +149,8 @@ test "a circle that shakes within its wobble closes smoothly at a low Steadiness
   })
 
   tab = open_with([traced(points, 20.0)])
-  for cues in ["At pauses and turns", "None, only curves"] {
-    tab.type("Corners", cues)
+  for corner_mode in ["At pauses and turns", "None, only curves"] {
+    tab.type("Corners", corner_mode)
     for steadiness in ["20", "25"] {
       tab.type("Steadiness", steadiness)
       path = ink(tab)

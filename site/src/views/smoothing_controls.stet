@@ -1,5 +1,5 @@
 import icons { Icon }
-import ../rules/smoothing { Cues }
+import ../rules/smoothing { CornerMode }
 import ../rules/wheel { least_steadiness }
 import ../state/drawing
 import ../state/touch_up
@@ -56,8 +56,10 @@ pub view SmoothingControls() {
     </div>
     <label>
       "Corners"
-      <select value={touch_up.smoothing.cues} on.change={touch_up.set_cues(value)}>
-        for cues in Cues.all { <option value={cues.name}>{cues.label}</option> }
+      <select value={touch_up.smoothing.corner_mode} on.change={touch_up.set_corner_mode(value)}>
+        for corner_mode in CornerMode.all {
+          <option value={corner_mode.name}>{corner_mode.label}</option>
+        }
       </select>
     </label>
   </section>
