@@ -22,6 +22,13 @@ const least_sharp_degrees = 40.0
 const pointed_radius = 3.0
 const shortest_curve = 2.0
 
+// Each cut at one end is tried with each at the other, so skipping some saves most of the time.
+// This is a quarter of an arm.
+const steps_between_cuts = 3
+
+// Each curve beside a tail is searched in this many steps, for the place that's nearest its end.
+const steps_beside_tail = 8
+
 pub fn is_shape(stroke: Stroke) -> Bool {
   (start, size) = (stroke.start(), stroke.wobble.size)
   start.distance_to(stroke.end()) <= widest_gap * size + hair
@@ -83,7 +90,8 @@ fn hand_turn(stations: [Station]) -> Turn {
 // A small shape's stretches are shorter, or they would reach round its other corners.
 fn half_stretch(stations: [Station]) -> Int { min(stations_per_arm, stations.size / 10) }
 
-// From where a line's `first` curve starts to where its `last` ends, following on from both.
+// From where a line's `first` curve starts to where its `last` ends, following on from both. With
+// each control point a third of the gap away, a straight join is traveled at an even speed.
 fn smooth_join(first: Curve, last: Curve) -> Curve {
   handle = first.from.distance_to(last.to) / 3.0
   Curve {
@@ -120,15 +128,15 @@ fn gentlest(open: Line, wobble: Wobble) -> Line {
   radius = F64(steps) * track.spacing(wobble.size) / (2.0 * pi)
   gentle_enough = min(arm, radius / 2.0)
   most = min(2 * stations_per_arm, steps / 4)
-  heads = cuts(runs[0], most, is_at_end: false)
+  start_cuts = cuts(runs[0], most, is_at_end: false)
   var best = eased(open, 0, 0), best_radius = 0.0
-  for tail in cuts(runs[runs.size - 1], most, is_at_end: true) {
-    for head in heads {
-      tried = eased(open, head, tail)
-      tightest = tightest_new_radius(tried, head > 0)
+  for end_cut in cuts(runs[runs.size - 1], most, is_at_end: true) {
+    for start_cut in start_cuts {
+      tried = eased(open, start_cut, end_cut)
+      tightest = tightest_new_radius(tried, start_cut > 0)
 
       // A join that needs no reshaping may bend more, since it keeps to where the hand went.
-      is_as_drawn = head == 0 and tail == 0
+      is_as_drawn = start_cut == 0 and end_cut == 0
       if tightest >= gentle_enough or (is_as_drawn and tightest >= arm / 4.0) { return tried }
       if tightest > best_radius { (best, best_radius) = (tried, tightest) }
     }
@@ -137,8 +145,8 @@ fn gentlest(open: Line, wobble: Wobble) -> Line {
   best
 }
 
-// How many steps might be reshaped at one end of a run, from the fewest. They take in any point
-// that the ink has within an arm of that end.
+// A cut is how many steps are reshaped at one end of a run. These are the ones to try, from the
+// fewest. They take in any point that the ink has within an arm of that end.
 fn cuts(run: Run, most: Int, is_at_end: Bool) -> List<Int> {
   longest = min(most, run.steps() - 1)
   var fewest = 0
@@ -149,49 +157,59 @@ fn cuts(run: Run, most: Int, is_at_end: Bool) -> List<Int> {
   }
 
   var all = List<Int>()
-  for cut in fewest..=longest by 3 { all.push(cut) }
+  for cut in fewest..=longest by steps_between_cuts { all.push(cut) }
   all
 }
 
-// The join leaves the ink `tail` steps before its end, and the first `head` steps bend to meet it.
-fn eased(open: Line, head: Int, tail: Int) -> Line {
+// The join leaves the ink `end_cut` steps before its end, and a tail takes the place of those. The
+// first `start_cut` steps bend to meet the join.
+fn eased(open: Line, start_cut: Int, end_cut: Int) -> Line {
   proved require open.join is none
   claim closes(result, open) and is_smooth(result)
 
-  runs = open.runs
-  var outline: List<Run> = runs
+  var runs = copy open.runs
   last = runs.size - 1
-  if tail > 0 { outline[last] = runs[last].up_to(runs[last].steps() - tail) }
-  arriving = outline[last].last_curve()
-  if head > 0 {
-    heading = easiest_heading(arriving, runs[0].start(), outline[0].knot_at(head))
-    outline[0] = outline[0].setting_off(heading, head)
+  if end_cut > 0 { runs[last] = runs[last].up_to(runs[last].steps() - end_cut) }
+  if start_cut > 0 {
+    heading = easiest_heading(runs[last].last_curve(), open.start(), runs[0].knot_at(start_cut))
+    runs[0] = runs[0].setting_off(heading, start_cut)
   }
 
-  (first, fork) = (outline[0].first_curve(), outline[last].last_curve())
+  (first, fork) = (runs[0].first_curve(), runs[last].last_curve())
   join = smooth_join(first, fork)
-  if tail == 0 { return open.closed(outline, join) }
-  open.closed(outline, join, tail: tail_to(open.end(), fork, join, first))
+  if end_cut == 0 { return open.closed(runs, join) }
+  open.closed(runs, join, tail: tail_to(open.end(), fork, join, first))
 }
 
-// The way through `start` that bends least, between the end of one curve and a knot.
+// The way through `start` that bends least, between the end of one curve and a knot. The shorter of
+// the two sides has more say, since it has less room to bend in.
 fn easiest_heading(from: Curve, start: Point, to: Knot) -> Point {
   (before, after) = (start - from.to, to.point - start)
-  from_before = before.unit() * 3.0 - (from.to - from.to_control).unit()
-  from_after = after.unit() * 3.0 - to.velocity.unit()
-  (from_before * after.length() + from_after * before.length()).unit()
+  for_before = unbent_heading(before, from.to - from.to_control)
+  for_after = unbent_heading(after, to.velocity)
+  (for_before * after.length() + for_after * before.length()).unit()
+}
+
+// The way that a curve along `chord` would head at one end, if it were free there. A cubic has no
+// bend at an end if twice its velocity there is three times its chord, less its velocity at the
+// other end.
+fn unbent_heading(chord: Point, other_heading: Point) -> Point {
+  chord.unit() * 3.0 - other_heading.unit()
 }
 
 // It carries on from `fork`, and finishes heading the way that the outline does beside it.
 fn tail_to(end: Point, fork: Curve, join: Curve, first: Curve) -> Curve {
   var beside = List<(Point, Point)>()
-  for step in 0..=8 {
-    t = F64(step) / 8.0
+  for step in 0..=steps_beside_tail {
+    t = F64(step) / F64(steps_beside_tail)
+
+    // The join is written from the start, which is against the way that the outline goes.
     beside.push((join.point_at(t), join.velocity_at(t) * -1.0))
     beside.push((first.point_at(t), first.velocity_at(t)))
   }
 
-  (_, heading) = beside.min_by(((place, _)) => place.distance_to(end)) else panic("there are 18")
+  (_, heading) =
+    beside.min_by(((place, _)) => place.distance_to(end)) else panic("every step adds a place")
   handle = fork.to.distance_to(end) / 3.0
   Curve {
     from: fork.to,
@@ -202,9 +220,9 @@ fn tail_to(end: Point, fork: Curve, join: Curve, first: Curve) -> Curve {
 }
 
 // Of the curves that closing made. One that's very short has no direction to speak of.
-fn tightest_new_radius(shape: Line, has_new_head: Bool) -> F64 {
+fn tightest_new_radius(shape: Line, has_new_start: Bool) -> F64 {
   var made = [shape.join, shape.tail].filter_map(curve => curve)
-  if has_new_head { made.push(shape.first_curve()) }
+  if has_new_start { made.push(shape.first_curve()) }
   var least = F64.infinity()
   for curve in made {
     chord = curve.from.distance_to(curve.to)

@@ -159,6 +159,13 @@ pub fn Curve.point_at(self, t: F64) -> Point {
   )
 }
 
+// Its two ends, and the places that cut it into so many steps.
+pub fn Curve.points(self, steps: Int) -> List<Point> {
+  require steps >= 1
+
+  List.filled_by(steps + 1, step => @point_at(F64(step) / F64(steps)))
+}
+
 pub fn Curve.velocity_at(self, t: F64) -> Point {
   (first, second, third) = (@from_control - @from, @to_control - @from_control, @to - @to_control)
   first.toward(second, t).toward(second.toward(third, t), t) * 3.0

@@ -13,6 +13,17 @@ fn distance_to_run(point: Point, run: Run) -> F64 {
   nearest
 }
 
+test "a curve is cut into points from one end to the other" {
+  arch = Curve {
+    from: Point(0.0, 0.0),
+    from_control: Point(0.0, 8.0),
+    to_control: Point(8.0, 8.0),
+    to: Point(8.0, 0.0),
+  }
+
+  expect arch.points(2) == [arch.from, Point(4.0, 6.0), arch.to]
+}
+
 test "points that are nearly in line get one straight curve" {
   curves = fit(List.filled_by(91, i => Point(F64(i), F64(i % 2))), 1.5).curves()
   straight = Curve {

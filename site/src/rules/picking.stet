@@ -27,14 +27,14 @@ pub fn nearest(lines: [Shown], place: Point, reach: F64, split: F64) -> Int? {
   near.min_by(((_, gap)) => gap)?.0
 }
 
-// The more its control points are out of step, the more steps it needs.
+// The more its control points are out of step, the more steps it needs. In n steps, they stray from
+// it by at most 0.75 * bend / n².
 fn points_on(curve: Curve) -> List<Point> {
   bend = max(
     (curve.from + curve.to_control - curve.from_control * 2.0).length(),
     (curve.from_control + curve.to - curve.to_control * 2.0).length(),
   )
-  steps = (0.75 * bend / tolerance).sqrt().ceil().to_int_clamped(low: 1)
-  List.filled_by(steps + 1, step => curve.point_at(F64(step) / F64(steps)))
+  curve.points((0.75 * bend / tolerance).sqrt().ceil().to_int_clamped(low: 1))
 }
 
 // To as much of the way through `points` as lies between `left` and `right`.

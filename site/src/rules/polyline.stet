@@ -2,7 +2,7 @@
 import ./geometry { Point, Turn }
 
 // A place that is `share` of the way from the point at `index` to the next one.
-pub data Mark { index: Int, share: F64 }
+pub data Waypoint { index: Int, share: F64 }
 
 pub fn length(points: [Point]) -> F64 {
   var total = 0.0
@@ -10,17 +10,17 @@ pub fn length(points: [Point]) -> F64 {
   total
 }
 
-// Cuts the line into equal parts of at most `spacing`. The two ends aren't among the marks.
-pub fn marks(points: [Point], spacing: F64) -> List<Mark> {
+// Cuts the line into equal parts of at most `spacing`. The two ends aren't among the waypoints.
+pub fn waypoints(points: [Point], spacing: F64) -> List<Waypoint> {
   total = length(points)
   parts = (total / spacing).ceil().to_int_clamped(low: 1)
-  var found = List<Mark>(), walked = 0.0
+  var found = List<Waypoint>(), walked = 0.0
   for index in 0..points.size - 1 {
     step = points[index].distance_to(points[index + 1])
     while found.size + 1 < parts {
       beyond = total * F64(found.size + 1) / F64(parts) - walked
       if beyond >= step { break }
-      found.push(Mark { index, share: if beyond > 0.0 { beyond / step } else { 0.0 } })
+      found.push(Waypoint { index, share: if beyond > 0.0 { beyond / step } else { 0.0 } })
     }
 
     walked += step
@@ -36,8 +36,8 @@ pub fn respaced(points: [Point], spacing: F64) -> List<Point> {
   claim identical(result.first(), points.first()) and identical(result.last(), points.last())
 
   var even: List<Point> = [points[0]]
-  even.append(marks(points, spacing).map(mark => {
-    points[mark.index].toward(points[mark.index + 1], mark.share)
+  even.append(waypoints(points, spacing).map(waypoint => {
+    points[waypoint.index].toward(points[waypoint.index + 1], waypoint.share)
   }))
 
   even.push(points[points.size - 1])

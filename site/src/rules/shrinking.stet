@@ -16,17 +16,18 @@ const steps_per_curve = 8
 const round_breadth = 0.4
 const least_breadth = 0.25
 
+// But a tremor is only about a wobble wide, so a breadth of over this many was meant, however long
+// the shape is.
+const meant_wobbles = 3.0
+
 pub fn has_shrunk(stroke: Stroke, ink: [Curve]) -> Bool {
   drawn = breadths(stroke.points())
-  inked = breadths(ink.flat_map(curve => {
-    List.filled_by(steps_per_curve + 1, step => curve.point_at(F64(step) / F64(steps_per_curve)))
-  }))
-
+  inked = breadths(ink.flat_map(curve => curve.points(steps_per_curve)))
   widest = drawn.max() else panic("there's a direction")
   is_round = drawn.all(breadth => breadth >= round_breadth * widest)
   least_share = if is_round { share_if_round } else { share_if_narrow }
   for i, breadth in drawn {
-    is_meant = breadth > min(least_breadth * widest, 3.0 * stroke.wobble.size)
+    is_meant = breadth > min(least_breadth * widest, meant_wobbles * stroke.wobble.size)
     if is_meant and inked[i] < least_share * breadth { return true }
   }
 

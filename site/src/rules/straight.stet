@@ -59,7 +59,7 @@ fn comes_to_point(ink: [Curve]) -> Bool {
   for curve in ink {
     longest = polyline.length([curve.from, curve.from_control, curve.to_control, curve.to])
     steps = (longest / spacing).ceil().to_int_clamped(low: 1)
-    for step in 1..=steps { fine.push(curve.point_at(F64(step) / F64(steps))) }
+    fine.extend(curve.points(steps)[1..])
   }
 
   even = polyline.respaced(fine, spacing)

@@ -36,8 +36,8 @@ pub fn stations(stroke: Stroke) -> List<Station> {
   moments = with_stillness(stroke.samples)
   aimed = List.filled_by(moments.size, i => Station { ..moments[i], aim: aim_at(moments, i, size) })
   moving = without_dithering(aimed, size / 4.0)
-  polyline.marks(moving.map(station => station.aim), spacing(size)).map(mark => {
-    moving[mark.index].toward(moving[mark.index + 1], mark.share)
+  polyline.waypoints(moving.map(station => station.aim), spacing(size)).map(waypoint => {
+    moving[waypoint.index].toward(moving[waypoint.index + 1], waypoint.share)
   })
 }
 
