@@ -1,18 +1,15 @@
 // Works out which line a pointer is meant to be on.
 import ./curves { Curve }
 import ./geometry { Point }
-import ./line { Line }
-import ./stroke { Stroke }
+import ./shown { Shown }
 
 // Straight steps follow a curve to within this many units.
 const tolerance = 0.05
 
-pub data Shown { stroke: Frozen<Stroke>, finished: Line }
-
 // Of the lines whose ink or hand passed within `reach`, the position of the one that's shown
 // nearest. They're shown raw to the left of `split`, and steadied to the right. A tie goes to the
 // latest, which is on top.
-pub fn nearest(lines: [Shown], place: Point, reach: F64, split: F64) -> Int? {
+pub fn nearest(lines: [Frozen<Shown>], place: Point, reach: F64, split: F64) -> Int? {
   var near = List<(Int, F64)>()
   for index, shown in reverse lines {
     raw = shown.stroke.points()

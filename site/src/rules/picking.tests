@@ -7,11 +7,7 @@ import ./shaky_hand { Hand, straight_sides }
 
 // With no smoothing, the lines are shown raw.
 fn picked(marks: [Mark], place: Point, reach: F64, smoothing: Smoothing?) -> Int? {
-  lines = marks.map(drawn => Shown {
-    stroke: drawn.stroke,
-    finished: drawn.steadied(smoothing else Smoothing {}),
-  })
-
+  lines = marks.map(drawn => Frozen.of(Shown(drawn, smoothing else Smoothing {})))
   nearest(lines, place, reach, if smoothing is none { F64.infinity() } else { -F64.infinity() })
 }
 

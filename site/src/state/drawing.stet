@@ -24,7 +24,6 @@ live note =
 
 // These are in the order that the lines were drawn.
 pub live ids = stored_lines.all.keys().sorted()
-pub live latest = if @ids.last() is some(id) { get(id) } else { none }
 pub live is_blank = @ids.is_empty()
 pub live is_loading = stored_lines.is_loading or not @has_taken_over
 pub live can_undo = @history.can_undo()

@@ -2,7 +2,7 @@ import ../rules/geometry { Point }
 import ../rules/picking
 import ./comparison
 import ./drawing
-import ./ink
+import ./shown_lines
 
 // This is much wider than a line, so that a shaky hand can hit one.
 pub const reach_pixels = 18.0
@@ -17,7 +17,8 @@ pub fn put_away() { @is_on = false }
 
 // The id of the line that a press there is on.
 pub fn line_at(place: Point, units_per_pixel: F64) -> Text? {
-  picked = picking.nearest(ink.shown(), place, reach_pixels * units_per_pixel, comparison.split_x)
+  picked =
+    picking.nearest(shown_lines.all(), place, reach_pixels * units_per_pixel, comparison.split_x)
   picked.map(index => drawing.ids[index])
 }
 

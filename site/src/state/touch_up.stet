@@ -9,15 +9,16 @@ import ../rules/wishing
 import ./drawing
 import ./eraser
 import ./preferences
+import ./shown_lines
 
 pub var is_on = false
 pub var chosen_id: Text? = none
 
-pub live chosen = if @chosen_id is some(id) { drawing.get(id) } else { none }
+live chosen = if @chosen_id is some(id) { drawing.get(id) } else { none }
 pub live pen = @chosen?.pen else preferences.pen
 pub live touches = @chosen?.touches else Touches {}
 pub live smoothing = @touches.smoothing(preferences.smoothing)
-pub live finished = @chosen.map(drawn => drawn.steadied(preferences.smoothing))
+pub live shown = if @chosen_id is some(id) { shown_lines.get(id) } else { none }
 
 pub fn toggle() {
   if @is_on { put_away() } else { @is_on = true }
@@ -33,8 +34,8 @@ pub fn let_go() { @chosen_id = none }
 
 pub fn press_at(place: Point, units_per_pixel: F64) {
   reach = eraser.reach_pixels * units_per_pixel
-  if @finished is some(finished)
-      and wishing.nearest(finished.corners, place, reach) is some(corner) {
+  if @shown is some(shown)
+      and wishing.nearest(shown.finished.corners, place, reach) is some(corner) {
     return round_off(corner.station)
   }
 
@@ -68,7 +69,7 @@ action tell(message: Text) {
   _ = await toasts.show_with_button(message, "OK", kind: :warning, duration: 5s)
 }
 
-fn has_corner_at(station: Int) -> Bool { @finished?.has_corner_at(station) == true }
+fn has_corner_at(station: Int) -> Bool { @shown?.finished.has_corner_at(station) == true }
 
 pub fn round_off(station: Int) {
   set_touches(wishing.round_off(@chosen else return, preferences.smoothing, station).touches)

@@ -1,8 +1,7 @@
-import ../rules/line { Line }
-import ../rules/mark { Mark }
+import ../rules/shown { Shown }
 import ../state/comparison { Showing }
 import ../state/drawing
-import ../state/preferences
+import ../state/shown_lines
 import ../state/touch_up
 
 pub view CompareControls() {
@@ -24,10 +23,10 @@ pub view CompareControls() {
         value={comparison.split_percent}
         on.input={comparison.split_at(value)}
       />
-    } else if touch_up.chosen is some(chosen) and touch_up.finished is some(finished) {
-      <Tally name="Chosen line" drawn={chosen} finished={finished}/>
-    } else if drawing.latest is some(latest) {
-      <LastLineTally drawn={latest}/>
+    } else if touch_up.shown is some(chosen) {
+      <Tally name="Chosen line" shown={chosen}/>
+    } else if drawing.ids.last() is some(id) and shown_lines.get(id) is some(latest) {
+      <Tally name="Last line" shown={latest}/>
     } else {
       <p class="muted">
         "Your raw points are always kept, so you can change the smoothing at any time."
@@ -36,17 +35,11 @@ pub view CompareControls() {
   </section>
 }
 
-view LastLineTally(drawn: Mark) {
-  live finished = drawn.steadied(preferences.smoothing)
-
-  <Tally name="Last line" drawn={drawn} finished={@finished}/>
-}
-
-view Tally(name: Str, drawn: Mark, finished: Line) {
-  live points = drawn.stroke.samples.size.with_noun("point", "points")
-  live curves = finished.body().size.with_noun("curve", "curves")
-  live pauses = finished.corners.count(corner => corner.has_paused)
-  live turns = finished.corners.size - @pauses
+view Tally(name: Str, shown: Frozen<Shown>) {
+  live points = shown.stroke.samples.size.with_noun("point", "points")
+  live curves = shown.finished.body().size.with_noun("curve", "curves")
+  live pauses = shown.finished.corners.count(corner => corner.has_paused)
+  live turns = shown.finished.corners.size - @pauses
 
   <p class="tally muted">
     <span>"{name}: {@points} became {@curves}."</span>

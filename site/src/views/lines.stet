@@ -1,14 +1,12 @@
 // The drawing's lines, raw and steadied.
 import ../rules/corners { Corner }
-import ../rules/line { Line }
-import ../rules/smoothing { Smoothing }
 import ../rules/mark { Mark, Pen }
 import ../rules/paths
 import ../rules/sheet
+import ../rules/shown { Shown }
 import ../state/comparison
 import ../state/drawing
-import ../state/ink
-import ../state/preferences
+import ../state/shown_lines
 import ../state/touch_up
 
 pub view Lines() {
@@ -24,7 +22,7 @@ pub view Lines() {
     </g>
   }
 
-  // These are hidden and not removed, so that they needn't be worked out again.
+  // These are hidden and not removed, so that their paths needn't be written again.
   <g
     class="steadied-lines"
     class.right-of-split={@is_split}
@@ -32,19 +30,19 @@ pub view Lines() {
   >
     for id in drawing.ids {
       drawn = drawing.get(id) else continue
+      shown = shown_lines.get(id) else continue
       <SteadiedLine
-        drawn={drawn}
-        smoothing={preferences.smoothing}
+        shown={shown}
+        pen={drawn.pen}
         rings_corners={@is_overlaid and touch_up.chosen_id != id}
-        on.inked={ink.remember(id, value)}
       />
     }
   </g>
 
   // The chosen line's rings show in every view.
-  if touch_up.finished is some(finished) {
+  if touch_up.shown is some(shown) {
     <g>
-      for corner in finished.corners key corner.station { <Ring corner={corner}/> }
+      for corner in shown.finished.corners key corner.station { <Ring corner={corner}/> }
     </g>
   }
 
@@ -59,23 +57,10 @@ pub view RawLine(drawn: Mark, is_faint: Bool = false) {
   if is_faint { <path class="raw" d={@path}/> } else { <Inked path={@path} pen={drawn.pen}/> }
 }
 
-pub view SteadiedLine(
-  drawn: Mark,
-  smoothing: Smoothing,
-  rings_corners: Bool = false,
-  on.inked: Line,
-) {
-  live finished = drawn.steadied(smoothing)
-
-  task report {
-    restart on @finished
-
-    on.inked(@finished)
-  }
-
-  <Inked path={paths.of_line(@finished)} pen={drawn.pen}/>
+pub view SteadiedLine(shown: Frozen<Shown>, pen: Pen, rings_corners: Bool = false) {
+  <Inked path={paths.of_line(shown.finished)} pen={pen}/>
   if rings_corners {
-    for i, corner in @finished.corners key i { <Ring corner={corner}/> }
+    for i, corner in shown.finished.corners key i { <Ring corner={corner}/> }
   }
 }
 

@@ -17,8 +17,8 @@ pub view TouchUpTargets() {
         is_chosen={touch_up.chosen_id == id}
         on.hit={touch_up.choose(id)}
       />
-      if touch_up.chosen_id == id and touch_up.finished is some(finished) {
-        for i, corner in finished.corners key corner.station {
+      if touch_up.chosen_id == id and touch_up.shown is some(shown) {
+        for i, corner in shown.finished.corners key corner.station {
           <CornerTarget
             place={corner.point}
             number={i + 1}
