@@ -3,8 +3,8 @@ import widgets/shortcuts { Keys }
 import ./bounce
 import ./demo
 import ./drawing
-import ./eraser
 import ./question
+import ./tools
 import ./touch_up
 
 pub table Command | label: Str | keys: Keys    | tip: Str {
@@ -29,14 +29,8 @@ pub fn Command.run(self) {
   match self {
     :undo => drawing.step_back()
     :redo => drawing.step_forward()
-    :touch_up => {
-      eraser.put_away()
-      touch_up.toggle()
-    }
-    :erase => {
-      touch_up.put_away()
-      eraser.toggle()
-    }
+    :touch_up => tools.toggle(:touch_up)
+    :erase => tools.toggle(:eraser)
     :clear => ask_to_clear()
   }
 }

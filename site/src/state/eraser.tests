@@ -3,6 +3,7 @@ import ../helpers {
   chosen_line, inked, line_count, move_to, open_to_touch_up, open_with, poke, traced,
 }
 import ../rules/smoothing { Smoothing }
+import ../rules/geometry { Point }
 import ../rules/mark { Mark }
 
 with test_tabs

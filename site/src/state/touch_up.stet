@@ -7,11 +7,10 @@ import ../rules/smoothing { CornerMode }
 import ../rules/wheel { least_steadiness }
 import ../rules/wishing
 import ./drawing
-import ./eraser
 import ./preferences
 import ./shown_lines
+import ./tools { Spot }
 
-pub var is_on = false
 pub var chosen_id: Text? = none
 
 live chosen = if @chosen_id is some(id) { drawing.get(id) } else { none }
@@ -20,26 +19,17 @@ pub live touches = @chosen?.touches else Touches {}
 pub live smoothing = @touches.smoothing(preferences.smoothing)
 pub live shown = if @chosen_id is some(id) { shown_lines.get(id) } else { none }
 
-pub fn toggle() {
-  if @is_on { put_away() } else { @is_on = true }
-}
-
-pub fn put_away() {
-  @is_on = false
-  let_go()
-}
-
 pub fn choose(id: Str) { @chosen_id = id }
 pub fn let_go() { @chosen_id = none }
 
-pub fn press_at(place: Point, units_per_pixel: F64) {
-  reach = eraser.reach_pixels * units_per_pixel
+pub fn press_at(spot: Spot) {
+  (place, reach) = (spot.place, spot.reach())
   if @shown is some(shown)
       and wishing.nearest(shown.finished.corners, place, reach) is some(corner) {
     return round_off(corner.station)
   }
 
-  pressed = eraser.line_at(place, units_per_pixel)
+  pressed = tools.line_at(spot)
   if pressed is not none and pressed == @chosen_id { return ask_for_corner(place, reach) }
   @chosen_id = pressed
 }
@@ -97,15 +87,9 @@ fn set_touches(wanted: Touches, is_dragged: Bool = false) {
   drawing.touch_up(@chosen_id else return, @pen, wanted, is_dragged: is_dragged)
 }
 
-// A line that comes back by Undo or Redo isn't still chosen.
-task let_go_of_removed_line {
-  run while @chosen_id is not none and @chosen is none
+// A line isn't still chosen when the tool is picked up again, or when Undo or Redo brings it back.
+task let_go_with_tool_or_line {
+  run while @chosen_id is not none and (tools.held != :touch_up or @chosen is none)
 
   let_go()
-}
-
-task put_away_when_blank {
-  run while drawing.is_blank
-
-  put_away()
 }

@@ -1,5 +1,5 @@
 import ../state/preferences
-import ../state/touch_up
+import ../state/tools
 import ./compare_controls { CompareControls }
 import ./file_controls { FileControls }
 import ./latch_switch { LatchSwitch }
@@ -16,7 +16,7 @@ pub view DrawingScreen(on.measure) {
       <Toolbar/>
     </div>
     <div class="panel">
-      if touch_up.is_on { <TouchUpControls/> }
+      if tools.held == :touch_up { <TouchUpControls/> }
       <SmoothingControls/>
       <CompareControls/>
       <section>

@@ -2,6 +2,7 @@ import ../rules/mark { Mark }
 import ../rules/paths
 import ../state/drawing
 import ../state/eraser
+import ../state/tools
 
 pub view EraserTargets() {
   // This takes the focus when a line that had it is erased.
@@ -23,7 +24,7 @@ view Target(drawn: Mark, number: Int, is_aimed_at: Bool, on.hit) {
   <path
     d={paths.through(drawn.stroke.points())}
     class.aimed-at={is_aimed_at}
-    stroke-width={2.0 * eraser.reach_pixels}
+    stroke-width={2.0 * tools.reach_pixels}
     role="button"
     tabindex="0"
     aria-label="Erase line {number}"

@@ -3,16 +3,20 @@ import ../state/demo
 import ../state/drawing
 import ../state/eraser
 import ../state/preferences
+import ../state/tools { Spot }
 import ../state/touch_up
 import ./eraser_targets { EraserTargets }
 import ./lines { Lines }
-import ./surface { Draft, Spot, Surface }
+import ./surface { Draft, Surface }
 import ./touch_up_targets { TouchUpTargets }
 
 pub view Sheet() {
   fn poke(spot: Spot) {
-    if touch_up.is_on { return touch_up.press_at(spot.place, spot.units_per_pixel) }
-    eraser.erase_at(spot.place, spot.units_per_pixel)
+    match tools.held {
+      :eraser => eraser.press_at(spot)
+      :touch_up => touch_up.press_at(spot)
+      :pen => {}
+    }
   }
 
   <div class="stage">
@@ -20,14 +24,14 @@ pub view Sheet() {
       label="Your drawing"
       pen={preferences.pen}
       steadiness={preferences.smoothing.steadiness}
-      takes_ink={not eraser.is_on and not touch_up.is_on}
+      takes_ink={tools.held == :pen}
       on.finish={drawing.add(Mark { stroke: Frozen.of(value.stroke), pen: preferences.pen })}
-      on.aim={if eraser.is_on { eraser.aim(value.place, value.units_per_pixel) }}
+      on.aim={if tools.held == :eraser { eraser.aim(value) }}
       on.poke={poke(value)}
     >
-      if touch_up.is_on { <TouchUpTargets/> }
+      if tools.held == :touch_up { <TouchUpTargets/> }
       <Lines/>
-      if eraser.is_on { <EraserTargets/> }
+      if tools.held == :eraser { <EraserTargets/> }
       if demo.rolling is some(rolling) { <Draft rolling={rolling} pen={demo.pen}/> }
     </Surface>
     if demo.play.running {

@@ -10,12 +10,11 @@ import ../rules/stroke { Sample, Stroke }
 import ../rules/wheel { Steadiness }
 import ../state/bounce
 import ../state/preferences
+import ../state/tools { Spot }
 import ./barrow_picture { BarrowPicture }
 
 // `units_per_pixel` is how large the screen's pixels were on the sheet.
 pub data Finished { stroke: Stroke, units_per_pixel: F64 }
-
-pub data Spot { place: Point, units_per_pixel: F64 }
 
 // One that `is_latched` goes on after the button is let go, until the next press.
 data Gesture {

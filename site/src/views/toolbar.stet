@@ -1,7 +1,7 @@
 import icons { Icon }
 import ../rules/mark { Ink, Nib, Pen }
 import ../state/commands { Command }
-import ../state/eraser
+import ../state/tools
 import ../state/touch_up
 
 pub view Toolbar() {
@@ -23,8 +23,12 @@ pub view Toolbar() {
     <div role="group" aria-label="Changes">
       <CommandButton command={:undo} icon={icons.undo_2}/>
       <CommandButton command={:redo} icon={icons.redo_2}/>
-      <CommandButton command={:touch_up} icon={icons.spline_pointer} aria-pressed={touch_up.is_on}/>
-      <CommandButton command={:erase} icon={icons.eraser} aria-pressed={eraser.is_on}/>
+      <CommandButton
+        command={:touch_up}
+        icon={icons.spline_pointer}
+        aria-pressed={tools.held == :touch_up}
+      />
+      <CommandButton command={:erase} icon={icons.eraser} aria-pressed={tools.held == :eraser}/>
       <CommandButton command={:clear} icon={icons.trash_2}/>
     </div>
   </div>
@@ -38,7 +42,7 @@ view PenButton(label: Str, pen: Pen, children: view()) {
     aria-pressed={touch_up.pen == pen}
     on.click={
       touch_up.set_pen(pen)
-      eraser.put_away()
+      tools.put_away(:eraser)
     }
   >
     children()

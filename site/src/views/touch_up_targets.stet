@@ -2,7 +2,7 @@ import ../rules/geometry { Point }
 import ../rules/mark { Mark }
 import ../rules/paths
 import ../state/drawing
-import ../state/eraser
+import ../state/tools
 import ../state/touch_up
 
 // These lie under the ink, so that the highlight doesn't tint it.
@@ -35,7 +35,7 @@ view CornerTarget(place: Point, number: Int, on.hit) {
   <path
     class="corner-target"
     d={paths.through([place])}
-    stroke-width={2.0 * eraser.reach_pixels}
+    stroke-width={2.0 * tools.reach_pixels}
     role="button"
     tabindex="0"
     aria-label="Round off corner {number}"
@@ -50,7 +50,7 @@ view Target(drawn: Mark, number: Int, is_chosen: Bool, on.hit) {
   <path
     d={@path}
     class.chosen={is_chosen}
-    stroke-width={2.0 * eraser.reach_pixels}
+    stroke-width={2.0 * tools.reach_pixels}
     role="button"
     tabindex="0"
     aria-label="Touch up line {number}"
