@@ -15,7 +15,9 @@ pub data Spot { place: Point, units_per_pixel: F64 }
 
 pub var held = Tool.pen
 
-pub fn toggle(tool: Tool) { @held = if @held == tool { :pen } else { tool } }
+pub fn toggle(tool: Tool) {
+  @held = if @held == tool { :pen } else { tool }
+}
 
 pub fn put_away(tool: Tool) {
   if @held == tool { @held = :pen }

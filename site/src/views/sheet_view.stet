@@ -5,10 +5,9 @@ import ../state/eraser
 import ../state/preferences
 import ../state/tools { Spot }
 import ../state/touch_up
-import ./eraser_targets { EraserTargets }
 import ./lines { Lines }
 import ./surface { Draft, Surface }
-import ./touch_up_targets { TouchUpTargets }
+import ./targets { EraserTargets, TouchUpTargets }
 
 pub view Sheet() {
   fn poke(spot: Spot) {
