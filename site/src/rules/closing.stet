@@ -45,10 +45,11 @@ spec fn closes(shape: Line, open: Line) -> Bool {
 
 pub fn close(open: Line, stations: [Station], wobble: Wobble) -> Line {
   proved require open.join is none
-  claim closes(result, open) and adds_no_small_corner(result, stations, wobble)
+  claim closes(result, open)
+  claim adds_no_small_corner(result, stations, wobble)
 
-  if hand_turns_there(stations, wobble)
-      and sharp_join(open.first_curve(), open.last_curve(), wobble) is some(join) {
+  (first, last) = (open.first_run().first_curve(), open.last_run().last_curve())
+  if hand_turns_there(stations, wobble) and sharp_join(first, last, wobble) is some(join) {
     return open.closed(open.runs, join)
   }
 
@@ -123,14 +124,13 @@ fn gentlest(open: Line, wobble: Wobble) -> Line {
   proved require open.join is none
   claim closes(result, open) and is_smooth(result)
 
-  runs = open.runs
-  (steps, arm) = (runs.sum(run => run.steps()), arm_length(wobble.size))
+  (steps, arm) = (open.runs.sum(run => run.steps()), arm_length(wobble.size))
   radius = F64(steps) * track.spacing(wobble.size) / (2.0 * pi)
   gentle_enough = min(arm, radius / 2.0)
   most = min(2 * stations_per_arm, steps / 4)
-  start_cuts = cuts(runs[0], most, is_at_end: false)
+  start_cuts = cuts(open.first_run(), most, is_at_end: false)
   var best = eased(open, 0, 0), best_radius = 0.0
-  for end_cut in cuts(runs[runs.size - 1], most, is_at_end: true) {
+  for end_cut in cuts(open.last_run(), most, is_at_end: true) {
     for start_cut in start_cuts {
       tried = eased(open, start_cut, end_cut)
       tightest = tightest_new_radius(tried, start_cut > 0)
@@ -222,7 +222,7 @@ fn tail_to(end: Point, fork: Curve, join: Curve, first: Curve) -> Curve {
 // Of the curves that closing made. One that's very short has no direction to speak of.
 fn tightest_new_radius(shape: Line, has_new_start: Bool) -> F64 {
   var made = [shape.join, shape.tail].filter_map(curve => curve)
-  if has_new_start { made.push(shape.first_curve()) }
+  if has_new_start { made.push(shape.first_run().first_curve()) }
   var least = F64.infinity()
   for curve in made {
     chord = curve.from.distance_to(curve.to)
@@ -232,10 +232,11 @@ fn tightest_new_radius(shape: Line, has_new_start: Bool) -> F64 {
   least
 }
 
+// Neither its join nor its tail makes a corner that's smaller than the wobble.
 pub spec fn adds_no_small_corner(line: Line, stations: [Station], wobble: Wobble) -> Bool {
   join = line.join else return true
-  joins_with_no_small_corner(join, line.first_curve(), line.last_curve(), stations, wobble)
-    and tail_carries_on(line)
+  (first, last) = (line.first_run().first_curve(), line.last_run().last_curve())
+  joins_with_no_small_corner(join, first, last, stations, wobble) and tail_carries_on(line)
 }
 
 // At one end, the join carries on in the ink's own direction. It does at the other too, unless both
@@ -257,14 +258,14 @@ spec fn joins_with_no_small_corner(
 }
 
 spec fn is_smooth(shape: Line) -> Bool {
-  identical(shape.join, some(smooth_join(shape.first_curve(), shape.last_curve())))
-    and tail_carries_on(shape)
+  (first, last) = (shape.first_run().first_curve(), shape.last_run().last_curve())
+  identical(shape.join, some(smooth_join(first, last))) and tail_carries_on(shape)
 }
 
 // Any tail begins where the body ends, and carries on in its direction.
 spec fn tail_carries_on(shape: Line) -> Bool {
   tail = shape.tail else return true
-  last = shape.last_curve()
+  last = shape.last_run().last_curve()
   identical(tail.from, last.to)
     and carries_on(last.to_control, last.to, tail.from_control, last.to.distance_to(tail.to) / 3.0)
 }

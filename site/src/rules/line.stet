@@ -47,12 +47,10 @@ spec fn meet_at(runs: [Run], corners: [Corner]) -> Bool {
   }
 }
 
-pub fn Line.start(self) -> Point { @runs[0].start() }
-pub fn Line.end(self) -> Point { @tail?.to else @runs[@runs.size - 1].end() }
-
-// The curves at the two ends of the body.
-pub fn Line.first_curve(self) -> Curve { @runs[0].first_curve() }
-pub fn Line.last_curve(self) -> Curve { @runs[@runs.size - 1].last_curve() }
+pub fn Line.first_run(self) -> read Run { @runs[0] }
+pub fn Line.last_run(self) -> read Run { @runs[@runs.size - 1] }
+pub fn Line.start(self) -> Point { @first_run().start() }
+pub fn Line.end(self) -> Point { @tail?.to else @last_run().end() }
 
 pub fn Line.has_corner_at(self, station: Int) -> Bool {
   @corners.any(corner => corner.station == station)
@@ -68,7 +66,7 @@ pub fn Line.has_corner_at(self, station: Int) -> Bool {
 
 pub fn Line.body(self) -> List<Curve> {
   claim identical(result, @runs.flat_map(run => run.curves()))
-  claim result.size >= 1 and identical(result[result.size - 1].to, @runs[@runs.size - 1].end())
+  claim result.size >= 1 and identical(result[result.size - 1].to, @last_run().end())
 
   var curves = List<Curve>()
   for run in @runs { curves.append(run.curves()) }
