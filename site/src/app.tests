@@ -1,9 +1,9 @@
 import test_tabs { BrowserTab, css, open_tab, wait }
-import ./helpers {
-  Tremor, drag_through, line_count, move_to, open_sheet, store_roof, zigzag_along_plank,
-}
 import ./rules/geometry { Point }
 import ./rules/plank
+import ./testing/drivers { drag_through, line_count, move_to, open_sheet, store_roof }
+import ./testing/examples { zigzag_along_plank }
+import ./testing/hands { Tremor }
 
 with test_tabs
 

@@ -1,4 +1,4 @@
-import ../helpers { roof_ramp_and_path }
+import ../testing/examples { roof_ramp_and_path }
 import ./wheel { Steadiness }
 
 fn three_lines() -> Version {

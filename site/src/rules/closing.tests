@@ -1,6 +1,6 @@
-import ../helpers {
-  Tremor, frame, is_inked, outline_of, pieces_of, places_on, points_in, polar, ruled, traced,
-}
+import ../testing/examples { frame }
+import ../testing/hands { Tremor, polar, ruled, traced }
+import ../testing/path_readers { is_inked, outline_of, pieces_of, places_on }
 import ./smoothing { CornerMode, Smoothing }
 import ./steadying
 import ./paths

@@ -1,4 +1,5 @@
-import ../helpers { Tremor, roof_ramp_and_path }
+import ../testing/examples { roof_ramp_and_path }
+import ../testing/hands { Tremor }
 import ./geometry { Point }
 import ./mark { Pen, Touches }
 import ./stroke { Sample, Stroke }

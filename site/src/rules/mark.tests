@@ -1,5 +1,6 @@
 import json
-import ../helpers { are_near, roof_ramp_and_path }
+import ../testing/examples { roof_ramp_and_path }
+import ../testing/path_readers { are_near }
 import ./geometry { Point }
 
 test "an untouched line follows the sheet" {

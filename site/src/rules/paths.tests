@@ -1,4 +1,4 @@
-import ../helpers { pieces_of, points_in }
+import ../testing/path_readers { pieces_of, points_in }
 import ./garden
 import ./geometry { Turn }
 import ./smoothing { Smoothing }

@@ -1,4 +1,6 @@
-import ../helpers { frame, pieces_of, places_on, polar, traced }
+import ../testing/examples { frame }
+import ../testing/hands { polar, traced }
+import ../testing/path_readers { pieces_of, places_on }
 import ./smoothing { Smoothing }
 import ./mark { Mark, Pen, Touches }
 import ./paths

@@ -1,6 +1,6 @@
 import math { pi }
 import random
-import ../helpers { Tremor, timed }
+import ../testing/hands { Tremor, timed }
 import ./line { Line }
 import ./smoothing { Smoothing }
 import ./steadying

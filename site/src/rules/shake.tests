@@ -1,5 +1,5 @@
 import math { pi }
-import ../helpers { Tremor, timed }
+import ../testing/hands { Tremor, timed }
 
 // Four seconds along a level line, with a shake along that line for `shaken_ms` of them.
 fn width_found(rate: F64, shaken_ms: F64) -> F64 {

@@ -1,4 +1,4 @@
-import ../helpers { roof_ramp_and_path }
+import ../testing/examples { roof_ramp_and_path }
 import ./mark { Pen, Touches }
 
 test "a shown line is out of date once its stroke, its smoothing or its wishes change" {

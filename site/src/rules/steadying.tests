@@ -1,4 +1,5 @@
-import ../helpers { Tremor, extent_of, outline_of, polar, sharpest_turn, timed }
+import ../testing/hands { Tremor, polar, timed }
+import ../testing/path_readers { extent_of, outline_of, sharpest_turn }
 import ./paths
 import ./shaky_hand { Figure, Hand, arc, straight_sides }
 import ./stroke { Sample }

@@ -1,7 +1,7 @@
 import random
-import ../helpers {
-  Tremor, are_near, polar, roof_ramp_and_path, stepped, shaky_turn_and_level, timed,
-}
+import ../testing/examples { roof_ramp_and_path }
+import ../testing/hands { Tremor, polar, stepped }
+import ../testing/path_readers { are_near }
 import ./mark { Pen, Touches }
 import ./shaky_hand { Figure, Hand, arc, straight_sides }
 import ./smoothing { CornerMode }

@@ -1,7 +1,6 @@
 import json
 import random
 import test_tabs { BrowserTab, css, open_tab }
-import ../helpers { answer, choose_file, clear_sheet, open_sheet, shown_smoothing, stops, inked }
 import ../rules/drawing_file { Original }
 import ../rules/handover { Handover }
 import ../rules/smoothing { CornerMode, Smoothing }
@@ -9,6 +8,9 @@ import ../rules/mark { Ink, Pen, Touches }
 import ../rules/paths
 import ../rules/stroke { Sample, Stroke }
 import ../rules/wobble { Wobble }
+import ../testing/drivers {
+  answer, choose_file, clear_sheet, inked, open_sheet, shown_smoothing, stops,
+}
 
 with test_tabs
 

@@ -1,10 +1,11 @@
 import test_tabs { BrowserTab, css }
-import ../helpers {
-  chosen_line, inked, line_count, move_to, open_to_touch_up, open_with, poke, traced,
-}
 import ../rules/smoothing { Smoothing }
 import ../rules/geometry { Point }
 import ../rules/mark { Mark }
+import ../testing/drivers {
+  chosen_line, inked, line_count, move_to, open_to_touch_up, open_with, poke,
+}
+import ../testing/hands { traced }
 
 with test_tabs
 

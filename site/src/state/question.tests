@@ -1,8 +1,8 @@
 import test_tabs { BrowserTab, css, wait }
-import ../helpers {
-  answer, choose_file, curves_only_original, draw_level, line_count, open_sheet, shown_smoothing,
-  store_roof, very_large_original,
+import ../testing/drivers {
+  answer, choose_file, draw_level, line_count, open_sheet, shown_smoothing, store_roof,
 }
+import ../testing/examples { curves_only_original, very_large_original }
 
 with test_tabs
 

@@ -1,6 +1,7 @@
 import test_tabs { BrowserTab, css }
-import ../helpers { drag_through, line_count, open_sheet, zigzag_along_plank }
 import ../rules/geometry { Point }
+import ../testing/drivers { drag_through, line_count, open_sheet }
+import ../testing/examples { zigzag_along_plank }
 
 with test_tabs
 

@@ -1,14 +1,16 @@
 import test_tabs { BrowserTab, css, open_tab, role, wait }
-import ../helpers {
-  chosen_line, clear_sheet, drag_through, inked, line_count, open_to_touch_up, poke, saved_picture,
-  answer, shaky_turn_and_level, stops, choose_file, points_in, are_near, inked_corners,
-  roof_ramp_and_path, stepped, Tremor, shown_smoothing, open_with, ruled,
-}
 import ../rules/drawing_file
 import ../rules/smoothing { Smoothing }
 import ../rules/mark { Ink, Mark, Nib }
 import ../rules/stroke { Sample, Stroke }
 import ../rules/wobble { Wobble }
+import ../testing/drivers {
+  answer, choose_file, chosen_line, clear_sheet, drag_through, inked, inked_corners, line_count,
+  open_to_touch_up, open_with, poke, saved_picture, shown_smoothing,
+}
+import ../testing/examples { roof_ramp_and_path, shaky_turn_and_level }
+import ../testing/hands { Tremor, ruled, stepped }
+import ../testing/path_readers { are_near, points_in }
 
 with test_tabs
 

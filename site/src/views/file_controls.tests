@@ -1,8 +1,10 @@
 import test_tabs { BrowserTab, css }
-import ../helpers {
-  answer, choose_file, clear_sheet, curves_only_original, drag_through, draw_level, line_count,
-  open_sheet, shaky_roof, shown_smoothing, stops, store_roof, very_large_original,
-  zigzag_along_plank,
+import ../testing/drivers {
+  answer, choose_file, clear_sheet, drag_through, draw_level, line_count, open_sheet,
+  shown_smoothing, stops, store_roof,
+}
+import ../testing/examples {
+  curves_only_original, shaky_roof, very_large_original, zigzag_along_plank,
 }
 
 with test_tabs

@@ -1,15 +1,17 @@
 import json
 import math { pi }
 import test_tabs { BrowserTab, css }
-import ../helpers {
-  Tremor, are_near, choose_file, inked_corners, line_count, open_sheet, open_to_touch_up, poke,
-  roof, shaky_roof, sharpest_turn, stepped, stops, store_roof,
-}
 import ../rules/drawing_file
 import ../rules/geometry { Point }
 import ../rules/shaky_hand { Hand, straight_sides }
 import ../rules/stroke { Sample }
 import ../rules/wobble { Wobble }
+import ../testing/drivers {
+  choose_file, inked_corners, line_count, open_sheet, open_to_touch_up, poke, stops, store_roof,
+}
+import ../testing/examples { roof, shaky_roof }
+import ../testing/hands { Tremor, stepped }
+import ../testing/path_readers { are_near, sharpest_turn }
 
 with test_tabs
 

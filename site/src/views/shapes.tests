@@ -1,13 +1,16 @@
 import test_tabs { BrowserTab, css }
-import ../helpers {
-  are_near, choose_file, clear_sheet, drag_through, frame, inked, is_inked, line_count, open_sheet,
-  open_with, outline_of, pieces_of, points_in, poke, polar, ruled, saved_picture, stops, traced,
-}
 import ../rules/drawing_file
 import ../rules/geometry { Point }
 import ../rules/smoothing { Smoothing }
 import ../rules/mark { Mark }
 import ../rules/stroke { Sample, Stroke }
+import ../testing/drivers {
+  choose_file, clear_sheet, drag_through, inked, line_count, open_sheet, open_with, poke,
+  saved_picture, stops,
+}
+import ../testing/examples { frame }
+import ../testing/hands { polar, ruled, traced }
+import ../testing/path_readers { are_near, is_inked, outline_of, pieces_of, points_in }
 
 with test_tabs
 

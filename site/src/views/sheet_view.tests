@@ -1,5 +1,5 @@
 import test_tabs { css, wait }
-import ../helpers { clear_sheet, line_count, open_sheet }
+import ../testing/drivers { clear_sheet, line_count, open_sheet }
 
 with test_tabs
 

@@ -1,5 +1,5 @@
 import test_tabs { BrowserTab, css }
-import ../helpers { inked, open_to_touch_up, poke, shown_smoothing }
+import ../testing/drivers { inked, open_to_touch_up, poke, shown_smoothing }
 
 with test_tabs
 

@@ -1,5 +1,6 @@
 import test_tabs { BrowserTab, css, role, wait }
-import ../helpers { are_near, drag_through, draw_level, line_count, move_to, open_sheet, stops }
+import ../testing/drivers { drag_through, draw_level, line_count, move_to, open_sheet, stops }
+import ../testing/path_readers { are_near }
 
 with test_tabs
 

@@ -1,9 +1,10 @@
 import test_tabs { css, wait }
-import ../helpers {
-  are_near, clear_sheet, drag_through, draw_level, line_count, open_sheet, shaky_roof, stops,
-  store_roof,
-}
 import ../rules/geometry { Point }
+import ../testing/drivers {
+  clear_sheet, drag_through, draw_level, line_count, open_sheet, stops, store_roof,
+}
+import ../testing/examples { shaky_roof }
+import ../testing/path_readers { are_near }
 
 with test_tabs
 
