@@ -1,5 +1,5 @@
-import ../testing/examples { frame }
-import ../testing/hands { Tremor, polar, ruled, traced }
+import ../testing/examples { frame, ruled }
+import ../testing/hands { Tremor, polar, stroke_of, timed }
 import ../testing/path_readers { is_inked, outline_of, pieces_of, places_on }
 import ./smoothing { CornerMode, Smoothing }
 import ./steadying
@@ -7,12 +7,9 @@ import ./paths
 import ./shaky_hand { Figure, Hand, arc, straight_sides }
 import ./stroke { Sample }
 
-// The numbers are in hundredths of a unit.
-fn stroke_through(places: [(Int, Int)], size: Int, degrees: F64 = 20.0) -> Stroke {
-  points = places.map(((x, y)) => Point(F64(x), F64(y)) / 100.0)
-  var drawn = Stroke(Sample(points[0], 0.0), Wobble { size: F64(size) / 100.0, degrees })
-  for i in 1..points.size { drawn.record(Sample(points[i], 300.0 * F64(i))) }
-  drawn
+// The places are in hundredths of a unit.
+fn slowly_through(places: [(Int, Int)]) -> List<Sample> {
+  timed(places.map(((x, y)) => Point(F64(x), F64(y)) / 100.0), ms_apart: 300.0)
 }
 
 // Each distance is five of something, as the long side of a 3, 4, 5 triangle, and so is exact.
@@ -24,7 +21,8 @@ test "a gap of just two wobbles is closed, and a reach of just four isn't enough
   fifth = 10 + Int(size)
   (gap, reach) = (2 * fifth + each(-1, 0, 1), 4 * fifth + each(-1, 0, 1))
   places: List<(Int, Int)> = [(x, y), (x - 4 * reach, y + 3 * reach), (x + 3 * gap, y + 4 * gap)]
-  expect is_shape(stroke_through(places, 5 * fifth)) == (gap <= 2 * fifth and reach > 4 * fifth)
+  drawn = stroke_of(slowly_through(places), F64(5 * fifth) / 100.0)
+  expect is_shape(drawn) == (gap <= 2 * fifth and reach > 4 * fifth)
 }
 
 // How the outline turns into its join and out of it, going by the path's text.
@@ -40,7 +38,7 @@ test "any scribble that comes back is closed by a short join, with one sharp end
   tenth = 20 + Int(size)
   end = (miss.0 * tenth / 10, miss.1 * tenth / 10)
   places = [(0, 0), (41 * tenth, 0)] + way.map(((x, y)) => (100 * Int(x), 100 * Int(y))) + [end]
-  drawn = stroke_through(places, 10 * tenth, degrees: F64(degrees % 91))
+  drawn = stroke_of(slowly_through(places), F64(10 * tenth) / 100.0, degrees: F64(degrees % 91))
   path = paths.steadied(drawn, smoothing)
   outline = outline_of(path)
   expect outline.body[0] == drawn.start() and outline.tail.last() == drawn.end()
@@ -70,7 +68,7 @@ test "a shaky circle closes with no kink" {
 }
 
 // Anything from no shake to one as wide as the wobble, four to ten times a second.
-fn some_tremor(size: F64, choice: [u8; 3]) -> Tremor {
+fn tremor_any_way(size: F64, choice: [u8; 3]) -> Tremor {
   Tremor {
     width: size * (1.0 - F64(choice[0] % 5) / 4.0),
     rate: 4.0 + F64(choice[1] % 25) / 4.0,
@@ -86,7 +84,7 @@ fn drawn_round(aims: [Point], tremor: Tremor, miss: Point, size: F64) -> Stroke 
   last = points.size - 1
   drift = points[0] + miss - points[last]
   for i in 0..=last { points[i] += drift * (F64(i) / F64(last)) }
-  traced(points, size).stroke
+  stroke_of(timed(points), size)
 }
 
 // These are the harm that must never happen, and read the path's text.
@@ -106,7 +104,7 @@ test "an oval has no corner or point where it closes, however it shakes and wher
   })
 
   gap = polar(width * F64(miss.0 % 20) / 10.0, 7.0 * F64(miss.1))
-  drawn = drawn_round(aims, some_tremor(width, shake), gap, width)
+  drawn = drawn_round(aims, tremor_any_way(width, shake), gap, width)
   for steadiness in [20, smoothing.steadiness] {
     finished = steadying.steady(drawn, Smoothing { ..smoothing, steadiness })
     expect outline_of(paths.of_line(finished)).is_smooth(within: 20)
@@ -119,7 +117,7 @@ test "a quick hand's oval isn't sharp where it closes on a slow tremor's crest" 
     Point(place.x * 1.5, place.y)
   })
 
-  drawn = drawn_round(aims, some_tremor(7.0, [26, 26, 25]), Point(0.7, 0.0), 7.0)
+  drawn = drawn_round(aims, tremor_any_way(7.0, [26, 26, 25]), Point(0.7, 0.0), 7.0)
   expect outline_of(paths.steadied(drawn, Smoothing { steadiness: 20 })).is_smooth(within: 20)
 }
 
@@ -135,7 +133,7 @@ test "a shape is smooth if it closes along a side, or at a turn within the wobbl
   aims =
     List.filled_by(251, i => turns[i / 50 % 5].toward(turns[(i / 50 + 1) % 5], F64(i % 50) / 50.0))
   gap = polar(width * F64(miss.0 % 20) / 10.0, 7.0 * F64(miss.1))
-  drawn = drawn_round(aims, some_tremor(width, shake), gap, width)
+  drawn = drawn_round(aims, tremor_any_way(width, shake), gap, width)
   for steadiness in [20, smoothing.steadiness] {
     finished = steadying.steady(drawn, Smoothing { ..smoothing, steadiness })
     expect outline_of(paths.of_line(finished)).is_smooth(within: 20)
@@ -159,7 +157,7 @@ test "a shaky hand's first corner is left sharp, between straight sides or curve
 test "a corner that's within the wobble's angle isn't left sharp" {
   box = [(0, 0), (20_000, 0), (20_000, 20_000), (0, 20_000), (0, 1600)]
   (degrees, kinks) = each((20.0, 1), (120.0, 0))
-  path = paths.steadied(stroke_through(box, 1000, degrees: degrees), Smoothing {})
+  path = paths.steadied(stroke_of(slowly_through(box), 10.0, degrees: degrees), Smoothing {})
   expect turns_at_join(path).count(turn => turn.degrees() > 1.0) == kinks
 }
 

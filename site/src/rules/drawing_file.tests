@@ -1,15 +1,13 @@
 import ../testing/examples { roof_ramp_and_path }
-import ../testing/hands { Tremor }
+import ../testing/hands { Tremor, mark_of, timed }
 import ./geometry { Point }
 import ./mark { Pen, Touches }
-import ./stroke { Sample, Stroke }
 import ./track
-import ./wobble { Wobble }
 
+// It has one line, which sets off from the origin.
 fn original_through(points: [Point], smoothing: Smoothing = Smoothing {}) -> Original {
-  var drawn = Stroke(Sample(Point {}, 0.0), Wobble { size: 4.0, degrees: 10.0 })
-  for i, point in points { drawn.record(Sample(point, 16.0 * F64(i + 1))) }
-  Original { smoothing, marks: [Mark { stroke: Frozen.of(drawn), pen: Pen { ink: :leaf } }] }
+  drawn = mark_of(timed([Point {}] + points), 4.0, degrees: 10.0, pen: Pen { ink: :leaf })
+  Original { smoothing, marks: [drawn] }
 }
 
 test "an original opens as it was saved" (places: List<(i16, i16)>, smoothing: Smoothing) {
@@ -59,15 +57,11 @@ test "a small file whose few points are far apart may freeze the page" {
 test "a file that opens unasked has no more to smooth than its size suggests" (
   places: List<(i8, i8)>,
 ) {
-  var drawn = Stroke(Sample(Point {}, 0.0), Wobble { size: 0.5, degrees: 0.0 })
-  for (x, y) in places { drawn.record(Sample(Point(F64(x), F64(y)) * 150.0, 0.0)) }
-  original = Original {
-    smoothing: Smoothing {},
-    marks: [Mark { stroke: Frozen.of(drawn), pen: Pen {} }],
-  }
-
+  points = [Point {}] + places.map(((x, y)) => Point(F64(x), F64(y)) * 150.0)
+  drawn = mark_of(timed(points, ms_apart: 0.0), 0.5, degrees: 0.0)
+  original = Original { smoothing: Smoothing {}, marks: [drawn] }
   expect original.may_freeze_page()
-    or track.stations(drawn).size <= 100_000 + 4 * original.write().size
+    or track.stations(drawn.stroke).size <= 100_000 + 4 * original.write().size
 }
 
 test "ten minutes of an ordinary shake opens unasked" {
@@ -87,9 +81,13 @@ test "an original opens at the steadiness that it was saved with, or at 20% if t
 }
 
 test "a line's own smoothing is in both files, whatever the sheet's is" (on_sheet: Smoothing) {
-  ramp = roof_ramp_and_path()[1]
-  marks = [Mark { ..ramp, touches: Touches { steadiness: 80, corner_mode: :nothing } }]
+  drawn = roof_ramp_and_path()[1]
+  marks = [Mark { ..drawn, touches: Touches { steadiness: 80, corner_mode: :nothing } }]
   touched = Original { smoothing: on_sheet, marks }
-  plain = Original { smoothing: Smoothing { steadiness: 80, corner_mode: :nothing }, marks: [ramp] }
+  plain = Original {
+    smoothing: Smoothing { steadiness: 80, corner_mode: :nothing },
+    marks: [drawn],
+  }
+
   expect read(touched.write()) == touched and touched.picture() == plain.picture()
 }

@@ -1,3 +1,4 @@
+import ../testing/hands { samples_at, stroke_of }
 import ../testing/path_readers { pieces_of, points_in }
 import ./garden
 import ./geometry { Turn }
@@ -72,13 +73,6 @@ test "the garden's ink runs straight on wherever there's no corner, and doesn't 
   expect count >= 4
 }
 
-// A hand that goes to each place in turn, at the time that's given.
-fn scribble(places: [(Int, Int, Int)], usual: Wobble) -> Stroke {
-  var drawn = Stroke(Sample(Point {}, 0.0), usual)
-  for (x, y, ms) in places { drawn.record(Sample(Point(F64(x), F64(y)), F64(ms))) }
-  drawn
-}
-
 // This reads the path's text, so it doesn't rely on how the code measures its own ink.
 test "a scribble's path turns by more than the wobble at each corner, and nowhere else" (
   steps: List<(i8, i8, Bool)>,
@@ -86,14 +80,14 @@ test "a scribble's path turns by more than the wobble at each corner, and nowher
   degrees: u8,
   smoothing: Smoothing,
 ) {
-  var places = List<(Int, Int, Int)>()
+  var moments: List<(Int, Int, Int)> = [(0, 0, 0)]
   for (right, down, rests) in steps {
-    (x, y, ms) = places.last() else (0, 0, 0)
-    places.push((x + right, y + down, ms + if rests { 600 } else { 16 }))
+    (x, y, ms) = moments[moments.size - 1]
+    moments.push((x + right, y + down, ms + if rests { 600 } else { 16 }))
   }
 
-  usual = Wobble { size: 2.0 + F64(size) / 8.0, degrees: F64(90 - degrees % 91) }
-  finished = steadying.steady(scribble(places, usual), smoothing)
+  drawn = stroke_of(samples_at(moments), 2.0 + F64(size) / 8.0, degrees: F64(90 - degrees % 91))
+  finished = steadying.steady(drawn, smoothing)
   joints = joints_in(of_line(finished))
   var next = 0
   for i, run in finished.runs {
@@ -105,7 +99,7 @@ test "a scribble's path turns by more than the wobble at each corner, and nowher
     next += run.knots.size - 1
     if finished.corners.get(i) is some(corner) {
       expect joints[next - 1].tip.distance_to(corner.point) < 0.01
-      expect joints[next - 1].degrees() > usual.degrees
+      expect joints[next - 1].degrees() > drawn.wobble.degrees
     }
   }
 
@@ -118,9 +112,9 @@ test "a scribble's path turns by more than the wobble at each corner, and nowher
 }
 
 test "a corner that would be inked at 25 degrees is dropped under a larger wobble" {
-  places = [(11, 62, 16), (-63, 12, 32), (-149, 84, 632), (-54, 161, 1232)]
+  moments = [(0, 0, 0), (11, 62, 16), (-63, 12, 32), (-149, 84, 632), (-54, 161, 1232)]
   angles = [20.0, 38.0].map(degrees => {
-    drawn = scribble(places, Wobble { size: 21.0, degrees })
+    drawn = stroke_of(samples_at(moments), 21.0, degrees: degrees)
     joints = joints_in(steadied(drawn, Smoothing { steadiness: 80 }))
     joints.map(joint => joint.degrees().round()).filter(angle => angle > 0.0)
   })

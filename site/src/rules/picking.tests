@@ -1,5 +1,5 @@
 import ../testing/examples { frame }
-import ../testing/hands { polar, traced }
+import ../testing/hands { mark_of, polar, timed }
 import ../testing/path_readers { pieces_of, places_on }
 import ./smoothing { Smoothing }
 import ./mark { Mark, Pen, Touches }
@@ -58,7 +58,7 @@ test "a line that crosses the split is measured only on the side where it's show
 fn hurried(places: [(u8, u8); 4], size: u8) -> Mark {
   turns = places.map(((x, y)) => Point(F64(Int(x) * 37 % 251), F64(Int(y) * 53 % 241)))
   back = if size % 2 == 0 { turns[0] + Point(3.0, 4.0) } else { turns[0] * 2.0 }
-  traced(polyline.respaced(turns + [back], 16.0), 40.0 - F64(size % 37))
+  mark_of(timed(polyline.respaced(turns + [back], 16.0)), 40.0 - F64(size % 37))
 }
 
 // This is the harm that must never happen. It reads the paths' text, so it goes by what's shown.

@@ -1,30 +1,30 @@
 import math { pi }
 import random
-import ../testing/hands { Tremor, timed }
+import ../testing/hands { Tremor, no_tremor, stroke_of, timed }
 import ./line { Line }
 import ./smoothing { Smoothing }
 import ./steadying
 import ./shaky_hand { Figure, Hand, arc, straight_sides }
-import ./stroke { Sample, Stroke }
+import ./stroke { Sample }
 
 // A trace with a point every 10 units, which is `aside` of the plank's middle at each.
-fn traced(aside: fn(Int) -> F64) -> List<Point> {
+fn along_plank(aside: fn(Int) -> F64) -> List<Point> {
   List.filled_by(71, i => place(10.0 * F64(i), aside(i)))
 }
 
 test "a ruled line has the least wobble, even if it's off center and askew" {
-  found = measure(timed(traced(i => 20.0 - 0.5 * F64(i))))
+  found = measure(timed(along_plank(i => 20.0 - 0.5 * F64(i))))
   expect found.size == 2.0 and found.degrees < 0.001
 }
 
 test "a zigzag is measured by its width and by the angle at its tips, either way along" {
   // It crosses 10 units in every 20. An arm reaches a whole zigzag away, so it hardly turns.
-  tight = traced(i => [0.0, 5.0, 0.0, -5.0][i % 4])
+  tight = along_plank(i => [0.0, 5.0, 0.0, -5.0][i % 4])
   expect measure(timed(tight)).size.is_near(10.0, 1.0)
   expect measure(timed(tight.reversed())).size.is_near(10.0, 1.0)
 
   // It crosses 10 units in every 40, so each tip turns by twice atan(10 / 40), which is 28.07.
-  loose = traced(i => [0.0, 2.5, 5.0, 2.5, 0.0, -2.5, -5.0, -2.5][i % 8])
+  loose = along_plank(i => [0.0, 2.5, 5.0, 2.5, 0.0, -2.5, -5.0, -2.5][i % 8])
   expect measure(timed(loose)).degrees.is_near(28.07, 0.01)
   expect measure(timed(loose.reversed())).degrees.is_near(28.07, 0.01)
 }
@@ -42,22 +42,26 @@ test "a tremor that only goes from left to right is seen" {
 }
 
 test "one slip isn't the usual wobble" {
-  found = measure(timed(traced(i => if i == 35 { 40.0 } else { 0.0 })))
+  found = measure(timed(along_plank(i => if i == 35 { 40.0 } else { 0.0 })))
   expect found.size < 3.0 and found.degrees < 0.001
 }
 
 test "going back over part of the plank isn't a wobble" {
-  ruled = traced(_ => 0.0)
+  ruled = along_plank(_ => 0.0)
   expect measure(timed(ruled[..30] + ruled[15..30].reversed() + ruled[15..])).degrees < 0.001
 }
 
 test "a trace that can't be measured says why" {
-  ruled = traced(_ => 0.0)
+  ruled = along_plank(_ => 0.0)
   expect measure([]) fails Mishap.too_short
   expect measure(timed(ruled[..60])) fails Mishap.too_short
   expect measure(timed(ruled[10..])) fails Mishap.too_short
   expect measure(timed([ruled[0], ruled[35], ruled[70]])) fails Mishap.too_quick
-  expect measure(timed(traced(i => if i % 2 == 0 { 90.0 } else { -90.0 }))) fails Mishap.too_wild
+  expect measure(timed(along_plank(i => if i % 2 == 0 {
+    90.0
+  } else {
+    -90.0
+  }))) fails Mishap.too_wild
 }
 
 const even_hand = Hand { sway: 0.0, speed: 150.0, pause_ms: 0.0, slows: false }
@@ -72,11 +76,10 @@ fn above_level(degrees: Int) -> Point {
   Point(angle.cos(), -angle.sin())
 }
 
-fn line_of(figure: Figure, tremor: Tremor, usual: Wobble) -> Line {
+// What the pen makes of a figure, once it has measured the hand as `usual`.
+fn steadied(figure: Figure, tremor: Tremor, usual: Wobble) -> Line {
   samples = timed(tremor.added_to(Hand { ..even_hand, pause_ms: 480.0 }.draw(figure).points()))
-  var drawn = Stroke(samples[0], usual)
-  for sample in samples[1..] { drawn.record(sample) }
-  steadying.steady(drawn, Smoothing {})
+  steadying.steady(stroke_of(samples, usual.size, degrees: usual.degrees), Smoothing {})
 }
 
 test "whichever way a hand shakes, it's measured in full, and draws a clean square and circle" {
@@ -89,11 +92,11 @@ test "whichever way a hand shakes, it's measured in full, and draws a clean squa
   home = Point(100.0, 100.0)
   sides =
     straight_sides([home, Point(300.0, 100.0), Point(300.0, 300.0), Point(100.0, 300.0), home])
-  square = line_of(sides, tremor, found)
+  square = steadied(sides, tremor, found)
   expect square.corners.size == 3 and square.body().size == 4
 
   circle = Figure { sides: [arc(Point(300.0, 300.0), 100.0, 0.0, 360.0)] }
-  expect line_of(circle, tremor, found).corners.is_empty()
+  expect steadied(circle, tremor, found).corners.is_empty()
 }
 
 test "a fine shake, a broad one and one that goes in circles are each measured in full" {
@@ -214,7 +217,7 @@ test "any regular shake is measured within a quarter of its width" (
 fn is_steady(found: Wobble) -> Bool { found.size < 3.0 and found.degrees < 10.0 }
 
 test "any hand with no shake is measured as steady" (attempt: Attempt) {
-  expect is_steady(measure(attempt.samples(Tremor { width: 0.0 }), pixel: attempt.pixel()))
+  expect is_steady(measure(attempt.samples(no_tremor), pixel: attempt.pixel()))
 }
 
 test "any one slip leaves a steady hand steady" (
@@ -225,7 +228,7 @@ test "any one slip leaves a steady hand steady" (
   heading: u8,
   is_sudden: Bool,
 ) {
-  even = Attempt { ..attempt, incident: :nothing }.samples(Tremor { width: 0.0 })
+  even = Attempt { ..attempt, incident: :nothing }.samples(no_tremor)
   slip = Slip {
     from_ms: between(0.0, F64(even[even.size - 1].ms) - 400.0, moment),
     ms: between(400.0, 16.0, time),
@@ -245,7 +248,7 @@ test "a hand that slips across the plank, anywhere along it, keeps a paused corn
   expect found.size == 2.0 and found.degrees < 1.0
 
   bend = straight_sides([Point(-200.0, 0.0), Point {}, above_level(35) * 200.0])
-  expect line_of(bend, Tremor { width: 0.0 }, found).corners.size == 1
+  expect steadied(bend, no_tremor, found).corners.size == 1
 }
 
 test "a slip that's little wider than a mouse's whole pixels is still a slip" {
@@ -341,7 +344,7 @@ test "a slip doesn't pass for the usual swing, in a direction where there are fe
 test "points that are lost on the way don't make a steady hand shaky" {
   var coin = random.new(each(1, 2, 3))
   var arrived = List<Sample>()
-  for sample in brisk_attempt.samples(Tremor { width: 0.0 }) {
+  for sample in brisk_attempt.samples(no_tremor) {
     if coin.below(3) > 0 { arrived.push(sample) }
   }
 
@@ -349,7 +352,7 @@ test "points that are lost on the way don't make a steady hand shaky" {
 }
 
 test "a steady hand that crosses the plank and then comes back beside its line is steady" {
-  expect is_steady(measure(timed(traced(_ => 0.0) + traced(_ => 20.0).reversed())))
+  expect is_steady(measure(timed(along_plank(_ => 0.0) + along_plank(_ => 20.0).reversed())))
 }
 
 test "a hand that sets off from partway along, and goes back to the ring first, is measured" {
@@ -381,6 +384,6 @@ test "whole pixels don't make a steady mouse turn sharply on a small sheet" {
     sheet_pixels: 529,
   }
 
-  found = measure(attempt.samples(Tremor { width: 0.0 }), pixel: attempt.pixel())
+  found = measure(attempt.samples(no_tremor), pixel: attempt.pixel())
   expect found.size < 3.0 and found.degrees < 10.0
 }

@@ -2,11 +2,11 @@ import ../testing/examples { roof_ramp_and_path }
 import ./mark { Pen, Touches }
 
 test "a shown line is out of date once its stroke, its smoothing or its wishes change" {
-  [roof, ramp, _] = roof_ramp_and_path() else panic("three lines")
-  shown = Shown(roof, Smoothing {})
-  expect shown.is_up_to_date(roof, Smoothing {}) and not shown.is_up_to_date(ramp, Smoothing {})
+  [drawn, another, _] = roof_ramp_and_path() else panic("three lines")
+  shown = Shown(drawn, Smoothing {})
+  expect shown.is_up_to_date(drawn, Smoothing {}) and not shown.is_up_to_date(another, Smoothing {})
   for on_sheet in [Smoothing { steadiness: 55 }, Smoothing { corner_mode: :pauses }] {
-    expect not shown.is_up_to_date(roof, on_sheet)
+    expect not shown.is_up_to_date(drawn, on_sheet)
   }
 
   wishes: Wishes = Map.of([260], station => (station, :curve))
@@ -15,7 +15,7 @@ test "a shown line is out of date once its stroke, its smoothing or its wishes c
     Touches { corner_mode: :pauses },
     Touches { wishes },
   ] {
-    expect not shown.is_up_to_date(Mark { ..roof, touches }, Smoothing {})
+    expect not shown.is_up_to_date(Mark { ..drawn, touches }, Smoothing {})
   }
 }
 

@@ -1,32 +1,32 @@
-import ../testing/hands { Tremor, polar, timed }
+import ../testing/hands { Tremor, polar, stroke_of, timed }
 import ../testing/path_readers { extent_of, outline_of, sharpest_turn }
 import ./paths
 import ./shaky_hand { Figure, Hand, arc, straight_sides }
 import ./stroke { Sample }
 
-const roof = [Point(0.0, 200.0), Point(0.0, 0.0), Point(150.0, -120.0), Point(300.0, 0.0)]
+const shed = [Point(0.0, 200.0), Point(0.0, 0.0), Point(150.0, -120.0), Point(300.0, 0.0)]
 
 fn points_on(line: Line) -> List<Point> {
   line.body().flat_map(curve => { List.filled_by(21, i => curve.point_at(F64(i) / 20.0)) })
 }
 
-fn farthest_from_roof(points: [Point]) -> F64 {
+fn farthest_from_shed(points: [Point]) -> F64 {
   var farthest = 0.0
   for point in points {
-    distances = [0, 1, 2].map(i => point.distance_to_segment(roof[i], roof[i + 1]))
+    distances = [0, 1, 2].map(i => point.distance_to_segment(shed[i], shed[i + 1]))
     farthest = max(farthest, distances.sorted()[0])
   }
 
   farthest
 }
 
-test "a shaky roof becomes three clean sides" {
+test "a shaky shed becomes three clean sides" {
   drawn = Hand { sway: each(6.0, 14.0, 24.0), rate: each(5.0, 9.0), speed: 120.0 }.draw(
-    straight_sides(roof)
+    straight_sides(shed)
   )
   line = steady(drawn, Smoothing {})
   expect line.corners.size == 2 and line.body().size == 3
-  expect farthest_from_roof(points_on(line)) <= farthest_from_roof(drawn.points())
+  expect farthest_from_shed(points_on(line)) <= farthest_from_shed(drawn.points())
 }
 
 test "a circle keeps its size, even one that's smaller than the handle" {
@@ -38,7 +38,7 @@ test "a circle keeps its size, even one that's smaller than the handle" {
 }
 
 test "more steadiness means fewer curves" {
-  drawn = Hand { rate: 4.0 }.draw(straight_sides(roof))
+  drawn = Hand { rate: 4.0 }.draw(straight_sides(shed))
   counts =
     [20, 25, 100].map(percent => { steady(drawn, Smoothing { steadiness: percent }).body().size })
 
@@ -101,12 +101,6 @@ test "a rest and then one last step straight on isn't a corner" {
   expect steady(drawn, Smoothing {}).corners.is_empty()
 }
 
-fn stroke_of(samples: [Sample], size: F64) -> Stroke {
-  var drawn = Stroke(samples[0], Wobble { size, degrees: 25.0 })
-  for sample in samples[1..] { drawn.record(sample) }
-  drawn
-}
-
 // `smoothing` is any that its type allows, and so any that the page could come by.
 test "a tremor along a straight line is inked with no corner and no point, at any steadiness" (
   smoothing: Smoothing,
@@ -124,7 +118,7 @@ test "a tremor along a straight line is inked with no corner and no point, at an
   }
 
   aims = List.filled_by(120, i => Point(F64(i) * (1.0 + F64(pace) / 64.0), 0.0))
-  finished = steady(stroke_of(timed(tremor.added_to(aims)), tremor.width), smoothing)
+  finished = steady(stroke_of(timed(tremor.added_to(aims)), tremor.width, degrees: 25.0), smoothing)
   expect finished.corners.is_empty() and sharpest_turn(paths.of_line(finished)) < 45.0
 }
 
@@ -133,7 +127,7 @@ test "a slow, shaky straight line has no point where the pointer stopped dead" {
   tremor = Tremor { width: 40.0, rate: 8.0, direction: Point(1.0, 0.0), roundness: 1.0 }
   var samples = timed(tremor.added_to(aims))
   for edit sample in samples[115..] { sample.ms += 600 }
-  path = paths.steadied(stroke_of(samples, 40.0), Smoothing { steadiness: 20 })
+  path = paths.steadied(stroke_of(samples, 40.0, degrees: 25.0), Smoothing { steadiness: 20 })
   expect sharpest_turn(path) < 45.0
 }
 
@@ -156,14 +150,15 @@ test "however a hand jerks and rests within its wobble, a straight line has no c
   }
 
   for steadiness in [wheel.least_steadiness, smoothing.steadiness] {
-    finished = steady(stroke_of(samples, width), Smoothing { ..smoothing, steadiness })
+    finished =
+      steady(stroke_of(samples, width, degrees: 25.0), Smoothing { ..smoothing, steadiness })
     expect finished.corners.is_empty() and sharpest_turn(paths.of_line(finished)) < 60.0
   }
 }
 
 test "a zigzag that's larger than the wobble keeps its shape, though it's pointed and has no corner" {
   zigzag = List.filled_by(8, i => Point(12.0 * F64(i), 60.0 * F64(i % 2)))
-  drawn = stroke_of(Hand { sway: 0.0 }.draw(straight_sides(zigzag)).samples, 40.0)
+  drawn = stroke_of(Hand { sway: 0.0 }.draw(straight_sides(zigzag)).samples, 40.0, degrees: 25.0)
   finished = steady(drawn, Smoothing { steadiness: 20, corner_mode: :nothing })
   expect finished.body().size > 1 and sharpest_turn(paths.of_line(finished)) > 60.0
 }
@@ -172,7 +167,7 @@ test "an oval that's only five units long stays a ring" {
   aims = List.filled_by(21, i => Point(polar(2.6, 18.0 * F64(i)).x, polar(1.3, 18.0 * F64(i)).y))
   points = Tremor { width: 1.0, roundness: 0.5 }.added_to(aims)
   (half, smoothing) = (extent_of(points) / 2.0, Smoothing { steadiness: each(20, 100) })
-  path = paths.steadied(stroke_of(timed(points), 1.0), smoothing)
+  path = paths.steadied(stroke_of(timed(points), 1.0, degrees: 25.0), smoothing)
   expect outline_of(path).is_ring(Point {}, half.x, half.y)
 }
 
@@ -180,7 +175,7 @@ test "a short, shaky line that goes out and back isn't given its tremor to keep 
   (far, phase) = (polar(each(28.0, 36.0), each(0.0, 10.0, 45.0)), each(0.0, 2.0))
   aims = List.filled_by(121, i => far * (1.0 - F64((i - 60).abs()) / 60.0))
   points = Tremor { width: 4.0, roundness: 1.0, phase }.added_to(aims)
-  expect steady(stroke_of(timed(points), 4.0), Smoothing {}).body().size <= 3
+  expect steady(stroke_of(timed(points), 4.0, degrees: 25.0), Smoothing {}).body().size <= 3
 }
 
 // This is the harm that steadying must never do. The oval is from just over four wobbles across, is
@@ -205,7 +200,8 @@ test "a round shape stays a ring of at least half its size, at any steadiness" (
   points = tremor.added_to(aims)
   half = extent_of(points) / 2.0
   for steadiness in [100, smoothing.steadiness] {
-    finished = steady(stroke_of(timed(points), width), Smoothing { ..smoothing, steadiness })
+    finished =
+      steady(stroke_of(timed(points), width, degrees: 25.0), Smoothing { ..smoothing, steadiness })
     expect outline_of(paths.of_line(finished)).is_ring(Point {}, half.x, half.y)
   }
 }

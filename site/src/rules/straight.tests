@@ -1,11 +1,9 @@
+import ../testing/hands { stroke_of }
 import ./stroke { Sample }
-import ./wobble { Wobble }
 
 fn is_straight(places: [(F64, F64)]) -> Bool {
   samples = places.map(((x, y)) => Sample(Point(x, y), 0.0))
-  var drawn = Stroke(samples[0], Wobble { size: 10.0, degrees: 20.0 })
-  for sample in samples[1..] { drawn.record(sample) }
-  is_within_wobble(drawn)
+  is_within_wobble(stroke_of(samples, 10.0))
 }
 
 test "a line is straight if it keeps to a band as wide as the wobble, wherever in it the ends are" {

@@ -1,6 +1,6 @@
 import random
 import ../testing/examples { roof_ramp_and_path }
-import ../testing/hands { Tremor, polar, stepped }
+import ../testing/hands { Tremor, mark_of, no_tremor, polar, walked }
 import ../testing/path_readers { are_near }
 import ./mark { Pen, Touches }
 import ./shaky_hand { Figure, Hand, arc, straight_sides }
@@ -10,7 +10,7 @@ import ./wheel { Steadiness }
 import ./wobble { Wobble }
 
 // Short sides, with or without rests, whose turns crowd each other and are near the wobble's angle.
-fn scribble(seed: u16) -> Mark {
+fn crowded_turns(seed: u16) -> Mark {
   var dice = random.new(seed), ms = 0.0, heading = 0.0
   var drawn = Stroke(Sample(Point {}, 0.0), Wobble { size: 4.0, degrees: F64(15 + seed % 5 * 12) })
   for _ in 0..8 {
@@ -30,9 +30,9 @@ fn corner_points(drawn: Mark, on_sheet: Smoothing = Smoothing {}) -> List<Point>
 }
 
 test "the roof's top stays rounded off at every setting, and its other corner stays" {
-  roof = roof_ramp_and_path()[0]
-  [eave, top] = roof.steadied(Smoothing {}).corners else panic("two corners")
-  rounded = round_off(roof, Smoothing {}, top.station)
+  drawn = roof_ramp_and_path()[0]
+  [eave, top] = drawn.steadied(Smoothing {}).corners else panic("two corners")
+  rounded = round_off(drawn, Smoothing {}, top.station)
   on_sheet = Smoothing {
     steadiness: each(20, 50, 100),
     corner_mode: each(CornerMode.pauses, :pauses_and_turns),
@@ -43,7 +43,7 @@ test "the roof's top stays rounded off at every setting, and its other corner st
 
 // Each of these has a corner that's too gentle to ink until another has gone.
 test "no corner appears when one is rounded off, nor in its place at another Steadiness" {
-  drawn = scribble(each(4, 48, 53, 84, 98, 129, 141, 211, 228, 229))
+  drawn = crowded_turns(each(4, 48, 53, 84, 98, 129, 141, 211, 228, 229))
   shown = corner_points(drawn)
   for corner in drawn.steadied(Smoothing {}).corners {
     rounded = round_off(drawn, Smoothing {}, corner.station)
@@ -69,20 +69,21 @@ fn asked_points(drawn: Mark, place: Point, on_sheet: Smoothing = Smoothing {}) -
 test "the ramp's corner is at its turn, from anywhere within 40 units, and at every setting" (
   on_sheet: Smoothing,
 ) {
-  ramp = roof_ramp_and_path()[1]
-  found = asked_points(ramp, Point(each(712.0, 740.0), 550.0), on_sheet)
+  drawn = roof_ramp_and_path()[1]
+  found = asked_points(drawn, Point(each(712.0, 740.0), 550.0), on_sheet)
   expect are_near(found, [Point(750.0, 550.0)], 6.0)
 }
 
 test "a straight side is refused, though there's a turn just out of reach" {
-  [roof, ramp, path] = roof_ramp_and_path() else panic("three lines")
-  expect asked(roof, Point(100.0, each(343.0, 350.0, 400.0, 500.0))) is none
-  expect asked(ramp, Point(707.0, 550.0)) is none and asked(path, Point(750.0, 150.0)) is none
+  [roof_line, ramp_line, path_line] = roof_ramp_and_path() else panic("three lines")
+  expect asked(roof_line, Point(100.0, each(343.0, 350.0, 400.0, 500.0))) is none
+  expect asked(ramp_line, Point(707.0, 550.0)) is none
+    and asked(path_line, Point(750.0, 150.0)) is none
 }
 
 test "of two turns in reach, the sharper gets the corner" {
   turns = [Point(0.0, 0.0), Point(200.0, 0.0), Point(240.0, 30.0), Point(200.0, 200.0)]
-  drawn = stepped(turns, 0.0, Wobble { size: 2.0, degrees: 15.0 }, Tremor { width: 0.0 })
+  drawn = mark_of(walked(turns), 2.0, degrees: 15.0)
   expect are_near(
     asked_points(drawn, Point(212.0, 9.0), Smoothing { corner_mode: :nothing }),
     [turns[2]],
@@ -91,7 +92,7 @@ test "of two turns in reach, the sharper gets the corner" {
 }
 
 test "asking where a corner was rounded off brings that corner back" {
-  drawn = scribble(u16(each(0..40)))
+  drawn = crowded_turns(u16(each(0..40)))
   before = drawn.steadied(Smoothing {})
   for corner in before.corners {
     rounded = round_off(drawn, Smoothing {}, corner.station)
@@ -112,11 +113,11 @@ test "rounding off a corner that was asked for leaves none there at any setting"
 
 // The turn is at the origin, between sides of 300 units that each take 0.8 s.
 fn hurried_turn(degrees: F64, size: F64, tremor: Tremor) -> Mark {
-  onward = Point(degrees.to_radians().cos(), degrees.to_radians().sin()) * 300.0
-  stepped([Point(-300.0, 0.0), Point {}, onward], 0.0, Wobble { size, degrees: 20.0 }, tremor)
+  mark_of(walked([Point(-300.0, 0.0), Point {}, polar(300.0, degrees)], tremor: tremor), size)
 }
 
-fn some_tremor(size: F64, choice: u8) -> Tremor {
+// Anything from no shake to one as wide as the wobble, five to eight times a second.
+fn slanted_tremor(size: F64, choice: u8) -> Tremor {
   Tremor {
     width: size * F64(choice % 3) / 2.0,
     rate: 5.0 + F64(choice % 4),
@@ -136,7 +137,7 @@ fn stations_asked_along(drawn: Mark) -> List<Int> {
 test "a hurried turn between long sides gets one corner, wherever it's asked for" (choice: u8) {
   set_time_limit(3m)
   size = [2.0, 4.0, 8.0, 16.0, 25.0, 40.0][choice / 43]
-  drawn = hurried_turn(each(30.0, -45.0, 60.0, 90.0), size, some_tremor(size, choice))
+  drawn = hurried_turn(each(30.0, -45.0, 60.0, 90.0), size, slanted_tremor(size, choice))
   var pressed = copy drawn
   for places in drawn.stroke.points().chunks(4) {
     pressed = asked(pressed, places[0]) else continue
@@ -152,8 +153,8 @@ test "a hurried turn between long sides gets one corner, wherever it's asked for
 
 test "a steady hand's turn is judged to within two degrees, however large its wobble" {
   size = each(2.0, 8.0, 25.0)
-  expect asked(hurried_turn(19.0, size, Tremor { width: 0.0 }), Point {}) is none
-  expect asked_points(hurried_turn(22.0, size, Tremor { width: 0.0 }), Point {}).size == 1
+  expect asked(hurried_turn(19.0, size, no_tremor), Point {}) is none
+  expect asked_points(hurried_turn(22.0, size, no_tremor), Point {}).size == 1
 }
 
 // The next three are the harm that must never happen, and don't rely on how a turn is measured.
@@ -162,7 +163,7 @@ test "a turn that's gentler than the wobble's angle is refused, however long its
   degrees: u8,
 ) {
   size = [2.0, 4.0, 8.0, 16.0, 25.0, 40.0][choice / 43]
-  expect stations_asked_along(hurried_turn(F64(degrees % 17), size, some_tremor(size, choice)))
+  expect stations_asked_along(hurried_turn(F64(degrees % 17), size, slanted_tremor(size, choice)))
     .is_empty()
 }
 
@@ -196,7 +197,7 @@ test "a notch in a straight line is a turn, though the sides beyond it are in li
   turns = [(0.0, 0.0), (200.0, 0.0), (220.0, -17.0), (240.0, 0.0), (440.0, 0.0)].map(
     ((x, y)) => Point(x, y)
   )
-  drawn = stepped(turns, 0.0, Wobble { size: 4.0, degrees: 15.0 }, Tremor { width: 0.0 })
+  drawn = mark_of(walked(turns), 4.0, degrees: 15.0)
   expect are_near(
     asked_points(drawn, turns[2], Smoothing { corner_mode: :nothing }),
     [turns[2]],
@@ -241,10 +242,7 @@ fn rested(sides: List<List<Point>>, size: F64, choice: u8) -> Mark {
     slows: choice % 2 == 0,
   }
 
-  samples = hand.draw(Figure { sides }).samples
-  var stroke = Stroke(samples[0], Wobble { size, degrees: 20.0 })
-  for sample in samples[1..] { stroke.record(sample) }
-  Mark { stroke: Frozen.of(stroke), pen: Pen {} }
+  mark_of(hand.draw(Figure { sides }).samples, size)
 }
 
 test "a rest between long sides makes a corner wherever asking would, and it's a pause" (

@@ -1,6 +1,6 @@
 import json
 import random
-import test_tabs { BrowserTab, css, open_tab }
+import test_tabs { BrowserTab, css }
 import ../rules/drawing_file { Original }
 import ../rules/handover { Handover }
 import ../rules/smoothing { CornerMode, Smoothing }

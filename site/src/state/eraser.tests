@@ -5,30 +5,20 @@ import ../rules/mark { Mark }
 import ../testing/drivers {
   chosen_line, inked, line_count, move_to, open_to_touch_up, open_with, poke,
 }
-import ../testing/hands { traced }
+import ../testing/hands { mark_of, steps_through, timed, walked }
 
 with test_tabs
 
-fn steps_through(turns: [Point], steps: Int) -> List<Point> {
-  var points: List<Point> = [turns[0]]
-  for side in 1..turns.size {
-    for step in 1..=steps {
-      points.push(turns[side - 1].toward(turns[side], F64(step) / F64(steps)))
-    }
-  }
-
-  points
-}
-
 // Its hurried turn is inked round.
 fn bend() -> Mark {
-  traced(steps_through([Point(200.0, 200.0), Point(600.0, 200.0), Point(600.0, 600.0)], 30), 30.0)
+  turns = [Point(200.0, 200.0), Point(600.0, 200.0), Point(600.0, 600.0)]
+  mark_of(timed(steps_through(turns, 30)), 30.0)
 }
 
 // The second line ends just inside the bend.
 fn open_bend_and_spoke(count: Int = 2) -> BrowserTab {
-  spoke = steps_through([Point(400.0, 400.0), Point(558.0, 237.0)], 50)
-  tab = open_to_touch_up(marks: [bend(), traced(spoke, 30.0)][..count])
+  spoke = mark_of(walked([Point(400.0, 400.0), Point(558.0, 237.0)]), 30.0)
+  tab = open_to_touch_up(marks: [bend(), spoke][..count])
   tab.resize(1280, 800)
   tab.click("Steadied")
   tab
@@ -96,7 +86,7 @@ test "the tally and a press both follow a Steadiness that was set while only raw
 
 test "moving the eraser highlights the line that a press would take, and takes none" {
   set_time_limit(3m)
-  tab = open_with([100.0, 130.0].map(y => traced([Point(100.0, y), Point(400.0, y)], 10.0)))
+  tab = open_with([100.0, 130.0].map(y => mark_of(timed([Point(100.0, y), Point(400.0, y)]), 10.0)))
   tab.click("Erase")
   for (y, number) in [(110.0, 1), (120.0, 2)] {
     move_to(tab, Point(250.0, y))

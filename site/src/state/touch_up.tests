@@ -1,15 +1,13 @@
 import test_tabs { BrowserTab, css, open_tab, role, wait }
 import ../rules/drawing_file
 import ../rules/smoothing { Smoothing }
-import ../rules/mark { Ink, Mark, Nib }
-import ../rules/stroke { Sample, Stroke }
-import ../rules/wobble { Wobble }
+import ../rules/mark { Ink, Nib }
 import ../testing/drivers {
   answer, choose_file, chosen_line, clear_sheet, drag_through, inked, inked_corners, line_count,
   open_to_touch_up, open_with, poke, saved_picture, shown_smoothing,
 }
-import ../testing/examples { roof_ramp_and_path, shaky_turn_and_level }
-import ../testing/hands { Tremor, ruled, stepped }
+import ../testing/examples { roof_ramp_and_path, ruled, shaky_turn_and_level }
+import ../testing/hands { mark_of, samples_at, walked }
 import ../testing/path_readers { are_near, points_in }
 
 with test_tabs
@@ -158,12 +156,7 @@ test "a press rounds off one corner, for good, until Back to automatic" {
 
 test "a corner is rounded off from 18 pixels away on any screen, though another line is closer" {
   set_time_limit(3m)
-  beside = stepped(
-    [Point(0.0, 85.0), Point(900.0, 85.0)],
-    0.0,
-    Wobble { size: 4.0, degrees: 15.0 },
-    Tremor { width: 0.0 },
-  )
+  beside = mark_of(walked([Point(0.0, 85.0), Point(900.0, 85.0)]), 4.0, degrees: 15.0)
   tab = open_to_touch_up(marks: [roof_ramp_and_path()[0], beside])
   tab.resize(each(1280, 400), 800)
   units_per_pixel = 1000.0 / tab.bounding_box(css(".surface")).width
@@ -217,12 +210,8 @@ test "an asked corner outlasts Corners, and a refusal or a corner that's there i
 
 test "an asked corner that would be inked too gently is noted, and is a step" {
   set_time_limit(3m)
-  var drawn = Stroke(Sample(Point(400.0, 200.0), 0.0), Wobble { size: 21.0, degrees: 38.0 })
-  for (x, y, ms) in [(411, 262, 16), (337, 212, 32), (251, 284, 632), (346, 361, 1232)] {
-    drawn.record(Sample(Point(F64(x), F64(y)), F64(ms)))
-  }
-
-  marks = [Mark { stroke: Frozen.of(drawn), pen: Pen {} }]
+  moments = [(400, 200, 0), (411, 262, 16), (337, 212, 32), (251, 284, 632), (346, 361, 1232)]
+  marks = [mark_of(samples_at(moments), 21.0, degrees: 38.0)]
   tab = open_with(marks, smoothing: Smoothing { steadiness: 80 })
   before = inked(tab, "d")
   tab.press("t")

@@ -5,9 +5,7 @@ import ../rules/smoothing { Smoothing }
 import ../rules/mark { Mark, Pen }
 import ../rules/plank
 import ../rules/shaky_hand { Hand, straight_sides }
-import ../rules/stroke { Sample, Stroke }
-import ../rules/wobble { Wobble }
-import ./hands { Tremor, ruled, stepped }
+import ./hands { Tremor, mark_of, samples_at, walked }
 
 // It's 20 units from side to side, and crosses that in every 40.
 pub fn zigzag_along_plank() -> List<Point> {
@@ -17,6 +15,13 @@ pub fn zigzag_along_plank() -> List<Point> {
 pub const roof = [
   Point(100.0, 500.0), Point(100.0, 300.0), Point(300.0, 100.0), Point(500.0, 300.0),
 ]
+
+pub const fine_brook = Pen { ink: :brook, nib: :fine }
+
+// By a hand that doesn't shake, and rests at each turn.
+pub fn ruled(turns: [(F64, F64)], size: F64 = 10.0) -> Mark {
+  mark_of(walked(turns.map(((x, y)) => Point(x, y)), rest_ms: 480.0), size, pen: fine_brook)
+}
 
 // A square that begins in the middle of its top, at (200, 100), and finishes at (`x`, `y`).
 pub fn frame(x: F64 = 184.0, y: F64 = 100.0, size: F64 = 10.0) -> Mark {
@@ -28,22 +33,17 @@ pub const ramp = [Point(550.0, 550.0), Point(750.0, 550.0), Point(910.0, 420.0)]
 pub const garden_path = [Point(550.0, 150.0), Point(750.0, 150.0), Point(950.0, 115.0)]
 
 pub fn roof_ramp_and_path() -> List<Mark> {
-  (usual, still) = (Wobble { size: 4.0, degrees: 15.0 }, Tremor { width: 0.0 })
-  [
-    stepped(roof, 480.0, usual, still),
-    stepped(ramp, 0.0, usual, still),
-    stepped(garden_path, 480.0, usual, still),
-  ]
+  [walked(roof, rest_ms: 480.0), walked(ramp), walked(garden_path, rest_ms: 480.0)].map(
+    samples => mark_of(samples, 4.0, degrees: 15.0)
+  )
 }
 
 // A hurried turn of 60° and a straight line, by a very shaky hand.
 pub fn shaky_turn_and_level() -> List<Mark> {
-  usual = Wobble { size: 25.0, degrees: 20.0 }
   tremor = Tremor { rate: 6.0, direction: Point(1.0, 0.0), roundness: 1.0 }
-  [
-    stepped([Point(100.0, 550.0), Point(400.0, 550.0), Point(550.0, 290.0)], 0.0, usual, tremor),
-    stepped([Point(100.0, 100.0), Point(400.0, 100.0), Point(700.0, 100.0)], 0.0, usual, tremor),
-  ]
+  turn = [Point(100.0, 550.0), Point(400.0, 550.0), Point(550.0, 290.0)]
+  level = [Point(100.0, 100.0), Point(400.0, 100.0), Point(700.0, 100.0)]
+  [turn, level].map(turns => mark_of(walked(turns, tremor: tremor), 25.0))
 }
 
 pub fn shaky_roof() -> Mark {
@@ -55,12 +55,8 @@ pub fn shaky_roof() -> Mark {
 
 // So wide a wobble makes its line quick to smooth.
 pub fn very_large_original() -> Text {
-  var drawn = Stroke(Sample { x: 0.0, y: 0.0, ms: 0 }, Wobble { size: 1000.0, degrees: 180.0 })
-  for i in 1..200 {
-    drawn.record(Sample { x: 20_000.0 * F64(i % 2), y: 0.0, ms: 0 })
-  }
-
-  marks = [Mark { stroke: Frozen.of(drawn), pen: Pen {} }]
+  leaps = samples_at(List.filled_by(200, i => (20_000 * (i % 2), 0, 0)))
+  marks = [mark_of(leaps, 1000.0, degrees: 180.0)]
   Original { smoothing: Smoothing {}, marks }.write()
 }
 

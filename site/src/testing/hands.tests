@@ -1,13 +1,30 @@
-// Make-believe hands, and the strokes that they leave.
+// Make-believe hands. Each gives a list of samples, from which `stroke_of` makes a stroke, or
+// `mark_of` a line of a drawing.
 import math { pi }
 import ../rules/geometry { Point }
 import ../rules/mark { Mark, Pen }
 import ../rules/stroke { Sample, Stroke }
 import ../rules/wobble { Wobble }
 
-// The same points, 16 ms apart.
-pub fn timed(points: [Point]) -> List<Sample> {
-  List.filled_by(points.size, i => Sample(points[i], 16.0 * F64(i)))
+// The hand was measured with a wobble of `size` and `degrees`, however it shook this time.
+pub fn stroke_of(samples: [Sample], size: F64, degrees: F64 = 20.0) -> Stroke {
+  var drawn = Stroke(samples[0], Wobble { size, degrees })
+  for sample in samples[1..] { drawn.record(sample) }
+  drawn
+}
+
+pub fn mark_of(samples: [Sample], size: F64, degrees: F64 = 20.0, pen: Pen = Pen {}) -> Mark {
+  Mark { stroke: Frozen.of(stroke_of(samples, size, degrees: degrees)), pen }
+}
+
+// The same points, at an even rate.
+pub fn timed(points: [Point], ms_apart: F64 = 16.0) -> List<Sample> {
+  List.filled_by(points.size, i => Sample(points[i], ms_apart * F64(i)))
+}
+
+// Each is an x, a y and a time.
+pub fn samples_at(moments: [(Int, Int, Int)]) -> List<Sample> {
+  moments.map(((x, y, ms)) => Sample(Point(F64(x), F64(y)), F64(ms)))
 }
 
 // A sine wave that's `width` from tip to tip, `rate` times a second. With a `roundness` of 0 it
@@ -31,31 +48,28 @@ pub fn Tremor.added_to(self, aims: [Point]) -> List<Point> {
   List.filled_by(aims.size, i => aims[i] + @at(16.0 * F64(i)))
 }
 
-// Each side is 50 equal steps, 16 ms apart, and the hand rests for `rest_ms` at each turn.
-pub fn stepped(turns: [Point], rest_ms: F64, usual: Wobble, tremor: Tremor) -> Mark {
-  var drawn = Stroke(Sample(turns[0] + tremor.at(0.0), 0.0), usual)
-  for step in 0..50 * (turns.size - 1) {
-    side = step / 50
-    aim = turns[side].toward(turns[side + 1], F64(step % 50 + 1) / 50.0)
-    ms = 16.0 * F64(step + 1) + rest_ms * F64(side)
-    drawn.record(Sample(aim + tremor.at(ms), ms))
+pub const no_tremor = Tremor { width: 0.0 }
+
+// From each turn to the next, in so many equal steps.
+pub fn steps_through(turns: [Point], steps: Int) -> List<Point> {
+  var points: List<Point> = [turns[0]]
+  for side in 1..turns.size {
+    for step in 1..=steps {
+      points.push(turns[side - 1].toward(turns[side], F64(step) / F64(steps)))
+    }
   }
 
-  Mark { stroke: Frozen.of(drawn), pen: Pen {} }
+  points
 }
 
-// It's Brook and Fine, by a hand that's still, but was measured with a wobble of `size` and 20°.
-pub fn ruled(turns: [(F64, F64)], size: F64 = 10.0) -> Mark {
-  usual = Wobble { size, degrees: 20.0 }
-  drawn = stepped(turns.map(((x, y)) => Point(x, y)), 480.0, usual, Tremor { width: 0.0 })
-  Mark { ..drawn, pen: Pen { ink: :brook, nib: :fine } }
-}
-
-// It has the same pen, and its points are `ms_apart`.
-pub fn traced(points: [Point], size: F64, ms_apart: F64 = 16.0) -> Mark {
-  var drawn = Stroke(Sample(points[0], 0.0), Wobble { size, degrees: 20.0 })
-  for i in 1..points.size { drawn.record(Sample(points[i], ms_apart * F64(i))) }
-  Mark { stroke: Frozen.of(drawn), pen: Pen { ink: :brook, nib: :fine } }
+// Each side is 50 equal steps, 16 ms apart, and the hand rests for `rest_ms` at each turn.
+pub fn walked(turns: [Point], rest_ms: F64 = 0.0, tremor: Tremor = no_tremor) -> List<Sample> {
+  aims = steps_through(turns, 50)
+  List.filled_by(aims.size, i => {
+    rests_so_far = max(i - 1, 0) / 50
+    ms = 16.0 * F64(i) + rest_ms * F64(rests_so_far)
+    Sample(aims[i] + tremor.at(ms), ms)
+  })
 }
 
 // The step of this length that's so many degrees clockwise from three o'clock.

@@ -1,4 +1,4 @@
-import test_tabs { BrowserTab, css }
+import test_tabs { css }
 import ../testing/drivers {
   answer, choose_file, clear_sheet, drag_through, draw_level, line_count, open_sheet,
   shown_smoothing, stops, store_roof,

@@ -5,12 +5,11 @@ import ../rules/drawing_file
 import ../rules/geometry { Point }
 import ../rules/shaky_hand { Hand, straight_sides }
 import ../rules/stroke { Sample }
-import ../rules/wobble { Wobble }
 import ../testing/drivers {
   choose_file, inked_corners, line_count, open_sheet, open_to_touch_up, poke, stops, store_roof,
 }
 import ../testing/examples { roof, shaky_roof }
-import ../testing/hands { Tremor, stepped }
+import ../testing/hands { mark_of, walked }
 import ../testing/path_readers { are_near, sharpest_turn }
 
 with test_tabs
@@ -140,9 +139,8 @@ const resting_place = Point(500.0, 400.0)
 
 // The hand is level as far as `resting_place`, where it rests for a second.
 fn open_rested(end: Point) -> BrowserTab {
-  usual = Wobble { size: 22.0, degrees: 20.0 }
   turns = [Point(100.0, 400.0), resting_place, end]
-  open_to_touch_up(marks: [stepped(turns, 1000.0, usual, Tremor { width: 0.0 })])
+  open_to_touch_up(marks: [mark_of(walked(turns, rest_ms: 1000.0), 22.0)])
 }
 
 fn has_one_pause(tab: BrowserTab) -> Bool {

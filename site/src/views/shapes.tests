@@ -3,13 +3,12 @@ import ../rules/drawing_file
 import ../rules/geometry { Point }
 import ../rules/smoothing { Smoothing }
 import ../rules/mark { Mark }
-import ../rules/stroke { Sample, Stroke }
 import ../testing/drivers {
   choose_file, clear_sheet, drag_through, inked, line_count, open_sheet, open_with, poke,
   saved_picture, stops,
 }
-import ../testing/examples { frame }
-import ../testing/hands { polar, ruled, traced }
+import ../testing/examples { fine_brook, frame, ruled }
+import ../testing/hands { mark_of, polar, timed }
 import ../testing/path_readers { are_near, is_inked, outline_of, pieces_of, points_in }
 
 with test_tabs
@@ -104,15 +103,8 @@ test "a smaller wobble leaves the frame as it always was" {
 }
 
 test "a circle is closed, with no ring" {
-  var circle = Stroke(Sample(Point(750.0, 300.0), 0.0), frame().stroke.wobble)
-  for i in 1..119 {
-    angle = F64(3 * i).to_radians()
-    circle.record(
-      Sample(Point(600.0, 300.0) + Point(angle.cos(), angle.sin()) * 150.0, 32.0 * F64(i))
-    )
-  }
-
-  tab = open_with([Mark { ..frame(), stroke: Frozen.of(circle) }])
+  points = List.filled_by(119, i => Point(600.0, 300.0) + polar(150.0, F64(3 * i)))
+  tab = open_with([mark_of(timed(points, ms_apart: 32.0), 10.0, pen: fine_brook)])
   expect is_inked(ink(tab), Point(749.8, 292.1), Point(749.8, 292.1)) and rings(tab).is_empty()
 }
 
@@ -122,7 +114,7 @@ fn widening_circle(growth: F64) -> Mark {
     Point(600.0, 300.0) + polar(150.0 + growth * F64(max(i - 60, 0)) / 60.0, 3.0 * F64(i))
   })
 
-  traced(points, 10.0, ms_apart: 32.0)
+  mark_of(timed(points, ms_apart: 32.0), 10.0, pen: fine_brook)
 }
 
 test "a shape's path has its join and its tail, but the tally counts neither" {
@@ -151,7 +143,7 @@ test "a circle that shakes within its wobble closes smoothly at a low Steadiness
     Point(500.0, 320.0) + polar(150.0 + 8.0 * F64(30 * i).to_radians().sin(), F64(i))
   })
 
-  tab = open_with([traced(points, 20.0)])
+  tab = open_with([mark_of(timed(points), 20.0, pen: fine_brook)])
   for corner_mode in ["At pauses and turns", "None, only curves"] {
     tab.type("Corners", corner_mode)
     for steadiness in ["20", "25"] {
@@ -166,7 +158,7 @@ test "a circle that shakes within its wobble closes smoothly at a low Steadiness
 const center = Point(500.0, 300.0)
 
 fn small_circle() -> Mark {
-  traced(List.filled_by(101, i => center + polar(12.0, 3.6 * F64(i))), 4.0)
+  mark_of(timed(List.filled_by(101, i => center + polar(12.0, 3.6 * F64(i)))), 4.0, pen: fine_brook)
 }
 
 test "the controls don't show that a small circle is steadied less" {
