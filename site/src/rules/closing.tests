@@ -1,10 +1,10 @@
 import ../testing/examples { frame, ruled }
 import ../testing/hands { Tremor, polar, stroke_of, timed }
 import ../testing/path_readers { is_inked, outline_of, pieces_of, places_on }
-import ./smoothing { CornerMode, Smoothing }
-import ./steadying
 import ./paths
 import ./shaky_hand { Figure, Hand, arc, straight_sides }
+import ./smoothing { CornerMode, Smoothing }
+import ./steadying
 import ./stroke { Sample }
 
 // The places are in hundredths of a unit.

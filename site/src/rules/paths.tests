@@ -2,9 +2,9 @@ import ../testing/hands { samples_at, stroke_of }
 import ../testing/path_readers { pieces_of, points_in }
 import ./garden
 import ./geometry { Turn }
+import ./shaky_hand { Hand, straight_sides }
 import ./smoothing { Smoothing }
 import ./steadying
-import ./shaky_hand { Hand, straight_sides }
 import ./stroke { Sample, Stroke }
 import ./wobble { Wobble }
 

@@ -1,11 +1,11 @@
 import ../testing/examples { frame }
 import ../testing/hands { mark_of, polar, timed }
 import ../testing/path_readers { pieces_of, places_on }
-import ./smoothing { Smoothing }
 import ./mark { Mark, Pen, Touches }
 import ./paths
 import ./polyline
 import ./shaky_hand { Hand, straight_sides }
+import ./smoothing { Smoothing }
 
 // With no smoothing, the lines are shown raw.
 fn picked(marks: [Mark], place: Point, reach: F64, smoothing: Smoothing?) -> Int? {

@@ -2,9 +2,9 @@ import math { pi }
 import random
 import ../testing/hands { Tremor, no_tremor, stroke_of, timed }
 import ./line { Line }
+import ./shaky_hand { Figure, Hand, arc, straight_sides }
 import ./smoothing { Smoothing }
 import ./steadying
-import ./shaky_hand { Figure, Hand, arc, straight_sides }
 import ./stroke { Sample }
 
 // A trace with a point every 10 units, which is `aside` of the plank's middle at each.

@@ -1,6 +1,13 @@
-import ./shaky_hand { Figure, Hand, arc, straight_sides }
-import ./stroke { Sample, Stroke }
+import ../testing/corner_checks { after_asking, corner_points }
+import ../testing/examples { resting_line }
+import ../testing/hands { polar }
+import ../testing/path_readers { are_near }
 import ./geometry { Point }
+import ./mark { Mark }
+import ./shaky_hand { Figure, Hand, arc, straight_sides }
+import ./smoothing { Smoothing }
+import ./stroke { Sample, Stroke }
+import ./wheel { Steadiness }
 
 const square = [
   Point(0.0, 0.0),
@@ -82,4 +89,58 @@ test "either cue can be turned off" {
   hurried = Hand { sway: 0.0, pause_ms: 0.0, slows: false }.draw(straight_sides(square))
   expect CornerMode.all.map(corner_mode => corners_of(paused, corner_mode).size) == [3, 3, 0]
   expect CornerMode.all.map(corner_mode => corners_of(hurried, corner_mode).size) == [3, 0, 0]
+}
+
+test "a rest between long sides makes a corner wherever asking would, and it's a pause" (
+  size: u8,
+  degrees: u8,
+  choice: u8,
+  steadiness: Steadiness,
+) {
+  (width, onward) =
+    (40.0 - F64(size % 39), polar(450.0, 45.0 + F64(degrees) / 2.0 - 60.0 * F64(degrees % 2)))
+  drawn = resting_line([[Point(-450.0, 0.0), Point {}], [Point {}, onward]], width, choice)
+  by_asking = asked_count(drawn, Smoothing { steadiness, corner_mode: :nothing })
+  for corner_mode in [CornerMode.pauses, :pauses_and_turns] {
+    found = drawn.steadied(Smoothing { steadiness, corner_mode }).corners
+    expect by_asking <= found.size <= 1
+    expect found.all(corner => corner.has_paused and corner.point.length() <= max(width, 4.0))
+  }
+}
+
+fn asked_count(drawn: Mark, on_sheet: Smoothing) -> Int {
+  corner_points(after_asking(drawn, Point {}) else return 0, on_sheet).size
+}
+
+test "a rest on a line, an arc or a wave's crest makes no corner" (size: u8, bow: u8, choice: u8) {
+  (width, height) = (40.0 - F64(size % 39), F64(bow) / 2.0)
+  shape = each(0, 1)
+  curve = List.filled_by(121, i => {
+    share = F64(i - 60) / 60.0
+    rise = if shape == 0 { 2.0 * share * share } else { 1.0 - (3.0 * share).cos() }
+    Point(400.0 * share, height * rise)
+  })
+
+  expect corner_points(resting_line([curve[..61], curve[60..]], width, choice)).is_empty()
+}
+
+test "a pause at a turn that only its long sides give away says so" {
+  sides = straight_sides([Point(-450.0, 0.0), Point {}, polar(450.0, 35.0)]).sides
+  found = corners_of(resting_line(sides, 22.0, 0).stroke)
+  expect found.map(corner => (corner.reason, corner.measure)) == [(:gentle_pause, :long_sides)]
+}
+
+test "an octagon gets a corner at each rest, though its wobble is a phone's" {
+  turns = List.filled_by(9, i => polar(290.0, 45.0 * F64(i)))
+  drawn = resting_line(straight_sides(turns).sides, 28.0, each(0, 1, 2))
+  expect are_near(corner_points(drawn), turns[1..8], 14.0)
+}
+
+test "a rest on a low wave's crest makes no corner, though a shake makes its sides look straight" {
+  wave = List.filled_by(121, i => {
+    share = F64(i - 60) / 60.0
+    Point(400.0 * share, 30.0 * (1.0 - (3.0 * share).cos()))
+  })
+
+  expect corner_points(resting_line([wave[..61], wave[60..]], 38.0, 14)).is_empty()
 }

@@ -1,12 +1,12 @@
 import random
+import ../testing/corner_checks { after_asking, corner_points }
 import ../testing/examples { roof_ramp_and_path }
 import ../testing/hands { Tremor, mark_of, no_tremor, polar, walked }
 import ../testing/path_readers { are_near }
 import ./mark { Pen, Touches }
-import ./shaky_hand { Figure, Hand, arc, straight_sides }
+import ./shaky_hand { Figure, Hand, arc }
 import ./smoothing { CornerMode }
 import ./stroke { Sample, Stroke }
-import ./wheel { Steadiness }
 import ./wobble { Wobble }
 
 // Short sides, with or without rests, whose turns crowd each other and are near the wobble's angle.
@@ -23,10 +23,6 @@ fn crowded_turns(seed: u16) -> Mark {
   }
 
   Mark { stroke: Frozen.of(drawn), pen: Pen {} }
-}
-
-fn corner_points(drawn: Mark, on_sheet: Smoothing = Smoothing {}) -> List<Point> {
-  drawn.steadied(on_sheet).corners.map(corner => corner.point)
 }
 
 test "the roof's top stays rounded off at every setting, and its other corner stays" {
@@ -55,15 +51,8 @@ test "no corner appears when one is rounded off, nor in its place at another Ste
   }
 }
 
-// It's none if the press is refused.
-fn asked(drawn: Mark, place: Point) -> Mark? {
-  var wished = copy drawn
-  wished.touches.wishes[try turn_near(drawn, place, 20.0)] = :corner
-  wished
-}
-
 fn asked_points(drawn: Mark, place: Point, on_sheet: Smoothing = Smoothing {}) -> List<Point> {
-  corner_points(asked(drawn, place) else panic("it was refused"), on_sheet)
+  corner_points(after_asking(drawn, place) else panic("it was refused"), on_sheet)
 }
 
 test "the ramp's corner is at its turn, from anywhere within 40 units, and at every setting" (
@@ -76,9 +65,9 @@ test "the ramp's corner is at its turn, from anywhere within 40 units, and at ev
 
 test "a straight side is refused, though there's a turn just out of reach" {
   [roof_line, ramp_line, path_line] = roof_ramp_and_path() else panic("three lines")
-  expect asked(roof_line, Point(100.0, each(343.0, 350.0, 400.0, 500.0))) is none
-  expect asked(ramp_line, Point(707.0, 550.0)) is none
-    and asked(path_line, Point(750.0, 150.0)) is none
+  expect after_asking(roof_line, Point(100.0, each(343.0, 350.0, 400.0, 500.0))) is none
+  expect after_asking(ramp_line, Point(707.0, 550.0)) is none
+    and after_asking(path_line, Point(750.0, 150.0)) is none
 }
 
 test "of two turns in reach, the sharper gets the corner" {
@@ -105,7 +94,7 @@ test "rounding off a corner that was asked for leaves none there at any setting"
 ) {
   curves_only = Smoothing { corner_mode: :nothing }
   (line, place) = each((0, Point(300.0, 100.0)), (1, Point(750.0, 550.0)))
-  wished = asked(roof_ramp_and_path()[line], place) else panic("it was refused")
+  wished = after_asking(roof_ramp_and_path()[line], place) else panic("it was refused")
   [corner] = wished.steadied(curves_only).corners else panic("one corner")
   left = corner_points(round_off(wished, curves_only, corner.station), on_sheet)
   expect left.all(point => point.distance_to(place) > 100.0)
@@ -140,7 +129,7 @@ test "a hurried turn between long sides gets one corner, wherever it's asked for
   drawn = hurried_turn(each(30.0, -45.0, 60.0, 90.0), size, slanted_tremor(size, choice))
   var pressed = copy drawn
   for places in drawn.stroke.points().chunks(4) {
-    pressed = asked(pressed, places[0]) else continue
+    pressed = after_asking(pressed, places[0]) else continue
   }
 
   expect pressed.touches.wishes.size == 1
@@ -153,7 +142,7 @@ test "a hurried turn between long sides gets one corner, wherever it's asked for
 
 test "a steady hand's turn is judged to within two degrees, however large its wobble" {
   size = each(2.0, 8.0, 25.0)
-  expect asked(hurried_turn(19.0, size, no_tremor), Point {}) is none
+  expect after_asking(hurried_turn(19.0, size, no_tremor), Point {}) is none
   expect asked_points(hurried_turn(22.0, size, no_tremor), Point {}).size == 1
 }
 
@@ -229,78 +218,4 @@ test "a hurried turn that the hand rounded, or that has others beside it, can be
     [Point {}],
     10.0,
   )
-}
-
-// The hand goes along `sides`, shaking all the while, and rests between them.
-fn rested(sides: List<List<Point>>, size: F64, choice: u8) -> Mark {
-  hand = Hand {
-    sway: size * F64(choice % 3) / 2.0,
-    rate: 5.0 + F64(choice % 4),
-    phase: F64(choice),
-    speed: 120.0 + 60.0 * F64(choice % 5),
-    pause_ms: 1000.0,
-    slows: choice % 2 == 0,
-  }
-
-  mark_of(hand.draw(Figure { sides }).samples, size)
-}
-
-test "a rest between long sides makes a corner wherever asking would, and it's a pause" (
-  size: u8,
-  degrees: u8,
-  choice: u8,
-  steadiness: Steadiness,
-) {
-  (width, onward) =
-    (40.0 - F64(size % 39), polar(450.0, 45.0 + F64(degrees) / 2.0 - 60.0 * F64(degrees % 2)))
-  drawn = rested([[Point(-450.0, 0.0), Point {}], [Point {}, onward]], width, choice)
-  by_asking = asked_count(drawn, Smoothing { steadiness, corner_mode: :nothing })
-  for corner_mode in [CornerMode.pauses, :pauses_and_turns] {
-    found = drawn.steadied(Smoothing { steadiness, corner_mode }).corners
-    expect by_asking <= found.size <= 1
-    expect found.all(corner => corner.has_paused and corner.point.length() <= max(width, 4.0))
-  }
-}
-
-fn asked_count(drawn: Mark, on_sheet: Smoothing) -> Int {
-  corner_points(asked(drawn, Point {}) else return 0, on_sheet).size
-}
-
-test "a rest on a line, an arc or a wave's crest makes no corner" (size: u8, bow: u8, choice: u8) {
-  (width, height) = (40.0 - F64(size % 39), F64(bow) / 2.0)
-  shape = each(0, 1)
-  curve = List.filled_by(121, i => {
-    share = F64(i - 60) / 60.0
-    rise = if shape == 0 { 2.0 * share * share } else { 1.0 - (3.0 * share).cos() }
-    Point(400.0 * share, height * rise)
-  })
-
-  expect corner_points(rested([curve[..61], curve[60..]], width, choice)).is_empty()
-}
-
-// A release that didn't see such a rest kept the station that a press had picked.
-test "a wish that's a little to one side of a rest's corner takes its place" (on_sheet: Smoothing) {
-  drawn = rested([[Point(-450.0, 0.0), Point {}], [Point {}, polar(450.0, 45.0)]], 22.0, 1)
-  [corner] = drawn.steadied(Smoothing {}).corners else panic("one corner")
-  station = corner.station + each(-2, 0, 2)
-  for (wish, count) in [(Wish.curve, 0), (Wish.corner, 1)] {
-    wished = Mark { ..drawn, touches: Touches { wishes: Map.of([station], at => (at, wish)) } }
-    expect wished.steadied(on_sheet).corners.map(made => made.station)
-      == List.filled(count, station)
-  }
-}
-
-test "an octagon gets a corner at each rest, though its wobble is a phone's" {
-  turns = List.filled_by(9, i => polar(290.0, 45.0 * F64(i)))
-  drawn = rested(straight_sides(turns).sides, 28.0, each(0, 1, 2))
-  expect are_near(corner_points(drawn), turns[1..8], 14.0)
-}
-
-test "a rest on a low wave's crest makes no corner, though a shake makes its sides look straight" {
-  wave = List.filled_by(121, i => {
-    share = F64(i - 60) / 60.0
-    Point(400.0 * share, 30.0 * (1.0 - (3.0 * share).cos()))
-  })
-
-  expect corner_points(rested([wave[..61], wave[60..]], 38.0, 14)).is_empty()
 }

@@ -3,14 +3,12 @@ import random
 import test_tabs { BrowserTab, css }
 import ../rules/drawing_file { Original }
 import ../rules/handover { Handover }
-import ../rules/smoothing { CornerMode, Smoothing }
 import ../rules/mark { Ink, Pen, Touches }
 import ../rules/paths
+import ../rules/smoothing { CornerMode, Smoothing }
 import ../rules/stroke { Sample, Stroke }
 import ../rules/wobble { Wobble }
-import ../testing/drivers {
-  answer, choose_file, clear_sheet, inked, open_sheet, shown_smoothing, stops,
-}
+import ../testing/drivers { answer, choose_file, clear_sheet, inked, open_sheet, shown_smoothing, stops }
 
 with test_tabs
 

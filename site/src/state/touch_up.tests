@@ -1,11 +1,8 @@
 import test_tabs { BrowserTab, css, open_tab, role, wait }
 import ../rules/drawing_file
-import ../rules/smoothing { Smoothing }
 import ../rules/mark { Ink, Nib }
-import ../testing/drivers {
-  answer, choose_file, chosen_line, clear_sheet, drag_through, inked, inked_corners, line_count,
-  open_to_touch_up, open_with, poke, saved_picture, shown_smoothing,
-}
+import ../rules/smoothing { Smoothing }
+import ../testing/drivers { answer, choose_file, chosen_line, clear_sheet, drag_through, inked, inked_corners, line_count, open_to_touch_up, open_with, poke, saved_picture, shown_smoothing }
 import ../testing/examples { roof_ramp_and_path, ruled, shaky_turn_and_level }
 import ../testing/hands { mark_of, samples_at, walked }
 import ../testing/path_readers { are_near, points_in }
@@ -18,12 +15,6 @@ const poppy = "#c22f3c"
 fn shown_pen(tab: BrowserTab) -> Text {
   labels = Ink.all.map(ink => ink.label) + Nib.all.map(nib => nib.label)
   labels.filter(label => tab.attribute(role(:button, label), "aria-pressed") == "true").join(" ")
-}
-
-fn held(tab: BrowserTab) -> List<Text> {
-  ["Touch up", "Erase"]
-    .filter(tool => tab.attribute(tool, "aria-pressed") == "true")
-    .map(tool => "{tool}")
 }
 
 fn tab_to(tab: BrowserTab, label: Str) {
@@ -73,16 +64,6 @@ test "a press near no line lets go and lays no ink, and a bounce counts for noth
   wait(1s)
   drag_through(tab, [Point(650.0, 350.0), Point(750.0, 350.0)])
   expect chosen_line(tab) is none and line_count(tab) == 3
-}
-
-test "putting the tool away lets go, and only one tool is held at a time" {
-  tab = open_to_touch_up()
-  tab.press_in("Touch up line 2", "enter")
-  tab.press(each("t", "e"))
-  expect not held(tab).has("Touch up") and tab.count(css(".has-line")) == 0
-  tab.key_down("t")
-  tab.key_repeat("t")
-  expect held(tab) == ["Touch up"] and chosen_line(tab) is none
 }
 
 test "choosing isn't a step, nor is the pen that a line has, and a removed line is let go" {
@@ -304,7 +285,7 @@ test "an original that asks for a corner within the wobble opens without it" {
   expect line_count(tab) == 1 and inked_corners(tab, 1).is_empty() and chosen_line(tab) is none
 }
 
-test "the new controls are as large as the old ones, and fit a phone" {
+test "the touch-up buttons are 44 pixels or more, fit a phone, and leave the slider still" {
   tab = open_to_touch_up()
   tab.resize(each(340, 1280), 700)
   slider = tab.bounding_box(css("input[type=range]"))

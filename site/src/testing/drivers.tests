@@ -3,8 +3,8 @@ import json
 import test_tabs { BrowserTab, css, open_tab, wait }
 import ../rules/drawing_file { Original }
 import ../rules/geometry { Point, Turn }
-import ../rules/smoothing { Smoothing }
 import ../rules/mark { Mark }
+import ../rules/smoothing { Smoothing }
 import ./examples { roof_ramp_and_path, shaky_roof }
 import ./path_readers { points_in }
 

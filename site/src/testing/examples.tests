@@ -1,10 +1,10 @@
 // Lines and files that several tests share.
 import ../rules/drawing_file { Original }
 import ../rules/geometry { Point }
-import ../rules/smoothing { Smoothing }
 import ../rules/mark { Mark, Pen }
 import ../rules/plank
-import ../rules/shaky_hand { Hand, straight_sides }
+import ../rules/shaky_hand { Figure, Hand, straight_sides }
+import ../rules/smoothing { Smoothing }
 import ./hands { Tremor, mark_of, samples_at, walked }
 
 // It's 20 units from side to side, and crosses that in every 40.
@@ -65,4 +65,19 @@ pub fn curves_only_original() -> Text {
   drawn = Hand {}.draw(straight_sides([Point(600.0, 100.0), Point(800.0, 200.0)]))
   marks = [Mark { stroke: Frozen.of(drawn), pen: Pen {} }]
   Original { smoothing: Smoothing { steadiness: 30, corner_mode: :nothing }, marks }.write()
+}
+
+// The hand goes along `sides`, shaking all the while, and rests between them. `choice` picks
+// its shake and its pace.
+pub fn resting_line(sides: List<List<Point>>, size: F64, choice: u8) -> Mark {
+  hand = Hand {
+    sway: size * F64(choice % 3) / 2.0,
+    rate: 5.0 + F64(choice % 4),
+    phase: F64(choice),
+    speed: 120.0 + 60.0 * F64(choice % 5),
+    pause_ms: 1000.0,
+    slows: choice % 2 == 0,
+  }
+
+  mark_of(hand.draw(Figure { sides }).samples, size)
 }

@@ -1,11 +1,6 @@
 import test_tabs { css }
-import ../testing/drivers {
-  answer, choose_file, clear_sheet, drag_through, draw_level, line_count, open_sheet,
-  shown_smoothing, stops, store_roof,
-}
-import ../testing/examples {
-  curves_only_original, shaky_roof, very_large_original, zigzag_along_plank,
-}
+import ../testing/drivers { answer, choose_file, clear_sheet, drag_through, draw_level, line_count, open_sheet, shown_smoothing, stops, store_roof }
+import ../testing/examples { curves_only_original, shaky_roof, very_large_original, zigzag_along_plank }
 
 with test_tabs
 
@@ -101,7 +96,7 @@ test "a very large original opens only if the person says so" {
 const old_original: [u8] = embed "golden/original.json"
 const old_picture: [u8] = embed "golden/picture.svg"
 
-test "an old measurement stands until the next, and an old original keeps its picture after it" {
+test "a stored measurement stands until the next, and an original keeps its picture after it" {
   set_time_limit(3m)
   tab = open_sheet()
   tab.store(:local, "preferences", `{"measured":{"size":2,"degrees":0}}`)

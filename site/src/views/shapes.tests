@@ -1,12 +1,9 @@
 import test_tabs { BrowserTab, css }
 import ../rules/drawing_file
 import ../rules/geometry { Point }
-import ../rules/smoothing { Smoothing }
 import ../rules/mark { Mark }
-import ../testing/drivers {
-  choose_file, clear_sheet, drag_through, inked, line_count, open_sheet, open_with, poke,
-  saved_picture, stops,
-}
+import ../rules/smoothing { Smoothing }
+import ../testing/drivers { choose_file, clear_sheet, drag_through, inked, line_count, open_sheet, open_with, poke, saved_picture, stops }
 import ../testing/examples { fine_brook, frame, ruled }
 import ../testing/hands { mark_of, polar, timed }
 import ../testing/path_readers { are_near, is_inked, outline_of, pieces_of, points_in }
@@ -47,7 +44,7 @@ test "the frame is closed, with its four corners and no more, and that isn't a s
   expect tab.texts(css(".tally span"))
     == ["Last line: 251 points became 5 curves.", "Corners: 4 pauses, 0 sharp turns"]
 
-  // This is the whole path that it had before shapes were closed.
+  // Its ends line up, so closing it reshapes none of its own curves.
   expect pieces_of(ink(tab))[1]
     == "M200,100 C233.19,100.49 266.39,100.97 299.58,101.46"
       + " C299.47,167.34 299.35,233.23 299.23,299.12 C233.23,299.39 167.23,299.65 101.22,299.92"
@@ -86,7 +83,7 @@ test "a gap of twice the wobble is closed" {
   expect is_inked(ink(open_with([frame(x: 180.0)])), Point(180.0, 100.0), began)
 }
 
-test "a wider gap leaves the frame as it always was" {
+test "a frame whose gap is over twice the wobble is left open" {
   expect saved_picture(open_with([frame(x: 179.0)])) == picture_of([
     "M200,100 C233.14,100.41 266.28,100.81 299.42,101.22 C299.61,167.04 299.81,232.86 300,298.67"
       + " C233.55,298.71 167.1,298.74 100.65,298.78 C100.43,232.95 100.22,167.12 100,101.3"
@@ -94,7 +91,7 @@ test "a wider gap leaves the frame as it always was" {
   ])
 }
 
-test "a smaller wobble leaves the frame as it always was" {
+test "the same frame is left open under a smaller wobble" {
   expect saved_picture(open_with([frame(size: 4.0)])) == picture_of([
     "M200,100 C233.33,100.3 266.67,100.59 300,100.89 C299.79,167.23 299.58,233.58 299.38,299.92"
       + " C232.96,299.83 166.55,299.74 100.13,299.65 C100.12,233.16 100.1,166.68 100.08,100.19"
