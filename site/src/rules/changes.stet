@@ -1,7 +1,7 @@
 // What can happen to the lines of a drawing. They come and go whole, and no stroke is ever altered.
 import extra/undo
-import ./smoothing { Smoothing }
 import ./mark { Mark, Pen, Touches }
+import ./smoothing { Smoothing }
 
 // The lines, by their ids.
 pub type Marks = Map<Text, Mark>

@@ -2,11 +2,11 @@
 // leaves the raw points out: they show how someone's hand shakes.
 import json { Json }
 import markup
-import ./smoothing { Smoothing }
 import ./mark { Mark }
 import ./paths
 import ./polyline
 import ./sheet
+import ./smoothing { Smoothing }
 
 // That's 3,000 times across the sheet.
 const most_ink = 3_000_000.0

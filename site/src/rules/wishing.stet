@@ -2,9 +2,9 @@
 import ./closing
 import ./corners { Corner, closest_corners }
 import ./geometry { Point }
-import ./smoothing { Smoothing }
 import ./mark { Mark }
 import ./sides
+import ./smoothing { Smoothing }
 import ./spotting
 import ./track { Station, stations_per_arm }
 import ./wishes { Wish, as_wished }
