@@ -1,5 +1,5 @@
-import ../testing/hands { Tremor, polar, stroke_of, timed }
-import ../testing/path_readers { extent_of, outline_of, sharpest_turn }
+import ../testing/hands { Tremor, polar, stroke_of, timed, walked }
+import ../testing/path_readers { are_near, extent_of, outline_of, sharpest_turn }
 import ./paths
 import ./shaky_hand { Figure, Hand, arc, straight_sides }
 import ./stroke { Sample }
@@ -161,6 +161,14 @@ test "a zigzag that's larger than the wobble keeps its shape, though it's pointe
   drawn = stroke_of(Hand { sway: 0.0 }.draw(straight_sides(zigzag)).samples, 40.0, degrees: 25.0)
   finished = steady(drawn, Smoothing { steadiness: 20, corner_mode: :nothing })
   expect finished.body().size > 1 and sharpest_turn(paths.of_line(finished)) > 60.0
+}
+
+// At first both are inked too gently. With the gentle pause gone, the other is sharp enough.
+test "a gentle pause that makes no corner doesn't cost its neighbor one" {
+  turns = [(0, 0), (87, 0), (131, -35), (146, -109), (325, -259)]
+  samples = walked(turns.map(((x, y)) => Point(F64(x), F64(y))), rest_ms: 1000.0)
+  found = steady(stroke_of(samples, 10.0, degrees: 38.0), Smoothing {}).corners
+  expect are_near(found.map(corner => corner.point), [Point(131.0, -35.0)], 2.0)
 }
 
 test "an oval that's only five units long stays a ring" {
