@@ -8,7 +8,9 @@ import ../rules/paths
 import ../rules/smoothing { CornerMode, Smoothing }
 import ../rules/stroke { Sample, Stroke }
 import ../rules/wobble { Wobble }
-import ../testing/drivers { answer, choose_file, clear_sheet, inked, open_sheet, shown_smoothing, stops }
+import ../testing/drivers {
+  answer, choose_file, clear_sheet, inked, open_sheet, shown_smoothing, stops,
+}
 
 with test_tabs
 

@@ -1,6 +1,8 @@
 import test_tabs { css, wait }
 import ../rules/geometry { Point }
-import ../testing/drivers { drag_through, draw_level, line_count, move_to, open_sheet, open_with, stops, store_roof }
+import ../testing/drivers {
+  drag_through, draw_level, line_count, move_to, open_sheet, open_with, stops, store_roof,
+}
 import ../testing/hands { mark_of, timed }
 import ../testing/path_readers { are_near }
 

@@ -1,5 +1,7 @@
 import test_tabs { BrowserTab, css, wait }
-import ../testing/drivers { answer, choose_file, draw_level, line_count, open_sheet, shown_smoothing, store_roof }
+import ../testing/drivers {
+  answer, choose_file, draw_level, line_count, open_sheet, shown_smoothing, store_roof,
+}
 import ../testing/examples { curves_only_original, very_large_original }
 
 with test_tabs

@@ -2,7 +2,10 @@ import test_tabs { BrowserTab, css, open_tab, role, wait }
 import ../rules/drawing_file
 import ../rules/mark { Ink, Nib }
 import ../rules/smoothing { Smoothing }
-import ../testing/drivers { answer, choose_file, chosen_line, clear_sheet, drag_through, inked, inked_corners, line_count, open_to_touch_up, open_with, poke, saved_picture, shown_smoothing }
+import ../testing/drivers {
+  answer, choose_file, chosen_line, clear_sheet, drag_through, inked, inked_corners, line_count,
+  open_to_touch_up, open_with, poke, saved_picture, shown_smoothing,
+}
 import ../testing/examples { roof_ramp_and_path, ruled, shaky_turn_and_level }
 import ../testing/hands { mark_of, samples_at, walked }
 import ../testing/path_readers { are_near, points_in }

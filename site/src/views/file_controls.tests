@@ -1,6 +1,11 @@
 import test_tabs { css }
-import ../testing/drivers { answer, choose_file, clear_sheet, drag_through, draw_level, line_count, open_sheet, shown_smoothing, stops, store_roof }
-import ../testing/examples { curves_only_original, shaky_roof, very_large_original, zigzag_along_plank }
+import ../testing/drivers {
+  answer, choose_file, clear_sheet, drag_through, draw_level, line_count, open_sheet, saved_picture,
+  shown_smoothing, stops, store_roof,
+}
+import ../testing/examples {
+  curves_only_original, shaky_roof, very_large_original, zigzag_along_plank,
+}
 
 with test_tabs
 
@@ -128,4 +133,20 @@ test "an original's finest digits reach the ends of the line that's shown and sa
     == "M100.004,1e-7 L100.004,1e-7 L399.99876543210985,-0.005"
   tab.click("Save picture")
   expect tab.downloads()[0].text().contains(` d="` + path + `"`)
+}
+
+test "the example in README.md gives what it says" {
+  roof_file = `{"smoothing": {}, "marks": [{"pen": {}, "stroke": {`
+    + `"wobble": {"size": 8, "degrees": 20}, "samples": [`
+    + `{"x": 100, "y": 300, "ms": 0}, {"x": 168, "y": 236, "ms": 30}, `
+    + `{"x": 232, "y": 165, "ms": 60}, {"x": 300, "y": 100, "ms": 90}, `
+    + `{"x": 335, "y": 132, "ms": 120}, {"x": 365, "y": 168, "ms": 150}, `
+    + `{"x": 435, "y": 232, "ms": 180}, {"x": 500, "y": 300, "ms": 210}]}}]}`
+  tab = open_sheet()
+  choose_file(tab, roof_file)
+  expect tab.texts(css(".tally span"))
+    == ["Last line: 8 points became 2 curves.", "Corners: 0 pauses, 1 sharp turn"]
+  path = "M100,300 C166.39,233.6 232.77,167.2 299.16,100.81 C366.11,167.2 433.05,233.6 500,300"
+  expect saved_picture(tab).lines()[2]
+    == `<path stroke="#26332c" stroke-width="5" d="` + path + `"/>`
 }

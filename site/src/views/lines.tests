@@ -5,7 +5,9 @@ import ../rules/drawing_file
 import ../rules/geometry { Point }
 import ../rules/shaky_hand { Hand, straight_sides }
 import ../rules/stroke { Sample }
-import ../testing/drivers { choose_file, inked_corners, line_count, open_sheet, open_to_touch_up, poke, stops, store_roof }
+import ../testing/drivers {
+  choose_file, inked_corners, line_count, open_sheet, open_to_touch_up, poke, stops, store_roof,
+}
 import ../testing/examples { roof, shaky_roof }
 import ../testing/hands { mark_of, walked }
 import ../testing/path_readers { are_near, sharpest_turn }

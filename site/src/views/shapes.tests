@@ -3,7 +3,10 @@ import ../rules/drawing_file
 import ../rules/geometry { Point }
 import ../rules/mark { Mark }
 import ../rules/smoothing { Smoothing }
-import ../testing/drivers { choose_file, clear_sheet, drag_through, inked, line_count, open_sheet, open_with, poke, saved_picture, stops }
+import ../testing/drivers {
+  choose_file, clear_sheet, drag_through, inked, line_count, open_sheet, open_with, poke,
+  saved_picture, stops,
+}
 import ../testing/examples { fine_brook, frame, ruled }
 import ../testing/hands { mark_of, polar, timed }
 import ../testing/path_readers { are_near, is_inked, outline_of, pieces_of, points_in }
