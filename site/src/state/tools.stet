@@ -28,7 +28,7 @@ pub fn Spot.reach(self) -> F64 { reach_pixels * @units_per_pixel }
 
 // The id of the line that a press there is on.
 pub fn line_at(spot: Spot) -> Text? {
-  picked = picking.nearest(shown_lines.all(), spot.place, spot.reach(), comparison.split_x)
+  picked = picking.nearest(shown_lines.by_id.values(), spot.place, spot.reach(), comparison.split_x)
   picked.map(index => drawing.ids[index])
 }
 

@@ -28,9 +28,8 @@ pub view Lines() {
     class.right-of-split={@is_split}
     class.unseen={comparison.showing == :raw}
   >
-    for id in drawing.ids {
+    for id, shown in shown_lines.by_id key id {
       drawn = drawing.get(id) else continue
-      shown = shown_lines.get(id) else continue
       <SteadiedLine
         shown={shown}
         pen={drawn.pen}
