@@ -191,8 +191,10 @@ fn ink_by_way_of(wanted: [Corner], stroke: Stroke, stations: [Station], rig: Rig
     invariant identical(from, if done == 0 { stroke.start() } else { wanted[done - 1].point })
     invariant if done > 0 { identical(runs[0].start(), stroke.start()) }
 
-    // Each run so far ends at its corner, and starts at the one before.
+    // Each run so far ends at its corner.
     invariant every i in 0..done { identical(runs[i].end(), wanted[i].point) }
+
+    // It starts at the one before.
     invariant every i in 1..done { identical(runs[i].start(), wanted[i - 1].point) }
 
     between = stations[passed..max(passed, corner.station - corner.clearance())]
